@@ -1,0 +1,75 @@
+// The layout of the track as seen from above: lanes of posts, with switches between the lanes.
+// Marbles roll from column 0 toward the last column.
+
+pub data Post { lane: Int, column: Int }
+
+// A switch lies in the gap after `column`, and joins `lane` to the lane below it. When it's
+// crossed, a marble in either of the two lanes changes to the other.
+pub data Switch { lane: Int, column: Int }
+
+// Each lane has `size` posts, whose heights run from 1 to `size`.
+pub data Track { lanes: Size, size: Size, switches: List<Switch> = [] }
+
+pub fn Track.has(self, post: Post) -> Bool { 0 <= post.lane < @lanes and 0 <= post.column < @size }
+
+pub fn Track.posts(self) -> List<Post> {
+  var posts = List<Post>()
+  for lane in 0..@lanes {
+    for column in 0..@size { posts.push(Post { lane, column }) }
+  }
+
+  posts
+}
+
+// The post that a marble comes to after this one. It may be past the end of the track.
+pub fn Post.next(self, crossed: [Switch]) -> Post {
+  column = @column + 1
+  if crossed.has(Switch { lane: @lane, column: @column }) {
+    Post { lane: @lane + 1, column }
+  } else if crossed.has(Switch { lane: @lane - 1, column: @column }) {
+    Post { lane: @lane - 1, column }
+  } else {
+    Post { lane: @lane, column }
+  }
+}
+
+// The height of every post, in cans, a lane at a time.
+pub data Heights { lanes: List<List<Int>> }
+
+pub fn Heights.at(self, post: Post) -> Int { @lanes[post.lane][post.column] }
+
+// Whether every lane of the track uses each height once.
+pub fn Heights.suit(self, track: Track) -> Bool {
+  claim result == is_stacked(self, track)
+
+  @lanes.size == track.lanes and @lanes.all(lane => uses_each_once(lane, track.size))
+}
+
+fn uses_each_once(lane: [Int], size: Size) -> Bool {
+  claim result == is_full_set(lane, size)
+
+  if lane.size != size { return false }
+  for column, height in lane {
+    if not (1 <= height <= size) or lane[..column].has(height) { return false }
+  }
+
+  for height in 1..=size {
+    if not lane.has(height) { return false }
+  }
+
+  true
+}
+
+pub spec fn is_stacked(heights: Heights, track: Track) -> Bool {
+  heights.lanes.size == track.lanes
+    and every lane in heights.lanes { is_full_set(lane, track.size) }
+}
+
+pub spec fn is_full_set(lane: [Int], size: Int) -> Bool {
+  lane.size == size
+    and (every height in lane { 1 <= height <= size })
+    and (every height in 1..=size { lane.has(height) })
+    and (every later in 0..size {
+      every earlier in 0..later { lane[earlier] != lane[later] }
+    })
+}

@@ -1,0 +1,89 @@
+// How a marble rolls, and the record of one that has.
+import ./track { Heights, Post, Switch, Track, is_stacked }
+
+// A marble is either dropped into a lane just before a post, with an energy that's known, or
+// flicked off the top of a post, with that post's height and a push.
+pub type Release = drop(before: Post, energy: Int) | flick(from: Post, push: Int)
+
+pub fn Release.first_post(self, crossed: [Switch]) -> Post {
+  match self {
+    :drop(before, _) => before
+    :flick(from, _) => from.next(crossed)
+  }
+}
+
+pub fn Release.energy(self, heights: Heights) -> Int {
+  match self {
+    :drop(_, energy) => energy
+    :flick(from, push) => heights.at(from) + push
+  }
+}
+
+// A marble that's ready to go. Its route is every post that it would meet if none stopped it.
+pub type Launch {
+  pub readonly release: Release,
+  pub readonly crossed: List<Switch>,
+  pub readonly route: List<Post>,
+}
+  claim @route.size > 0 and @route[0] == @release.first_post(@crossed)
+  claim every step in 1..@route.size { @route[step] == @route[step - 1].next(@crossed) }
+
+pub fn Launch.new(track: Track, release: Release, crossed: List<Switch>) -> Launch {
+  require release.first_post(crossed).column < track.size
+  claim result.release == release and result.crossed == crossed
+  claim result.route[result.route.size - 1].column == track.size - 1
+
+  var post = release.first_post(crossed)
+  var route: List<Post> = [post]
+  while post.column < track.size - 1 {
+    post = post.next(crossed)
+    route.push(post)
+  }
+
+  Launch { release, crossed, route }
+}
+
+// The marble loses one unit at each post, and what's left then has to be at least the post's
+// height. Steps count from 0, along the route.
+pub spec fn can_clear(launch: Launch, step: Int, heights: Heights) -> Bool {
+  heights.at(launch.route[step]) <= launch.release.energy(heights) - (step + 1)
+}
+
+// The marble clears this many posts, and turns back at the next one if there is one.
+pub spec fn clears_exactly(launch: Launch, cleared: Int, heights: Heights) -> Bool {
+  0 <= cleared <= launch.route.size
+    and (every step in 0..cleared { can_clear(launch, step, heights) })
+    and (cleared == launch.route.size or not can_clear(launch, cleared, heights))
+}
+
+// Returns how many posts the marble clears.
+pub fn Launch.roll(self, heights: Heights) -> Size {
+  claim clears_exactly(self, result, heights)
+
+  // A marble never gets over a post as high as the energy that it started with.
+  claim every post in @route[..result] { heights.at(post) < @release.energy(heights) }
+
+  var energy = @release.energy(heights)
+  for step, post in @route {
+    energy -= 1
+    if heights.at(post) > energy { return step }
+  }
+
+  @route.size
+}
+
+// What the child wrote down about one marble.
+pub data Trial { launch: Launch, cleared: Size } where cleared <= launch.route.size
+
+pub fn Trial.new(launch: Launch, heights: Heights) -> Trial {
+  Trial { launch, cleared: launch.roll(heights) }
+}
+
+// This is none if the marble ran to the end of the track.
+pub fn Trial.turning_place(self) -> Post? { @launch.route.get(@cleared) }
+
+// Whether these heights obey the lanes' rule, and would make every trial end as it did.
+pub spec fn explains(heights: Heights, track: Track, trials: [Trial]) -> Bool {
+  is_stacked(heights, track)
+    and every trial in trials { clears_exactly(trial.launch, trial.cleared, heights) }
+}
