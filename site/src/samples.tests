@@ -3,6 +3,7 @@
 //   A  2   4   1   3
 //        X       X        Switches after columns 1 and 3.
 //   B  3   1   4   2
+import ./ranges { Range, Ranges }
 import ./track { Heights, Post, Switch, Track }
 import ./trial { Launch, Trial }
 
@@ -20,4 +21,27 @@ pub fn dropped(before: Str, energy: Int, crossed: List<Switch> = []) -> Trial {
 
 pub fn flicked(from: Str, push: Int, crossed: List<Switch> = []) -> Trial {
   Trial(Launch(small_track, :flick(post(from), push), crossed), small_heights)
+}
+
+// These trials fix every height of the small track.
+pub fn small_trials() -> List<Trial> {
+  [
+    dropped("A1", 5),                  // A2 stops it with 3 left.
+    dropped("A1", 3, [first_switch]),  // It clears A1 with 2 left, and B2 with 1.
+    flicked("B2", 1, []),              // B3 stops it, so B3 is higher than B2.
+    dropped("A3", 2),                  // It clears A3 with 1 left.
+    flicked("B3", 1, [last_switch]),   // It clears A4, so A4 is no higher than B3.
+    flicked("A1", 2, [first_switch]),  // It clears B2, and B3 stops it.
+    dropped("B3", 4),                  // B3 stops it with 3 left.
+    dropped("B4", 3),                  // It clears B4 with 2 left.
+  ]
+}
+
+// Writes ranges as "1-4 2 1-3 4 / …", a lane at a time.
+pub fn written(ranges: Ranges) -> Text {
+  ranges.lanes.map(lane => lane.map(range_text).join(" ")).join(" / ")
+}
+
+fn range_text(range: Range) -> Text {
+  if range.is_fixed() { "{range.low}" } else { "{range.low}-{range.high}" }
 }

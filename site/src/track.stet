@@ -38,6 +38,12 @@ pub data Heights { lanes: List<List<Int>> }
 
 pub fn Heights.at(self, post: Post) -> Int { @lanes[post.lane][post.column] }
 
+// Claims use this in place of `Heights.at`, which panics for a post that's off the track.
+pub spec fn height_of(post: Post, heights: Heights) -> Int {
+  lane = heights.lanes.get(post.lane) else return 0
+  lane.get(post.column) else 0
+}
+
 // Whether every lane of the track uses each height once.
 pub fn Heights.suit(self, track: Track) -> Bool {
   claim result == is_stacked(self, track)

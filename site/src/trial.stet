@@ -1,5 +1,5 @@
 // How a marble rolls, and the record of one that has.
-import ./track { Heights, Post, Switch, Track, is_stacked }
+import ./track { Heights, Post, Switch, Track, height_of, is_stacked }
 
 // A marble is either dropped into a lane just before a post, with an energy that's known, or
 // flicked off the top of a post, with that post's height and a push.
@@ -46,7 +46,14 @@ pub fn Launch.new(track: Track, release: Release, crossed: List<Switch>) -> Laun
 // The marble loses one unit at each post, and what's left then has to be at least the post's
 // height. Steps count from 0, along the route.
 pub spec fn can_clear(launch: Launch, step: Int, heights: Heights) -> Bool {
-  heights.at(launch.route[step]) <= launch.release.energy(heights) - (step + 1)
+  height_of(launch.route[step], heights) <= energy_given(launch.release, heights) - (step + 1)
+}
+
+pub spec fn energy_given(release: Release, heights: Heights) -> Int {
+  match release {
+    :drop(_, energy) => energy
+    :flick(from, push) => height_of(from, heights) + push
+  }
 }
 
 // The marble clears this many posts, and turns back at the next one if there is one.
@@ -61,7 +68,9 @@ pub fn Launch.roll(self, heights: Heights) -> Size {
   claim clears_exactly(self, result, heights)
 
   // A marble never gets over a post as high as the energy that it started with.
-  claim every post in @route[..result] { heights.at(post) < @release.energy(heights) }
+  claim every post in @route[..result] {
+    height_of(post, heights) < energy_given(@release, heights)
+  }
 
   var energy = @release.energy(heights)
   for step, post in @route {
@@ -81,6 +90,9 @@ pub fn Trial.new(launch: Launch, heights: Heights) -> Trial {
 
 // This is none if the marble ran to the end of the track.
 pub fn Trial.turning_place(self) -> Post? { @launch.route.get(@cleared) }
+
+// The posts that the marble cleared, and then the one that stopped it.
+pub fn Trial.posts_met(self) -> [Post] { @launch.route[..min(@cleared + 1, @launch.route.size)] }
 
 // Whether these heights obey the lanes' rule, and would make every trial end as it did.
 pub spec fn explains(heights: Heights, track: Track, trials: [Trial]) -> Bool {

@@ -1,0 +1,173 @@
+// The reasoning that solves a track, a step at a time. The setter and the hints both use it.
+import ./ranges { Range, Ranges, allows }
+import ./track { Heights, Post, Track, height_of, is_stacked }
+import ./trial { Release, Trial, clears_exactly, explains }
+
+// A marble's meeting with a post, which it cleared or was stopped by.
+pub data Meeting { trial: Size, step: Size }
+
+pub type Reason =
+  | met(Meeting)  // The energy that the marble had left limits the post that it met.
+  | flicked(Meeting)  // The post that it met limits the one that it was flicked from.
+  | taken(post: Post, by: Post)  // Another post in the lane has a height at one end of this range.
+  | only_place(post: Post, height: Int)  // No other post in the lane can have this height.
+
+// A post, and a range that its height has to be in.
+pub data Deduction { post: Post, range: Range }
+
+// The range of the energy that a marble has left at a step of its route.
+pub fn energy_left(release: Release, step: Int, ranges: Ranges) -> Range {
+  start = match release {
+    :drop(_, energy) => Range.exactly(energy)
+    :flick(from, push) => ranges.at(from).plus(push)
+  }
+
+  start.plus(-(step + 1))
+}
+
+// A deduction must never rule out the real heights, whatever they are.
+spec fn spares(found: Deduction?, heights: Heights) -> Bool {
+  if found is some(deduction) {
+    deduction.range.has(height_of(deduction.post, heights))
+  } else {
+    true
+  }
+}
+
+// Returns the narrower range that follows from this reason, or none if there isn't one.
+pub fn deduce(reason: Reason, trials: [Trial], ranges: Ranges) -> Deduction? {
+  claim every track: Track, heights: Heights {
+    if explains(heights, track, trials) and allows(ranges, heights) { spares(result, heights) }
+  }
+
+  match reason {
+    :met(meeting) => limit_post_met(trials[meeting.trial], meeting.step, ranges)
+    :flicked(meeting) => limit_post_left(trials[meeting.trial], meeting.step, ranges)
+    :taken(post, by) => skip_taken_height(post, by, ranges)
+    :only_place(post, height) => take_spare_height(post, height, ranges)
+  }
+}
+
+fn limit_post_met(trial: Trial, step: Size, ranges: Ranges) -> Deduction? {
+  claim every heights: Heights {
+    if clears_exactly(trial.launch, trial.cleared, heights) and allows(ranges, heights) {
+      spares(result, heights)
+    }
+  }
+
+  if step > trial.cleared { return none }
+  post = trial.launch.route[step]
+  left = energy_left(trial.launch.release, step, ranges)
+  if step < trial.cleared {
+    at_most(post, left.high, ranges)
+  } else {
+    at_least(post, left.low + 1, ranges)
+  }
+}
+
+fn limit_post_left(trial: Trial, step: Size, ranges: Ranges) -> Deduction? {
+  claim every heights: Heights {
+    if clears_exactly(trial.launch, trial.cleared, heights) and allows(ranges, heights) {
+      spares(result, heights)
+    }
+  }
+
+  :flick(from, push) = trial.launch.release else return none
+  if step > trial.cleared { return none }
+
+  // This is how high `from` has to be for the marble to just clear the post that it met.
+  needed = ranges.at(trial.launch.route[step]).plus(step + 1 - push)
+  if step < trial.cleared {
+    at_least(from, needed.low, ranges)
+  } else {
+    at_most(from, needed.high - 1, ranges)
+  }
+}
+
+fn skip_taken_height(post: Post, by: Post, ranges: Ranges) -> Deduction? {
+  claim every track: Track, heights: Heights {
+    if is_stacked(heights, track) and allows(ranges, heights) { spares(result, heights) }
+  }
+
+  if post == by or post.lane != by.lane or not ranges.at(by).is_fixed() { return none }
+  height = ranges.at(by).low
+  if height == ranges.at(post).low { return at_least(post, height + 1, ranges) }
+  if height == ranges.at(post).high { return at_most(post, height - 1, ranges) }
+  none
+}
+
+fn take_spare_height(post: Post, height: Int, ranges: Ranges) -> Deduction? {
+  claim every track: Track, heights: Heights {
+    if is_stacked(heights, track) and allows(ranges, heights) { spares(result, heights) }
+  }
+
+  lane = ranges.lanes[post.lane]
+  known = lane[post.column]
+  if known.is_fixed() or not known.has(height) or not (1 <= height <= lane.size) { return none }
+  for column, range in lane {
+    if column != post.column and range.has(height) { return none }
+  }
+
+  Deduction { post, range: Range.exactly(height) }
+}
+
+fn at_most(post: Post, high: Int, ranges: Ranges) -> Deduction? {
+  known = ranges.at(post)
+  if not (known.low <= high < known.high) { return none }
+  Deduction { post, range: Range { low: known.low, high } }
+}
+
+fn at_least(post: Post, low: Int, ranges: Ranges) -> Deduction? {
+  known = ranges.at(post)
+  if not (known.low < low <= known.high) { return none }
+  Deduction { post, range: Range { low, high: known.high } }
+}
+
+// Every reason that could ever apply, with the plainest kinds first.
+pub fn all_reasons(track: Track, trials: [Trial]) -> List<Reason> {
+  var meetings = List<Meeting>()
+  for index, trial in trials {
+    for step in 0..trial.posts_met().size { meetings.push(Meeting { trial: index, step }) }
+  }
+
+  var reasons = List<Reason>()
+  for meeting in meetings { reasons.push(:met(meeting)) }
+  for meeting in meetings { reasons.push(:flicked(meeting)) }
+  for post in track.posts() {
+    for height in 1..=track.size { reasons.push(:only_place(post, height)) }
+  }
+
+  for post in track.posts() {
+    for column in 0..track.size { reasons.push(:taken(post, Post { ..post, column })) }
+  }
+
+  reasons
+}
+
+// Tightens the ranges until nothing more follows.
+pub fn settle(track: Track, trials: [Trial], start: Ranges) -> Ranges {
+  claim every heights: Heights {
+    if explains(heights, track, trials) and allows(start, heights) { allows(result, heights) }
+  }
+
+  reasons = all_reasons(track, trials)
+  var ranges = copy start
+  loop {
+    invariant every heights: Heights {
+      if explains(heights, track, trials) and allows(start, heights) { allows(ranges, heights) }
+    }
+
+    var has_changed = false
+    for reason in reasons {
+      invariant every heights: Heights {
+        if explains(heights, track, trials) and allows(start, heights) { allows(ranges, heights) }
+      }
+
+      found = deduce(reason, trials, ranges) else continue
+      ranges.set(found.post, found.range)
+      has_changed = true
+    }
+
+    if not has_changed { return ranges }
+  }
+}
