@@ -7,6 +7,10 @@ pub data Post { lane: Int, column: Int }
 // crossed, a marble in either of the two lanes changes to the other.
 pub data Switch { lane: Int, column: Int }
 
+pub fn Switch.leads_to(self, post: Post) -> Bool {
+  post.column == @column + 1 and @lane <= post.lane <= @lane + 1
+}
+
 // Each lane has `size` posts, whose heights run from 1 to `size`.
 pub data Track { lanes: Size, size: Size, switches: List<Switch> = [] }
 

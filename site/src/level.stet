@@ -1,0 +1,21 @@
+// The sizes of track on offer. Each level has a numbered series of tracks.
+import json { Json }
+
+// `flicks` is how many in 100 of the marbles that the setter tries are flicked and not dropped.
+pub table Level | title: Str  | lanes: Size | size: Size | flicks: Int {
+  breakfast     | "Breakfast" | 2           | 4          | 0
+  lunch         | "Lunch"     | 3           | 5          | 0
+  tea           | "Tea"       | 2           | 5          | 85
+  dinner        | "Dinner"    | 3           | 6          | 85
+  feast         | "Feast"     | 4           | 6          | 95
+}
+
+pub Level is Json
+
+pub const last_number = 9999
+
+pub type TrackNumber = Int where 1 <= it <= last_number
+
+// This is all that's needed to set the same puzzle again, on any device.
+pub data PuzzleId { level: Level, number: TrackNumber }
+pub PuzzleId is Json

@@ -1,0 +1,49 @@
+// Counts the ways to finish these heights that explain the trials, by trying them all. It shares
+// nothing with the setter's reasoning.
+fn count_answers(puzzle: Puzzle, lanes: List<List<Int>>, orders: [List<Int>]) -> Int {
+  if lanes.size < puzzle.track.lanes {
+    return orders.sum(order => count_answers(puzzle, lanes + [order], orders))
+  }
+
+  heights = Heights { lanes }
+  if puzzle.trials.all(trial => trial.launch.roll(heights) == trial.cleared) { 1 } else { 0 }
+}
+
+fn orders_of(size: Int) -> List<List<Int>> {
+  if size == 0 { return [List<Int>()] }
+  var orders = List<List<Int>>()
+  for shorter in orders_of(size - 1) {
+    for place in 0..size {
+      var order = copy shorter
+      order.insert(place, size)
+      orders.push(order)
+    }
+  }
+
+  orders
+}
+
+test "trying every set of heights finds just one answer" {
+  puzzle = set_puzzle(PuzzleId { level: each(Level.breakfast, Level.tea), number: each(1..=8) })
+  expect count_answers(puzzle, [], orders_of(puzzle.track.size)) == 1
+}
+
+test "a puzzle has its level's size, stays on its own track, and has no trial to spare" {
+  level = each(Level.all)
+  puzzle = set_puzzle(PuzzleId { level, number: each(1, 2, 3, 4, 500, 9999) })
+  expect (puzzle.track.lanes, puzzle.track.size) == (level.lanes, level.size)
+  for index, trial in puzzle.trials {
+    expect trial.launch.route.all(post => puzzle.track.has(post))
+    expect trial.launch.crossed.all(switch => puzzle.track.switches.has(switch))
+    expect level.flicks > 0 or trial.launch.release is :drop(_, _)
+
+    var others = copy puzzle.trials
+    _ = others.remove(index)
+    expect Puzzle.of(puzzle.track, others) is none
+  }
+}
+
+test "no lane meets two switches in one gap" {
+  track = set_puzzle(PuzzleId { level: :feast, number: each(1..=4) }).track
+  expect track.posts().all(post => track.switches.count(switch => switch.leads_to(post)) <= 1)
+}
