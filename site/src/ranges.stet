@@ -29,9 +29,11 @@ pub fn Ranges.at(self, post: Post) -> Range { @lanes[post.lane][post.column] }
 
 pub fn Ranges.set(edit self, post: Post, range: Range) { @lanes[post.lane][post.column] = range }
 
+pub fn Ranges.is_full(self) -> Bool { @lanes.all(lane => lane.all(range => range.is_fixed())) }
+
 // The heights, once every post is fixed.
 pub fn Ranges.heights(self) -> Heights? {
-  if not @lanes.all(lane => lane.all(range => range.is_fixed())) { return none }
+  if not @is_full() { return none }
   Heights { lanes: @lanes.map(lane => lane.map(range => range.low)) }
 }
 

@@ -45,3 +45,12 @@ pub fn written(ranges: Ranges) -> Text {
 fn range_text(range: Range) -> Text {
   if range.is_fixed() { "{range.low}" } else { "{range.low}-{range.high}" }
 }
+
+// Reads ranges in the form that `written` gives.
+pub fn plan(text: Str) -> Ranges {
+  Ranges { lanes: text.split('/').list().map(lane => lane.words().list().map(read_range)) }
+}
+
+fn read_range(word: Str) -> Range {
+  Range { low: Int(word[0]) - 48, high: Int(word[word.size - 1]) - 48 }
+}

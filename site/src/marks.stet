@@ -1,0 +1,36 @@
+// What the player can write on the plan. A height is just a range with both ends the same.
+import ./ranges { Range, Ranges }
+import ./track { Post, Track }
+
+pub type Mark = exactly(Int) | at_least(Int) | at_most(Int) | erase
+
+// Returns a post's range after a mark, on a track whose heights go up to `size`. A limit keeps the
+// range's other end, unless the two would cross.
+pub fn marked(range: Range, mark: Mark, size: Int) -> Range {
+  require is_within(range, size)
+  claim is_within(result, size)
+
+  match mark {
+    :exactly(height) | :at_least(height) | :at_most(height) if not (1 <= height <= size) => range
+    :exactly(height) => Range.exactly(height)
+    :at_least(low) => Range { low, high: if low <= range.high { range.high } else { size } }
+    :at_most(high) => Range { low: if range.low <= high { range.low } else { 1 }, high }
+    :erase => Range { low: 1, high: size }
+  }
+}
+
+fn is_within(range: Range, size: Int) -> Bool { 1 <= range.low and range.high <= size }
+
+// A plan that comes from the browser's storage could be any shape.
+pub fn is_plan_of(ranges: Ranges, track: Track) -> Bool {
+  ranges.lanes.size == track.lanes
+    and ranges.lanes.all(
+      lane => lane.size == track.size and lane.all(range => is_within(range, track.size))
+    )
+}
+
+// Whether another post in the lane has been given the same height as this one.
+pub fn is_repeated(ranges: Ranges, post: Post) -> Bool {
+  range = ranges.at(post)
+  range.is_fixed() and ranges.lanes[post.lane].count(other => other == range) > 1
+}
