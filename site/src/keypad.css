@@ -1,0 +1,25 @@
+.keypad {
+  display: flex;
+  flex-wrap: wrap;
+  gap: 6px 24px;
+  justify-content: center;
+  align-items: end;
+  padding: 8px 12px 12px;
+  border-top: 1px solid var(--border);
+  background: var(--card);
+}
+
+.keys { display: grid; gap: 4px; text-align: center }
+.keys span { color: var(--muted-foreground); font-size: 0.85rem }
+.keys b { color: var(--lane-ink) }
+.keys div { display: flex; gap: 4px }
+.keys button { width: 34px; min-height: 34px; padding: 0; font-weight: 600 }
+.keys.exactly button { width: 42px; min-height: 42px; border-radius: 50%; font-size: 1.15rem; font-weight: 800 }
+.keys button[aria-pressed="true"] { background: var(--lane); border-color: var(--lane); color: white }
+.tools { display: flex }
+
+@media (max-width: 640px) {
+  .keypad { display: grid; justify-content: stretch; padding: 10px }
+  .keys { grid-template-columns: 6.2rem 1fr; align-items: center; text-align: start }
+  .keys button, .keys.exactly button { flex: 1; width: auto; min-height: 38px; border-radius: var(--radius) }
+}

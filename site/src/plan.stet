@@ -1,0 +1,95 @@
+// The track from above, where the player fills in the heights.
+import ./game
+import ./layout { Layout }
+import ./marks { is_repeated }
+import ./names { figures, lane_name, post_name, spoken, switch_name }
+import ./track { Post, Switch }
+
+const lane_pitch = 62.0
+const top_margin = 38.0
+
+fn lane_y(lane: Int) -> F64 { top_margin + F64(lane) * lane_pitch }
+
+// The rail from one post to the next, which bends if it changes lanes.
+fn rail(from: Post, to: Post, layout: Layout) -> Text {
+  (x1, x2) = (layout.x(F64(from.column)), layout.x(F64(to.column)))
+  (y1, y2) = (lane_y(from.lane), lane_y(to.lane))
+  bend = 0.6 * layout.pitch()
+  "M{x1} {y1} C{x1 + bend} {y1} {x2 - bend} {y2} {x2} {y2}"
+}
+
+pub fn focus_post(post: Post) { Window.focus("post-{post.lane}-{post.column}") }
+
+pub view Plan(layout: Layout) {
+  <svg
+    class="plan"
+    viewBox="0 0 {layout.width} {lane_y(game.track.lanes - 1) + top_margin}"
+    role="group"
+    aria-label="Plan of the track"
+  >
+    for lane in 0..game.track.lanes { <Lane lane={lane} layout={layout}/> }
+    for switch in game.track.switches key switch { <Crossing switch={switch} layout={layout}/> }
+    for post in game.track.posts() key post { <Lid post={post} layout={layout}/> }
+  </svg>
+}
+
+view Lane(lane: Int, layout: Layout) {
+  y = lane_y(lane)
+  end = layout.x(F64(layout.columns) - 0.2)
+
+  <g class="lane-{lane}" aria-hidden="true">
+    <text class="lane-name" x={layout.x(-0.92)} y={y}>{lane_name(lane)}</text>
+    <path class="rail" d="M{layout.x(-0.7)} {y} H{end}"/>
+    <path class="mug-handle" d="M{end} {y - 4.0} h14 v8 h-14"/>
+    <circle class="mug" cx={end} cy={y} r="9"/>
+  </g>
+}
+
+view Crossing(switch: Switch, layout: Layout) {
+  (x, y) = (layout.x(F64(switch.column) + 0.5), lane_y(switch.lane) + lane_pitch / 2.0)
+
+  <g class="switch" aria-hidden="true">
+    for lane in switch.lane..=switch.lane + 1 {
+      from = Post { lane, column: switch.column }
+      <path class="branch" d={rail(from, from.next([switch]), layout)}/>
+    }
+    <circle cx={x} cy={y} r="9"/>
+    <text x={x} y={y}>{switch_name(switch, game.track)}</text>
+  </g>
+}
+
+// A post is drawn as the lid of its top can.
+view Lid(post: Post, layout: Layout) {
+  live range = game.ranges.at(post)
+  live is_blank = @range.low == 1 and @range.high == game.track.size
+  live is_chosen = post == game.post
+  live is_twice = is_repeated(game.ranges, post)
+
+  radius = if layout.is_narrow() { 19.0 } else { 22.0 }
+
+  <g
+    id="post-{post.lane}-{post.column}"
+    class="lid lane-{post.lane}"
+    class.fixed={@range.is_fixed()}
+    class.repeated={@is_twice}
+    transform="translate({layout.x(F64(post.column))} {lane_y(post.lane)})"
+    role="button"
+    tabindex={if @is_chosen { 0 } else { -1 }}
+    aria-pressed={@is_chosen}
+    aria-label="Post {post_name(post)}: {spoken(@range)}{if @is_twice { ", twice in its lane" } else { "" }}"
+    on.click={game.choose_post(post)}
+    on.keydown={
+      if event.key is "Enter" | " " {
+        event.prevent_default()
+        game.choose_post(post)
+      }
+    }
+  >
+    <circle class="halo" r={radius + 5.0}/>
+    <circle class="tin" r={radius}/>
+    <text class="name" y={-radius * 0.52}>{post_name(post)}</text>
+    <text class="height" y="6">
+      if not @is_blank { {figures(@range)} }
+    </text>
+  </g>
+}
