@@ -37,3 +37,9 @@ body { background: light-dark(#f7efdf, #1a1715) }
   background: linear-gradient(var(--line) 1px, transparent 0) 0 -1px / 16px 16px,
     linear-gradient(90deg, var(--line) 1px, transparent 0) 0 0 / 16px 16px;
 }
+
+.kitchen { display: grid; grid-template-columns: minmax(0, 1fr) 370px; gap: 12px 16px }
+.kitchen > .main-column { display: flex; flex-direction: column; gap: 12px }
+
+/* The side column takes its height from the main one, and the notebook scrolls inside it. */
+.kitchen > .side-column { display: flex; flex-direction: column; gap: 12px; contain: size }

@@ -1,6 +1,7 @@
 import ./game
 import ./keypad { Keypad, PlanTools }
 import ./layout { Layout, narrow, wide }
+import ./notebook { Notebook }
 import ./plan { Plan }
 
 const widest_phone = 640
@@ -22,12 +23,15 @@ task follow_window {
 view Page() {
   <div class="page">
     <header class="masthead"><h1>"Marbles on the Kitchen Coaster"</h1></header>
-    <main class="table">
-      <section class="panel drawing-board" aria-label="Plan">
-        <header><h2>"Your plan"</h2><PlanTools/></header>
-        <div class="graph-paper"><Plan layout={@drawing}/></div>
-        <Keypad/>
-      </section>
+    <main class="kitchen">
+      <div class="main-column">
+        <section class="panel drawing-board" aria-label="Plan">
+          <header><h2>"Your plan"</h2><PlanTools/></header>
+          <div class="graph-paper"><Plan layout={@drawing}/></div>
+          <Keypad/>
+        </section>
+      </div>
+      <div class="side-column"><Notebook/></div>
     </main>
   </div>
 }

@@ -3,6 +3,7 @@ import extra/undo
 import ./level { PuzzleId }
 import ./marks { Mark, marked }
 import ./ranges { Ranges }
+import ./run { Verdict, judge }
 import ./setter { set_puzzle }
 import ./track { Post }
 
@@ -13,6 +14,10 @@ pub live track = @puzzle.track
 pub var ranges = Ranges.open(@track)
 pub var post = Post { lane: 0, column: 0 }
 
+pub var trial_index: Size = 0
+pub live trial = @puzzle.trials[@trial_index]
+pub live verdicts: List<Verdict> = @puzzle.trials.map(trial => judge(trial, @ranges))
+
 var history = undo.History<Ranges>.new()
 pub live can_undo = @history.can_undo()
 pub live can_redo = @history.can_redo()
@@ -20,6 +25,8 @@ pub live can_redo = @history.can_redo()
 pub fn choose_post(chosen: Post) {
   if @track.has(chosen) { @post = chosen }
 }
+
+pub fn choose_trial(index: Size) { @trial_index = index }
 
 // Writes on the chosen post.
 pub fn write(mark: Mark) {

@@ -11,6 +11,15 @@ path { fill: none; stroke-linecap: round; stroke-linejoin: round }
 .switch circle { fill: var(--card); stroke: var(--rail); stroke-width: 1.5 }
 .switch text { fill: var(--muted-foreground); font-size: 11px; font-weight: 700 }
 
+.branch.crossed { stroke-width: 4; stroke-dasharray: none }
+.switch.crossed circle { fill: var(--foreground); stroke: var(--card) }
+.switch.crossed text { fill: var(--card) }
+
+.trail > path { stroke: var(--glass); stroke-width: 7 }
+.pins { pointer-events: none }
+.turn circle { fill: var(--destructive-fill); stroke: var(--card); stroke-width: 1.5 }
+.turn path { stroke: white; stroke-width: 1.7 }
+
 .lid { cursor: pointer; outline: none }
 .halo { fill: transparent; stroke-width: 3 }
 .lid:hover .halo { stroke: var(--border) }

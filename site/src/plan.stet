@@ -1,9 +1,11 @@
 // The track from above, where the player fills in the heights.
 import ./game
 import ./layout { Layout }
+import ./marble { Glass, marble_of }
 import ./marks { is_repeated }
 import ./names { figures, lane_name, post_name, spoken, switch_name }
 import ./track { Post, Switch }
+import ./trial { Trial }
 
 const lane_pitch = 62.0
 const top_margin = 38.0
@@ -18,6 +20,23 @@ fn rail(from: Post, to: Post, layout: Layout) -> Text {
   "M{x1} {y1} C{x1 + bend} {y1} {x2 - bend} {y2} {x2} {y2}"
 }
 
+fn trail(start: Post, trial: Trial, layout: Layout) -> Text {
+  var path = "", last = start
+  for post in trial.posts_met() {
+    if post != last { path.add(rail(last, post, layout)) }
+    last = post
+  }
+
+  if trial.turning_place() is none { path.add("H{mug_x(layout) - 12.0}") }
+  path
+}
+
+fn mug_x(layout: Layout) -> F64 { layout.x(F64(layout.columns) - 0.25) }
+
+fn lid_radius(layout: Layout) -> F64 {
+  if layout.is_narrow() { 19.0 } else { 22.0 }
+}
+
 pub fn focus_post(post: Post) { Window.focus("post-{post.lane}-{post.column}") }
 
 pub view Plan(layout: Layout) {
@@ -28,14 +47,17 @@ pub view Plan(layout: Layout) {
     aria-label="Plan of the track"
   >
     for lane in 0..game.track.lanes { <Lane lane={lane} layout={layout}/> }
-    for switch in game.track.switches key switch { <Crossing switch={switch} layout={layout}/> }
+    for switch in game.track.switches key switch { <Branches switch={switch} layout={layout}/> }
+    <Trail layout={layout}/>
+    for switch in game.track.switches key switch { <Knob switch={switch} layout={layout}/> }
     for post in game.track.posts() key post { <Lid post={post} layout={layout}/> }
+    <Pins layout={layout}/>
   </svg>
 }
 
 view Lane(lane: Int, layout: Layout) {
   y = lane_y(lane)
-  end = layout.x(F64(layout.columns) - 0.2)
+  end = mug_x(layout)
 
   <g class="lane-{lane}" aria-hidden="true">
     <text class="lane-name" x={layout.x(-0.92)} y={y}>{lane_name(lane)}</text>
@@ -45,16 +67,62 @@ view Lane(lane: Int, layout: Layout) {
   </g>
 }
 
-view Crossing(switch: Switch, layout: Layout) {
+view Branches(switch: Switch, layout: Layout) {
+  for lane in switch.lane..=switch.lane + 1 {
+    from = Post { lane, column: switch.column }
+    <path
+      class="branch"
+      class.crossed={game.trial.launch.crossed.has(switch)}
+      d={rail(from, from.next([switch]), layout)}
+    />
+  }
+}
+
+view Knob(switch: Switch, layout: Layout) {
   (x, y) = (layout.x(F64(switch.column) + 0.5), lane_y(switch.lane) + lane_pitch / 2.0)
 
-  <g class="switch" aria-hidden="true">
-    for lane in switch.lane..=switch.lane + 1 {
-      from = Post { lane, column: switch.column }
-      <path class="branch" d={rail(from, from.next([switch]), layout)}/>
-    }
+  <g class="switch" class.crossed={game.trial.launch.crossed.has(switch)} aria-hidden="true">
     <circle cx={x} cy={y} r="9"/>
     <text x={x} y={y}>{switch_name(switch, game.track)}</text>
+  </g>
+}
+
+// The way that the chosen marble really went, from its release to its turning place or the mug.
+view Trail(layout: Layout) {
+  marble = marble_of(game.trial_index)
+  (start, x) = match game.trial.launch.release {
+    :drop(before, _) => (before, layout.x(F64(before.column) - 0.5))
+    :flick(from, _) => (from, layout.x(F64(from.column)))
+  }
+
+  <g class="trail" style.--glass={marble.glass} aria-hidden="true">
+    <path d="M{x} {lane_y(start.lane)} H{layout.x(F64(start.column))} {trail(start, game.trial, layout)}"/>
+    if game.trial.launch.release is :drop(_, _) {
+      <g transform="translate({x} {lane_y(start.lane)})"><Glass marble={marble} radius={8.0}/></g>
+    }
+  </g>
+}
+
+// Pins on the posts that the chosen marble was flicked off, and turned back at.
+view Pins(layout: Layout) {
+  marble = marble_of(game.trial_index)
+  offset = lid_radius(layout) * 0.9
+
+  <g class="pins" aria-hidden="true">
+    if game.trial.launch.release is :flick(from, _) {
+      <g transform="translate({layout.x(F64(from.column)) + offset} {lane_y(from.lane) - offset})">
+        <Glass marble={marble} radius={8.0}/>
+      </g>
+    }
+    if game.trial.turning_place() is some(post) {
+      <g
+        class="turn"
+        transform="translate({layout.x(F64(post.column)) - offset} {lane_y(post.lane) - offset})"
+      >
+        <circle r="9"/>
+        <path d="M-2 4.5 H1 A3.2 3.2 0 0 0 1 -2 H-4 M-1.5 -4.8 L-4.3 -2 L-1.5 0.8"/>
+      </g>
+    }
   </g>
 }
 
@@ -65,7 +133,7 @@ view Lid(post: Post, layout: Layout) {
   live is_chosen = post == game.post
   live is_twice = is_repeated(game.ranges, post)
 
-  radius = if layout.is_narrow() { 19.0 } else { 22.0 }
+  radius = lid_radius(layout)
 
   <g
     id="post-{post.lane}-{post.column}"

@@ -18,3 +18,17 @@ pub fn plan_text(tab: BrowserTab) -> Text {
     .map(lid => if lid.size > 2 { Text(lid[2..].trim()) } else { "." })
     .join(" ")
 }
+
+pub fn choose_marble(tab: BrowserTab, index: Int) { tab.click(css("#trial-{index}")) }
+
+// The mark beside each trial: y for a tick, n for a cross, and a dot if it's still open.
+pub fn ticks(tab: BrowserTab) -> Text {
+  var marks = ""
+  for index in 0..tab.count(css(".entry")) {
+    has_tick = tab.count(css("#trial-{index} .agrees")) == 1
+    has_cross = tab.count(css("#trial-{index} .disagrees")) == 1
+    marks.add(if has_tick { "y" } else if has_cross { "n" } else { "." })
+  }
+
+  marks
+}

@@ -1,0 +1,86 @@
+// The list of trials, each with a tick or a cross for how it runs on the player's plan.
+import icons { Icon }
+import ./game
+import ./marble { MarbleIcon, marble_of }
+import ./names { post_name, switch_name }
+import ./run { Verdict }
+import ./track { Post }
+import ./trial { Launch, Trial }
+
+fn release_text(launch: Launch) -> Text {
+  match launch.release {
+    :drop(before, energy) => "dropped before {post_name(before)} with {energy}"
+    :flick(from, push) => "flicked off {post_name(from)} with +{push}"
+  }
+}
+
+pub view Notebook() {
+  live ticks = game.verdicts.count(verdict => verdict == :agrees)
+
+  <section class="panel notebook" aria-label="Notebook">
+    <header>
+      <h2>"The notebook"</h2>
+      <small class="tally muted">"{@ticks} of {game.verdicts.size} match your plan"</small>
+    </header>
+    <ol>
+      for index, trial in game.puzzle.trials key index {
+        <li><Entry index={index} trial={trial}/></li>
+      }
+    </ol>
+  </section>
+}
+
+view Entry(index: Size, trial: Trial) {
+  marble = marble_of(index)
+  crossed = trial.launch.crossed.map(switch => switch_name(switch, game.track))
+
+  <button
+    id="trial-{index}"
+    class="plain entry"
+    aria-pressed={index == game.trial_index}
+    style.--glass={marble.glass}
+    on.click={game.choose_trial(index)}
+  >
+    <MarbleIcon marble={marble}/>
+    <span class="release">
+      <b>{marble.title}</b>
+      " {release_text(trial.launch)}"
+      if not crossed.is_empty() { ", {crossed.join(" ")} crossed" }
+    </span>
+    <Route trial={trial}/>
+    if game.verdicts.get(index) is some(verdict) { <Tick verdict={verdict}/> }
+  </button>
+}
+
+view Route(trial: Trial) {
+  <span class="route">
+    if trial.cleared > 0 {
+      <span>"cleared "</span>
+      for post in trial.launch.route[..trial.cleared] key post { <Tag post={post}/>" " }
+    }
+    if trial.turning_place() is some(post) {
+      <span class="turn">"turned back at "</span><Tag post={post}/>
+    } else {
+      <span>"into the mug"</span>
+    }
+  </span>
+}
+
+// The chosen post stands out wherever it's named, so the marbles that met it are easy to find.
+view Tag(post: Post) {
+  <b class="tag lane-{post.lane}" class.chosen={post == game.post}>{post_name(post)}</b>
+}
+
+view Tick(verdict: Verdict) {
+  <span class="tick {verdict.name}">
+    match verdict {
+      :agrees => {
+        <Icon name={icons.circle_check}/><span class="sr-only">"Matches your plan"</span>
+      }
+      :disagrees => {
+        <Icon name={icons.circle_x}/><span class="sr-only">"Doesn't match your plan"</span>
+      }
+      :open => <Icon name={icons.circle_dashed}/>
+    }
+  </span>
+}

@@ -1,0 +1,49 @@
+// These use the first Breakfast track, whose heights are 4 1 2 3 in lane A and 2 4 1 3 in lane B.
+import test_tabs { css, open_tab }
+import ./playing { choose, choose_marble, ticks, write }
+
+with test_tabs
+
+test "each trial gives its release, its switches and its turning place" {
+  tab = open_tab("/")
+  expect tab.texts(css(".entry")) == [
+    "Cherry dropped before B1 with 6, P crossed cleared B1 B2 A3 turned back at A4",
+    "Lemon dropped before A2 with 3, P crossed cleared A2 B3 turned back at B4",
+    "Mint dropped before A3 with 5 cleared A3 A4 into the mug",
+    "Plum dropped before B1 with 3 cleared B1 turned back at B2",
+    "Mango dropped before B4 with 4 cleared B4 into the mug",
+    "Damson dropped before A3 with 2 turned back at A3",
+  ]
+}
+
+test "the ticks and crosses follow the plan" {
+  tab = open_tab("/")
+  expect ticks(tab) == "......"
+  write(tab, "B4", "at most 3")
+  expect ticks(tab) == "....y."
+  write(tab, "A3", "exactly 1")
+  expect ticks(tab) == "....yn"
+  expect tab.texts(css(".tally")) == ["1 of 6 match your plan"]
+  tab.click("at least 2")
+  expect ticks(tab) == "....yy"
+}
+
+test "the plan shows the chosen marble's switches, and the notebook the chosen post" {
+  tab = open_tab("/")
+  expect tab.texts(css(".switch.crossed")) == ["P"]
+  choose_marble(tab, 2)
+  expect tab.count(css(".switch.crossed")) == 0
+  choose(tab, "A3")
+  expect tab.texts(css(".tag.chosen")) == ["A3", "A3", "A3"]
+}
+
+test "the trail and its pin are drawn where the marble went" {
+  tab = open_tab("/")
+  tab.resize(1280, 800)
+  choose_marble(tab, 1)
+  (trail, pin) = (tab.bounding_box(css(".trail > path")), tab.bounding_box(css(".pins .turn")))
+  (first, last) = (tab.bounding_box(css("#post-0-1")), tab.bounding_box(css("#post-1-3")))
+  expect first.x - 100.0 < trail.x < first.x and first.y < trail.y < first.y + first.height
+  expect last.x < trail.x + trail.width < last.x + last.width
+  expect (pin.x - last.x).abs() < 10.0 and (pin.y - last.y).abs() < 10.0
+}
