@@ -8,7 +8,7 @@
   --rail: light-dark(#c9b89c, #6b5f50);
 }
 
-body { background: light-dark(#f7efdf, #1a1715) }
+html, body { background: light-dark(#f7efdf, #1a1715) }
 
 /* Each lane has its own kind of can. `--lane` fills a shape, and `--lane-ink` is for lettering. */
 .lane-0 { --lane: #cf4630; --lane-ink: light-dark(#b23520, #ff9c88) }

@@ -3,6 +3,7 @@ import ./keypad { Keypad, PlanTools }
 import ./layout { Layout, narrow, wide }
 import ./notebook { Notebook }
 import ./plan { Plan }
+import ./side_view { SideView }
 
 const widest_phone = 640
 
@@ -25,6 +26,15 @@ view Page() {
     <header class="masthead"><h1>"Marbles on the Kitchen Coaster"</h1></header>
     <main class="kitchen">
       <div class="main-column">
+        <section class="panel" aria-label="Side view">
+          <SideView
+            trial={game.trial}
+            ranges={game.ranges}
+            layout={@drawing}
+            chosen={game.post}
+            on.choose={game.choose_post(value)}
+          />
+        </section>
         <section class="panel drawing-board" aria-label="Plan">
           <header><h2>"Your plan"</h2><PlanTools/></header>
           <div class="graph-paper"><Plan layout={@drawing}/></div>

@@ -1,0 +1,203 @@
+// One marble's route from the side, built to the heights on the plan.
+import ./backdrop { Backdrop }
+import ./deduce { energy_left }
+import ./layout { Layout }
+import ./names { post_name }
+import ./profile { Profile, blend }
+import ./ranges { Range, Ranges }
+import ./setter { headroom }
+import ./stage { Stage, book_height, counter_y, stage_height }
+import ./track { Post }
+import ./trial { Release, Trial }
+
+const tube_samples = 240
+
+pub view SideView(trial: Trial, ranges: Ranges, layout: Layout, chosen: Post?, on.choose: Post) {
+  live stage = Stage { layout, levels: layout.columns + headroom }
+  live shape = Profile(trial.launch, ranges)
+
+  <svg
+    class="side-view"
+    viewBox="0 0 {layout.width} {stage_height}"
+    role="img"
+    aria-label="The marble's route, from the side"
+  >
+    <Backdrop stage={@stage}/>
+    if trial.launch.release is :flick(from, _) {
+      <Stack
+        post={from}
+        range={ranges.at(from)}
+        stage={@stage}
+        is_chosen={chosen == from}
+        on.choose={on.choose(from)}
+      />
+    }
+    for post in trial.launch.route key post {
+      <Stack
+        post={post}
+        range={ranges.at(post)}
+        stage={@stage}
+        is_chosen={chosen == post}
+        on.choose={on.choose(post)}
+      />
+    }
+    <Start release={trial.launch.release} shape={@shape} stage={@stage}/>
+    <Tube shape={@shape} stage={@stage}/>
+    <EnergyLine trial={trial} ranges={ranges} stage={@stage}/>
+    <Mug shape={@shape} stage={@stage}/>
+    for step, post in trial.posts_met() key post {
+      <Ticket
+        x={@stage.x(F64(post.column))}
+        text={left_text(trial.launch.release, step, ranges)}
+        kind={if step < trial.cleared { :cleared } else { :stopped }}
+        stage={@stage}
+      />
+    }
+  </svg>
+}
+
+// Until the post that a marble was flicked off is known, its energy is given in terms of that post.
+fn left_text(release: Release, step: Int, ranges: Ranges) -> Text {
+  left = energy_left(release, step, ranges)
+  match release {
+    :flick(from, push) if not left.is_fixed() => "{post_name(from)}{signed(push - step - 1)}"
+    else => if left.low < 0 { "none" } else { "{left.low}" }
+  }
+}
+
+fn signed(amount: Int) -> Text {
+  if amount == 0 { "" } else if amount > 0 { "+{amount}" } else { "−{-amount}" }
+}
+
+// The cans that are certainly there are solid, and those that may be are outlines.
+view Stack(post: Post, range: Range, stage: Stage, is_chosen: Bool, on.choose) {
+  (width, height) = (stage.can_width(), stage.can_height())
+
+  <g
+    class="stack-of-cans lane-{post.lane}"
+    class.chosen={is_chosen}
+    transform="translate({stage.x(F64(post.column))} 0)"
+    role="presentation"
+    on.click={on.choose()}
+  >
+    <rect
+      class="book"
+      x={-width * 0.68}
+      y={stage.y(0.0)}
+      width={width * 1.36}
+      height={book_height}
+      rx="2"
+    />
+    <rect
+      class="pages"
+      x={-width * 0.58}
+      y={stage.y(0.0) + 3.5}
+      width={width * 1.26}
+      height={book_height - 7.0}
+    />
+    for level in 1..=range.high {
+      <g class="can" class.maybe={level > range.low} transform="translate(0 {stage.y(F64(level))})">
+        <rect class="metal" x={-width / 2.0} y="0.5" width={width} height={height - 1.0} rx="3"/>
+        if level <= range.low {
+          <rect class="paper" x={-width / 2.0} y="3.5" width={width} height={height - 7.0}/>
+          <rect class="shine" x={-width * 0.38} y="1" width={width * 0.12} height={height - 2.0}/>
+        }
+        <text y={height / 2.0}>"{level}"</text>
+      </g>
+    }
+    <rect class="name-tag" x="-15" y={counter_y + 8.0} width="30" height="17" rx="5"/>
+    <text class="name" y={counter_y + 17.0}>{post_name(post)}</text>
+  </g>
+}
+
+// A stair that steps down at each post that the marble really met. It's a band if the energy is
+// still a range.
+view EnergyLine(trial: Trial, ranges: Ranges, stage: Stage) {
+  <g class="energy">
+    for step, post in trial.posts_met() key post {
+      left = energy_left(trial.launch.release, step, ranges)
+      (x, width) = (stage.x(F64(post.column) - 0.5), stage.layout.pitch())
+      (top, bottom) = (stage.y(F64(left.high)), stage.y(F64(max(left.low, 0))))
+      if left.high >= 0 {
+        <rect x={x} y={top} width={width} height={bottom - top}/>
+        <path d="M{x} {top - stage.can_height()} V{top} h{width}"/>
+      }
+    }
+  </g>
+}
+
+// A dropped marble starts on top of a ruler that stands on its end.
+view Start(release: Release, shape: Profile, stage: Stage) {
+  x = stage.x(shape.start.column)
+
+  match release {
+    :drop(_, energy) => {
+      top = stage.y(F64(energy))
+      <g class="tower">
+        <rect x={x - 5.0} y={top} width="10" height={counter_y - top}/>
+        <rect x={x - 14.0} y={counter_y - 6.0} width="28" height="6" rx="2"/>
+        <rect x={x - 14.0} y={top} width="28" height="5" rx="2"/>
+        for level in 1..energy { <path d="M{x - 5.0} {stage.y(F64(level))} h6"/> }
+      </g>
+      <Ticket x={x} text="drop {energy}" kind={:start} stage={stage}/>
+    }
+    :flick(_, push) => <Ticket x={x} text="flick +{push}" kind={:start} stage={stage}/>
+  }
+}
+
+view Tube(shape: Profile, stage: Stage) {
+  live path = tube_path(shape, stage)
+
+  width = 2.0 * stage.marble_radius() + 4.0
+
+  <g class="tube">
+    <path class="hose" d={@path} stroke-width={width}/>
+    <path class="bore" d={@path} stroke-width={width - 4.0}/>
+  </g>
+}
+
+fn tube_path(shape: Profile, stage: Stage) -> Text {
+  var path = ""
+  for sample in 0..=tube_samples {
+    column = blend(shape.start.column - 0.08, shape.mouth.column, F64(sample) / F64(tube_samples))
+    (x, y) = (stage.x(column), stage.tube_y(shape.level_at(column)))
+    path.add("{if sample == 0 { "M" } else { "L" }}{x.to_fixed(1)} {y.to_fixed(1)}")
+  }
+
+  path
+}
+
+view Mug(shape: Profile, stage: Stage) {
+  scale = stage.marble_radius() / 9.0
+
+  <g
+    class="mug"
+    transform="translate({stage.x(shape.mouth.column) + 8.0 * scale} {counter_y}) scale({scale})"
+  >
+    <path class="handle" d="M15 -21 q12 0 10 8 q-2 6 -10 6"/>
+    <path d="M-16 -26 h32 v19 q0 7 -7 7 h-18 q-7 0 -7 -7 Z"/>
+    <path class="stripe" d="M-16 -19 h32 M-16 -13 h32"/>
+  </g>
+}
+
+table TicketKind | sign: Str | noun: Str {
+  start          | ""        | ""
+  cleared        | "✓ "      | " left"
+  stopped        | "✕ "      | " left"
+}
+
+// A label on the edge of the counter, which gives the marble's energy in the real trial.
+view Ticket(x: F64, text: Str, kind: TicketKind, stage: Stage) {
+  words =
+    "{kind.sign}{text}{if stage.layout.is_narrow() and text.size > 1 { "" } else { kind.noun }}"
+  width = min(F64(words.char_count()) * 6.4 + 16.0, stage.layout.pitch() - 3.0)
+
+  <g
+    class="ticket {kind.name}"
+    class.tight={stage.layout.is_narrow()}
+    transform="translate({x} {counter_y + 37.0})"
+  >
+    <rect x={-width / 2.0} y="-9" width={width} height="18" rx="9"/>
+    <text>{words}</text>
+  </g>
+}
