@@ -3,7 +3,7 @@ import ./keypad { Keypad, PlanTools }
 import ./layout { Layout, narrow, wide }
 import ./notebook { Notebook }
 import ./plan { Plan }
-import ./side_view { SideView }
+import ./replay { Replay }
 
 const widest_phone = 640
 
@@ -26,15 +26,7 @@ view Page() {
     <header class="masthead"><h1>"Marbles on the Kitchen Coaster"</h1></header>
     <main class="kitchen">
       <div class="main-column">
-        <section class="panel" aria-label="Side view">
-          <SideView
-            trial={game.trial}
-            ranges={game.ranges}
-            layout={@drawing}
-            chosen={game.post}
-            on.choose={game.choose_post(value)}
-          />
-        </section>
+        <Replay layout={@drawing}/>
         <section class="panel drawing-board" aria-label="Plan">
           <header><h2>"Your plan"</h2><PlanTools/></header>
           <div class="graph-paper"><Plan layout={@drawing}/></div>

@@ -18,6 +18,9 @@ pub var trial_index: Size = 0
 pub live trial = @puzzle.trials[@trial_index]
 pub live verdicts: List<Verdict> = @puzzle.trials.map(trial => judge(trial, @ranges))
 
+// The side view starts its marble over whenever this changes.
+pub var rolls = 0
+
 var history = undo.History<Ranges>.new()
 pub live can_undo = @history.can_undo()
 pub live can_redo = @history.can_redo()
@@ -26,7 +29,12 @@ pub fn choose_post(chosen: Post) {
   if @track.has(chosen) { @post = chosen }
 }
 
-pub fn choose_trial(index: Size) { @trial_index = index }
+pub fn choose_trial(index: Size) {
+  @trial_index = index
+  roll_again()
+}
+
+pub fn roll_again() { @rolls += 1 }
 
 // Writes on the chosen post.
 pub fn write(mark: Mark) {

@@ -2,9 +2,12 @@
 import ./backdrop { Backdrop }
 import ./deduce { energy_left }
 import ./layout { Layout }
+import ./marble { Marble }
 import ./names { post_name }
 import ./profile { Profile, blend }
 import ./ranges { Range, Ranges }
+import ./rolling { RollingMarble }
+import ./run { run_on }
 import ./setter { headroom }
 import ./stage { Stage, book_height, counter_y, stage_height }
 import ./track { Post }
@@ -12,7 +15,16 @@ import ./trial { Release, Trial }
 
 const tube_samples = 240
 
-pub view SideView(trial: Trial, ranges: Ranges, layout: Layout, chosen: Post?, on.choose: Post) {
+// The marble runs again whenever `rolls` changes, or its run would end somewhere else.
+pub view SideView(
+  marble: Marble,
+  trial: Trial,
+  ranges: Ranges,
+  layout: Layout,
+  rolls: Int,
+  chosen: Post?,
+  on.choose: Post,
+) {
   live stage = Stage { layout, levels: layout.columns + headroom }
   live shape = Profile(trial.launch, ranges)
 
@@ -44,6 +56,13 @@ pub view SideView(trial: Trial, ranges: Ranges, layout: Layout, chosen: Post?, o
     <Start release={trial.launch.release} shape={@shape} stage={@stage}/>
     <Tube shape={@shape} stage={@stage}/>
     <EnergyLine trial={trial} ranges={ranges} stage={@stage}/>
+    <RollingMarble
+      key={(rolls, run_on(trial.launch, ranges))}
+      marble={marble}
+      launch={trial.launch}
+      ranges={ranges}
+      stage={@stage}
+    />
     <Mug shape={@shape} stage={@stage}/>
     for step, post in trial.posts_met() key post {
       <Ticket

@@ -1,0 +1,45 @@
+import test_tabs { BrowserTab, css, open_tab, wait }
+import ./playing { choose_marble, write }
+
+with test_tabs
+
+// How many of the stacks in the side view are to the left of the marble.
+fn stacks_passed(tab: BrowserTab) -> Int {
+  marble = tab.bounding_box(css(".ball"))
+  names = tab.texts(css(".stack-of-cans .name"))
+  names.count(name => tab.bounding_box(css(".stack-of-cans .name", text: name)).x < marble.x)
+}
+
+test "the marble runs as far as the plan can take it, and again when that changes" {
+  tab = open_tab("/")
+  tab.set_frame_rate(10)
+  expect stacks_passed(tab) == 0
+  wait(8s)
+  expect stacks_passed(tab) == 2 and tab.count(css(".puzzled")) == 1
+  expect tab.is_visible("Cherry waits at A3. It has 3 left there, and your plan has A3 as 1 to 4.")
+
+  write(tab, "A3", "exactly 2")
+  write(tab, "A4", "exactly 3")
+  expect stacks_passed(tab) == 0
+  wait(8s)
+  expect stacks_passed(tab) == 3 and tab.count(css(".puzzled")) == 0
+  expect tab.is_visible("Cherry turns back at A4, just as it really did.")
+
+  // A post that makes no difference to the run doesn't start it over.
+  write(tab, "B1", "exactly 2")
+  expect stacks_passed(tab) == 3
+  tab.click("Roll again")
+  expect stacks_passed(tab) == 0
+}
+
+test "choosing another marble in the middle of a run starts that one from its release" {
+  tab = open_tab("/")
+  tab.set_frame_rate(10)
+  write(tab, "B4", "exactly 3")
+  wait(1s)
+  choose_marble(tab, 4)
+  expect stacks_passed(tab) == 0
+  wait(8s)
+  expect stacks_passed(tab) == 1
+  expect tab.is_visible("Mango runs into the mug, just as it really did.")
+}
