@@ -1,7 +1,9 @@
+import widgets/tabs
 import ./game
 import ./keypad { Keypad, PlanTools }
 import ./layout { Layout, narrow, wide }
 import ./notebook { Notebook }
+import ./picker { Picker }
 import ./plan { Plan }
 import ./replay { Replay }
 
@@ -23,17 +25,19 @@ task follow_window {
 
 view Page() {
   <div class="page">
-    <header class="masthead"><h1>"Marbles on the Kitchen Coaster"</h1></header>
-    <main class="kitchen">
-      <div class="main-column">
-        <Replay layout={@drawing}/>
-        <section class="panel drawing-board" aria-label="Plan">
-          <header><h2>"Your plan"</h2><PlanTools/></header>
-          <div class="graph-paper"><Plan layout={@drawing}/></div>
-          <Keypad/>
-        </section>
-      </div>
-      <div class="side-column"><Notebook/></div>
+    <header class="masthead"><h1>"Marbles on the Kitchen Coaster"</h1><Picker/></header>
+    <main>
+      <tabs.Panel id="levels" class="kitchen">
+        <div class="main-column">
+          <Replay layout={@drawing}/>
+          <section class="panel drawing-board" aria-label="Plan">
+            <header><h2>"Your plan"</h2><PlanTools/></header>
+            <div class="graph-paper"><Plan layout={@drawing}/></div>
+            <Keypad/>
+          </section>
+        </div>
+        <div class="side-column"><Notebook/></div>
+      </tabs.Panel>
     </main>
   </div>
 }

@@ -19,3 +19,12 @@ pub type TrackNumber = Int where 1 <= it <= last_number
 // This is all that's needed to set the same puzzle again, on any device.
 pub data PuzzleId { level: Level, number: TrackNumber }
 pub PuzzleId is Json
+
+pub fn PuzzleId.parse(level: Str, number: Str) -> PuzzleId? {
+  PuzzleId { level: try Level.from_name(level), number: try TrackNumber.of(try number.to_int()) }
+}
+
+// The track that's this far along the same series, if there is one.
+pub fn PuzzleId.moved(self, by: Int) -> PuzzleId? {
+  PuzzleId { level: @level, number: try TrackNumber.of(@number + by) }
+}

@@ -32,3 +32,9 @@ pub fn ticks(tab: BrowserTab) -> Text {
 
   marks
 }
+
+// Fills in the first Breakfast track, ending with B4.
+pub fn solve_first_track(tab: BrowserTab) {
+  names = ["A1", "A2", "A3", "A4", "B1", "B2", "B3", "B4"]
+  for index, height in [4, 1, 2, 3, 2, 4, 1, 3] { write(tab, names[index], "exactly {height}") }
+}

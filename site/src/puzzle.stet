@@ -1,6 +1,6 @@
 // A puzzle is a track and some trials that only one set of heights can explain.
 import ./deduce { settle }
-import ./ranges { Ranges }
+import ./ranges { Ranges, allows }
 import ./track { Heights, Track }
 import ./trial { Trial, explains }
 
@@ -30,6 +30,14 @@ pub fn Puzzle.is_solved_by(self, heights: Heights) -> Bool {
   claim result == (heights == @answer)
 
   is_explanation(heights, @track, @trials)
+}
+
+pub fn Puzzle.is_solved_on(self, plan: Ranges) -> Bool {
+  claim if result { plan.is_full() and allows(plan, @answer) }
+  claim if plan.is_full() and allows(plan, @answer) { result }
+
+  heights = plan.heights() else return false
+  @is_solved_by(heights)
 }
 
 fn is_explanation(heights: Heights, track: Track, trials: [Trial]) -> Bool {

@@ -1,0 +1,42 @@
+// The controls that choose a level, and a track in its series.
+import icons { Icon }
+import widgets/tabs
+import ./game
+import ./level { Level }
+
+pub view Picker() {
+  <nav aria-label="Tracks">
+    <tabs.Tabs
+      id="levels"
+      aria-label="Level"
+      items={Level.all}
+      selected={game.id.level}
+      on.select={game.open_level(value)}
+    >
+      view label(level) { {level.title} }
+    </tabs.Tabs>
+    <div class="numbers">
+      <Step by={-1} label="Previous track"><Icon name={icons.chevron_left}/></Step>
+      <span class="track-number">
+        "Track {game.id.number}"
+        if game.attempt.was_solved {
+          <Icon name={icons.circle_check}/><span class="sr-only">" (solved)"</span>
+        }
+      </span>
+      <Step by={1} label="Following track"><Icon name={icons.chevron_right}/></Step>
+    </div>
+  </nav>
+}
+
+view Step(by: Int, label: Str, children: view()) {
+  live target = game.id.moved(by)
+
+  <button
+    class="ghost icon"
+    aria-label={label}
+    disabled={@target is none}
+    on.click={if @target is some(id) { game.open(id) }}
+  >
+    children()
+  </button>
+}

@@ -1,0 +1,80 @@
+import test_tabs { css, open_tab }
+import ./playing { choose_marble, plan_text, solve_first_track, write }
+
+with test_tabs
+
+test "each track keeps its own plan, even after a reload" {
+  tab = open_tab("/")
+  expect tab.is_disabled("Previous track")
+  write(tab, "A2", "at most 2")
+  tab.click("Following track")
+  expect plan_text(tab) == ". . . . . . . ." and tab.is_disabled("Undo")
+  write(tab, "B1", "exactly 4")
+  tab.visit("/")
+  expect tab.is_visible("Track 2") and plan_text(tab) == ". . . . 4 . . ."
+  tab.click("Previous track")
+  expect plan_text(tab) == ". 1–2 . . . . . ."
+}
+
+test "a smaller track can be opened while the last post and marble of a larger one are chosen" {
+  tab = open_tab("/?level=feast&track=1")
+  write(tab, "D6", "exactly 6")
+  choose_marble(tab, tab.count(css(".entry")) - 1)
+  tab.click("Breakfast")
+  tab.click("exactly 1")
+  expect plan_text(tab) == "1 . . . . . . ."
+}
+
+test "the address gives a friend the same track, without the plan" {
+  tab = open_tab("/")
+  tab.click("Tea")
+  tab.click("Following track")
+  write(tab, "A1", "exactly 1")
+  expect tab.address() == "/?level=tea&track=2"
+  friend = open_tab(tab.address(), browser: "friend")
+  expect friend.texts(css(".release")) == tab.texts(css(".release"))
+  expect plan_text(friend) == ". . . . . . . . . ."
+}
+
+test "an address that names no track opens the first one" {
+  tab = open_tab(
+    each("/?level=brunch&track=2", "/?level=tea&track=0", "/?level=tea&track=10000", "/?level=tea")
+  )
+  expect tab.address() == "/?level=breakfast&track=1"
+}
+
+test "a level opens at its first unsolved track" {
+  tab = open_tab("/")
+  solve_first_track(tab)
+  expect tab.texts(css(".track-number")) == ["Track 1 (solved)"]
+  tab.click("Lunch")
+  tab.click("Breakfast")
+  expect tab.texts(css(".track-number")) == ["Track 2"]
+}
+
+test "two tabs share a plan, and neither can undo the other's work" {
+  (one, other) = (open_tab("/"), open_tab("/"))
+  write(one, "A1", "exactly 4")
+  write(other, "B1", "exactly 2")
+  expect plan_text(one) == "4 . . . 2 . . ." and one.is_disabled("Undo")
+}
+
+test "a saved plan of the wrong shape is set aside" {
+  tab = open_tab("/")
+  tab.store(
+    :local,
+    "progress",
+    `{"attempts":{"breakfast-1":{"plan":{"lanes":[[{"low":9,"high":9}]]}}}}`,
+  )
+  tab.reload()
+  write(tab, "B4", "exactly 3")
+  expect plan_text(tab) == ". . . . . . . 3"
+}
+
+test "the game can be played when nothing can be saved" {
+  tab = open_tab("/")
+  tab.set_storage_full(true)
+  write(tab, "A1", "exactly 4")
+  write(tab, "B4", "exactly 3")
+  expect plan_text(tab) == "4 . . . . . . 3"
+}
