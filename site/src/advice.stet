@@ -1,0 +1,87 @@
+// Puts a hint into words.
+import ./deduce { Meeting, energy_left }
+import ./hints { Hint }
+import ./marble { marble_of }
+import ./names { lane_name, post_name, spoken }
+import ./ranges { Range, Ranges }
+import ./trial { Trial }
+
+pub table Topic | title: Str {
+  cleared       | "Cleared"
+  stopped       | "Stopped"
+  lane          | "Once per lane"
+  mistake       | "Look again"
+}
+
+pub data Advice { topic: Topic, text: Text }
+
+pub fn advice_for(hint: Hint, trials: [Trial], plan: Ranges) -> Advice {
+  (name, before) = (post_name(hint.post), plan.at(hint.post))
+  reason = hint.reason else return Advice {
+    topic: :mistake,
+    text: "Your plan has {name} as {spoken(before)}, and that isn't right.",
+  }
+
+  lane = lane_name(hint.post.lane)
+  ending = "so {name} is {change_text(before, hint.range)}"
+  match reason {
+    :met(meeting) => Advice {
+      topic: topic_of(meeting, trials),
+      text: "{at_post(meeting, trials, plan)}, {ending}",
+    }
+    :flicked(meeting) => Advice {
+      topic: topic_of(meeting, trials),
+      text: "{since_flick(meeting, trials, plan)}, {ending}",
+    }
+    :taken(_, by) => Advice {
+      topic: :lane,
+      text: "Lane {lane} already has its {plan.at(by).low} at {post_name(by)}, {ending}",
+    }
+    :only_place(_, height) => Advice {
+      topic: :lane,
+      text: "Lane {lane} needs a {height}, and none of its other posts can be that, so {name} is {height}.",
+    }
+  }
+}
+
+fn topic_of(meeting: Meeting, trials: [Trial]) -> Topic {
+  if meeting.step < trials[meeting.trial].cleared { :cleared } else { :stopped }
+}
+
+fn change_text(before: Range, after: Range) -> Text {
+  limit = if after.low > before.low { "at least {after.low}" } else { "at most {after.high}" }
+  if after.is_fixed() { "{limit}. That leaves only {after.low}." } else { "{limit}." }
+}
+
+// As in "Cherry cleared B2 with 4 left".
+fn at_post(meeting: Meeting, trials: [Trial], plan: Ranges) -> Text {
+  release = trials[meeting.trial].launch.release
+  is_cleared = topic_of(meeting, trials) == :cleared
+  left = bound(energy_left(release, meeting.step, plan), is_upper: is_cleared)
+  what_happened = "{marble_of(meeting.trial).title} {event(meeting, trials)} with {left} left"
+  :flick(from, _) = release else return what_happened
+  "{post_name(from)} is {bound(plan.at(from), is_upper: is_cleared)}. Flicked off it, {what_happened}"
+}
+
+// As in "B2 is at least 3. After gaining 2 from its flick off A1 and losing 1, Cherry
+// cleared B2".
+fn since_flick(meeting: Meeting, trials: [Trial], plan: Ranges) -> Text {
+  launch = trials[meeting.trial].launch
+  :flick(from, push) = launch.release else panic("only a flick limits the post that it leaves")
+  post = launch.route[meeting.step]
+  height = bound(plan.at(post), is_upper: topic_of(meeting, trials) == :stopped)
+  marble = marble_of(meeting.trial).title
+  budget = "gaining {push} from its flick off {post_name(from)} and losing {meeting.step + 1}"
+  "{post_name(post)} is {height}. After {budget}, {marble} {event(meeting, trials)}"
+}
+
+fn event(meeting: Meeting, trials: [Trial]) -> Text {
+  post = post_name(trials[meeting.trial].launch.route[meeting.step])
+  if topic_of(meeting, trials) == :cleared { "cleared {post}" } else { "was stopped by {post}" }
+}
+
+// Just the end of a range that the argument rests on.
+fn bound(range: Range, is_upper: Bool = false) -> Text {
+  if range.is_fixed() { return "{range.low}" }
+  if is_upper { "at most {range.high}" } else { "at least {range.low}" }
+}

@@ -1,0 +1,93 @@
+// Chooses the next hint: a mistake if the plan has one, and otherwise a step of the reasoning.
+import ./deduce { Reason, all_reasons, deduce }
+import ./marks { is_plan_of }
+import ./puzzle { Puzzle }
+import ./ranges { Range, Ranges, allows }
+import ./track { Heights, Post, height_of }
+import ./trial { Trial }
+
+// Taking the hint gives `post` this range. A mistake has no reason, and is just erased.
+pub data Hint { post: Post, range: Range, reason: Reason? }
+
+// Returns none if the plan is finished and right.
+pub fn next_hint(puzzle: Puzzle, plan: Ranges) -> Hint? {
+  require is_plan_of(plan, puzzle.track)
+
+  // Taking a hint never rules out a post's real height.
+  claim if result is some(hint) { hint.range.has(height_of(hint.post, puzzle.answer)) }
+
+  // A hint calls something a mistake only if it is one, and never reasons from a mistake.
+  claim if result is some(hint) and hint.reason is none {
+    not plan.at(hint.post).has(height_of(hint.post, puzzle.answer))
+  }
+
+  claim allows(plan, puzzle.answer) or (result is some(hint) and hint.reason is none)
+
+  if first_mistake(plan, puzzle.answer) is some(post) {
+    return Hint { post, range: Range { low: 1, high: puzzle.track.size }, reason: none }
+  }
+
+  prove allows(plan, puzzle.answer)
+  reason = try shortest_argument(puzzle, plan).first()
+  found = try deduce(reason, puzzle.trials, plan)
+  Hint { post: found.post, range: found.range, reason }
+}
+
+fn first_mistake(plan: Ranges, answer: Heights) -> Post? {
+  claim if result is none {
+    every lane in 0..plan.lanes.size {
+      every column in 0..plan.lanes[lane].size {
+        plan.lanes[lane][column].has(height_of(Post { lane, column }, answer))
+      }
+    }
+  }
+
+  for lane, ranges in plan.lanes {
+    for column, range in ranges {
+      post = Post { lane, column }
+      if not range.has(answer.at(post)) { return post }
+    }
+  }
+
+  none
+}
+
+// The fewest steps that were found to fix one more post. Following these keeps the hints from
+// wandering through limits that don't lead anywhere yet.
+fn shortest_argument(puzzle: Puzzle, plan: Ranges) -> List<Reason> {
+  reasons = all_reasons(puzzle.track, puzzle.trials)
+  var known = copy plan
+  var steps = List<Reason>(), arguments = List<List<Reason>>()
+  loop {
+    steps_before = steps.size
+    for reason in reasons {
+      found = deduce(reason, puzzle.trials, known) else continue
+      known.set(found.post, found.range)
+      steps.push(reason)
+      if found.range.is_fixed() {
+        arguments.push(pared_down(steps, found.post, puzzle.trials, plan))
+      }
+    }
+
+    if steps.size == steps_before { return arguments.min_by(argument => argument.size) else [] }
+  }
+}
+
+// Leaves out each step that isn't needed to fix the goal.
+fn pared_down(take steps: List<Reason>, goal: Post, trials: [Trial], plan: Ranges) -> List<Reason> {
+  for index in reverse 0..steps.size {
+    var others = copy steps
+    _ = others.remove(index)
+    if followed(others, trials, copy plan).at(goal).is_fixed() { steps = others }
+  }
+
+  steps
+}
+
+fn followed(steps: [Reason], trials: [Trial], take plan: Ranges) -> Ranges {
+  for reason in steps {
+    if deduce(reason, trials, plan) is some(found) { plan.set(found.post, found.range) }
+  }
+
+  plan
+}

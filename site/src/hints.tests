@@ -1,0 +1,38 @@
+import random
+import ./level { Level, PuzzleId }
+import ./marks { marked }
+import ./samples { plan, post, small_track, small_trials }
+import ./setter { set_puzzle }
+
+fn small_puzzle() -> Puzzle {
+  Puzzle.of(small_track, small_trials()) else panic("it has one answer")
+}
+
+test "a mistake comes before anything else, even if it's only in a limit" {
+  hint = next_hint(small_puzzle(), plan("2 1-4 1-4 1-4 / 1-4 2-4 1-4 1-4"))
+  expect hint == Hint { post: post("B2"), range: Range { low: 1, high: 4 }, reason: none }
+}
+
+test "a hint goes to a post that one step fixes, and passes over limits that lead nowhere yet" {
+  // The first trial would limit A1, but nothing fixes that so soon.
+  hint = next_hint(small_puzzle(), plan("1-4 4 1-4 1-4 / 1-4 1-4 1-4 1-4"))
+  expect hint?.post == post("B2") and hint?.range == Range.exactly(1)
+}
+
+test "hints alone finish any plan, whether it's blank or scribbled on" {
+  puzzle = set_puzzle(PuzzleId { level: each(Level.all), number: each(1..=4) })
+  size = puzzle.track.size
+  var known = Ranges.open(puzzle.track)
+  var rng = random.new(size)
+  for place in rng.sample(puzzle.track.posts(), each(0, 6)) {
+    known.set(place, marked(known.at(place), :at_most(rng.between(1, size)), size))
+  }
+
+  // Each post can be erased once, and then lose each of its other heights.
+  for _ in 0..=size * size * puzzle.track.lanes {
+    hint = next_hint(puzzle, known) else break
+    known.set(hint.post, hint.range)
+  }
+
+  expect puzzle.is_solved_on(known) and next_hint(puzzle, known) is none
+}
