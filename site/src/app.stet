@@ -1,4 +1,5 @@
 import widgets/tabs
+import ./coach { Coach }
 import ./game
 import ./keypad { Keypad, PlanTools }
 import ./layout { Layout, narrow, wide }
@@ -36,7 +37,7 @@ view Page() {
             <Keypad/>
           </section>
         </div>
-        <div class="side-column"><Notebook/></div>
+        <div class="side-column"><Coach/><Notebook/></div>
       </tabs.Panel>
     </main>
   </div>

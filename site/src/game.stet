@@ -2,10 +2,11 @@
 import router
 import storage
 import extra/undo
+import ./hints { Hint, next_hint }
 import ./level { Level, PuzzleId }
 import ./marks { Mark, is_plan_of, marked }
 import ./progress { Progress }
-import ./ranges { Ranges }
+import ./ranges { Range, Ranges }
 import ./run { Verdict, judge }
 import ./setter { set_puzzle }
 import ./track { Post }
@@ -16,8 +17,10 @@ var history = undo.History<Ranges>.new()
 pub live can_undo = @history.can_undo()
 pub live can_redo = @history.can_redo()
 
-// If another tab writes on the plan, an Undo here would wipe that out.
-live saved = storage.slot("progress", Progress {}, on.outside_change: @history.clear())
+// A hint is about the plan as it stood, so any change to the plan takes it away.
+pub var hint: Hint? = none
+
+live saved = storage.slot("progress", Progress {}, on.outside_change: forget_old_plans())
 
 pub var id = PuzzleId.parse(router.query("level") else "", router.query("track") else "")
   else @saved.value.last_played
@@ -31,6 +34,8 @@ pub live ranges = if @attempt.plan is some(plan) and is_plan_of(plan, @track) {
 } else {
   Ranges.open(@track)
 }
+
+pub live is_solved = @puzzle.is_solved_on(@ranges)
 
 pub var post = first_post
 
@@ -51,7 +56,7 @@ task show_address {
 pub fn open(chosen: PuzzleId) {
   @id = chosen
   @post = first_post
-  @history.clear()
+  forget_old_plans()
   choose_trial(0)
   @saved.change(it => it.last_played = chosen)
 }
@@ -73,9 +78,20 @@ pub fn roll_again() { @rolls += 1 }
 
 // Writes on the chosen post.
 pub fn write(mark: Mark) {
-  var next = copy @ranges
-  next.set(@post, marked(next.at(@post), mark, @track.size))
-  change_plan(next)
+  change_post(@post, marked(@ranges.at(@post), mark, @track.size))
+}
+
+pub fn ask_for_hint() {
+  @hint = next_hint(@puzzle, @ranges)
+  given = @hint else return
+  choose_post(given.post)
+  if given.reason is some(:met(meeting) | :flicked(meeting)) { choose_trial(meeting.trial) }
+}
+
+pub fn take_hint() {
+  given = @hint else return
+  choose_post(given.post)
+  change_post(given.post, given.range)
 }
 
 pub fn start_over() { change_plan(Ranges.open(@track)) }
@@ -90,6 +106,12 @@ pub fn step_forward() {
   if @history.redo(edit plan) { keep(plan) }
 }
 
+fn change_post(place: Post, range: Range) {
+  var next = copy @ranges
+  next.set(place, range)
+  change_plan(next)
+}
+
 fn change_plan(next: Ranges) {
   if next == @ranges { return }
   @history.record(@ranges)
@@ -97,6 +119,14 @@ fn change_plan(next: Ranges) {
 }
 
 fn keep(plan: Ranges) {
+  @hint = none
   (puzzle_id, is_right) = (@id, @puzzle.is_solved_on(plan))
   @saved.change(it => it.keep_plan(puzzle_id, plan, is_right))
+}
+
+// This is for when the plan is replaced, by another track's or from another tab. An Undo would then
+// wipe out work that wasn't done here.
+fn forget_old_plans() {
+  @history.clear()
+  @hint = none
 }

@@ -1,0 +1,51 @@
+// The card that gives the rule, or a hint when one is asked for.
+import icons { Icon }
+import ./advice { advice_for }
+import ./game
+import ./hints { Hint }
+
+pub view Coach() {
+  <section class="panel coach" aria-label="Hints">
+    <header>
+      <h2>
+        if game.hint is none { "How high is each post?" } else { "A hint" }
+      </h2>
+      <button id="hint" class="small" disabled={game.is_solved} on.click={game.ask_for_hint()}>
+        <Icon name={icons.lightbulb}/>"Hint"
+      </button>
+    </header>
+    <div class="words" aria-live="polite">
+      if game.hint is some(hint) { <HintText hint={hint}/> } else { <Rule/> }
+    </div>
+  </section>
+}
+
+view Rule() {
+  <p>
+    "A marble "<b>"loses 1 energy at each post"</b>
+    ", and turns back at the first one that's higher than what it has left. Each lane uses the heights "
+    <b>"1 to {game.track.size}, once each"</b>"."
+    if game.id.level.flicks > 0 {
+      " A "<b>"flicked"</b>" marble starts with its post's height plus the flick."
+    } else {
+      " Choose a marble, see what it got over, and fill in the plan."
+    }
+  </p>
+}
+
+view HintText(hint: Hint) {
+  advice = advice_for(hint, game.puzzle.trials, game.ranges)
+
+  <p class="advice">
+    <b class="topic {advice.topic.name}">{advice.topic.title}</b>" {advice.text}"
+  </p>
+  <button
+    class="primary small"
+    on.click={
+      game.take_hint()
+      Window.focus("hint")
+    }
+  >
+    if hint.reason is none { "Rub it out" } else { "Pencil it in" }
+  </button>
+}
