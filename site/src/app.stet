@@ -1,5 +1,6 @@
 import widgets/tabs
 import ./coach { Coach }
+import ./finish { Finish }
 import ./game
 import ./keypad { Keypad, PlanTools }
 import ./layout { Layout, narrow, wide }
@@ -34,7 +35,7 @@ view Page() {
           <section class="panel drawing-board" aria-label="Plan">
             <header><h2>"Your plan"</h2><PlanTools/></header>
             <div class="graph-paper"><Plan layout={@drawing}/></div>
-            <Keypad/>
+            if game.is_solved { <Finish/> } else { <Keypad/> }
           </section>
         </div>
         <div class="side-column"><Coach/><Notebook/></div>

@@ -7,6 +7,7 @@ import ./level { Level, PuzzleId }
 import ./marks { Mark, is_plan_of, marked }
 import ./progress { Progress }
 import ./ranges { Range, Ranges }
+import ./ride { Ride }
 import ./run { Verdict, judge }
 import ./setter { set_puzzle }
 import ./track { Post }
@@ -70,11 +71,27 @@ pub fn choose_post(chosen: Post) {
 }
 
 pub fn choose_trial(index: Size) {
-  @trial_index = index
-  roll_again()
+  parade.stop()
+  show_trial(index)
 }
 
-pub fn roll_again() { @rolls += 1 }
+pub fn roll_again() { choose_trial(@trial_index) }
+
+fn show_trial(index: Size) {
+  @trial_index = index
+  @rolls += 1
+}
+
+// Once the track is solved, every marble runs in turn.
+action parade() {
+  restart if running
+
+  for index in 0..@puzzle.trials.size {
+    if not @is_solved { return }
+    show_trial(index)
+    await sleep(Ride(@trial.launch, @ranges).duration())
+  }
+}
 
 // Writes on the chosen post.
 pub fn write(mark: Mark) {
@@ -116,6 +133,7 @@ fn change_plan(next: Ranges) {
   if next == @ranges { return }
   @history.record(@ranges)
   keep(next)
+  if @is_solved { parade() }
 }
 
 fn keep(plan: Ranges) {

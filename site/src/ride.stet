@@ -29,6 +29,10 @@ pub fn Ride.new(launch: Launch, ranges: Ranges) -> Ride {
 
 pub fn Ride.seconds(self) -> F64 { F64(@frames.size) / frames_a_second }
 
+pub fn Ride.duration(self) -> Duration {
+  Duration.from_ms((@seconds() * 1000.0).to_int_clamped(0, 60_000))
+}
+
 pub fn Ride.place_at(self, seconds: F64) -> Point {
   @frames[(seconds * frames_a_second).to_int_clamped(0, @frames.size - 1)]
 }
