@@ -1,5 +1,7 @@
+import widgets/shortcuts
 import widgets/tabs
 import ./coach { Coach }
+import ./commands { all_commands, perform }
 import ./finish { Finish }
 import ./game
 import ./keypad { Keypad, PlanTools }
@@ -26,7 +28,13 @@ task follow_window {
 }
 
 view Page() {
-  <div class="page">
+  var listener = shortcuts.Listener()
+  live keys = all_commands(game.track.size)
+
+  <div
+    class="page"
+    on.keydown={if @listener.press(event, @keys) is some(chosen) { perform(chosen) }}
+  >
     <header class="masthead"><h1>"Marbles on the Kitchen Coaster"</h1><Picker/></header>
     <main>
       <tabs.Panel id="levels" class="kitchen">

@@ -3,9 +3,18 @@ import icons { Icon }
 import widgets/tabs
 import ./game
 import ./level { Level }
+import ./plan { focus_post }
+
+// A tab that kept the focus after a click would take the arrow keys, which are meant for the plan.
+action return_to_plan() {
+  restart if running
+
+  _ = await Window.next_frame()
+  focus_post(game.post)
+}
 
 pub view Picker() {
-  <nav aria-label="Tracks">
+  <nav aria-label="Tracks" on.pointerup={if not event.touch { return_to_plan() }}>
     <tabs.Tabs
       id="levels"
       aria-label="Level"

@@ -1,0 +1,69 @@
+// What the keys do.
+import widgets/shortcuts { Command }
+import ./game
+import ./marks { Mark }
+import ./plan { focus_post }
+import ./track { Post }
+
+pub type Action =
+  | write(Mark)
+  | move(lanes: Int, columns: Int)
+  | change_marble(by: Int)
+  | roll
+  | hint
+  | undo
+  | redo
+
+// These are the ones that the help lists. The keys for a 3 stand for those of every height.
+pub fn listed_commands() -> List<Command<Action>> {
+  height_commands(3) + [
+    Command<Action> { id: :write(:erase), label: "Erase", keys: "backspace" },
+    Command<Action> { id: :move(0, 1), label: "Choose a post, with any arrow", keys: "right" },
+    Command<Action> { id: :change_marble(1), label: "Next marble", keys: "n" },
+    Command<Action> { id: :change_marble(-1), label: "Previous marble", keys: "p" },
+    Command<Action> { id: :roll, label: "Roll again", keys: "r" },
+    Command<Action> { id: :hint, label: "Get a hint, and then take it", keys: "h" },
+    Command<Action> { id: :undo, label: "Undo", keys: "mod+z" },
+    Command<Action> { id: :redo, label: "Redo", keys: "mod+shift+z" },
+  ]
+}
+
+pub fn all_commands(size: Int) -> List<Command<Action>> {
+  var commands = listed_commands() + [
+    Command<Action> { id: :write(:erase), label: "Erase", keys: "delete" },
+    Command<Action> { id: :move(0, -1), label: "Left", keys: "left" },
+    Command<Action> { id: :move(-1, 0), label: "Up", keys: "up" },
+    Command<Action> { id: :move(1, 0), label: "Down", keys: "down" },
+  ]
+
+  for height in 1..=size { commands.append(height_commands(height)) }
+  commands
+}
+
+fn height_commands(height: Int) -> List<Command<Action>> {
+  [
+    Command<Action> { id: :write(:exactly(height)), label: "Exactly {height}", keys: "{height}" },
+    Command<Action> {
+      id: :write(:at_least(height)),
+      label: "At least {height}",
+      keys: "l {height}",
+    },
+    Command<Action> { id: :write(:at_most(height)), label: "At most {height}", keys: "m {height}" },
+  ]
+}
+
+pub fn perform(chosen: Action) {
+  match chosen {
+    :write(mark) => game.write(mark)
+    :move(lanes, columns) => {
+      game.choose_post(Post { lane: game.post.lane + lanes, column: game.post.column + columns })
+      focus_post(game.post)
+    }
+    :change_marble(by) =>
+      game.choose_trial((game.trial_index + by).floor_mod(game.puzzle.trials.size))
+    :roll => game.roll_again()
+    :hint => if game.hint is none { game.ask_for_hint() } else { game.take_hint() }
+    :undo => game.step_back()
+    :redo => game.step_forward()
+  }
+}

@@ -1,0 +1,43 @@
+import test_tabs { css, open_tab, wait }
+import ./playing { plan_text }
+
+with test_tabs
+
+test "the plan can be filled in from the keyboard" {
+  tab = open_tab("/")
+  for key in ["up", "left", "4", "right", "m", "3", "l", "2", "down", "down", "2", "5"] {
+    tab.press(key)
+  }
+
+  expect plan_text(tab) == "4 2–3 . . . 2 . ." and tab.is_focused("Post B2: 2")
+  tab.press("backspace")
+  expect plan_text(tab) == "4 2–3 . . . . . ."
+  tab.press("ctrl+z")
+  expect plan_text(tab) == "4 2–3 . . . 2 . ."
+}
+
+test "the keys go round the marbles, and get a hint and take it" {
+  tab = open_tab("/")
+  tab.press("p")
+  expect tab.texts(css(".entry[aria-pressed=true] .release b")) == ["Damson"]
+  tab.press("n")
+  expect tab.texts(css(".entry[aria-pressed=true] .release b")) == ["Cherry"]
+  tab.press("h")
+  expect plan_text(tab) == ". . . . . . . ."
+  tab.press("h")
+  expect plan_text(tab) == ". . . . . . 1 ."
+}
+
+test "after a level is clicked, the arrows go to the plan" {
+  tab = open_tab("/")
+  tab.click("Lunch")
+  wait(100ms)
+  tab.press("right")
+  expect tab.address() == "/?level=lunch&track=1" and tab.is_focused("Post A2: 1 to 5")
+}
+
+test "on a level's tab, the arrows change the level alone" {
+  tab = open_tab("/")
+  tab.press_in("Breakfast", "right")
+  expect tab.address() == "/?level=lunch&track=1" and tab.is_focused("Lunch")
+}
