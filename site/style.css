@@ -18,7 +18,7 @@ html, body { background: light-dark(#f7efdf, #1a1715) }
 
 .page { max-width: 1280px; margin: 0 auto; padding: 0 20px 20px }
 .masthead { display: flex; flex-wrap: wrap; gap: 8px 16px; align-items: center; padding: 12px 0 }
-.masthead h1 { margin: 0 auto 0 0; font-size: 1.35rem; font-weight: 800 }
+.masthead h1 { display: flex; gap: 8px; align-items: center; margin: 0 auto 0 0; font-size: 1.35rem; font-weight: 800 }
 
 .panel {
   overflow: hidden;

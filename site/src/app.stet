@@ -1,11 +1,14 @@
+import icons { Icon }
 import widgets/shortcuts
 import widgets/tabs
 import ./coach { Coach }
 import ./commands { all_commands, perform }
 import ./finish { Finish }
 import ./game
+import ./help { Help }
 import ./keypad { Keypad, PlanTools }
 import ./layout { Layout, narrow, wide }
+import ./marble { MarbleIcon }
 import ./notebook { Notebook }
 import ./picker { Picker }
 import ./plan { Plan }
@@ -29,13 +32,22 @@ task follow_window {
 
 view Page() {
   var listener = shortcuts.Listener()
+  var shows_help = false
   live keys = all_commands(game.track.size)
 
   <div
     class="page"
     on.keydown={if @listener.press(event, @keys) is some(chosen) { perform(chosen) }}
   >
-    <header class="masthead"><h1>"Marbles on the Kitchen Coaster"</h1><Picker/></header>
+    <header class="masthead">
+      <h1><MarbleIcon marble={:cherry}/>"Marbles on the Kitchen Coaster"</h1><Picker/>
+      <button class="ghost" on.click={@shows_help = true}>
+        <Icon name={icons.circle_question_mark}/><span class="help-label">"How to play"</span>
+      </button>
+    </header>
+    if @shows_help {
+      <Help width={@drawing.width} on.close={@shows_help = false}/>
+    }
     <main>
       <tabs.Panel id="levels" class="kitchen">
         <div class="main-column">

@@ -1,0 +1,69 @@
+// How to play, with a marble to watch.
+import widgets/dialog
+import widgets/shortcuts
+import ./commands { listed_commands }
+import ./layout { Layout }
+import ./ranges { Range, Ranges }
+import ./side_view { SideView }
+import ./track { Heights, Post, Track }
+import ./trial { Launch, Trial }
+
+const example_heights = Heights { lanes: [[2, 3, 4, 1]] }
+const example_plan = Ranges { lanes: example_heights.lanes.map(lane => lane.map(Range.exactly)) }
+
+const example_trial = Trial(
+  Launch(Track { lanes: 1, size: 4 }, :drop(Post { lane: 0, column: 0 }, 5), []),
+  example_heights,
+)
+
+pub view Help(width: F64, on.close) {
+  var rolls = 0
+
+  <dialog.Dialog class="help" aria-label="How to play" on.close={on.close()}>
+    <header>
+      <h2>"How to play"</h2>
+      <button class="primary" on.click={on.close()}>"Got it"</button>
+    </header>
+    <p>
+      "Someone has built a marble run across the kitchen on stacks of cans, and kept a notebook of where each test marble turned back. Work out how many cans high every post is."
+    </p>
+    <figure>
+      <SideView
+        marble={:damson}
+        trial={example_trial}
+        ranges={example_plan}
+        layout={Layout { width, columns: 4 }}
+        rolls={@rolls}
+        chosen={none}
+        on.choose={@rolls += 1}
+      />
+      <figcaption>
+        "Dropped with 5, this marble has 4 left at A1 and 3 at A2, which is just enough. With 2 left, it can't climb A3. "
+        <button class="link" on.click={@rolls += 1}>"Watch again"</button>
+      </figcaption>
+    </figure>
+    <Rules/>
+    <details><summary>"Keys"</summary><shortcuts.Sheet commands={listed_commands()}/></details>
+  </dialog.Dialog>
+}
+
+view Rules() {
+  <ul>
+    <li>"A marble "<b>"loses 1 energy"</b>" as it comes to each post."</li>
+    <li>
+      "If it "<b class="success">"cleared"</b>" a post with 3 left, that post is at most 3 high."
+    </li>
+    <li>
+      "If a post "<b class="danger">"stopped"</b>" it with 2 left, that post is at least 3 high."
+    </li>
+    <li>"Each lane uses "<b>"every height once"</b>"."</li>
+    <li>
+      "A "<b>"crossed switch"</b>" sends a marble into the other lane. The rest are set straight."
+    </li>
+    <li>
+      "From Tea onward, marbles may be "<b>"flicked"</b>
+      " off a post. A flick of +2 off a post that's 3 high starts with 5, so these marbles tie two unknown heights together."
+    </li>
+    <li>"Every track has just one answer, and you never need to guess."</li>
+  </ul>
+}
