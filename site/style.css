@@ -17,8 +17,10 @@ html, body { background: light-dark(#f7efdf, #1a1715) }
 .lane-3 { --lane: #8a56ac; --lane-ink: light-dark(#7a459d, #d1a8ee) }
 
 .page { max-width: 1280px; margin: 0 auto; padding: 0 20px 20px }
-.masthead { display: flex; flex-wrap: wrap; gap: 8px 16px; align-items: center; padding: 12px 0 }
-.masthead h1 { display: flex; gap: 8px; align-items: center; margin: 0 auto 0 0; font-size: 1.35rem; font-weight: 800 }
+.masthead { display: flex; flex-wrap: wrap; gap: 8px 16px; align-items: center; padding: 8px 0 }
+.masthead hgroup { flex: 1 }
+.masthead h1 { display: flex; gap: 8px; align-items: center; margin: 0; font-size: 1.35rem; font-weight: 800 }
+.masthead hgroup p { margin: 0; color: var(--muted-foreground); font-size: 0.85rem }
 
 .panel {
   overflow: hidden;
@@ -38,8 +40,26 @@ html, body { background: light-dark(#f7efdf, #1a1715) }
     linear-gradient(90deg, var(--line) 1px, transparent 0) 0 0 / 16px 16px;
 }
 
-.kitchen { display: grid; grid-template-columns: minmax(0, 1fr) 370px; gap: 12px 16px }
+.kitchen { display: grid; grid-template-columns: minmax(0, 1fr) clamp(310px, 30vw, 370px); gap: 12px 16px }
 .kitchen > .main-column { display: flex; flex-direction: column; gap: 12px }
 
 /* The side column takes its height from the main one, and the notebook scrolls inside it. */
-.kitchen > .side-column { display: flex; flex-direction: column; gap: 12px; contain: size }
+.kitchen > .side-column { display: flex; flex-direction: column; gap: 12px; min-height: calc(100dvh - 84px); contain: size }
+
+@media (max-width: 1000px) {
+  .masthead nav { order: 1; width: 100% }
+  .kitchen { display: flex; flex-direction: column; gap: 8px }
+  .kitchen > .main-column, .kitchen > .side-column { display: contents }
+  .drawing-board { order: 1 }
+  .coach { order: 2 }
+}
+
+@media (max-width: 640px) {
+  .page { padding: 0 8px 16px }
+  .masthead { gap: 0 4px; padding: 4px 0 }
+  .masthead h1 { font-size: 1.05rem }
+  .masthead hgroup p { font-size: 0.78rem }
+
+  /* These buttons have room only for their icons. */
+  .wordy { position: absolute; width: 1px; height: 1px; overflow: hidden; clip-path: inset(50%) }
+}

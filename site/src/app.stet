@@ -1,4 +1,6 @@
+// The page's frame. The game's state is in game.stet, and README.md has a map of the rest.
 import icons { Icon }
+import site
 import widgets/shortcuts
 import widgets/tabs
 import ./coach { Coach }
@@ -14,6 +16,9 @@ import ./picker { Picker }
 import ./plan { Plan }
 import ./replay { Replay }
 
+const config = site.Config { base: "./" }
+
+// The style sheets change to a phone's layout at this width too.
 const widest_phone = 640
 
 var window_width = Window.size().0
@@ -32,34 +37,44 @@ task follow_window {
 
 view Page() {
   var listener = shortcuts.Listener()
-  var shows_help = false
   live keys = all_commands(game.track.size)
 
   <div
     class="page"
     on.keydown={if @listener.press(event, @keys) is some(chosen) { perform(chosen) }}
   >
-    <header class="masthead">
-      <h1><MarbleIcon marble={:cherry}/>"Marbles on the Kitchen Coaster"</h1><Picker/>
-      <button class="ghost" on.click={@shows_help = true}>
-        <Icon name={icons.circle_question_mark}/><span class="help-label">"How to play"</span>
-      </button>
-    </header>
-    if @shows_help {
-      <Help width={@drawing.width} on.close={@shows_help = false}/>
-    }
+    <Masthead/>
     <main>
       <tabs.Panel id="levels" class="kitchen">
-        <div class="main-column">
-          <Replay layout={@drawing}/>
-          <section class="panel drawing-board" aria-label="Plan">
-            <header><h2>"Your plan"</h2><PlanTools/></header>
-            <div class="graph-paper"><Plan layout={@drawing}/></div>
-            if game.is_solved { <Finish/> } else { <Keypad/> }
-          </section>
-        </div>
+        <div class="main-column"><Replay layout={@drawing}/><DrawingBoard/></div>
         <div class="side-column"><Coach/><Notebook/></div>
       </tabs.Panel>
     </main>
   </div>
+}
+
+view Masthead() {
+  var shows_help = false
+
+  <header class="masthead">
+    <hgroup>
+      <h1><MarbleIcon marble={:cherry}/>"Marbles on the Kitchen Coaster"</h1>
+      <p>"Find each post's height from where the marbles turned back."</p>
+    </hgroup>
+    <Picker/>
+    <button class="ghost" on.click={@shows_help = true}>
+      <Icon name={icons.circle_question_mark}/><span class="wordy">"How to play"</span>
+    </button>
+  </header>
+  if @shows_help {
+    <Help width={@drawing.width} on.close={@shows_help = false}/>
+  }
+}
+
+view DrawingBoard() {
+  <section class="panel drawing-board" aria-label="Plan">
+    <header><h2>"Your plan"</h2><PlanTools/></header>
+    <div class="graph-paper"><Plan layout={@drawing}/></div>
+    if game.is_solved { <Finish/> } else { <Keypad/> }
+  </section>
 }

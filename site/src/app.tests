@@ -42,3 +42,22 @@ test "Undo takes back one change, even Start over, and a key that's pressed twic
   tab.click("Redo")
   expect plan_text(tab) == "2 . . . . . . 4"
 }
+
+test "the largest track fits a phone, and the notebook follows the chosen marble" {
+  tab = open_tab("/?level=feast&track=1")
+  (width, height) = each((360, 740), (800, 1000), (1280, 800))
+  tab.resize(width, height)
+  tab.press("p")
+  expect not tab.overflows_horizontally(css("html"))
+  (entry, list) =
+    (tab.bounding_box(css(".entry[aria-pressed=true]")), tab.bounding_box(css("#trials")))
+  expect entry.x + entry.width < list.x + list.width + 1.0
+  expect entry.y + entry.height < list.y + list.height + 1.0
+}
+
+test "nothing that's pressed at random breaks the page" {
+  set_time_limit(120s)
+  tab = open_tab(each("/", "/?level=tea&track=3"))
+  tab.set_frame_rate(4)
+  tab.run_random_steps(80)
+}

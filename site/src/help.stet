@@ -38,7 +38,7 @@ pub view Help(width: F64, on.close) {
         on.choose={@rolls += 1}
       />
       <figcaption>
-        "Dropped with 5, this marble has 4 left at A1 and 3 at A2, which is just enough. With 2 left, it can't climb A3. "
+        "Dropped with 5, this marble has 4 left at A1 and 3 at A2, which is just enough. With 2 left, it can't climb A3. The dashed line shows its energy. "
         <button class="link" on.click={@rolls += 1}>"Watch again"</button>
       </figcaption>
     </figure>
@@ -63,6 +63,9 @@ view Rules() {
     <li>
       "From Tea onward, marbles may be "<b>"flicked"</b>
       " off a post. A flick of +2 off a post that's 3 high starts with 5, so these marbles tie two unknown heights together."
+    </li>
+    <li>
+      "The side view runs each marble on your plan. Cans that you aren't sure of are outlines, and a marble waits if they matter."
     </li>
     <li>"Every track has just one answer, and you never need to guess."</li>
   </ul>

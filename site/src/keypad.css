@@ -1,6 +1,8 @@
 .keypad {
+  /* The keys shrink if they must, so that all eighteen of the largest track fit in one row. */
+  --key: min(34px, (100cqw - 112px) / 19.6);
+  container-type: inline-size;
   display: flex;
-  flex-wrap: wrap;
   gap: 6px 24px;
   justify-content: center;
   align-items: end;
@@ -13,8 +15,8 @@
 .keys span { color: var(--muted-foreground); font-size: 0.85rem }
 .keys b { color: var(--lane-ink) }
 .keys div { display: flex; gap: 4px }
-.keys button { width: 34px; min-height: 34px; padding: 0; font-weight: 600 }
-.keys.exactly button { width: 42px; min-height: 42px; border-radius: 50%; font-size: 1.15rem; font-weight: 800 }
+.keys button { width: var(--key); min-width: 0; min-height: 34px; padding: 0; font-weight: 600 }
+.keys.exactly button { width: calc(var(--key) * 1.24); min-height: 42px; border-radius: 21px; font-size: 1.15rem; font-weight: 800 }
 .keys button[aria-pressed="true"] { background: var(--lane); border-color: var(--lane); color: white }
 .tools { display: flex }
 

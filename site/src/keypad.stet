@@ -55,10 +55,10 @@ pub view PlanTools() {
       <Icon name={icons.eraser}/>"Erase"
     </button>
     <button class="ghost small" disabled={not game.can_undo} on.click={game.step_back()}>
-      <Icon name={icons.undo_2}/>"Undo"
+      <Icon name={icons.undo_2}/><span class="wordy">"Undo"</span>
     </button>
     <button class="ghost small" disabled={not game.can_redo} on.click={game.step_forward()}>
-      <Icon name={icons.redo_2}/>"Redo"
+      <Icon name={icons.redo_2}/><span class="wordy">"Redo"</span>
     </button>
     <button class="ghost small" on.click={game.start_over()}>
       <Icon name={icons.rotate_ccw}/>"Start over"

@@ -1,5 +1,6 @@
 // The list of trials, each with a tick or a cross for how it runs on the player's plan.
 import icons { Icon }
+import page
 import ./game
 import ./marble { MarbleIcon, marble_of }
 import ./names { post_name, switch_name }
@@ -14,15 +15,42 @@ fn release_text(launch: Launch) -> Text {
   }
 }
 
+fn is_inside(inner: page.Rect, outer: page.Rect) -> Bool {
+  outer.x <= inner.x
+    and inner.x + inner.width <= outer.x + outer.width
+    and outer.y <= inner.y
+    and inner.y + inner.height <= outer.y + outer.height
+}
+
 pub view Notebook() {
   live ticks = game.verdicts.count(verdict => verdict == :agrees)
+
+  // A hint or a key may choose a trial that's scrolled away. Only the list is moved, and not the
+  // page.
+  task show_chosen {
+    restart on game.trial_index, game.id
+
+    if game.trial_index == 0 {
+      Window.scroll("trials", 0, 0)
+      return
+    }
+
+    await next_draw()
+    list = page.rect("#trials") else return
+    first = page.rect("#trial-0") else return
+    chosen = page.rect("#trial-{game.trial_index}") else return
+    if is_inside(chosen, list) { return }
+    left = chosen.x - first.x - (list.width - chosen.width) / 2.0
+    top = chosen.y - first.y - (list.height - chosen.height) / 2.0
+    Window.scroll("trials", left.to_int_clamped(0, 100_000), top.to_int_clamped(0, 100_000))
+  }
 
   <section class="panel notebook" aria-label="Notebook">
     <header>
       <h2>"The notebook"</h2>
       <small class="tally muted">"{@ticks} of {game.verdicts.size} match your plan"</small>
     </header>
-    <ol>
+    <ol id="trials">
       for index, trial in game.puzzle.trials key index {
         <li><Entry index={index} trial={trial}/></li>
       }

@@ -28,6 +28,7 @@ path { fill: none; stroke-linecap: round; stroke-linejoin: round }
 .tin { fill: var(--card); stroke: var(--lane); stroke-width: 3; transition: fill 0.15s }
 .name { fill: var(--lane-ink); font-size: 10px; font-weight: 700 }
 .height { fill: var(--foreground); font-size: 15px; font-weight: 600 }
+.height.blank { fill: var(--rail); font-size: 18px }
 .fixed .tin { fill: var(--lane) }
 .fixed text { fill: white }
 .fixed .height { font-size: 23px; font-weight: 800 }

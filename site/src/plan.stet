@@ -156,8 +156,8 @@ view Lid(post: Post, layout: Layout) {
     <circle class="halo" r={radius + 5.0}/>
     <circle class="tin" r={radius}/>
     <text class="name" y={-radius * 0.52}>{post_name(post)}</text>
-    <text class="height" y="6">
-      if not @is_blank { {figures(@range)} }
+    <text class="height" class.blank={@is_blank} y="6">
+      {if @is_blank { "?" } else { figures(@range) }}
     </text>
   </g>
 }

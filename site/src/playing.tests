@@ -14,9 +14,7 @@ pub fn write(tab: BrowserTab, name: Str, key: Str) {
 
 // What's written on the plan, with a dot for each blank post.
 pub fn plan_text(tab: BrowserTab) -> Text {
-  tab.texts(css(".lid"))
-    .map(lid => if lid.size > 2 { Text(lid[2..].trim()) } else { "." })
-    .join(" ")
+  tab.texts(css(".lid .height")).join(" ").replace("?", ".")
 }
 
 pub fn choose_marble(tab: BrowserTab, index: Int) { tab.click(css("#trial-{index}")) }

@@ -32,7 +32,7 @@ pub fn Profile.new(launch: Launch, ranges: Ranges) -> Profile {
     last = top
   }
 
-  Profile { start, spans, mouth: Point { column: last.column + 0.72, level: 0.55 } }
+  Profile { start, spans, mouth: Point { column: last.column + 0.64, level: 0.55 } }
 }
 
 // The dip is nearer to the lower top, which leaves more room for the longer slope.

@@ -16,7 +16,7 @@ text { text-anchor: middle; dominant-baseline: central }
 .chosen .name { fill: white }
 
 .energy { pointer-events: none }
-.energy rect { fill: #f5b400; opacity: 0.16 }
+.energy rect { fill: #f5b400; opacity: 0.12 }
 .energy path { fill: none; stroke: light-dark(#d98e00, #f5c242); stroke-width: 2.5; stroke-dasharray: 7 4 }
 
 .tower rect { fill: #ecc45c; stroke: #a87f22 }

@@ -158,7 +158,12 @@ view Start(release: Release, shape: Profile, stage: Stage) {
         <rect x={x - 14.0} y={top} width="28" height="5" rx="2"/>
         for level in 1..energy { <path d="M{x - 5.0} {stage.y(F64(level))} h6"/> }
       </g>
-      <Ticket x={x} text="drop {energy}" kind={:start} stage={stage}/>
+      <Ticket
+        x={x}
+        text="{if stage.layout.is_narrow() { "" } else { "drop " }}{energy}"
+        kind={:start}
+        stage={stage}
+      />
     }
     :flick(_, push) => <Ticket x={x} text="flick +{push}" kind={:start} stage={stage}/>
   }
