@@ -47,3 +47,16 @@ test "the trail and its pin are drawn where the marble went" {
   expect last.x < trail.x + trail.width < last.x + last.width
   expect (pin.x - last.x).abs() < 10.0 and (pin.y - last.y).abs() < 10.0
 }
+
+test "a flicked marble is given by the post that it left, in the notebook and in the side view" {
+  // The first Tea track is 2 1 4 5 3 in lane A, and 4 2 1 5 3 in lane B.
+  tab = open_tab("/?level=tea&track=1")
+  choose_marble(tab, 4)
+  expect tab.texts(css("#trial-4"))
+    == ["Mango flicked off B1 with +2, P Q crossed cleared A2 A3 turned back at B4"]
+  expect tab.texts(css(".switch.crossed")) == ["P", "Q"]
+  expect tab.texts(css(".stack-of-cans .name")) == ["B1", "A2", "A3", "B4", "B5"]
+  expect tab.texts(css(".ticket")) == ["flick +2", "✓ B1+1 left", "✓ B1 left", "✕ B1−1 left"]
+  write(tab, "B1", "exactly 4")
+  expect tab.texts(css(".ticket")) == ["flick +2", "✓ 5 left", "✓ 4 left", "✕ 3 left"]
+}

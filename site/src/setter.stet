@@ -59,7 +59,7 @@ fn choose_trials(level: Level, track: Track, heights: Heights, edit rng: Rng) ->
 
     best = candidates.max_by(trial => merit(trial, track, trials, ranges)) else continue
     if merit(best, track, trials, ranges) == 0 { continue }
-    trials.push(best)
+    trials.push(tidied(best, track, heights))
     ranges = settle(track, trials, ranges)
   }
 
@@ -90,10 +90,15 @@ fn any_launch(level: Level, track: Track, edit rng: Rng) -> Launch {
     if rng.chance(0.6) { crossed.push(switch) }
   }
 
-  // A switch that the marble wouldn't reach is left straight, so that there's less to read.
-  route = Launch(track, release, crossed).route
-  reached = if release is :drop(_, _) { route[1..] } else { route[..] }
-  Launch(track, release, crossed.filter(switch => reached.any(post => switch.leads_to(post))))
+  Launch(track, release, crossed)
+}
+
+// A switch that the marble never reached is set straight again, so that there's less to read.
+fn tidied(trial: Trial, track: Track, heights: Heights) -> Trial {
+  release = trial.launch.release
+  rolled_to = if release is :drop(_, _) { trial.posts_met()[1..] } else { trial.posts_met() }
+  crossed = trial.launch.crossed.filter(switch => rolled_to.any(post => switch.leads_to(post)))
+  Trial(Launch(track, release, crossed), heights)
 }
 
 // A later marble often makes an earlier one needless.

@@ -35,6 +35,9 @@ test "a puzzle has its level's size, stays on its own track, and has no trial to
   for index, trial in puzzle.trials {
     expect trial.launch.route.all(post => puzzle.track.has(post))
     expect trial.launch.crossed.all(switch => puzzle.track.switches.has(switch))
+    expect trial.launch.crossed.all(
+      switch => switch.column < (trial.turning_place()?.column else level.size)
+    )
     expect level.flicks > 0 or trial.launch.release is :drop(_, _)
 
     var others = copy puzzle.trials
@@ -46,4 +49,10 @@ test "a puzzle has its level's size, stays on its own track, and has no trial to
 test "no lane meets two switches in one gap" {
   track = set_puzzle(PuzzleId { level: :feast, number: each(1..=4) }).track
   expect track.posts().all(post => track.switches.count(switch => switch.leads_to(post)) <= 1)
+}
+
+// Saved plans and shared addresses name a track only by its number.
+test "a track's number goes on meaning the same track" {
+  expect set_puzzle(PuzzleId { level: :feast, number: 1 }).answer.lanes
+    == [[6, 4, 2, 1, 5, 3], [1, 2, 5, 4, 6, 3], [3, 1, 5, 4, 2, 6], [5, 6, 2, 1, 3, 4]]
 }
