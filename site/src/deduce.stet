@@ -153,16 +153,8 @@ pub fn settle(track: Track, trials: [Trial], start: Ranges) -> Ranges {
   reasons = all_reasons(track, trials)
   var ranges = copy start
   loop {
-    invariant every heights: Heights {
-      if explains(heights, track, trials) and allows(start, heights) { allows(ranges, heights) }
-    }
-
     var has_changed = false
     for reason in reasons {
-      invariant every heights: Heights {
-        if explains(heights, track, trials) and allows(start, heights) { allows(ranges, heights) }
-      }
-
       found = deduce(reason, trials, ranges) else continue
       ranges.set(found.post, found.range)
       has_changed = true

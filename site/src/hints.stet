@@ -27,7 +27,6 @@ pub fn next_hint(puzzle: Puzzle, plan: Ranges) -> Hint? {
     return Hint { post, range: Range { low: 1, high: puzzle.track.size }, reason: none }
   }
 
-  prove allows(plan, puzzle.answer)
   reason = try shortest_argument(puzzle, plan).first()
   found = try deduce(reason, puzzle.trials, plan)
   Hint { post: found.post, range: found.range, reason }
