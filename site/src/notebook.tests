@@ -60,3 +60,15 @@ test "a flicked marble is given by the post that it left, in the notebook and in
   write(tab, "B1", "exactly 4")
   expect tab.texts(css(".ticket")) == ["flick +2", "✓ 5 left", "✓ 4 left", "✕ 3 left"]
 }
+
+test "a flicked marble's trail starts at its own post, and ends where it turned back" {
+  tab = open_tab("/?level=tea&track=1")
+  tab.resize(1280, 800)
+  choose_marble(tab, 4)
+  (trail, pin) =
+    (tab.bounding_box(css(".trail > path")), tab.bounding_box(css(".pins > g:not(.turn)")))
+  (first, last) = (tab.bounding_box(css("#post-1-0")), tab.bounding_box(css("#post-1-3")))
+  expect first.x < trail.x < first.x + first.width
+  expect last.x < trail.x + trail.width < last.x + last.width
+  expect first.x < pin.x < first.x + first.width and (pin.y - first.y).abs() < 10.0
+}
