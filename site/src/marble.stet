@@ -27,6 +27,7 @@ pub table Marble | title: Str | glass: Literal | swirl: Literal {
   ginger         | "Ginger"   | "#c4a05a"      | "#b8431a"
 }
 
+// The names would wrap round, but test/every_track.stet checks that no track has so many trials.
 pub fn marble_of(trial: Size) -> Marble { Marble.all[trial % Marble.all.size] }
 
 // A marble that's centered on the origin of the drawing that it's in, and turned by `spin` degrees.

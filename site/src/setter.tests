@@ -52,7 +52,15 @@ test "no lane meets two switches in one gap" {
 }
 
 // Saved plans and shared addresses name a track only by its number.
-test "a track's number goes on meaning the same track" {
-  expect set_puzzle(PuzzleId { level: :feast, number: 1 }).answer.lanes
+test "a track's number goes on meaning the same heights" {
+  expect first_answer(:breakfast) == [[4, 1, 2, 3], [2, 4, 1, 3]]
+  expect first_answer(:lunch) == [[3, 2, 1, 4, 5], [2, 4, 3, 1, 5], [3, 2, 5, 4, 1]]
+  expect first_answer(:tea) == [[2, 1, 4, 5, 3], [4, 2, 1, 5, 3]]
+  expect first_answer(:dinner) == [[2, 6, 1, 5, 4, 3], [3, 5, 1, 6, 4, 2], [2, 3, 5, 1, 6, 4]]
+  expect first_answer(:feast)
     == [[6, 4, 2, 1, 5, 3], [1, 2, 5, 4, 6, 3], [3, 1, 5, 4, 2, 6], [5, 6, 2, 1, 3, 4]]
+}
+
+fn first_answer(level: Level) -> List<List<Int>> {
+  set_puzzle(PuzzleId { level, number: 1 }).answer.lanes
 }
