@@ -1,14 +1,19 @@
 // A puzzle is a track and some trials that only one set of heights can explain.
 import ./deduce { settle }
 import ./ranges { Ranges, allows }
-import ./track { Heights, Track }
-import ./trial { Trial, explains }
+import ./track { Heights, Track, height_of }
+import ./trial { Trial, explains, stays_on }
 
 pub type Puzzle {
   pub readonly track: Track,
   pub readonly trials: List<Trial>,
   pub readonly answer: Heights,
 }
+  // Every marble keeps to this track, so each post on its route has a real height.
+  claim every trial in @trials { stays_on(trial.launch, @track) }
+  claim every trial in @trials {
+    every post in trial.launch.route { 1 <= height_of(post, @answer) <= @track.size }
+  }
   // The answer uses each height once in each lane, and every marble rolls on it as was recorded.
   claim explains(@answer, @track, @trials)
   // Nobody can find other heights that would do as well.
@@ -16,10 +21,13 @@ pub type Puzzle {
     if explains(other, @track, @trials) { other == @answer }
   }
 
-// Solves the trials from nothing, and returns none if that doesn't fix every height.
+// Solves the trials from nothing. Returns none if that doesn't fix every height, or if one of them
+// is from another track.
 pub fn Puzzle.of(track: Track, trials: List<Trial>) -> Puzzle? {
   require track.size > 0
+  claim if result is some(puzzle) { puzzle.track == track and puzzle.trials == trials }
 
+  if not trials.all(trial => trial.launch.is_on(track)) { return none }
   answer = try settle(track, trials, Ranges.open(track)).heights()
   if not is_explanation(answer, track, trials) { return none }
   Puzzle { track, trials, answer }

@@ -15,6 +15,8 @@ pub const headroom = 2
 const marbles_tried = 40
 
 pub fn set_puzzle(id: PuzzleId) -> Puzzle {
+  claim result.track.lanes == id.level.lanes and result.track.size == id.level.size
+
   var rng = random.stream(id.number, Int(id.level))
   track = lay_track(id.level, edit rng)
   heights = stack_cans(track, edit rng)
@@ -24,6 +26,8 @@ pub fn set_puzzle(id: PuzzleId) -> Puzzle {
 
 // The switches are staggered like bricks, so that no lane meets two in one gap.
 fn lay_track(level: Level, edit rng: Rng) -> Track {
+  claim never panics
+
   var switches = List<Switch>()
   stagger = rng.below(2)
   for column in 0..level.size - 1 {

@@ -13,10 +13,27 @@ pub fn Switch.leads_to(self, post: Post) -> Bool {
 
 // Each lane has `size` posts, whose heights run from 1 to `size`.
 pub data Track { lanes: Size, size: Size, switches: List<Switch> = [] }
+  where are_inside(switches, lanes, size) and are_apart(switches)
+
+// Each switch has a post at all four of its ends, so none leads off the track.
+fn are_inside(switches: [Switch], lanes: Size, size: Size) -> Bool {
+  switches.all(switch => 0 <= switch.lane < lanes - 1 and 0 <= switch.column < size - 1)
+}
+
+// No lane meets two of these switches in one gap, where a marble wouldn't know which to take.
+fn are_apart(switches: [Switch]) -> Bool {
+  not switches.any(upper => switches.any(lower => lower.is_just_below(upper)))
+}
+
+fn Switch.is_just_below(self, upper: Switch) -> Bool {
+  @column == upper.column and upper.lane.checked_add(1) == @lane
+}
 
 pub fn Track.has(self, post: Post) -> Bool { 0 <= post.lane < @lanes and 0 <= post.column < @size }
 
 pub fn Track.posts(self) -> List<Post> {
+  claim every post: Post { result.has(post) == @has(post) }
+
   var posts = List<Post>()
   for lane in 0..@lanes {
     for column in 0..@size { posts.push(Post { lane, column }) }
@@ -27,6 +44,18 @@ pub fn Track.posts(self) -> List<Post> {
 
 // The post that a marble comes to after this one. It may be past the end of the track.
 pub fn Post.next(self, crossed: [Switch]) -> Post {
+  claim result.column == @column + 1
+
+  // A marble that comes to a crossed switch leaves by its other lane.
+  claim every switch in crossed {
+    if are_apart(crossed) and switch.joins(self) {
+      result.lane != @lane and switch.lane <= result.lane <= switch.lane + 1
+    }
+  }
+
+  // Nothing else makes it change lanes.
+  claim result.lane == @lane or any switch in crossed { switch.joins(self) }
+
   column = @column + 1
   if crossed.has(Switch { lane: @lane, column: @column }) {
     Post { lane: @lane + 1, column }
@@ -37,12 +66,29 @@ pub fn Post.next(self, crossed: [Switch]) -> Post {
   }
 }
 
+// Whether a marble that leaves this post comes to the switch.
+spec fn Switch.joins(self, post: Post) -> Bool {
+  post.column == @column and (post.lane == @lane or post.lane == @lane + 1)
+}
+
+// However a track's switches are set, marbles from two posts never run into each other.
+pub proof fn lanes_never_merge(track: Track, crossed: [Switch], one: Post, other: Post) {
+  require every switch in crossed { track.switches.has(switch) }
+  require track.has(one) and track.has(other)
+  claim if one.next(crossed) == other.next(crossed) { one == other }
+}
+
 // The height of every post, in cans, a lane at a time.
 pub data Heights { lanes: List<List<Int>> }
 
-pub fn Heights.at(self, post: Post) -> Int { @lanes[post.lane][post.column] }
+pub fn Heights.at(self, post: Post) -> Int {
+  claim result == height_of(post, self)
 
-// Claims use this in place of `Heights.at`, which panics for a post that's off the track.
+  @lanes[post.lane][post.column]
+}
+
+// Claims use this in place of `Heights.at`, which panics for a post that's off the track. This
+// gives 0 there, and Puzzle claims that no marble meets such a post.
 pub spec fn height_of(post: Post, heights: Heights) -> Int {
   lane = heights.lanes.get(post.lane) else return 0
   lane.get(post.column) else 0

@@ -5,7 +5,17 @@ import ./track { Heights, Post, Switch, Track, height_of, is_stacked }
 // flicked off the top of a post, with that post's height and a push.
 pub type Release = drop(before: Post, energy: Int) | flick(from: Post, push: Int)
 
+// The post that the marble is dropped before, or flicked off.
+pub fn Release.post(self) -> Post {
+  match self {
+    :drop(post, _) | :flick(post, _) => post
+  }
+}
+
 pub fn Release.first_post(self, crossed: [Switch]) -> Post {
+  claim if self is :drop(before, _) { result == before }
+  claim if self is :flick(from, _) { result == from.next(crossed) }
+
   match self {
     :drop(before, _) => before
     :flick(from, _) => from.next(crossed)
@@ -27,20 +37,46 @@ pub type Launch {
 }
   claim @route.size > 0 and @route[0] == @release.first_post(@crossed)
   claim every step in 1..@route.size { @route[step] == @route[step - 1].next(@crossed) }
+  claim every step in 0..@route.size { @route[step].column == @route[0].column + step }
 
 pub fn Launch.new(track: Track, release: Release, crossed: List<Switch>) -> Launch {
-  require release.first_post(crossed).column < track.size
+  require track.has(release.post()) and release.first_post(crossed).column < track.size
+  require crossed.all(switch => track.switches.has(switch))
   claim result.release == release and result.crossed == crossed
-  claim result.route[result.route.size - 1].column == track.size - 1
+  claim stays_on(result, track)
 
   var post = release.first_post(crossed)
   var route: List<Post> = [post]
   while post.column < track.size - 1 {
+    invariant route.size > 0 and route[0] == release.first_post(crossed)
+    invariant post == route[route.size - 1]
+    invariant every step in 1..route.size { route[step] == route[step - 1].next(crossed) }
+    invariant every passed in route { track.has(passed) }
+
     post = post.next(crossed)
     route.push(post)
   }
 
   Launch { release, crossed, route }
+}
+
+// The marble starts on the track, crosses only switches that are there, and has a post of the track
+// in every column from its first to the mug.
+pub spec fn stays_on(launch: Launch, track: Track) -> Bool {
+  track.has(launch.release.post())
+    and (every switch in launch.crossed { track.switches.has(switch) })
+    and (every post in launch.route { track.has(post) })
+    and launch.route[launch.route.size - 1].column == track.size - 1
+}
+
+// A launch doesn't remember its track, so it may have been made for another.
+pub fn Launch.is_on(self, track: Track) -> Bool {
+  claim result == stays_on(self, track)
+
+  track.has(@release.post())
+    and @crossed.all(switch => track.switches.has(switch))
+    and @route.all(post => track.has(post))
+    and @route[@route.size - 1].column == track.size - 1
 }
 
 // The marble loses one unit at each post, and what's left then has to be at least the post's
