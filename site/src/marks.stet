@@ -1,5 +1,5 @@
 // What the player can write on the plan. A height is just a range with both ends the same.
-import ./ranges { Range, Ranges }
+import ./ranges { Range, Ranges, fits }
 import ./track { Post, Track }
 
 pub type Mark = exactly(Int) | at_least(Int) | at_most(Int) | erase
@@ -10,6 +10,23 @@ pub fn marked(range: Range, mark: Mark, size: Int) -> Range {
   require is_within(range, size)
   claim is_within(result, size)
 
+  // The plan then says what was written. A mark for a height that isn't on the track does nothing.
+  claim match mark {
+    :exactly(height) | :at_least(height) | :at_most(height) if height < 1 or height > size =>
+      result == range
+    :exactly(height) => result.low == height and result.high == height
+    :at_least(low) => result.low == low
+      and result.high == if range.high < low { size } else { range.high }
+    :at_most(high) => result.high == high
+      and result.low == if range.low > high { 1 } else { range.low }
+    :erase => result.low == 1 and result.high == size
+  }
+
+  // A true mark never puts a mistake on the plan.
+  claim every height in 1..=size {
+    if range.has(height) and is_true_of(mark, height) { result.has(height) }
+  }
+
   match mark {
     :exactly(height) | :at_least(height) | :at_most(height) if not (1 <= height <= size) => range
     :exactly(height) => Range.exactly(height)
@@ -19,10 +36,21 @@ pub fn marked(range: Range, mark: Mark, size: Int) -> Range {
   }
 }
 
+spec fn is_true_of(mark: Mark, height: Int) -> Bool {
+  match mark {
+    :exactly(written) => height == written
+    :at_least(low) => height >= low
+    :at_most(high) => height <= high
+    :erase => true
+  }
+}
+
 fn is_within(range: Range, size: Int) -> Bool { 1 <= range.low and range.high <= size }
 
 // A plan that comes from the browser's storage could be any shape.
 pub fn is_plan_of(ranges: Ranges, track: Track) -> Bool {
+  claim result == fits(ranges, track)
+
   ranges.lanes.size == track.lanes
     and ranges.lanes.all(
       lane => lane.size == track.size and lane.all(range => is_within(range, track.size))
@@ -31,6 +59,11 @@ pub fn is_plan_of(ranges: Ranges, track: Track) -> Bool {
 
 // Whether another post in the lane has been given the same height as this one.
 pub fn is_repeated(ranges: Ranges, post: Post) -> Bool {
+  spec lane = ranges.lanes[post.lane]
+  claim result == any column in 0..lane.size {
+    column != post.column and lane[column].is_fixed() and lane[column] == lane[post.column]
+  }
+
   range = ranges.at(post)
   range.is_fixed() and ranges.lanes[post.lane].count(other => other == range) > 1
 }

@@ -19,6 +19,10 @@ pub Ranges is Json
 // Nothing is known yet, so any post could have any height.
 pub fn Ranges.open(track: Track) -> Ranges {
   require track.size > 0
+  claim fits(result, track)
+  claim every lane in result.lanes {
+    every range in lane { range.low == 1 and range.high == track.size }
+  }
 
   Ranges {
     lanes: List.filled(track.lanes, List.filled(track.size, Range { low: 1, high: track.size })),
@@ -27,7 +31,15 @@ pub fn Ranges.open(track: Track) -> Ranges {
 
 pub fn Ranges.at(self, post: Post) -> Range { @lanes[post.lane][post.column] }
 
-pub fn Ranges.set(edit self, post: Post, range: Range) { @lanes[post.lane][post.column] = range }
+pub fn Ranges.set(edit self, post: Post, range: Range) {
+  // No other post changes.
+  claim @lanes.size == old @lanes.size
+  claim every lane, was in old @lanes {
+    @lanes[lane] == if lane == post.lane { was.with_item_at(post.column, range) } else { was }
+  }
+
+  @lanes[post.lane][post.column] = range
+}
 
 pub fn Ranges.is_full(self) -> Bool { @lanes.all(lane => lane.all(range => range.is_fixed())) }
 
@@ -45,4 +57,15 @@ pub spec fn allows(ranges: Ranges, heights: Heights) -> Bool {
         ranges.lanes[lane][column].has(heights.lanes[lane][column])
       }
   }
+}
+
+// Whether there's a range for each of the track's posts, with no height that the track lacks.
+pub spec fn fits(ranges: Ranges, track: Track) -> Bool {
+  ranges.lanes.size == track.lanes and every lane in ranges.lanes {
+    lane.size == track.size and every range in lane { 1 <= range.low and range.high <= track.size }
+  }
+}
+
+pub spec fn covers(ranges: Ranges, post: Post) -> Bool {
+  0 <= post.lane < ranges.lanes.size and 0 <= post.column < ranges.lanes[post.lane].size
 }

@@ -1,7 +1,7 @@
 // Runs a trial's marble again, on the player's plan, where some heights are only ranges.
 import ./deduce { energy_left }
-import ./ranges { Ranges, allows }
-import ./track { Heights }
+import ./ranges { Ranges, allows, covers }
+import ./track { Heights, Post, height_of }
 import ./trial { Launch, Trial, can_clear, clears_exactly }
 
 // The marble clears this many posts for certain. If `is_settled` is false, it's waiting at the next
@@ -18,17 +18,64 @@ pub fn run_on(launch: Launch, ranges: Ranges) -> Run {
     }
   }
 
+  // It waits only where the plan could be filled in to let it over, and also to stop it.
+  claim result.is_settled or waits_at(launch, result.cleared, ranges)
+
   // A full plan always settles it.
   claim if ranges.is_full() { result.is_settled }
 
   for step, post in launch.route {
     (height, left) = (ranges.at(post), energy_left(launch.release, step, ranges))
     if height.high > left.low {
+      // These two ways to fill in the plan are the worst and the best for the marble.
+      spec hardest = raised(lowest(ranges), post, ranges)
+      spec easiest = match launch.release {
+        :drop(_, _) => lowest(ranges)
+        :flick(from, _) => raised(lowest(ranges), from, ranges)
+      }
+
+      prove allows(ranges, hardest) and not can_clear(launch, step, hardest)
+      prove allows(ranges, easiest) and (height.low > left.high or can_clear(launch, step, easiest))
       return Run { cleared: step, is_settled: height.low > left.high }
     }
   }
 
   Run { cleared: launch.route.size, is_settled: true }
+}
+
+// The marble is sure to reach this step, where it could go either way. The lanes' rule plays no
+// part in this, since working with that is left to the player.
+spec fn waits_at(launch: Launch, step: Int, ranges: Ranges) -> Bool {
+  0 <= step < launch.route.size
+    and (every heights: Heights {
+      if allows(ranges, heights) {
+        every earlier in 0..step { can_clear(launch, earlier, heights) }
+      }
+    })
+    and (any heights: Heights { allows(ranges, heights) and can_clear(launch, step, heights) })
+    and (any heights: Heights {
+      allows(ranges, heights) and not can_clear(launch, step, heights)
+    })
+}
+
+// The plan filled in with each post as low as it can be. Only proofs use this.
+fn lowest(ranges: Ranges) -> Heights {
+  claim allows(ranges, result)
+  claim every post: Post {
+    if covers(ranges, post) { height_of(post, result) == ranges.at(post).low }
+  }
+
+  Heights { lanes: ranges.lanes.map(lane => lane.map(range => range.low)) }
+}
+
+// The same heights, but with one post as high as the plan lets it be.
+spec fn raised(heights: Heights, post: Post, ranges: Ranges) -> Heights {
+  require allows(ranges, heights) and covers(ranges, post)
+  claim allows(ranges, result)
+
+  high = ranges.lanes[post.lane][post.column].high
+  lane = heights.lanes[post.lane].with_item_at(post.column, high)
+  Heights { lanes: heights.lanes.with_item_at(post.lane, lane) }
 }
 
 // How the run on the plan compares with the trial in the notebook.
@@ -42,9 +89,22 @@ pub fn judge(trial: Trial, ranges: Ranges) -> Verdict {
     }
   }
 
+  // A tick is never late. A cross is held back only while the marble is waiting at a post that it
+  // really met.
+  claim if every heights: Heights {
+    not allows(ranges, heights) or clears_exactly(trial.launch, trial.cleared, heights)
+  } {
+    result == :agrees
+  }
+
+  claim if result == :open {
+    any step in 0..=trial.cleared { waits_at(trial.launch, step, ranges) }
+  }
+
   claim if ranges.is_full() { result != :open }
 
   run = run_on(trial.launch, ranges)
+  prove allows(ranges, lowest(ranges))
   if run.cleared > trial.cleared { return :disagrees }
   if not run.is_settled { return :open }
   if run.cleared == trial.cleared { :agrees } else { :disagrees }
