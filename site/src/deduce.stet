@@ -1,5 +1,7 @@
 // The reasoning that solves a track, a step at a time. The setter and the hints both use it.
-import ./ranges { Range, Ranges, allows }
+import ./dead_end { is_about, is_dead_end, is_used_up }
+import ./ranges { Range, Ranges, allows, covers, is_inside, range_of }
+import ./reasons { all_reasons }
 import ./track { Heights, Post, Track, height_of, is_stacked }
 import ./trial { Release, Trial, clears_exactly, explains }
 
@@ -34,10 +36,36 @@ spec fn spares(found: Deduction?, heights: Heights) -> Bool {
   }
 }
 
+// The range is part of the one that the post has now, and not all of it.
+pub spec fn narrows(post: Post, range: Range, ranges: Ranges) -> Bool {
+  covers(ranges, post) and range_of(post, ranges).spans(range) and range != range_of(post, ranges)
+}
+
 // Returns the narrower range that follows from this reason, or none if there isn't one.
 pub fn deduce(reason: Reason, trials: [Trial], ranges: Ranges) -> Deduction? {
   claim every track: Track, heights: Heights {
     if explains(heights, track, trials) and allows(ranges, heights) { spares(result, heights) }
+  }
+
+  claim if result is some(found) { narrows(found.post, found.range, ranges) }
+
+  // On a plan with no mistake, it overlooks nothing.
+  claim every track: Track, heights: Heights {
+    if result is none
+        and is_about(reason, track, trials)
+        and explains(heights, track, trials)
+        and allows(ranges, heights) {
+      is_used_up(reason, trials, ranges)
+    }
+  }
+
+  // Knowing more never loses a step: a narrower plan has taken this one, or still could.
+  claim every narrower: Ranges {
+    if result is some(found)
+        and is_inside(narrower, ranges)
+        and is_used_up(reason, trials, narrower) {
+      found.range.spans(range_of(found.post, narrower))
+    }
   }
 
   match reason {
@@ -123,38 +151,30 @@ fn at_least(post: Post, low: Int, ranges: Ranges) -> Deduction? {
   Deduction { post, range: Range { low, high: known.high } }
 }
 
-// Every reason that could ever apply, with the plainest kinds first.
-pub fn all_reasons(track: Track, trials: [Trial]) -> List<Reason> {
-  var meetings = List<Meeting>()
-  for index, trial in trials {
-    for step in 0..trial.posts_met().size { meetings.push(Meeting { trial: index, step }) }
-  }
-
-  var reasons = List<Reason>()
-  for meeting in meetings { reasons.push(:met(meeting)) }
-  for meeting in meetings { reasons.push(:flicked(meeting)) }
-  for post in track.posts() {
-    for height in 1..=track.size { reasons.push(:only_place(post, height)) }
-  }
-
-  for post in track.posts() {
-    for column in 0..track.size { reasons.push(:taken(post, Post { ..post, column })) }
-  }
-
-  reasons
-}
-
 // Tightens the ranges until nothing more follows.
 pub fn settle(track: Track, trials: [Trial], start: Ranges) -> Ranges {
   claim every heights: Heights {
     if explains(heights, track, trials) and allows(start, heights) { allows(result, heights) }
   }
 
+  // Steps that are taken in any other order get at least as far before they run out.
+  claim every plan: Ranges {
+    if is_inside(plan, start) and is_dead_end(plan, track, trials) { is_inside(plan, result) }
+  }
+
   reasons = all_reasons(track, trials)
   var ranges = copy start
   loop {
+    invariant every plan: Ranges {
+      if is_inside(plan, start) and is_dead_end(plan, track, trials) { is_inside(plan, ranges) }
+    }
+
     var has_changed = false
     for reason in reasons {
+      invariant every plan: Ranges {
+        if is_inside(plan, start) and is_dead_end(plan, track, trials) { is_inside(plan, ranges) }
+      }
+
       found = deduce(reason, trials, ranges) else continue
       ranges.set(found.post, found.range)
       has_changed = true

@@ -1,8 +1,10 @@
 // Chooses the next hint: a mistake if the plan has one, and otherwise a step of the reasoning.
-import ./deduce { Reason, all_reasons, deduce }
+import ./dead_end { is_about, is_dead_end, is_used_up }
+import ./deduce { Deduction, Reason, deduce, narrows }
 import ./marks { is_plan_of }
 import ./puzzle { Puzzle }
 import ./ranges { Range, Ranges, allows }
+import ./reasons { all_reasons }
 import ./track { Heights, Post, height_of }
 import ./trial { Trial }
 
@@ -12,6 +14,20 @@ pub data Hint { post: Post, range: Range, reason: Reason? }
 // Returns none if the plan is finished and right.
 pub fn next_hint(puzzle: Puzzle, plan: Ranges) -> Hint? {
   require is_plan_of(plan, puzzle.track)
+
+  // There's a hint for every other plan, so the player never has to guess.
+  claim (result is none) == (plan.is_full() and allows(plan, puzzle.answer))
+
+  // A step is what follows from its reason, and always narrows a range. A mistake is erased.
+  claim if result is some(hint) {
+    puzzle.track.has(hint.post)
+      and if hint.reason is some(reason) {
+        deduce(reason, puzzle.trials, plan) == Deduction { post: hint.post, range: hint.range }
+          and narrows(hint.post, hint.range, plan)
+      } else {
+        hint.range.low == 1 and hint.range.high == puzzle.track.size
+      }
+  }
 
   // Taking a hint never rules out a post's real height.
   claim if result is some(hint) { hint.range.has(height_of(hint.post, puzzle.answer)) }
@@ -27,9 +43,19 @@ pub fn next_hint(puzzle: Puzzle, plan: Ranges) -> Hint? {
     return Hint { post, range: Range { low: 1, high: puzzle.track.size }, reason: none }
   }
 
-  reason = try shortest_argument(puzzle, plan).first()
-  found = try deduce(reason, puzzle.trials, plan)
-  Hint { post: found.post, range: found.range, reason }
+  // The search only says which steps to try first, so whether there's a hint doesn't rest on it.
+  reasons = shortest_argument(puzzle, plan) + all_reasons(puzzle.track, puzzle.trials)
+  for index, reason in reasons {
+    invariant every tried in reasons[..index] {
+      if is_about(tried, puzzle.track, puzzle.trials) { is_used_up(tried, puzzle.trials, plan) }
+    }
+
+    found = deduce(reason, puzzle.trials, plan) else continue
+    return Hint { post: found.post, range: found.range, reason }
+  }
+
+  prove is_dead_end(plan, puzzle.track, puzzle.trials)
+  none
 }
 
 fn first_mistake(plan: Ranges, answer: Heights) -> Post? {

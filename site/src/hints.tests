@@ -36,3 +36,26 @@ test "hints alone finish any plan, whether it's blank or scribbled on" {
 
   expect puzzle.is_solved_on(known) and next_hint(puzzle, known) is none
 }
+
+test "a plan that's right and has one post left gets a hint, and a finished one gets none" {
+  puzzle = small_puzzle()
+  expect next_hint(puzzle, plan("2 4 1 3 / 3 1 4 1-2"))?.range == Range.exactly(2)
+  expect next_hint(puzzle, plan("2 4 1 3 / 3 1 4 2")) is none
+  expect next_hint(puzzle, plan("2 4 1 3 / 2 1 4 3"))?.post == post("B1")
+}
+
+// `next_hint` would still find some step without the search, so nothing else would show its loss.
+test "each hint is the first step of an argument that fixes another post" {
+  puzzle = set_puzzle(PuzzleId { level: each(Level.all), number: each(5, 6) })
+  var known = Ranges.open(puzzle.track)
+  while next_hint(puzzle, known) is some(hint) {
+    argument = shortest_argument(puzzle, known)
+    expect argument.first() == hint.reason
+    expect fixed_posts(followed(argument, puzzle.trials, copy known)) > fixed_posts(known)
+    known.set(hint.post, hint.range)
+  }
+}
+
+fn fixed_posts(ranges: Ranges) -> Int {
+  ranges.lanes.sum(lane => lane.count(range => range.is_fixed()))
+}

@@ -1,6 +1,7 @@
 // A puzzle is a track and some trials that only one set of heights can explain.
+import ./dead_end { is_dead_end }
 import ./deduce { settle }
-import ./ranges { Ranges, allows }
+import ./ranges { Ranges, allows, fits }
 import ./track { Heights, Track, height_of }
 import ./trial { Trial, explains, stays_on }
 
@@ -19,6 +20,10 @@ pub type Puzzle {
   // Nobody can find other heights that would do as well.
   claim every other: Heights {
     if explains(other, @track, @trials) { other == @answer }
+  }
+  // Nobody has to guess, since the reasoning doesn't run out until the plan is full.
+  claim every plan: Ranges {
+    if fits(plan, @track) and is_dead_end(plan, @track, @trials) { plan.is_full() }
   }
 
 // Solves the trials from nothing. Returns none if that doesn't fix every height, or if one of them

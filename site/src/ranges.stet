@@ -9,6 +9,8 @@ pub fn Range.exactly(height: Int) -> Range { Range { low: height, high: height }
 
 pub fn Range.has(self, height: Int) -> Bool { @low <= height <= @high }
 
+pub spec fn Range.spans(self, inner: Range) -> Bool { @low <= inner.low and inner.high <= @high }
+
 pub fn Range.is_fixed(self) -> Bool { @low == @high }
 
 pub fn Range.plus(self, amount: Int) -> Range { Range { low: @low + amount, high: @high + amount } }
@@ -68,4 +70,22 @@ pub spec fn fits(ranges: Ranges, track: Track) -> Bool {
 
 pub spec fn covers(ranges: Ranges, post: Post) -> Bool {
   0 <= post.lane < ranges.lanes.size and 0 <= post.column < ranges.lanes[post.lane].size
+}
+
+// Claims use this in place of `Ranges.at`, which panics for a post that's off the plan.
+pub spec fn range_of(post: Post, ranges: Ranges) -> Range {
+  if covers(ranges, post) {
+    ranges.lanes[post.lane][post.column]
+  } else {
+    Range { low: 0, high: 0 }
+  }
+}
+
+// Whether the two have the same posts, and the first allows no height that the second rules out.
+pub spec fn is_inside(inner: Ranges, outer: Ranges) -> Bool {
+  inner.lanes.size == outer.lanes.size and every lane in 0..inner.lanes.size {
+    inner.lanes[lane].size == outer.lanes[lane].size and every column in 0..inner.lanes[lane].size {
+      outer.lanes[lane][column].spans(inner.lanes[lane][column])
+    }
+  }
 }
