@@ -3,7 +3,7 @@ import ./dead_end { is_about, is_dead_end, is_used_up }
 import ./deduce { Deduction, Reason, deduce, narrows }
 import ./marks { is_plan_of }
 import ./puzzle { Puzzle }
-import ./ranges { Range, Ranges, allows }
+import ./ranges { Range, Ranges, allows, fits }
 import ./reasons { all_reasons }
 import ./track { Heights, Post, height_of }
 import ./trial { Trial }
@@ -14,6 +14,9 @@ pub data Hint { post: Post, range: Range, reason: Reason? }
 // Returns none if the plan is finished and right.
 pub fn next_hint(puzzle: Puzzle, plan: Ranges) -> Hint? {
   require is_plan_of(plan, puzzle.track)
+
+  claim terminates
+  claim never panics
 
   // There's a hint for every other plan, so the player never has to guess.
   claim (result is none) == (plan.is_full() and allows(plan, puzzle.answer))
@@ -50,7 +53,7 @@ pub fn next_hint(puzzle: Puzzle, plan: Ranges) -> Hint? {
       if is_about(tried, puzzle.track, puzzle.trials) { is_used_up(tried, puzzle.trials, plan) }
     }
 
-    found = deduce(reason, puzzle.trials, plan) else continue
+    found = step_from(reason, puzzle, plan) else continue
     return Hint { post: found.post, range: found.range, reason }
   }
 
@@ -80,18 +83,30 @@ fn first_mistake(plan: Ranges, answer: Heights) -> Post? {
 // The fewest steps that were found to fix one more post. Following these keeps the hints from
 // wandering through limits that don't lead anywhere yet.
 fn shortest_argument(puzzle: Puzzle, plan: Ranges) -> List<Reason> {
+  proved require fits(plan, puzzle.track)
+  claim never panics
+  claim are_about(result, puzzle)
+
   reasons = all_reasons(puzzle.track, puzzle.trials)
   var known = copy plan
   var steps = List<Reason>(), arguments = List<List<Reason>>()
   loop {
+    decreases doubt(known)
+    invariant fits(known, puzzle.track) and are_about(steps, puzzle)
+    invariant every argument in arguments { are_about(argument, puzzle) }
+
+    spec doubt_before = doubt(known)
     steps_before = steps.size
     for reason in reasons {
-      found = deduce(reason, puzzle.trials, known) else continue
+      invariant steps.size >= steps_before
+        and doubt(known) <= doubt_before - (steps.size - steps_before)
+      invariant fits(known, puzzle.track) and are_about(steps, puzzle)
+      invariant every argument in arguments { are_about(argument, puzzle) }
+
+      found = step_from(reason, puzzle, known) else continue
       known.set(found.post, found.range)
       steps.push(reason)
-      if found.range.is_fixed() {
-        arguments.push(pared_down(steps, found.post, puzzle.trials, plan))
-      }
+      if found.range.is_fixed() { arguments.push(pared_down(steps, found.post, puzzle, plan)) }
     }
 
     if steps.size == steps_before { return arguments.min_by(argument => argument.size) else [] }
@@ -99,20 +114,50 @@ fn shortest_argument(puzzle: Puzzle, plan: Ranges) -> List<Reason> {
 }
 
 // Leaves out each step that isn't needed to fix the goal.
-fn pared_down(take steps: List<Reason>, goal: Post, trials: [Trial], plan: Ranges) -> List<Reason> {
+fn pared_down(take steps: List<Reason>, goal: Post, puzzle: Puzzle, plan: Ranges) -> List<Reason> {
+  proved require fits(plan, puzzle.track) and puzzle.track.has(goal) and are_about(steps, puzzle)
+  claim never panics
+  claim are_about(result, puzzle)
+
   for index in reverse 0..steps.size {
+    invariant index <= steps.size and are_about(steps, puzzle)
+
     var others = copy steps
     _ = others.remove(index)
-    if followed(others, trials, copy plan).at(goal).is_fixed() { steps = others }
+    if followed(others, puzzle, copy plan).at(goal).is_fixed() { steps = others }
   }
 
   steps
 }
 
-fn followed(steps: [Reason], trials: [Trial], take plan: Ranges) -> Ranges {
+fn followed(steps: [Reason], puzzle: Puzzle, take plan: Ranges) -> Ranges {
+  proved require fits(plan, puzzle.track) and are_about(steps, puzzle)
+  claim never panics
+  claim fits(result, puzzle.track)
+
   for reason in steps {
-    if deduce(reason, trials, plan) is some(found) { plan.set(found.post, found.range) }
+    invariant fits(plan, puzzle.track)
+
+    if step_from(reason, puzzle, plan) is some(found) { plan.set(found.post, found.range) }
   }
 
   plan
+}
+
+fn step_from(reason: Reason, puzzle: Puzzle, plan: Ranges) -> Deduction? {
+  proved require fits(plan, puzzle.track) and is_about(reason, puzzle.track, puzzle.trials)
+  claim never panics
+
+  deduce(reason, puzzle.trials, plan)
+}
+
+spec fn are_about(reasons: [Reason], puzzle: Puzzle) -> Bool {
+  every reason in reasons { is_about(reason, puzzle.track, puzzle.trials) }
+}
+
+// How many wrong heights the ranges still allow, which each step makes fewer.
+spec fn doubt(ranges: Ranges) -> Int {
+  claim result >= 0
+
+  ranges.lanes.sum(lane => lane.sum(range => range.high - range.low))
 }

@@ -51,7 +51,7 @@ test "each hint is the first step of an argument that fixes another post" {
   while next_hint(puzzle, known) is some(hint) {
     argument = shortest_argument(puzzle, known)
     expect argument.first() == hint.reason
-    expect fixed_posts(followed(argument, puzzle.trials, copy known)) > fixed_posts(known)
+    expect fixed_posts(followed(argument, puzzle, copy known)) > fixed_posts(known)
     known.set(hint.post, hint.range)
   }
 }

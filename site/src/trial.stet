@@ -3,7 +3,7 @@ import ./track { Heights, Post, Switch, Track, height_of, is_stacked }
 
 // A marble is either dropped into a lane just before a post, with an energy that's known, or
 // flicked off the top of a post, with that post's height and a push.
-pub type Release = drop(before: Post, energy: Int) | flick(from: Post, push: Int)
+pub type Release = drop(before: Post, energy: Size) | flick(from: Post, push: Size)
 
 // The post that the marble is dropped before, or flicked off.
 pub fn Release.post(self) -> Post {
