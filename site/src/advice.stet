@@ -1,10 +1,12 @@
 // Puts a hint into words.
+import ./dead_end { took_place }
 import ./deduce { Meeting, energy_left }
 import ./hints { Hint }
 import ./marble { marble_of }
 import ./names { lane_name, post_name, spoken }
 import ./ranges { Range, Ranges }
-import ./trial { Trial }
+import ./track { Heights }
+import ./trial { Trial, can_clear, clears_exactly }
 
 pub table Topic | title: Str {
   cleared       | "Cleared"
@@ -16,6 +18,19 @@ pub table Topic | title: Str {
 pub data Advice { topic: Topic, text: Text }
 
 pub fn advice_for(hint: Hint, trials: [Trial], plan: Ranges) -> Advice {
+  // A hint is labeled Cleared or Stopped by what its marble really did at that post.
+  claim every heights: Heights {
+    if hint.reason is some(:met(meeting) | :flicked(meeting)) and took_place(meeting, trials) {
+      trial = trials[meeting.trial]
+      if clears_exactly(trial.launch, trial.cleared, heights) {
+        result.topic == if can_clear(trial.launch, meeting.step, heights) { :cleared } else { :stopped }
+      }
+    }
+  }
+
+  claim (result.topic == :lane) == (hint.reason is some(:taken(_, _) | :only_place(_, _)))
+  claim (result.topic == :mistake) == (hint.reason is none)
+
   (name, before) = (post_name(hint.post), plan.at(hint.post))
   reason = hint.reason else return Advice {
     topic: :mistake,

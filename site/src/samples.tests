@@ -3,6 +3,8 @@
 //   A  2   4   1   3
 //        X       X        Switches after columns 1 and 3.
 //   B  3   1   4   2
+import random { Rng }
+import ./puzzle { Puzzle }
 import ./ranges { Range, Ranges }
 import ./track { Heights, Post, Switch, Track }
 import ./trial { Launch, Trial }
@@ -53,4 +55,21 @@ pub fn plan(text: Str) -> Ranges {
 
 fn read_range(word: Str) -> Range {
   Range { low: Int(word[0]) - 48, high: Int(word[word.size - 1]) - 48 }
+}
+
+// A plan that's partly filled in, with this many posts wrong and the rest right.
+pub fn scribbled(puzzle: Puzzle, edit rng: Rng, mistakes: Size) -> Ranges {
+  (posts, size) = (puzzle.track.posts(), puzzle.track.size)
+  var ranges = Ranges.open(puzzle.track)
+  for place in posts {
+    height = puzzle.answer.at(place)
+    ranges.set(place, Range { low: rng.between(1, height), high: rng.between(height, size) })
+  }
+
+  for place in rng.sample(posts, mistakes) {
+    height = puzzle.answer.at(place)
+    ranges.set(place, if height == 1 { Range { low: 2, high: size } } else { Range { low: rng.between(1, height - 1), high: height - 1 } })
+  }
+
+  ranges
 }
