@@ -23,7 +23,8 @@ pub fn advice_for(hint: Hint, trials: [Trial], plan: Ranges) -> Advice {
     if hint.reason is some(:met(meeting) | :flicked(meeting)) and took_place(meeting, trials) {
       trial = trials[meeting.trial]
       if clears_exactly(trial.launch, trial.cleared, heights) {
-        result.topic == if can_clear(trial.launch, meeting.step, heights) { :cleared } else { :stopped }
+        result.topic
+          == if can_clear(trial.launch, meeting.step, heights) { :cleared } else { :stopped }
       }
     }
   }

@@ -21,7 +21,7 @@ pub live can_redo = @history.can_redo()
 // A hint is about the plan as it stood, so any change to the plan takes it away.
 pub var hint: Hint? = none
 
-live saved = storage.slot("progress", Progress {}, on.outside_change: forget_old_plans())
+live saved = storage.slot("progress", Progress(), on.outside_change: forget_old_plans())
 
 pub var id = PuzzleId.parse(router.query("level") else "", router.query("track") else "")
   else @saved.value.last_played
@@ -59,7 +59,7 @@ pub fn open(chosen: PuzzleId) {
   @post = first_post
   forget_old_plans()
   choose_trial(0)
-  @saved.change(it => it.last_played = chosen)
+  @saved.change(it => it.visit(chosen))
 }
 
 pub fn open_level(level: Level) {

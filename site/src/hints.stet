@@ -25,7 +25,9 @@ pub fn next_hint(puzzle: Puzzle, plan: Ranges) -> Hint? {
   claim if result is some(hint) {
     puzzle.track.has(hint.post)
       and if hint.reason is some(reason) {
-        is_about(reason, puzzle.track, puzzle.trials) and deduce(reason, puzzle.trials, plan) == Deduction { post: hint.post, range: hint.range }
+        is_about(reason, puzzle.track, puzzle.trials)
+          and deduce(reason, puzzle.trials, plan)
+            == Deduction { post: hint.post, range: hint.range }
           and narrows(hint.post, hint.range, plan)
       } else {
         hint.range.low == 1 and hint.range.high == puzzle.track.size

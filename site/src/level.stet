@@ -24,7 +24,15 @@ pub fn PuzzleId.parse(level: Str, number: Str) -> PuzzleId? {
   PuzzleId { level: try Level.from_name(level), number: try TrackNumber.of(try number.to_int()) }
 }
 
+// The level and the number that go in an address are read back as the same track.
+pub proof fn address_reads_back(id: PuzzleId) {
+  claim PuzzleId.parse(id.level.name, "{id.number}") == id
+}
+
 // The track that's this far along the same series, if there is one.
 pub fn PuzzleId.moved(self, by: Int) -> PuzzleId? {
+  claim (result is none) == not (1 <= @number + by <= last_number)
+  claim if result is some(id) { id.level == @level and id.number == @number + by }
+
   PuzzleId { level: @level, number: try TrackNumber.of(@number + by) }
 }

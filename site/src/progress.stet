@@ -7,25 +7,66 @@ import ./ranges { Ranges }
 pub data Attempt { plan: Ranges? = none, was_solved: Bool = false }
 pub Attempt is Json
 
-pub data Progress {
-  last_played: PuzzleId = PuzzleId { level: :breakfast, number: 1 },
+// Only the methods here can change this.
+pub type Progress {
+  pub readonly last_played: PuzzleId = PuzzleId { level: :breakfast, number: 1 },
   attempts: Map<Text, Attempt> = Map(),
 }
+  // A solved track stays solved, and no track's plan is dropped.
+  claim every method { keeps_work(old self, self) }
 
 pub Progress is Json
 
+spec fn keeps_work(was: Progress, now: Progress) -> Bool {
+  every id: PuzzleId {
+    (now.attempt(id).was_solved or not was.attempt(id).was_solved)
+      and (now.attempt(id).plan is not none or was.attempt(id).plan is none)
+  }
+}
+
+pub fn Progress.new() -> Progress {
+  claim every id: PuzzleId {
+    result.attempt(id) == Attempt { plan: none, was_solved: false }
+  }
+
+  Progress {}
+}
+
 fn key_of(id: PuzzleId) -> Text { "{id.level.name}-{id.number}" }
+
+pub proof fn keys_differ(one: PuzzleId, other: PuzzleId) {
+  claim if key_of(one) == key_of(other) { one == other }
+}
 
 pub fn Progress.attempt(self, id: PuzzleId) -> Attempt { @attempts.get(key_of(id)) else Attempt {} }
 
+pub fn Progress.visit(edit self, id: PuzzleId) {
+  claim identical(self, Progress { ..old self, last_played: id })
+
+  @last_played = id
+}
+
 pub fn Progress.keep_plan(edit self, id: PuzzleId, plan: Ranges, is_solved: Bool) {
+  claim @attempt(id).plan == plan and @last_played == id
+  claim @attempt(id).was_solved == (is_solved or old @attempt(id).was_solved)
+
+  // Every other track is left as it was.
+  claim every other: PuzzleId { other == id or @attempt(other) == (old self).attempt(other) } by {
+    keys_differ(id, other)
+  }
+
   edit attempt = @attempts.get_or_insert(key_of(id), Attempt {})
   attempt.plan = plan
   if is_solved { attempt.was_solved = true }
   @last_played = id
 }
 
+// Returns the level's last track if they've all been solved.
 pub fn Progress.first_unsolved(self, level: Level) -> PuzzleId {
+  claim result.level == level
+  claim result.number == last_number or not @attempt(result).was_solved
+  claim every number in 1..result.number { @attempt(PuzzleId { level, number }).was_solved }
+
   for number in 1..last_number {
     id = PuzzleId { level, number }
     if not @attempt(id).was_solved { return id }

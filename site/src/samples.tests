@@ -68,7 +68,14 @@ pub fn scribbled(puzzle: Puzzle, edit rng: Rng, mistakes: Size) -> Ranges {
 
   for place in rng.sample(posts, mistakes) {
     height = puzzle.answer.at(place)
-    ranges.set(place, if height == 1 { Range { low: 2, high: size } } else { Range { low: rng.between(1, height - 1), high: height - 1 } })
+    ranges.set(
+      place,
+      if height == 1 {
+        Range { low: 2, high: size }
+      } else {
+        Range { low: rng.between(1, height - 1), high: height - 1 }
+      },
+    )
   }
 
   ranges

@@ -52,6 +52,15 @@ test "a level opens at its first unsolved track" {
   expect tab.texts(css(".track-number")) == ["Track 2"]
 }
 
+test "a solved track stays solved when it's started over, even after a reload" {
+  tab = open_tab("/")
+  solve_first_track(tab)
+  tab.click("Start over")
+  tab.reload()
+  expect plan_text(tab) == ". . . . . . . ."
+  expect tab.texts(css(".track-number")) == ["Track 1 (solved)"]
+}
+
 test "two tabs share a plan, and neither can undo the other's work" {
   (one, other) = (open_tab("/"), open_tab("/"))
   write(one, "A1", "exactly 4")
