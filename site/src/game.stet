@@ -38,6 +38,9 @@ pub live ranges = if @attempt.plan is some(plan) and is_plan_of(plan, @track) {
 
 pub live is_solved = @puzzle.is_solved_on(@ranges)
 
+// The hint that's showing is never left over from another plan.
+tested claim @hint is none or @hint == next_hint(@puzzle, @ranges)
+
 pub var post = first_post
 
 pub var trial_index: Size = 0

@@ -1,0 +1,168 @@
+// Two tabs take turns at random on two tracks, and are compared with a plain model after each step.
+import random { Rng }
+import test_tabs { BrowserTab, css, open_tab }
+import ./advice { advice_for }
+import ./names { post_name }
+import ./playing { choose, plan_text, ticks }
+import ./puzzle { Puzzle }
+
+type Step = write | hint | finish | undo | redo | start_over | other_track | reload
+
+// What the browser should remember of a track.
+data Sheet { puzzle: Puzzle, plan: Ranges, was_solved: Bool = false }
+
+// What one tab should remember by itself. `sheet` is 0 for track 1, and 1 for track 2.
+data Desk { sheet: Size = 0, undos: List<Ranges> = [], redos: List<Ranges> = [] }
+
+data Model { sheets: List<Sheet>, desks: List<Desk>, last_played: Size = 0 }
+
+fn sheet_for(id: PuzzleId) -> Sheet {
+  set = set_puzzle(id)
+  Sheet { puzzle: set, plan: Ranges.open(set.track) }
+}
+
+fn Sheet.is_right(self) -> Bool {
+  @plan.lanes == @puzzle.answer.lanes.map(lane => lane.map(Range.exactly))
+}
+
+// The other tab loses its Undo at any change to what's saved.
+fn Model.save(edit self, who: Size, plan: Ranges) {
+  edit sheet = @sheets[@desks[who].sheet]
+  sheet.plan = plan
+  if sheet.is_right() { sheet.was_solved = true }
+  @last_played = @desks[who].sheet
+  @forget(1 - who)
+}
+
+fn Model.forget(edit self, who: Size) { @desks[who] = Desk { sheet: @desks[who].sheet } }
+
+fn Model.change(edit self, who: Size, plan: Ranges) {
+  before = copy @sheets[@desks[who].sheet].plan
+  if plan == before { return }
+  @desks[who].undos.push(before)
+  @desks[who].redos.clear()
+  @save(who, plan)
+}
+
+fn Model.put(edit self, who: Size, place: Post, range: Range) {
+  var plan = copy @sheets[@desks[who].sheet].plan
+  plan.lanes[place.lane][place.column] = range
+  @change(who, plan)
+}
+
+fn take_step(step: Step, tab: BrowserTab, who: Size, edit model: Model, edit rng: Rng) {
+  sheet = copy model.sheets[model.desks[who].sheet]
+  (posts, size) = (sheet.puzzle.track.posts(), sheet.puzzle.track.size)
+  match step {
+    :write => {
+      (place, height) = (posts[rng.below(posts.size)], rng.between(1, size))
+      choices: List<(Mark, List<Text>)> = [
+        (:exactly(height), ["{height}"]),
+        (:at_least(height), ["l", "{height}"]),
+        (:at_most(height), ["m", "{height}"]),
+        (:erase, ["backspace"]),
+      ]
+
+      (mark, keys) = choices[rng.below(choices.size)]
+      choose(tab, post_name(place))
+      for key in keys { tab.press(key) }
+      model.put(who, place, marked(sheet.plan.at(place), mark, size))
+    }
+    :hint => if next_hint(sheet.puzzle, sheet.plan) is some(given) {
+      advice = advice_for(given, sheet.puzzle.trials, sheet.plan)
+      tab.click("Hint")
+      expect tab.texts(css(".advice")) == ["{advice.topic.title} {advice.text}"]
+      tab.click(if given.reason is none { "Rub it out" } else { "Pencil it in" })
+      model.put(who, given.post, given.range)
+    }
+    :finish => for place in posts {
+      height = sheet.puzzle.answer.at(place)
+      if sheet.plan.at(place) == Range.exactly(height) { continue }
+      choose(tab, post_name(place))
+      tab.press("{height}")
+      model.put(who, place, Range.exactly(height))
+    }
+    :undo => {
+      tab.press("ctrl+z")
+      plan = model.desks[who].undos.pop() else return
+      model.desks[who].redos.push(sheet.plan)
+      model.save(who, plan)
+    }
+    :redo => {
+      tab.press("ctrl+shift+z")
+      plan = model.desks[who].redos.pop() else return
+      model.desks[who].undos.push(sheet.plan)
+      model.save(who, plan)
+    }
+    :start_over => {
+      tab.click("Start over")
+      model.change(who, Ranges.open(sheet.puzzle.track))
+    }
+    :other_track => {
+      other = 1 - model.desks[who].sheet
+      tab.click(if other == 1 { "Following track" } else { "Previous track" })
+      model.desks[who] = Desk { sheet: other }
+      if model.last_played != other { model.forget(1 - who) }
+      model.last_played = other
+    }
+    :reload => {
+      tab.reload()
+      model.forget(who)
+    }
+  }
+}
+
+fn expect_shown(tab: BrowserTab, desk: Desk, sheet: Sheet) {
+  blank = Range { low: 1, high: sheet.puzzle.track.size }
+  lids = sheet.plan.lanes.flat_map(lane => lane.map(range => if range == blank {
+    "."
+  } else if range.is_fixed() {
+    "{range.low}"
+  } else {
+    "{range.low}–{range.high}"
+  }))
+
+  expect plan_text(tab) == lids.join(" ")
+  expect ticks(tab) == sheet.puzzle.trials.map(it => tick_of(judge(it, sheet.plan))).join("")
+  expect tab.is_visible("That's the track!") == sheet.is_right()
+  expect tab.texts(css(".track-number"))
+    == ["Track {desk.sheet + 1}{if sheet.was_solved { " (solved)" } else { "" }}"]
+  expect tab.is_disabled("Undo") == desk.undos.is_empty()
+  expect tab.is_disabled("Redo") == desk.redos.is_empty()
+}
+
+table tick_of(verdict: Verdict) -> Str {
+  :agrees    => "y"
+  :disagrees => "n"
+  :open      => "."
+}
+
+test "two tabs agree with a plain model, whatever is done in them" with test_tabs {
+  set_time_limit(120s)
+  (level, seed) = each((Level.breakfast, 1), (Level.tea, 2))
+  var rng = random.new(seed)
+  var model = Model {
+    sheets: List.filled_by(2, index => sheet_for(PuzzleId { level, number: index + 1 })),
+    desks: [Desk {}, Desk {}],
+  }
+
+  address = "/?level={level.name}&track=1"
+  tabs = [open_tab(address), open_tab(address)]
+  for tab in tabs { tab.set_frame_rate(1) }
+
+  // Every kind of step is taken, and a tab mostly takes several in a row, so that it has some to
+  // undo.
+  var steps = List<Step>()
+  for _ in 0..3 {
+    steps.extend(Step.all)
+    steps.extend([:write, :write, :hint, :undo, :undo, :redo])
+  }
+
+  rng.shuffle(edit steps)
+  var who = 0
+  for step in steps {
+    if rng.chance(0.25) { who = 1 - who }
+    take_step(step, tabs[who], who, edit model, edit rng)
+    for index, desk in model.desks { expect_shown(tabs[index], desk, model.sheets[desk.sheet]) }
+  }
+}
