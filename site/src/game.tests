@@ -150,19 +150,19 @@ test "two tabs agree with a plain model, whatever is done in them" with test_tab
   tabs = [open_tab(address), open_tab(address)]
   for tab in tabs { tab.set_frame_rate(1) }
 
-  // Every kind of step is taken, and a tab mostly takes several in a row, so that it has some to
-  // undo.
-  var steps = List<Step>()
-  for _ in 0..3 {
-    steps.extend(Step.all)
-    steps.extend([:write, :write, :hint, :undo, :undo, :redo])
+  // Steps that are drawn one at a time seldom leave much to redo, so one turn does that on purpose.
+  var turns = List<List<Step>>()
+  for _ in 0..2 {
+    for step in Step.all { turns.push([step]) }
+    turns.append([[:write, :hint], [:hint, :undo], [:hint, :hint, :undo, :undo, :redo, :redo]])
   }
 
-  rng.shuffle(edit steps)
-  var who = 0
-  for step in steps {
-    if rng.chance(0.25) { who = 1 - who }
-    take_step(step, tabs[who], who, edit model, edit rng)
-    for index, desk in model.desks { expect_shown(tabs[index], desk, model.sheets[desk.sheet]) }
+  rng.shuffle(edit turns)
+  for turn in turns {
+    who = rng.below(2)
+    for step in turn {
+      take_step(step, tabs[who], who, edit model, edit rng)
+      for index, desk in model.desks { expect_shown(tabs[index], desk, model.sheets[desk.sheet]) }
+    }
   }
 }
