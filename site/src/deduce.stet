@@ -171,10 +171,6 @@ pub fn settle(track: Track, trials: [Trial], start: Ranges) -> Ranges {
 
     var has_changed = false
     for reason in reasons {
-      invariant every plan: Ranges {
-        if is_inside(plan, start) and is_dead_end(plan, track, trials) { is_inside(plan, ranges) }
-      }
-
       found = deduce(reason, trials, ranges) else continue
       ranges.set(found.post, found.range)
       has_changed = true

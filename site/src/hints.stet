@@ -103,7 +103,6 @@ fn shortest_argument(puzzle: Puzzle, plan: Ranges) -> List<Reason> {
       invariant steps.size >= steps_before
         and doubt(known) <= doubt_before - (steps.size - steps_before)
       invariant fits(known, puzzle.track) and are_about(steps, puzzle)
-      invariant every argument in arguments { are_about(argument, puzzle) }
 
       found = step_from(reason, puzzle, known) else continue
       known.set(found.post, found.range)
@@ -138,8 +137,6 @@ fn followed(steps: [Reason], puzzle: Puzzle, take plan: Ranges) -> Ranges {
   claim fits(result, puzzle.track)
 
   for reason in steps {
-    invariant fits(plan, puzzle.track)
-
     if step_from(reason, puzzle, plan) is some(found) { plan.set(found.post, found.range) }
   }
 

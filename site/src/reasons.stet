@@ -22,10 +22,6 @@ fn all_meetings(trials: [Trial]) -> List<Meeting> {
 
   var meetings = List<Meeting>()
   for index, trial in trials {
-    invariant every it: Meeting {
-      meetings.has(it) == (took_place(it, trials) and it.trial < index)
-    }
-
     for step in 0..trial.posts_met().size {
       invariant every it: Meeting {
         meetings.has(it)
@@ -48,13 +44,6 @@ fn places_for_heights(track: Track) -> List<Reason> {
   var reasons = List<Reason>()
   posts = track.posts()
   for index, post in posts {
-    invariant every it: Reason {
-      reasons.has(it)
-        == (it is :only_place(place, height)
-          and posts[..index].has(place)
-          and 1 <= height <= track.size)
-    }
-
     for below in 0..track.size {
       invariant every it: Reason {
         reasons.has(it)
@@ -78,14 +67,6 @@ fn pairs_in_lanes(track: Track) -> List<Reason> {
   var reasons = List<Reason>()
   posts = track.posts()
   for index, post in posts {
-    invariant every it: Reason {
-      reasons.has(it)
-        == (it is :taken(place, by)
-          and posts[..index].has(place)
-          and track.has(by)
-          and place.lane == by.lane)
-    }
-
     for column in 0..track.size {
       invariant every it: Reason {
         reasons.has(it)

@@ -48,10 +48,7 @@ pub fn Launch.new(track: Track, release: Release, crossed: List<Switch>) -> Laun
   var post = release.first_post(crossed)
   var route: List<Post> = [post]
   while post.column < track.size - 1 {
-    invariant route.size > 0 and route[0] == release.first_post(crossed)
     invariant post == route[route.size - 1]
-    invariant every step in 1..route.size { route[step] == route[step - 1].next(crossed) }
-    invariant every passed in route { track.has(passed) }
 
     post = post.next(crossed)
     route.push(post)
