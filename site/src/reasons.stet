@@ -12,8 +12,8 @@ pub fn all_reasons(track: Track, trials: [Trial]) -> List<Reason> {
   var reasons = List<Reason>()
   for meeting in meetings { reasons.push(:met(meeting)) }
   for meeting in meetings { reasons.push(:flicked(meeting)) }
-  reasons.append(places_for_heights(track))
-  reasons.append(pairs_in_lanes(track))
+  add_places_for_heights(edit reasons, track)
+  add_pairs_in_lanes(edit reasons, track)
   reasons
 }
 
@@ -36,49 +36,46 @@ fn all_meetings(trials: [Trial]) -> List<Meeting> {
   meetings
 }
 
-fn places_for_heights(track: Track) -> List<Reason> {
-  claim every reason: Reason {
-    result.has(reason) == (reason is :only_place(_, _) and is_about(reason, track, []))
+fn add_places_for_heights(edit reasons: List<Reason>, track: Track) {
+  claim every it: Reason {
+    reasons.has(it)
+      == ((old reasons).has(it) or (it is :only_place(_, _) and is_about(it, track, [])))
   }
 
-  var reasons = List<Reason>()
   posts = track.posts()
   for index, post in posts {
     for below in 0..track.size {
       invariant every it: Reason {
         reasons.has(it)
-          == (it is :only_place(place, height)
-            and 1 <= height <= track.size
-            and (posts[..index].has(place) or (place == post and height <= below)))
+          == ((old reasons).has(it)
+            or (it is :only_place(place, height)
+              and 1 <= height <= track.size
+              and (posts[..index].has(place) or (place == post and height <= below))))
       }
 
       reasons.push(:only_place(post, below + 1))
     }
   }
-
-  reasons
 }
 
-fn pairs_in_lanes(track: Track) -> List<Reason> {
-  claim every reason: Reason {
-    result.has(reason) == (reason is :taken(_, _) and is_about(reason, track, []))
+fn add_pairs_in_lanes(edit reasons: List<Reason>, track: Track) {
+  claim every it: Reason {
+    reasons.has(it) == ((old reasons).has(it) or (it is :taken(_, _) and is_about(it, track, [])))
   }
 
-  var reasons = List<Reason>()
   posts = track.posts()
   for index, post in posts {
     for column in 0..track.size {
       invariant every it: Reason {
         reasons.has(it)
-          == (it is :taken(place, by)
-            and track.has(by)
-            and place.lane == by.lane
-            and (posts[..index].has(place) or (place == post and by.column < column)))
+          == ((old reasons).has(it)
+            or (it is :taken(place, by)
+              and track.has(by)
+              and place.lane == by.lane
+              and (posts[..index].has(place) or (place == post and by.column < column))))
       }
 
       reasons.push(:taken(post, Post { ..post, column }))
     }
   }
-
-  reasons
 }
