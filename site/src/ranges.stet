@@ -43,7 +43,13 @@ pub fn Ranges.set(edit self, post: Post, range: Range) {
   @lanes[post.lane][post.column] = range
 }
 
-pub fn Ranges.is_full(self) -> Bool { @lanes.all(lane => lane.all(range => range.is_fixed())) }
+pub fn Ranges.is_full(self) -> Bool {
+  claim result == every lane in @lanes {
+    every range in lane { range.low == range.high }
+  }
+
+  @lanes.all(lane => lane.all(range => range.is_fixed()))
+}
 
 // The heights, once every post is fixed.
 pub fn Ranges.heights(self) -> Heights? {
