@@ -6,10 +6,11 @@ Choose a marble in the notebook to see its route. Choose a post on the plan, and
 
 There are five levels, from Breakfast (8 posts) to Feast (24), with 9,999 numbered tracks each. Plans are saved in the browser, and the address gives a friend the same track.
 
-    stet run --watch    # serves it at http://127.0.0.1:8080
-    stet test           # runs the tests, some of which need Chromium
-    stet prove          # proves the claims
-    stet release        # writes the site to site/dist
+    stet run --watch     # serves it at http://127.0.0.1:8080
+    stet test            # runs the tests, some of which need Chromium
+    stet test --scripts  # also sets every track, which takes about a minute
+    stet prove           # proves the claims
+    stet release         # writes the site to site/dist
 
 It's written in Stet, whose pages are experimental. It has been tried only in Chromium.
 
@@ -20,23 +21,39 @@ It's written in Stet, whose pages are experimental. It has been tried only in Ch
 - A crossed switch sends a marble into the neighboring lane. A trial lists its crossed switches, and the rest are straight.
 - A marble is *dropped* just before a post with a given energy. From Tea onward it may instead be *flicked* off a post, with that post's height plus 1 or 2, which ties two unknown heights together.
 - The setter keeps adding trials that tighten the remaining ranges until every height is fixed, and then removes any that its reasoning can do without.
+- The side view and the ticks go by the ranges as they're written, and leave the lanes' rule to the player. A marble that's waiting gets no cross yet, even if a later post is sure to be wrong.
+- A track that has been solved stays marked as solved, even if it's started over.
+- Tabs share what's saved. When one saves, the others lose their Undo and their hint, even on another track.
 
 The brief doesn't say what a release point is, or whether the unit is lost before the climb. Those were decided as above.
 
 ## What's proved
 
-- **A marble rolls by the rule,** along whatever route it's given (trial.stet). Which way a switch sends it is only tested.
-- **Every puzzle has exactly one answer.** The answer uses each height once per lane and makes every trial end as recorded, and no other heights do (puzzle.stet). Each track is checked for this as it's set, by the same range-tightening that the hints use. That the setter's tracks always pass the check is only tested.
+The proofs are about the rules' functions, for calls that return. They stop where the page calls those functions and draws their answers.
+
+- **A marble rolls by the rule** (trial.stet). A crossed switch sends it into that switch's other lane, and nothing else makes it change lanes (track.stet). In a puzzle, every route stays on the track and runs to its end (puzzle.stet).
+- **Every puzzle has exactly one answer.** The answer uses each height once per lane and makes every trial end as recorded, and no other heights do (puzzle.stet).
 - **A plan counts as solved** when it is that answer, and only then (puzzle.stet).
-- **A tick or a cross is never premature.** It holds however the plan's ranges are filled in, and a full plan gets one or the other for every marble (run.stet).
-- **A hint never rules out a post's real height.** If the plan has a mistake, the hint is about one, and it calls nothing else a mistake (hints.stet).
-- **A mark keeps a post's range within the track's heights** (marks.stet).
+- **You never need to guess.** Every plan but the finished answer gets a hint, and working one out never hangs or panics. If the plan has a mistake, the hint erases one, and it calls nothing else a mistake. Otherwise it narrows a post's range by one step of the reasoning, and never rules out the real height (hints.stet).
+- **A hint's label is right.** It says Cleared or Stopped by what its marble really did at that post (advice.stet). Its sentence is only tested.
+- **A tick or a cross is never premature,** however the plan's ranges are filled in. A tick comes as soon as every way of filling them in agrees with the trial. A marble waits only at a post that could go either way, a cross is held back only then, and a full plan gets one or the other for every marble (run.stet).
+- **A mark writes what it says,** and keeps a post's range within the track's heights. A true mark never makes a mistake of a range that was right. A height counts as repeated just when another post in its lane has it (marks.stet).
+- **Saving one track's plan leaves every other as it was,** and none of `Progress`'s methods drops a plan or makes a solved track unsolved. A level opens at its first unsolved track (progress.stet). Getting that into the browser's storage and back is only tested.
+- **A level's name and a number read back as the same track** (level.stet). Putting them in the address is only tested.
+
+## What's checked at run time
+
+- Each track is solved from nothing as it's set, by the reasoning that the hints use, and only one that passes becomes a puzzle. The proofs above hold for all that pass. If one didn't, the setter would panic.
+- Each marble that the setter tries has to start on the track, and cross only its switches.
+- A saved plan that doesn't fit its track is set aside.
 
 ## What's only tested
 
-- That there's always a next hint, so that hints alone finish a plan, and the wording of each kind.
-- That the setter leaves no spare trial, and that a number goes on meaning the same track. All 49,995 tracks were also set once by hand. None failed, and none had more trials than there are named marbles.
-- All that the page draws and does: the notebook, the plan, the side view, where the rolling marble turns, the keys, Undo, saving, two tabs at once, and narrow screens.
+- **All 49,995 tracks,** by test/every_track.stet. Each passes the setter's check, has no spare trial and no more trials than there are marble names, and has the same heights, switches and trials as when it was published. That's as native code. What the page's JavaScript sets is pinned for the first track of each level.
+- **A hint's sentence.** Over real tracks, proofreading.tests reads each figure back against the notebook and the plan, and checks that the ending follows and is what gets pencilled in.
+- That the hint is the first step of an argument that fixes a post, and that the one on show is never left over from another plan.
+- That the side view's sentence goes with the notebook's tick.
+- All that the page draws and does: the notebook, the plan, the side view, where the rolling marble turns, the keys, Undo, saving, and narrow screens. In game.tests, two tabs take turns at random and are compared with a plain model.
 
 ## The code
 
@@ -44,14 +61,14 @@ It's all in site/src, with each file's tests and styles beside it.
 
 | Part | Files |
 |-|-|
-| The rules | track, trial, ranges, deduce, puzzle, marks, run |
+| The rules | track, trial, ranges, deduce, reasons, dead_end, puzzle, marks, run |
 | Setting and hinting | level, setter, hints |
 | Words | names, advice, commentary |
 | Geometry | layout, stage, profile, ride |
 | State | game, progress, commands |
 | Views | app, picker, replay, side_view, backdrop, rolling, marble, plan, keypad, notebook, coach, finish, help |
 
-Saved plans and addresses name a track only by its level and number, so a change to the setter's choices changes what they refer to.
+Saved plans and addresses name a track only by its level and number, so a change to the setter's choices changes what they refer to. test/every_track.stet fails if that happens.
 
 The page uses Stet's look, icons, tabs, dialog, shortcuts and undo. It leaves three parts that might have fitted:
 
