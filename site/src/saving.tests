@@ -68,6 +68,16 @@ test "two tabs share a plan, and neither can undo the other's work" {
   expect plan_text(one) == "4 . . . 2 . . ." and one.is_disabled("Undo")
 }
 
+test "Start over can still be undone after another tab has saved a different track" {
+  (one, other) = (open_tab("/"), open_tab("/?level=tea&track=1"))
+  write(one, "A1", "exactly 4")
+  one.click("Start over")
+  if each(true, false) { write(other, "B1", "exactly 2") } else { other.click("Following track") }
+  expect not one.is_disabled("Undo")
+  one.click("Undo")
+  expect plan_text(one) == "4 . . . . . . ."
+}
+
 test "a saved plan of the wrong shape is set aside" {
   tab = open_tab("/")
   tab.store(
