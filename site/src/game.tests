@@ -6,15 +6,20 @@ import ./names { post_name }
 import ./playing { choose, plan_text, ticks }
 import ./puzzle { Puzzle }
 
-type Step = write | hint | finish | undo | redo | start_over | other_track | reload
+type Step = write | ask | hint | finish | undo | redo | start_over | other_track | reload
 
 // What the browser should remember of a track.
 data Sheet { puzzle: Puzzle, plan: Ranges, was_solved: Bool = false }
 
 // What one tab should remember by itself. `sheet` is 0 for track 1, and 1 for track 2.
-data Desk { sheet: Size = 0, undos: List<Ranges> = [], redos: List<Ranges> = [] }
+data Desk {
+  sheet: Size = 0,
+  undos: List<Ranges> = [],
+  redos: List<Ranges> = [],
+  has_hint: Bool = false,
+}
 
-data Model { sheets: List<Sheet>, desks: List<Desk>, last_played: Size = 0 }
+data Model { sheets: List<Sheet>, desks: List<Desk> }
 
 fn sheet_for(id: PuzzleId) -> Sheet {
   set = set_puzzle(id)
@@ -25,13 +30,13 @@ fn Sheet.is_right(self) -> Bool {
   @plan.lanes == @puzzle.answer.lanes.map(lane => lane.map(Range.exactly))
 }
 
-// The other tab loses its Undo at any change to what's saved.
+// A tab keeps its Undo and its hint until someone else changes the plan that they're about.
 fn Model.save(edit self, who: Size, plan: Ranges) {
   edit sheet = @sheets[@desks[who].sheet]
   sheet.plan = plan
   if sheet.is_right() { sheet.was_solved = true }
-  @last_played = @desks[who].sheet
-  @forget(1 - who)
+  @desks[who].has_hint = false
+  if @desks[1 - who].sheet == @desks[who].sheet { @forget(1 - who) }
 }
 
 fn Model.forget(edit self, who: Size) { @desks[who] = Desk { sheet: @desks[who].sheet } }
@@ -68,6 +73,10 @@ fn take_step(step: Step, tab: BrowserTab, who: Size, edit model: Model, edit rng
       for key in keys { tab.press(key) }
       model.put(who, place, marked(sheet.plan.at(place), mark, size))
     }
+    :ask => if not sheet.is_right() {
+      tab.click("Hint")
+      model.desks[who].has_hint = true
+    }
     :hint => if next_hint(sheet.puzzle, sheet.plan) is some(given) {
       advice = advice_for(given, sheet.puzzle.trials, sheet.plan)
       tab.click("Hint")
@@ -102,8 +111,6 @@ fn take_step(step: Step, tab: BrowserTab, who: Size, edit model: Model, edit rng
       other = 1 - model.desks[who].sheet
       tab.click(if other == 1 { "Following track" } else { "Previous track" })
       model.desks[who] = Desk { sheet: other }
-      if model.last_played != other { model.forget(1 - who) }
-      model.last_played = other
     }
     :reload => {
       tab.reload()
@@ -129,6 +136,7 @@ fn expect_shown(tab: BrowserTab, desk: Desk, sheet: Sheet) {
     == ["Track {desk.sheet + 1}{if sheet.was_solved { " (solved)" } else { "" }}"]
   expect tab.is_disabled("Undo") == desk.undos.is_empty()
   expect tab.is_disabled("Redo") == desk.redos.is_empty()
+  expect tab.is_visible("A hint") == desk.has_hint
 }
 
 table tick_of(verdict: Verdict) -> Str {
