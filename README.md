@@ -23,7 +23,7 @@ It's written in Stet, whose pages are experimental. It has been tried only in Ch
 - The setter keeps adding trials that tighten the remaining ranges until every height is fixed, and then removes any that its reasoning can do without.
 - The side view and the ticks go by the ranges as they're written, and leave the lanes' rule to the player. A marble that's waiting gets no cross yet, even if a later post is sure to be wrong.
 - A track that has been solved stays marked as solved, even if it's started over.
-- Tabs share what's saved. When one saves, the others lose their Undo and their hint, even on another track.
+- Tabs share what's saved. When one changes a track's plan, any others on that track lose their Undo and their hint.
 
 The brief doesn't say what a release point is, or whether the unit is lost before the climb. Those were decided as above.
 

@@ -21,7 +21,7 @@ pub live can_redo = @history.can_redo()
 // A hint is about the plan as it stood, so any change to the plan takes it away.
 pub var hint: Hint? = none
 
-live saved = storage.slot("progress", Progress(), on.outside_change: forget_old_plans())
+live saved = storage.slot("progress", Progress(), on.outside_change: notice_other_tab())
 
 pub var id = PuzzleId.parse(router.query("level") else "", router.query("track") else "")
   else @saved.value.last_played
@@ -35,6 +35,11 @@ pub live ranges = if @attempt.plan is some(plan) and is_plan_of(plan, @track) {
 } else {
   Ranges.open(@track)
 }
+
+// The plan that the history and the hint belong to. By this, a tab can tell whether another one
+// has saved this track or just a different one.
+var last_seen = @ranges
+tested claim @last_seen == @ranges
 
 pub live is_solved = @puzzle.is_solved_on(@ranges)
 
@@ -141,8 +146,13 @@ fn change_plan(next: Ranges) {
 
 fn keep(plan: Ranges) {
   @hint = none
+  @last_seen = plan
   (puzzle_id, is_right) = (@id, @puzzle.is_solved_on(plan))
   @saved.change(it => it.keep_plan(puzzle_id, plan, is_right))
+}
+
+fn notice_other_tab() {
+  if @ranges != @last_seen { forget_old_plans() }
 }
 
 // This is for when the plan is replaced, by another track's or from another tab. An Undo would then
@@ -150,4 +160,5 @@ fn keep(plan: Ranges) {
 fn forget_old_plans() {
   @history.clear()
   @hint = none
+  @last_seen = @ranges
 }
