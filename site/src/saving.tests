@@ -78,6 +78,21 @@ test "Start over can still be undone after another tab has saved a different tra
   expect plan_text(one) == "4 . . . . . . ."
 }
 
+// What a tab saves after it has written that A1 is 4 and A2 is 1.
+fn saved_elsewhere() -> Text? {
+  tab = open_tab("/", browser: "elsewhere")
+  write(tab, "A1", "exactly 4")
+  write(tab, "A2", "exactly 1")
+  tab.stored(:local, "progress")
+}
+
+test "a tab that slept through another's save adds to that plan" {
+  tab = open_tab("/")
+  tab.store(:local, "progress", saved_elsewhere(), is_heard: false)
+  write(tab, "B1", "exactly 2")
+  expect plan_text(tab) == "4 1 . . 2 . . ."
+}
+
 test "a saved plan of the wrong shape is set aside" {
   tab = open_tab("/")
   tab.store(
