@@ -1,4 +1,4 @@
-import test_tabs { css, open_tab }
+import test_tabs { BrowserTab, css, open_tab }
 import ./playing { choose_marble, plan_text, solve_first_track, write }
 
 with test_tabs
@@ -91,6 +91,29 @@ test "a tab that slept through another's save adds to that plan" {
   tab.store(:local, "progress", saved_elsewhere(), is_heard: false)
   write(tab, "B1", "exactly 2")
   expect plan_text(tab) == "4 1 . . 2 . . ."
+}
+
+// Leaves a tab with something to undo, something to redo and a hint, and then replaces its plan.
+fn overtaken(browser: Str, is_heard: Bool) -> BrowserTab {
+  tab = open_tab("/", browser: browser)
+  write(tab, "B1", "exactly 2")
+  write(tab, "B2", "exactly 4")
+  tab.click("Undo")
+  tab.press("h")
+  tab.store(:local, "progress", saved_elsewhere(), is_heard: is_heard)
+  tab
+}
+
+test "whatever is pressed, a tab that missed a save keeps what one that heard it would" {
+  (awake, asleep) = (overtaken("awake", true), overtaken("asleep", false))
+  key = each("3", "backspace", "h", "ctrl+z", "ctrl+shift+z", "Start over")
+  for tab in [awake, asleep] {
+    if key == "Start over" { tab.click(key) } else { tab.press(key) }
+  }
+
+  expect asleep.stored(:local, "progress") == awake.stored(:local, "progress")
+  for tab in [awake, asleep] { tab.press("ctrl+z") }
+  expect plan_text(asleep) == "4 1 . . . . . ." and plan_text(awake) == plan_text(asleep)
 }
 
 test "a saved plan of the wrong shape is set aside" {
