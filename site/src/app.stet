@@ -18,6 +18,9 @@ import ./replay { Replay }
 
 const config = site.Config { base: "./" }
 
+// A plan is saved whole, so one that was made from an old copy would wipe out another tab's work.
+claim before game.keep(_) { game.catch_up called }
+
 // The style sheets change to a phone's layout at this width too.
 const widest_phone = 640
 

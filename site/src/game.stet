@@ -103,6 +103,7 @@ action parade() {
 
 // Writes on the chosen post.
 pub fn write(mark: Mark) {
+  catch_up()
   change_post(@post, marked(@ranges.at(@post), mark, @track.size))
 }
 
@@ -114,19 +115,25 @@ pub fn ask_for_hint() {
 }
 
 pub fn take_hint() {
+  catch_up()
   given = @hint else return
   choose_post(given.post)
   change_post(given.post, given.range)
 }
 
-pub fn start_over() { change_plan(Ranges.open(@track)) }
+pub fn start_over() {
+  catch_up()
+  change_plan(Ranges.open(@track))
+}
 
 pub fn step_back() {
+  catch_up()
   var plan = copy @ranges
   if @history.undo(edit plan) { keep(plan) }
 }
 
 pub fn step_forward() {
+  catch_up()
   var plan = copy @ranges
   if @history.redo(edit plan) { keep(plan) }
 }
@@ -146,10 +153,13 @@ fn change_plan(next: Ranges) {
 
 fn keep(plan: Ranges) {
   @hint = none
-  @last_seen = plan
   (puzzle_id, is_right) = (@id, @puzzle.is_solved_on(plan))
   @saved.change(it => it.keep_plan(puzzle_id, plan, is_right))
+  @last_seen = plan
 }
+
+// A tab that has been asleep may not have heard of another's save.
+fn catch_up() { @saved.read_again() }
 
 fn notice_other_tab() {
   if @ranges != @last_seen { forget_old_plans() }

@@ -1,5 +1,8 @@
+import json
 import test_tabs { BrowserTab, css, open_tab }
 import ./playing { choose_marble, plan_text, solve_first_track, write }
+import ./progress { Progress }
+import ./samples { plan }
 
 with test_tabs
 
@@ -79,11 +82,10 @@ test "Start over can still be undone after another tab has saved a different tra
 }
 
 // What a tab saves after it has written that A1 is 4 and A2 is 1.
-fn saved_elsewhere() -> Text? {
-  tab = open_tab("/", browser: "elsewhere")
-  write(tab, "A1", "exactly 4")
-  write(tab, "A2", "exactly 1")
-  tab.stored(:local, "progress")
+fn saved_elsewhere() -> Text {
+  var progress = Progress()
+  progress.keep_plan(progress.last_played, plan("4 1 1-4 1-4 / 1-4 1-4 1-4 1-4"), false)
+  json.encode(progress)
 }
 
 test "a tab that slept through another's save adds to that plan" {
@@ -93,27 +95,27 @@ test "a tab that slept through another's save adds to that plan" {
   expect plan_text(tab) == "4 1 . . 2 . . ."
 }
 
-// Leaves a tab with something to undo, something to redo and a hint, and then replaces its plan.
-fn overtaken(browser: Str, is_heard: Bool) -> BrowserTab {
-  tab = open_tab("/", browser: browser)
-  write(tab, "B1", "exactly 2")
-  write(tab, "B2", "exactly 4")
-  tab.click("Undo")
-  tab.press("h")
+// Gives a tab something to undo, something to redo and a hint, and then replaces its plan. Returns
+// what's saved after this key, and the plan after an Undo.
+fn when_overtaken(tab: BrowserTab, key: Str, is_heard: Bool) -> (Text?, Text) {
+  tab.store(:local, "progress", none)
+  for earlier in ["down", "2", "right", "4", "ctrl+z", "h"] { tab.press(earlier) }
   tab.store(:local, "progress", saved_elsewhere(), is_heard: is_heard)
-  tab
+  if key == "Start over" { tab.click(key) } else { tab.press(key) }
+  saved = tab.stored(:local, "progress")
+  tab.press("ctrl+z")
+  (saved, plan_text(tab))
 }
 
 test "whatever is pressed, a tab that missed a save keeps what one that heard it would" {
-  (awake, asleep) = (overtaken("awake", true), overtaken("asleep", false))
+  set_time_limit(120s)
+  tab = open_tab("/")
+  tab.set_frame_rate(1)
   key = each("3", "backspace", "h", "ctrl+z", "ctrl+shift+z", "Start over")
-  for tab in [awake, asleep] {
-    if key == "Start over" { tab.click(key) } else { tab.press(key) }
-  }
-
-  expect asleep.stored(:local, "progress") == awake.stored(:local, "progress")
-  for tab in [awake, asleep] { tab.press("ctrl+z") }
-  expect plan_text(asleep) == "4 1 . . . . . ." and plan_text(awake) == plan_text(asleep)
+  awake = when_overtaken(tab, key, true)
+  tab.reload()
+  expect when_overtaken(tab, key, false) == awake
+  expect awake.1 == "4 1 . . . . . ."
 }
 
 test "a saved plan of the wrong shape is set aside" {
@@ -134,4 +136,14 @@ test "the game can be played when nothing can be saved" {
   write(tab, "A1", "exactly 4")
   write(tab, "B4", "exactly 3")
   expect plan_text(tab) == "4 . . . . . . 3"
+}
+
+test "a plan that couldn't be saved isn't replaced by what another tab saves" {
+  (one, other) = (open_tab("/"), open_tab("/?level=tea&track=1"))
+  one.set_storage_full(true)
+  write(one, "A1", "exactly 4")
+  one.set_storage_full(false)
+  write(other, "A1", "exactly 2")
+  write(one, "B4", "exactly 3")
+  expect plan_text(one) == "4 . . . . . . 3" and plan_text(other) == "2 . . . . . . . . ."
 }
