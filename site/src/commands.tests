@@ -1,4 +1,4 @@
-import test_tabs { css, open_tab, wait }
+import test_tabs { BrowserTab, css, open_tab, wait }
 import ./playing { plan_text }
 
 with test_tabs
@@ -40,4 +40,23 @@ test "on a level's tab, the arrows change the level alone" {
   tab = open_tab("/")
   tab.press_in("Breakfast", "right")
   expect tab.address() == "/?level=lunch&track=1" and tab.is_focused("Lunch")
+}
+
+fn hold(tab: BrowserTab, key: Str, repeats: Int) {
+  tab.key_down(key)
+  for _ in 0..repeats { tab.key_repeat(key) }
+  tab.key_up(key)
+}
+
+test "holding H shows one hint, and doesn't give the track away" {
+  tab = open_tab("/")
+  hold(tab, "h", 4)
+  expect plan_text(tab) == ". . . . . . . ." and tab.is_visible("Pencil it in")
+}
+
+test "a limit stays a limit if its number is held" {
+  tab = open_tab("/")
+  tab.press("l")
+  hold(tab, "3", 1)
+  expect plan_text(tab) == "3–4 . . . . . . ."
 }
