@@ -60,3 +60,36 @@ test "a limit stays a limit if its number is held" {
   hold(tab, "3", 1)
   expect plan_text(tab) == "3–4 . . . . . . ."
 }
+
+// Holds a key such as "mod+shift+z", of which only the last part repeats.
+fn hold_chord(tab: BrowserTab, chord: Str, repeats: Int) {
+  parts = chord.replace("mod", "ctrl").split('+').list().map(part => "{part}")
+  modifiers = parts[..parts.size - 1]
+  for modifier in modifiers { tab.key_down(modifier) }
+  hold(tab, parts[parts.size - 1], repeats)
+  for modifier in modifiers { tab.key_up(modifier) }
+}
+
+fn all_that_shows(tab: BrowserTab) -> Text { "{plan_text(tab)}\n{tab.screen()}" }
+
+test "every key counts once however long it's held, but for those that step along" {
+  set_time_limit(120s)
+  repeats = each(1, 2)
+  (held, tapped) =
+    (open_tab("/?level=lunch&track=1"), open_tab("/?level=lunch&track=1", browser: "other"))
+  stepping: List<Text> = ["left", "right", "up", "down", "n", "p", "mod+z", "mod+shift+z"]
+  for command in all_commands(5) {
+    // On a post that's already 3, "at least 3" would look just like "exactly 3".
+    if command.id is :write(:at_least(_) | :at_most(_)) {
+      for tab in [held, tapped] { tab.press("backspace") }
+    }
+
+    for chord in command.keys.split(' ') {
+      hold_chord(held, chord, repeats)
+      taps = if stepping.has(chord) { 1 + repeats } else { 1 }
+      for _ in 0..taps { hold_chord(tapped, chord, 0) }
+    }
+
+    expect (command.keys, all_that_shows(held)) == (command.keys, all_that_shows(tapped))
+  }
+}
