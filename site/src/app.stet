@@ -44,7 +44,7 @@ view Page() {
 
   <div
     class="page"
-    on.keydown={if @listener.press(event, @keys) is some(chosen) { perform(chosen) }}
+    on.keydown={if @listener.press(event, @keys) is some(chosen) { perform(chosen, event.repeat) }}
   >
     <Masthead/>
     <main>

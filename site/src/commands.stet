@@ -14,6 +14,10 @@ pub type Action =
   | undo
   | redo
 
+// Whether a key that's held goes on doing this. The rest would do harm: H would take hint after
+// hint, and the 3 of "at least 3" would go on to write exactly 3.
+fn Action.repeats(self) -> Bool { self is :move(_, _) | :change_marble(_) | :undo | :redo }
+
 // These are the ones that the help lists. The keys for a 3 stand for those of every height.
 pub fn listed_commands() -> List<Command<Action>> {
   height_commands(3) + [
@@ -52,7 +56,8 @@ fn height_commands(height: Int) -> List<Command<Action>> {
   ]
 }
 
-pub fn perform(chosen: Action) {
+pub fn perform(chosen: Action, is_held: Bool) {
+  if is_held and not chosen.repeats() { return }
   match chosen {
     :write(mark) => game.write(mark)
     :move(lanes, columns) => {

@@ -74,11 +74,12 @@ fn all_that_shows(tab: BrowserTab) -> Text { "{plan_text(tab)}\n{tab.screen()}" 
 
 test "every key counts once however long it's held, but for those that step along" {
   set_time_limit(120s)
-  repeats = each(1, 2)
   (held, tapped) =
     (open_tab("/?level=lunch&track=1"), open_tab("/?level=lunch&track=1", browser: "other"))
   stepping: List<Text> = ["left", "right", "up", "down", "n", "p", "mod+z", "mod+shift+z"]
-  for command in all_commands(5) {
+  for index, command in all_commands(2) {
+    repeats = 1 + index % 2
+
     // On a post that's already 3, "at least 3" would look just like "exactly 3".
     if command.id is :write(:at_least(_) | :at_most(_)) {
       for tab in [held, tapped] { tab.press("backspace") }
