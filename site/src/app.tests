@@ -1,4 +1,4 @@
-import test_tabs { css, open_tab }
+import test_tabs { css, open_tab, wait }
 import ./playing { choose, plan_text, write }
 
 with test_tabs
@@ -60,4 +60,13 @@ test "nothing that's pressed at random breaks the page" {
   tab = open_tab(each("/", "/?level=tea&track=3"))
   tab.set_frame_rate(4)
   tab.run_random_steps(80)
+}
+
+test "in a small window, Following track stays under the mouse when it's clicked" {
+  tab = open_tab("/")
+  tab.resize(900, 600)
+  before = tab.bounding_box("Following track")
+  tab.click("Following track")
+  wait(1s)
+  expect tab.bounding_box("Following track") == before
 }
