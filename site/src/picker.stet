@@ -3,18 +3,23 @@ import icons { Icon }
 import widgets/tabs
 import ./game
 import ./level { Level }
-import ./plan { focus_post }
 
 // A tab that kept the focus after a click would take the arrow keys, which are meant for the plan.
-action return_to_plan() {
+// The focus goes no further than the picker itself, since the page would scroll to show a post.
+action free_the_arrows() {
   restart if running
 
   _ = await Window.next_frame()
-  focus_post(game.post)
+  Window.focus("picker")
 }
 
 pub view Picker() {
-  <nav aria-label="Tracks" on.pointerup={if not event.touch { return_to_plan() }}>
+  <nav
+    id="picker"
+    aria-label="Tracks"
+    tabindex="-1"
+    on.pointerup={if not event.touch { free_the_arrows() }}
+  >
     <tabs.Tabs
       id="levels"
       aria-label="Level"
