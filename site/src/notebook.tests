@@ -1,5 +1,5 @@
 // These use the first Breakfast track, whose heights are 4 1 2 3 in lane A and 2 4 1 3 in lane B.
-import test_tabs { css, open_tab }
+import test_tabs { css, open_tab, wait }
 import ./playing { choose, choose_marble, ticks, write }
 
 with test_tabs
@@ -71,4 +71,14 @@ test "a flicked marble's trail starts at its own post, and ends where it turned 
   expect first.x < trail.x < first.x + first.width
   expect last.x < trail.x + trail.width < last.x + last.width
   expect first.x < pin.x < first.x + first.width and (pin.y - first.y).abs() < 10.0
+}
+
+test "a hint brings its marble into view, even if that one was already chosen" {
+  tab = open_tab("/?level=feast&track=9999")
+  tab.scroll_by(css("#trials"), 0.0, 2000.0)
+  wait(1s)
+  tab.click("Hint")
+  wait(1s)
+  expect tab.has_text(css(".advice"), "Cherry cleared B4")
+  expect tab.bounding_box(css("#trial-0")).overlaps(tab.bounding_box(css("#trials")))
 }
