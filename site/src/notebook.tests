@@ -1,5 +1,5 @@
 // These use the first Breakfast track, whose heights are 4 1 2 3 in lane A and 2 4 1 3 in lane B.
-import test_tabs { css, open_tab, wait }
+import test_tabs { BrowserTab, css, open_tab, wait }
 import ./playing { choose, choose_marble, ticks, write }
 
 with test_tabs
@@ -81,4 +81,36 @@ test "a hint brings its marble into view, even if that one was already chosen" {
   wait(1s)
   expect tab.has_text(css(".advice"), "Cherry cleared B4")
   expect tab.bounding_box(css("#trial-0")).overlaps(tab.bounding_box(css("#trials")))
+}
+
+fn shows_chosen_entry(tab: BrowserTab) -> Bool {
+  entry = tab.bounding_box(css(".entry[aria-pressed=true]"))
+  list = tab.bounding_box(css("#trials"))
+  list.x - 1.0 < entry.x
+    and entry.x + entry.width < list.x + list.width + 1.0
+    and list.y - 1.0 < entry.y
+    and entry.y + entry.height < list.y + list.height + 1.0
+}
+
+test "wherever the notebook has been scrolled to, a marble that's rolled comes into view" {
+  set_time_limit(120s)
+  tab = open_tab("/?level=feast&track=9999")
+  (width, height) = each((390, 800), (1280, 800))
+  tab.resize(width, height)
+  tab.set_frame_rate(10)
+  for key in ["r", "h", "p", "r", "p", "n", "n"] {
+    // The list goes to whichever end is further from the chosen marble.
+    away = if tab.attribute(css("#trial-0"), "aria-pressed") == "true" { 9000.0 } else { -9000.0 }
+    if width < 1000 {
+      tab.scroll_by(css("#trials"), away, 0.0)
+    } else {
+      tab.scroll_by(css("#trials"), 0.0, away)
+    }
+
+    wait(500ms)
+    expect not shows_chosen_entry(tab)
+    tab.press(key)
+    wait(500ms)
+    expect (key, shows_chosen_entry(tab)) == (key, true)
+  }
 }
