@@ -52,7 +52,7 @@ pub var trial_index: Size = 0
 pub live trial = @puzzle.trials[@trial_index]
 pub live verdicts: List<Verdict> = @puzzle.trials.map(trial => judge(trial, @ranges))
 
-// The side view starts its marble over whenever this changes.
+// Whenever this changes, the side view starts its marble over and the notebook scrolls to it.
 pub var rolls = 0
 
 // The address names the track, so that it can be sent to a friend.

@@ -28,7 +28,7 @@ pub view Notebook() {
   // A hint or a key may choose a trial that's scrolled away. Only the list is moved, and not the
   // page.
   task show_chosen {
-    restart on game.trial_index, game.id
+    restart on game.rolls
 
     if game.trial_index == 0 {
       Window.scroll("trials", 0, 0)
