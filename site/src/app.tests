@@ -70,3 +70,10 @@ test "in a small window, Following track stays under the mouse when it's clicked
   wait(1s)
   expect tab.bounding_box("Following track") == before
 }
+
+test "Start over isn't cut off on a small phone" {
+  tab = open_tab("/")
+  tab.resize(320, 700)
+  (button, board) = (tab.bounding_box("Start over"), tab.bounding_box(css(".drawing-board")))
+  expect button.x + button.width <= board.x + board.width
+}
