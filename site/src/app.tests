@@ -1,5 +1,5 @@
 import test_tabs { css, open_tab, wait }
-import ./playing { choose, plan_text, write }
+import ./playing { choose, plan_text, solve_first_track, write }
 
 with test_tabs
 
@@ -76,4 +76,16 @@ test "Start over isn't cut off on a small phone" {
   tab.resize(320, 700)
   (button, board) = (tab.bounding_box("Start over"), tab.bounding_box(css(".drawing-board")))
   expect button.x + button.width <= board.x + board.width
+}
+
+test "no panel cuts anything off, at either end of each layout's widths" {
+  set_time_limit(120s)
+  tab = open_tab(each("/?level=feast&track=9999", "/"))
+  tab.set_frame_rate(4)
+  if tab.is_visible("Track 1") { solve_first_track(tab) } else { tab.click("Hint") }
+  for width in [320, 344, 360, 640, 641, 1000, 1001, 1280] {
+    tab.resize(width, 800)
+    wait(500ms)
+    expect (width, tab.overflows_horizontally(css("html, .panel, .keypad"))) == (width, false)
+  }
 }
