@@ -30,7 +30,7 @@ html, body { background: light-dark(#f7efdf, #1a1715) }
   box-shadow: 0 2px 8px rgb(90 60 20 / 0.08);
 }
 
-.panel > header { display: flex; gap: 8px; align-items: center; justify-content: space-between; min-height: 38px; padding: 2px 8px 2px 14px }
+.panel > header { display: flex; flex-wrap: wrap; gap: 0 8px; align-items: center; justify-content: space-between; min-height: 38px; padding: 2px 8px 2px 14px }
 .panel h2 { margin: 0; font-size: 1rem; font-weight: 700; white-space: nowrap }
 
 .graph-paper {

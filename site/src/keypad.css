@@ -22,6 +22,7 @@
 
 @media (max-width: 640px) {
   .keypad { display: grid; justify-content: stretch; padding: 10px }
+  .tools button { padding-inline: 7px }
   .keys { grid-template-columns: 6.2rem 1fr; align-items: center; text-align: start }
   .keys button, .keys.exactly button { flex: 1; width: auto; min-height: 38px; border-radius: var(--radius) }
 }
