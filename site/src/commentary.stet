@@ -1,7 +1,7 @@
 // Says in words how a marble runs on the player's plan, and how that compares with its trial.
 import ./deduce { energy_left }
 import ./names { post_name, spoken }
-import ./ranges { Range, Ranges }
+import ./ranges { Ranges }
 import ./run { run_on }
 import ./trial { Trial }
 
@@ -16,8 +16,7 @@ pub fn commentary(name: Str, trial: Trial, ranges: Ranges) -> Text {
   place = post_name(post)
   if not run.is_settled {
     left = energy_left(trial.launch.release, run.cleared, ranges)
-    possible = Range { low: max(left.low, 0), high: left.high }
-    return "{name} waits at {place}. It has {spoken(possible)} left there, and your plan has {place} as {spoken(ranges.at(post))}."
+    return "{name} waits at {place}. It has {spoken(left)} left there, and your plan has {place} as {spoken(ranges.at(post))}."
   }
 
   if run.cleared == trial.cleared {

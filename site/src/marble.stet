@@ -27,8 +27,8 @@ pub table Marble | title: Str | glass: Literal | swirl: Literal {
   ginger         | "Ginger"   | "#c4a05a"      | "#b8431a"
 }
 
-// The names would wrap round, but test/every_track.stet checks that no track has so many trials.
-pub fn marble_of(trial: Size) -> Marble { Marble.all[trial % Marble.all.size] }
+// test/every_track.stet checks that no track has more trials than there are marbles.
+pub fn marble_of(trial: Size) -> Marble { Marble.all[trial] }
 
 // A marble that's centered on the origin of the drawing that it's in, and turned by `spin` degrees.
 pub view Glass(marble: Marble, radius: F64, spin: F64 = 0.0) {

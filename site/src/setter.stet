@@ -61,7 +61,8 @@ fn choose_trials(level: Level, track: Track, heights: Heights, edit rng: Rng) ->
       candidates.push(Trial(any_launch(level, track, edit rng), heights))
     }
 
-    best = candidates.max_by(trial => merit(trial, track, trials, ranges)) else continue
+    best = candidates.max_by(trial => merit(trial, track, trials, ranges))
+      else panic("some marbles were tried")
     if merit(best, track, trials, ranges) == 0 { continue }
     trials.push(tidied(best, track, heights))
     ranges = settle(track, trials, ranges)
