@@ -1,6 +1,7 @@
+import random
 import ./level { Level, PuzzleId }
 import ./ranges { Range }
-import ./samples { dropped, plan }
+import ./samples { dropped, plan, scribbled }
 import ./setter { set_puzzle }
 
 test "on the real heights, each marble turns back on the slope before its post, as high as its energy" {
@@ -29,4 +30,22 @@ test "on the real heights, each marble turns back on the slope before its post, 
 test "a marble that's waiting rests in the dip before the post" {
   ride = Ride(dropped("B1", 4).launch, plan("1-4 1-4 1-4 1-4 / 3 1-4 1-4 1-4"))
   expect 0.0 < ride.place_at(60.0).column < 1.0 and ride.place_at(60.0).level < 2.0
+}
+
+test "on any plan, a marble gets over the posts that the rules let it, and no more" (
+  id: PuzzleId,
+  seed: u32,
+) {
+  puzzle = set_puzzle(id)
+  var rng = random.new(seed)
+  ranges = scribbled(puzzle, edit rng, mistakes: rng.below(8))
+  for trial in puzzle.trials {
+    ride = Ride(trial.launch, ranges)
+    cleared = run_on(trial.launch, ranges).cleared
+    expect ride.seconds() < 12.0
+    for step, post in trial.launch.route {
+      expect ride.frames.any(frame => frame.column >= F64(post.column)) == (step < cleared)
+      expect (ride.place_at(60.0).column >= F64(post.column)) == (step < cleared)
+    }
+  }
 }
