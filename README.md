@@ -14,6 +14,15 @@ There are five levels, from Breakfast (8 posts) to Feast (24), with 9,999 number
 
 It's written in Stet, whose pages are experimental. It has been tried only in Chromium.
 
+## Open questions
+
+The brief doesn't settle these. Each says what the page does today.
+
+1. **Should a marble get its cross as soon as its trial can't come out right?** Today it gets none while it's waiting at an earlier post. On Breakfast 1, writing that B2 is 1 contradicts Plum's trial, but Plum waits at B1. On a blank plan, about half of the heights that contradict a trial go uncrossed like this. Hint finds them all. An earlier cross would make the game easier, and would no longer match what the side view shows.
+2. **Should Start over ask first?** Today only Undo brings the plan back, and Undo ends at a reload or a change of track.
+3. **Should a limit replace an exact height?** Today "at least 2" on a post that's 3 gives 2 to 3, since a limit keeps the range's other end. It could give 2 upward.
+4. **Is saved progress worth more protection?** It's all one value in the browser's local storage. If any of it can't be read, as after an edit by hand or a rollback to a version with fewer levels, every track looks new and the player isn't told. The old text is kept under `progress.unread`. A browser that's killed can also lose its last minute. A record for each track would mend both, but people's saves would have to be moved.
+
 ## The rules
 
 - Each lane is a row of posts, and uses every height from 1 to its length once.
@@ -21,31 +30,33 @@ It's written in Stet, whose pages are experimental. It has been tried only in Ch
 - A crossed switch sends a marble into the neighboring lane. A trial lists its crossed switches, and the rest are straight.
 - A marble is *dropped* just before a post with a given energy. From Tea onward it may instead be *flicked* off a post, with that post's height plus 1 or 2, which ties two unknown heights together.
 - The setter keeps adding trials that tighten the remaining ranges until every height is fixed, and then removes any that its reasoning can do without.
-- The side view and the ticks go by the ranges as they're written, and leave the lanes' rule to the player. A marble that's waiting gets no cross yet, even if a later post is sure to be wrong.
+- The side view and the ticks go by the ranges as they're written, and leave the lanes' rule to the player.
 - A track that has been solved stays marked as solved, even if it's started over.
 - Tabs share what's saved. When one changes a track's plan, any others on that track lose their Undo and their hint.
+- A key that's held counts once, unless it moves, changes marble, undoes or redoes.
 
 The brief doesn't say what a release point is, or whether the unit is lost before the climb. Those were decided as above.
 
 ## What's proved
 
-The proofs are about the rules' functions, for calls that return. They stop where the page calls those functions and draws their answers.
+The proofs are about the rules' functions, for calls that return. Apart from the last one here, they stop where the page calls those functions and draws their answers.
 
 - **A marble rolls by the rule** (trial.stet). A crossed switch sends it into that switch's other lane, and nothing else makes it change lanes (track.stet). In a puzzle, every route stays on the track and runs to its end (puzzle.stet).
 - **Every puzzle has exactly one answer.** The answer uses each height once per lane and makes every trial end as recorded, and no other heights do (puzzle.stet).
 - **A plan counts as solved** when it is that answer, and only then (puzzle.stet).
 - **You never need to guess.** Every plan but the finished answer gets a hint, and working one out never hangs or panics. If the plan has a mistake, the hint erases one, and it calls nothing else a mistake. Otherwise it narrows a post's range by one step of the reasoning, and never rules out the real height (hints.stet).
-- **A hint's label is right.** It says Cleared or Stopped by what its marble really did at that post (advice.stet). Its sentence is only tested.
+- **A hint's label is right.** It says Cleared or Stopped by what its marble really did at the post that it met. For a flick, that may not be the post that's narrowed (advice.stet). Its sentence is only tested.
 - **A tick or a cross is never premature,** however the plan's ranges are filled in. A tick comes as soon as every way of filling them in agrees with the trial. A marble waits only at a post that could go either way, a cross is held back only then, and a full plan gets one or the other for every marble (run.stet).
 - **A mark writes what it says,** and keeps a post's range within the track's heights. A true mark never makes a mistake of a range that was right. A height counts as repeated just when another post in its lane has it (marks.stet).
 - **Saving one track's plan leaves every other as it was,** and none of `Progress`'s methods drops a plan or makes a solved track unsolved. A level opens at its first unsolved track (progress.stet). Getting that into the browser's storage and back is only tested.
 - **A level's name and a number read back as the same track** (level.stet). Putting them in the address is only tested.
+- **The page calls `catch_up` before it saves any plan** (app.stet). That this reads the newest save, and that the plan is then made from it, is only tested.
 
 ## What's checked at run time
 
 - Each track is solved from nothing as it's set, by the reasoning that the hints use, and only one that passes becomes a puzzle. The proofs above hold for all that pass. If one didn't, the setter would panic.
 - Each marble that the setter tries has to start on the track, and cross only its switches.
-- A saved plan that doesn't fit its track is set aside.
+- A saved plan that doesn't fit its track is ignored, and the next mark replaces it.
 
 ## What's only tested
 
@@ -53,7 +64,7 @@ The proofs are about the rules' functions, for calls that return. They stop wher
 - **A hint's sentence.** Over real tracks, proofreading.tests reads each figure back against the notebook and the plan, and checks that the ending follows and is what gets pencilled in.
 - That the hint is the first step of an argument that fixes a post, and that the one on show is never left over from another plan.
 - That the side view's sentence goes with the notebook's tick.
-- All that the page draws and does: the notebook, the plan, the side view, where the rolling marble turns, the keys, Undo, saving, and narrow screens. In game.tests, two tabs take turns at random and are compared with a plain model.
+- All that the page draws and does: the notebook, the plan, the side view, where the rolling marble turns, the keys, Undo, saving, scrolling, and screens from 320 pixels wide. In game.tests, two tabs take turns at random and are compared with a plain model. In saving.tests, a tab that missed a save is compared with one that heard it.
 
 ## The code
 
