@@ -14,15 +14,6 @@ There are five levels, from Breakfast (8 posts) to Feast (24), with 9,999 number
 
 It's written in Stet, whose pages are experimental. It has been tried only in Chromium.
 
-## Open questions
-
-The brief doesn't settle these. Each says what the page does today.
-
-1. **Should a marble get its cross as soon as its trial can't come out right?** Today it gets none while it's waiting at an earlier post. On Breakfast 1, writing that B2 is 1 contradicts Plum's trial, but Plum waits at B1. On a blank plan, about half of the heights that contradict a trial go uncrossed like this. Hint finds them all. An earlier cross would make the game easier, and would no longer match what the side view shows.
-2. **Should Start over ask first?** Today only Undo brings the plan back, and Undo ends at a reload or a change of track.
-3. **Should a limit replace an exact height?** Today "at least 2" on a post that's 3 gives 2 to 3, since a limit keeps the range's other end. It could give 2 upward.
-4. **Is saved progress worth more protection?** It's all one value in the browser's local storage. If any of it can't be read, as after an edit by hand or a rollback to a version with fewer levels, every track looks new and the player isn't told. The old text is kept under `progress.unread`. A browser that's killed can also lose its last minute. A record for each track would mend both, but people's saves would have to be moved.
-
 ## The rules
 
 - Each lane is a row of posts, and uses every height from 1 to its length once.
@@ -31,11 +22,22 @@ The brief doesn't settle these. Each says what the page does today.
 - A marble is *dropped* just before a post with a given energy. From Tea onward it may instead be *flicked* off a post, with that post's height plus 1 or 2, which ties two unknown heights together.
 - The setter keeps adding trials that tighten the remaining ranges until every height is fixed, and then removes any that its reasoning can do without.
 - The side view and the ticks go by the ranges as they're written, and leave the lanes' rule to the player.
-- A track that has been solved stays marked as solved, even if it's started over.
+- A marble has a cross exactly when no way of filling in the ranges makes its trial end as recorded. It still rolls only as far as the plan decides.
+- The sentence under the side view gives a cross's reason, and the side view picks out the posts that it blames. That's the first post that can't go as recorded, or if each can alone, two that need different heights of the post that the marble was flicked off.
+- A limit replaces an exact height, so "at least 2" on a 3 gives 2 upward. On any other range it keeps the other end, unless the two would cross.
+- Start over doesn't ask, since Undo brings the plan back. A track that has been solved stays marked as solved, even if it's started over.
+- After Hint, the page scrolls only if the hint's words or its button are out of view.
 - Tabs share what's saved. When one changes a track's plan, any others on that track lose their Undo and their hint.
 - A key that's held counts once, unless it moves, changes marble, undoes or redoes.
 
 The brief doesn't say what a release point is, or whether the unit is lost before the climb. Those were decided as above.
+
+## When a save is damaged
+
+- A track whose saved entry can't be read opens blank, and every other plan and solved mark stays. An unreadable note of the last track played costs only that note.
+- Whenever something saved can't be read, the page says so in one line, and keeps the text. Once dismissed, the line doesn't return for the same damage.
+
+A browser that's killed may lose its last minute of saves.
 
 ## What's proved
 
