@@ -32,6 +32,9 @@ pub fn Progress.new() -> Progress {
   Progress {}
 }
 
+// Reads what the browser has kept.
+pub fn Progress.read(text: Str) -> Progress { json.try_decode<Progress>(text) else Progress() }
+
 fn key_of(id: PuzzleId) -> Text { "{id.level.name}-{id.number}" }
 
 pub proof fn keys_differ(one: PuzzleId, other: PuzzleId) {

@@ -1,3 +1,4 @@
+import ./ranges { Range }
 import ./samples { plan }
 
 fn track(level: Level, number: TrackNumber) -> PuzzleId { PuzzleId { level, number } }
@@ -27,4 +28,76 @@ test "a level opens at its first gap, or at its last track once all are solved" 
   expect progress.first_unsolved(:lunch) == track(:lunch, 1)
   progress.keep_plan(track(:tea, 700), plan("1"), true)
   expect progress.first_unsolved(:tea) == track(:tea, last_number)
+}
+
+// A plan that fits the level, and that differs with the number.
+fn plan_for(id: PuzzleId) -> Ranges {
+  size = id.level.size
+  Ranges {
+    lanes: List.filled_by(id.level.lanes, lane => List.filled_by(size, column => Range {
+      low: 1 + (id.number + lane + column) % size,
+      high: size,
+    })),
+  }
+}
+
+// The odd-numbered tracks are solved.
+fn progress_on(ids: [PuzzleId]) -> Progress {
+  var progress = Progress()
+  for id in ids { progress.keep_plan(id, plan_for(id), id.number % 2 == 1) }
+  progress
+}
+
+// Saves these tracks, and puts `junk` in place of some of the text. Each part that this didn't
+// touch has to be read as it was, and again after another save.
+fn expect_rest_kept(ids: [PuzzleId], at: Size, cut: Size, junk: Str) {
+  saved = progress_on(ids)
+  text = json.encode(saved)
+  from = at % text.size
+  to = min(from + cut, text.size)
+  opened = Progress.read("{text[..from]}{junk}{text[to..]}")
+
+  for progress in [opened, Progress.read(json.encode(opened))] {
+    if is_outside(from, to, text, "last_played", json.encode(saved.last_played)) {
+      expect progress.last_played == saved.last_played
+    }
+
+    for id in ids {
+      if is_outside(from, to, text, key_of(id), json.encode(saved.attempt(id))) {
+        expect (id, progress.attempt(id)) == (id, saved.attempt(id))
+      }
+    }
+  }
+}
+
+fn is_outside(from: Size, to: Size, text: Str, name: Str, value: Str) -> Bool {
+  part = "\"{name}\":{value}"
+  start = text.bytes.find_bytes(part) else panic("each part is saved under its name")
+  to <= start or from >= start + part.size
+}
+
+const three_tracks = [track(:breakfast, 1), track(:tea, 12), track(:breakfast, 3)]
+
+test "a slip at any place in the saved text costs only the part that it's in" {
+  set_time_limit(120s)
+  junk = each("", "x", `"x"`, "9", `"`, `\`, "\{", "}", "]", ",")
+  for at in 0..json.encode(progress_on(three_tracks)).size {
+    for cut in [0, 1] { expect_rest_kept(three_tracks, at, cut, junk) }
+  }
+}
+
+test "whatever takes the place of a stretch of the saved text, the rest is kept" (
+  numbers: (TrackNumber, TrackNumber, TrackNumber),
+  at: u16,
+  cut: u8,
+  junk: Text,
+) {
+  ids = [track(:tea, numbers.0), track(:feast, numbers.1), track(:lunch, numbers.2)]
+  expect_rest_kept(ids, at, cut, junk)
+}
+
+test "a save that's cut short keeps what came before the cut" {
+  for at in 0..json.encode(progress_on(three_tracks)).size {
+    expect_rest_kept(three_tracks, at, 10_000, "")
+  }
 }
