@@ -4,8 +4,8 @@ import storage
 import extra/undo
 import ./hints { Hint, next_hint }
 import ./level { Level, PuzzleId }
-import ./marks { Mark, is_plan_of, marked }
-import ./progress { Progress }
+import ./marks { Mark, marked }
+import ./progress { Progress, is_damaged }
 import ./ranges { Range, Ranges }
 import ./ride { Ride }
 import ./run { Verdict, judge }
@@ -21,7 +21,12 @@ pub live can_redo = @history.can_redo()
 // A hint is about the plan as it stood, so any change to the plan takes it away.
 pub var hint: Hint? = none
 
-live saved = storage.slot("progress", Progress(), on.outside_change: notice_other_tab())
+live saved = storage.slot(
+  "progress",
+  Progress(),
+  from_text: read_progress,
+  on.outside_change: notice_other_tab(),
+)
 
 pub var id = PuzzleId.parse(router.query("level") else "", router.query("track") else "")
   else @saved.value.last_played
@@ -30,11 +35,7 @@ pub live puzzle = set_puzzle(@id)
 pub live track = @puzzle.track
 pub live attempt = @saved.value.attempt(@id)
 
-pub live ranges = if @attempt.plan is some(plan) and is_plan_of(plan, @track) {
-  plan
-} else {
-  Ranges.open(@track)
-}
+pub live ranges = @attempt.plan else Ranges.open(@track)
 
 // The plan that the history and the hint belong to. By this, a tab can tell whether another one
 // has saved this track or just a different one.
@@ -67,7 +68,7 @@ pub fn open(chosen: PuzzleId) {
   @post = first_post
   forget_old_plans()
   choose_trial(0)
-  @saved.change(it => it.visit(chosen))
+  save(it => it.visit(chosen))
 }
 
 pub fn open_level(level: Level) {
@@ -154,8 +155,31 @@ fn change_plan(next: Ranges) {
 fn keep(plan: Ranges) {
   @hint = none
   (puzzle_id, is_right) = (@id, @puzzle.is_solved_on(plan))
-  @saved.change(it => it.keep_plan(puzzle_id, plan, is_right))
+  save(it => it.keep_plan(puzzle_id, plan, is_right))
   @last_seen = plan
+}
+
+fn read_progress(text: Str) -> Progress? { Progress.read(text) }
+
+// Every save goes through here, since it writes back only what could be read.
+fn save(change: pure fn(edit Progress)) {
+  keep_unread_text()
+  @saved.change(change)
+}
+
+// Each damaged text is kept under a key of its own, so that later damage doesn't replace it.
+fn keep_unread_text() {
+  text = Storage.get(:local, "progress") else return
+  if not is_damaged(text) { return }
+  var key = "progress.unread", copies = 1
+  while Storage.get(:local, key) is some(earlier) {
+    if earlier == text { return }
+    copies += 1
+    key = "progress.unread.{copies}"
+  }
+
+  // If there's no room for the copy, the player's new work comes first.
+  _ = Storage.set(:local, key, text)
 }
 
 // A tab that has been asleep may not have heard of another's save.

@@ -1,7 +1,10 @@
 // What the browser remembers between visits.
 import json { Json }
 import ./level { Level, PuzzleId, TrackNumber, last_number }
-import ./ranges { Ranges }
+import ./marks { is_plan_of }
+import ./ranges { Ranges, fits }
+import ./scraps { Scrap, scraps_of }
+import ./track { Track }
 
 // `was_solved` stays true if the player starts the track over.
 pub data Attempt { plan: Ranges? = none, was_solved: Bool = false }
@@ -32,10 +35,13 @@ pub fn Progress.new() -> Progress {
   Progress {}
 }
 
-// Reads what the browser has kept.
-pub fn Progress.read(text: Str) -> Progress { json.try_decode<Progress>(text) else Progress() }
-
 fn key_of(id: PuzzleId) -> Text { "{id.level.name}-{id.number}" }
+
+fn id_of(key: Str) -> PuzzleId? {
+  (level, some(number)) = key.cut('-') else return none
+  id = try PuzzleId.parse(level, number)
+  if key_of(id) == key { id } else { none }
+}
 
 pub proof fn keys_differ(one: PuzzleId, other: PuzzleId) {
   claim if key_of(one) == key_of(other) { one == other }
@@ -76,4 +82,54 @@ pub fn Progress.first_unsolved(self, level: Level) -> PuzzleId {
   }
 
   PuzzleId { level, number: last_number }
+}
+
+// Reads what the browser has kept, or as much of it as can be read.
+pub fn Progress.read(text: Str) -> Progress {
+  // Whatever the text says, no track gets a plan that doesn't fit it.
+  claim every id: PuzzleId {
+    if result.attempt(id).plan is some(plan) {
+      fits(plan, Track { lanes: id.level.lanes, size: id.level.size })
+    }
+  }
+
+  read_whole(text) else salvage(text)
+}
+
+pub fn is_damaged(text: Str) -> Bool { read_whole(text) is none }
+
+// It's strict, since a field whose name is misspelled would otherwise be lost without a word.
+fn read_whole(text: Str) -> Progress? {
+  progress = json.decode_strict<Progress>(text) catch _ { return none }
+  for key, attempt in progress.attempts {
+    if not attempt.suits(try id_of(key)) { return none }
+  }
+
+  progress
+}
+
+fn Attempt.suits(self, id: PuzzleId) -> Bool {
+  plan = @plan else return true
+  is_plan_of(plan, Track { lanes: id.level.lanes, size: id.level.size })
+}
+
+fn salvage(text: Str) -> Progress {
+  var progress = Progress {}
+  for scrap in scraps_of(text, name => name == "last_played" or id_of(name) is not none) {
+    if id_of(scrap.name) is some(id) {
+      // A damaged name can repeat another track's, and mustn't blank it.
+      edit attempt = progress.attempts.get_or_insert(scrap.name, Attempt {})
+      if attempt.plan is none { attempt.plan = plan_in(scrap, id) }
+      if scrap.says("was_solved") { attempt.was_solved = true }
+    } else if json.try_decode<PuzzleId>(scrap.object()) is some(id) {
+      progress.last_played = id
+    }
+  }
+
+  progress
+}
+
+fn plan_in(scrap: Scrap, id: PuzzleId) -> Ranges? {
+  attempt = try json.try_decode<Attempt>(scrap.object())
+  if attempt.suits(id) { attempt.plan } else { none }
 }

@@ -101,3 +101,43 @@ test "a save that's cut short keeps what came before the cut" {
     expect_rest_kept(three_tracks, at, 10_000, "")
   }
 }
+
+test "a plan that can't be read, or doesn't fit, leaves its track blank but still solved" {
+  text = json.encode(progress_on([track(:breakfast, 1)]))
+  (right, wrong) = each(
+    (`"low":2`, `"low":"x"`),
+    (`"low":2`, `"low":x`),
+    (`"low":2`, `"low":0`),
+    (`"low":2`, `"low":5`),
+    (`"high":4`, `"high":5`),
+    (`],[`, `,`),
+    (`"plan"`, `"plun"`),
+  )
+
+  damaged = text.replace(right, wrong)
+  expect is_damaged(damaged)
+  expect Progress.read(damaged).attempt(track(:breakfast, 1)) == Attempt { was_solved: true }
+}
+
+test "an entry whose name is no track's, or another entry's, is damage" {
+  saved = progress_on([track(:tea, 2), track(:breakfast, 1), track(:breakfast, 12)])
+  damaged = json.encode(saved).replace(
+    each("tea-2", "breakfast-12"),
+    each("brunch-2", "tea-02", "tea-0", "tea", "breakfast-1"),
+  )
+
+  expect is_damaged(damaged)
+  expect Progress.read(damaged).attempt(track(:breakfast, 1)) == saved.attempt(track(:breakfast, 1))
+}
+
+test "a save that's been laid out by an editor is still read, with or without damage" {
+  saved = progress_on(three_tracks)
+  text = json.pretty(json.encode(saved)).replace(":", " :")
+  expect Progress.read(text) == saved
+  expect three_tracks.all(id => Progress.read("x{text}").attempt(id) == saved.attempt(id))
+}
+
+test "whatever the page saves opens whole" (ids: List<PuzzleId>) {
+  text = json.encode(progress_on(ids))
+  expect not is_damaged(text) and Progress.read(text) == progress_on(ids)
+}

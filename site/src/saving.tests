@@ -190,3 +190,20 @@ test "a damaged note of the last track played costs only that note" {
   tab.visit("/")
   expect tab.address() == "/?level=breakfast&track=1" and is_first_track_solved(tab)
 }
+
+test "each damaged text is kept once, even if there was no room at first" {
+  tab = open_tab("/")
+  write(tab, "A1", "exactly 4")
+  first = damage(tab, `"low":4`, `"low":"x"`)
+  tab.reload()
+  tab.set_storage_full(each(false, true))
+  write(tab, "A1", "exactly 3")
+  tab.set_storage_full(false)
+  write(tab, "A2", "exactly 1")
+
+  // This time the tab hasn't heard of the damage when it saves.
+  second = damage(tab, `"low":3`, `"low":`)
+  for _ in 0..2 { tab.click("Following track") }
+  kept = ["", ".2", ".3"].map(ending => tab.stored(:local, "progress.unread{ending}"))
+  expect kept == [some(first), some(second), none]
+}
