@@ -5,6 +5,7 @@ import widgets/shortcuts
 import widgets/tabs
 import ./coach { Coach }
 import ./commands { all_commands, perform }
+import ./damage { DamageNotice }
 import ./finish { Finish }
 import ./game
 import ./help { Help }
@@ -47,6 +48,7 @@ view Page() {
     on.keydown={if @listener.press(event, @keys) is some(chosen) { perform(chosen, event.repeat) }}
   >
     <Masthead/>
+    <DamageNotice/>
     <main>
       <tabs.Panel id="levels" class="kitchen">
         <div class="main-column"><Replay layout={@drawing}/><DrawingBoard/></div>

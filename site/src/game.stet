@@ -28,6 +28,8 @@ live saved = storage.slot(
   on.outside_change: notice_other_tab(),
 )
 
+pub live has_damage = @saved.value.has_damage
+
 pub var id = PuzzleId.parse(router.query("level") else "", router.query("track") else "")
   else @saved.value.last_played
 
@@ -159,11 +161,17 @@ fn keep(plan: Ranges) {
   @last_seen = plan
 }
 
+// This saves what could be read in place of the damaged text, so the line has no cause to return.
+pub fn dismiss_damage() { save(it => it.dismiss_damage()) }
+
 fn read_progress(text: Str) -> Progress? { Progress.read(text) }
 
 // Every save goes through here, since it writes back only what could be read.
 fn save(change: pure fn(edit Progress)) {
-  keep_unread_text()
+  catch_up()
+
+  // After a save has failed, the slot's value no longer tells what the browser holds.
+  if @has_damage or @saved.has_failed { keep_unread_text() }
   @saved.change(change)
 }
 

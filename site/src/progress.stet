@@ -14,6 +14,8 @@ pub Attempt is Json
 pub type Progress {
   pub readonly last_played: PuzzleId = PuzzleId { level: :breakfast, number: 1 },
   attempts: Map<Text, Attempt> = Map(),
+  // Something couldn't be read, and the player hasn't yet dismissed the line that says so.
+  pub readonly has_damage: Bool = false,
 }
   // A solved track stays solved, and no track's plan is dropped.
   claim every method { keeps_work(old self, self) }
@@ -53,6 +55,12 @@ pub fn Progress.visit(edit self, id: PuzzleId) {
   claim identical(self, Progress { ..old self, last_played: id })
 
   @last_played = id
+}
+
+pub fn Progress.dismiss_damage(edit self) {
+  claim identical(self, Progress { ..old self, has_damage: false })
+
+  @has_damage = false
 }
 
 pub fn Progress.keep_plan(edit self, id: PuzzleId, plan: Ranges, is_solved: Bool) {
@@ -114,7 +122,7 @@ fn Attempt.suits(self, id: PuzzleId) -> Bool {
 }
 
 fn salvage(text: Str) -> Progress {
-  var progress = Progress {}
+  var progress = Progress { has_damage: true }
   for scrap in scraps_of(text, name => name == "last_played" or id_of(name) is not none) {
     if id_of(scrap.name) is some(id) {
       // A damaged name can repeat another track's, and mustn't blank it.

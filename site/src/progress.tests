@@ -115,7 +115,7 @@ test "a plan that can't be read, or doesn't fit, leaves its track blank but stil
   )
 
   damaged = text.replace(right, wrong)
-  expect is_damaged(damaged)
+  expect Progress.read(damaged).has_damage
   expect Progress.read(damaged).attempt(track(:breakfast, 1)) == Attempt { was_solved: true }
 }
 
@@ -126,7 +126,7 @@ test "an entry whose name is no track's, or another entry's, is damage" {
     each("brunch-2", "tea-02", "tea-0", "tea", "breakfast-1"),
   )
 
-  expect is_damaged(damaged)
+  expect Progress.read(damaged).has_damage
   expect Progress.read(damaged).attempt(track(:breakfast, 1)) == saved.attempt(track(:breakfast, 1))
 }
 

@@ -147,63 +147,3 @@ test "a plan that couldn't be saved isn't replaced by what another tab saves" {
   write(one, "B4", "exactly 3")
   expect plan_text(one) == "4 . . . . . . 3" and plan_text(other) == "2 . . . . . . . . ."
 }
-
-// Edits the saved text, as someone might by hand. Returns the text as it then is.
-fn damage(tab: BrowserTab, right: Str, wrong: Str) -> Text {
-  saved = tab.stored(:local, "progress") else panic("something has been saved")
-  expect saved.contains(right)
-  damaged = saved.replace(right, wrong)
-  tab.store(:local, "progress", damaged, is_heard: false)
-  damaged
-}
-
-fn is_first_track_solved(tab: BrowserTab) -> Bool {
-  plan_text(tab) == "4 1 2 3 2 4 1 3" and tab.texts(css(".track-number")) == ["Track 1 (solved)"]
-}
-
-test "a damaged plan costs only its own track, through later saves too" {
-  tab = open_tab("/?level=tea&track=1")
-  write(tab, "A1", "exactly 2")
-  tab.click("Breakfast")
-  solve_first_track(tab)
-  _ = damage(
-    tab,
-    `"tea-1":{"plan":{"lanes":[[{"low":2`,
-    `"tea-1":{"plan":{"lanes":[[{"low":` + each(`"x"`, "x"),
-  )
-  tab.reload()
-  expect is_first_track_solved(tab)
-  tab.click("Tea")
-  expect plan_text(tab) == ". . . . . . . . . ."
-  tab.click("Lunch")
-  write(tab, "A1", "exactly 3")
-  tab.reload()
-  expect plan_text(tab) == "3 . . . . . . . . . . . . . ."
-  tab.visit("/?level=breakfast&track=1")
-  expect is_first_track_solved(tab)
-}
-
-test "a damaged note of the last track played costs only that note" {
-  tab = open_tab("/")
-  solve_first_track(tab)
-  _ = damage(tab, `"level":"breakfast"`, `"level":"brunch"`)
-  tab.visit("/")
-  expect tab.address() == "/?level=breakfast&track=1" and is_first_track_solved(tab)
-}
-
-test "each damaged text is kept once, even if there was no room at first" {
-  tab = open_tab("/")
-  write(tab, "A1", "exactly 4")
-  first = damage(tab, `"low":4`, `"low":"x"`)
-  tab.reload()
-  tab.set_storage_full(each(false, true))
-  write(tab, "A1", "exactly 3")
-  tab.set_storage_full(false)
-  write(tab, "A2", "exactly 1")
-
-  // This time the tab hasn't heard of the damage when it saves.
-  second = damage(tab, `"low":3`, `"low":`)
-  for _ in 0..2 { tab.click("Following track") }
-  kept = ["", ".2", ".3"].map(ending => tab.stored(:local, "progress.unread{ending}"))
-  expect kept == [some(first), some(second), none]
-}

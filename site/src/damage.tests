@@ -1,0 +1,124 @@
+import test_tabs { BrowserTab, css, open_tab }
+import ./playing { plan_text, solve_first_track, write }
+
+with test_tabs
+
+fn shows_line(tab: BrowserTab) -> Bool { tab.is_visible("Some saved progress couldn't be read.") }
+
+// Edits the saved text, as someone might by hand. Returns the text as it then is.
+fn damage(tab: BrowserTab, right: Str, wrong: Str, is_heard: Bool = false) -> Text {
+  saved = tab.stored(:local, "progress") else panic("something has been saved")
+  expect saved.contains(right)
+  damaged = saved.replace(right, wrong)
+  tab.store(:local, "progress", damaged, is_heard: is_heard)
+  damaged
+}
+
+fn is_first_track_solved(tab: BrowserTab) -> Bool {
+  plan_text(tab) == "4 1 2 3 2 4 1 3" and tab.texts(css(".track-number")) == ["Track 1 (solved)"]
+}
+
+test "a damaged plan costs only its own track, through later saves too" {
+  tab = open_tab("/?level=tea&track=1")
+  write(tab, "A1", "exactly 2")
+  tab.click("Breakfast")
+  solve_first_track(tab)
+  _ = damage(
+    tab,
+    `"tea-1":{"plan":{"lanes":[[{"low":2`,
+    `"tea-1":{"plan":{"lanes":[[{"low":` + each(`"x"`, "x"),
+  )
+  tab.reload()
+  expect is_first_track_solved(tab) and shows_line(tab)
+  tab.click("Tea")
+  expect plan_text(tab) == ". . . . . . . . . ."
+  tab.click("Dismiss")
+  tab.click("Lunch")
+  write(tab, "A1", "exactly 3")
+  tab.reload()
+  expect plan_text(tab) == "3 . . . . . . . . . . . . . ." and not shows_line(tab)
+  tab.visit("/?level=breakfast&track=1")
+  expect is_first_track_solved(tab)
+}
+
+test "a damaged note of the last track played costs only that note" {
+  tab = open_tab("/")
+  solve_first_track(tab)
+  _ = damage(tab, `"level":"breakfast"`, `"level":"brunch"`)
+  tab.visit("/")
+  expect tab.address() == "/?level=breakfast&track=1" and is_first_track_solved(tab)
+  expect shows_line(tab)
+}
+
+test "each damaged text is kept once, even if there was no room at first" {
+  tab = open_tab("/")
+  write(tab, "A1", "exactly 4")
+  first = damage(tab, `"low":4`, `"low":"x"`)
+  tab.reload()
+  tab.set_storage_full(each(false, true))
+  if each(false, true) { tab.click("Dismiss") }
+  write(tab, "A1", "exactly 3")
+  tab.set_storage_full(false)
+  write(tab, "A2", "exactly 1")
+
+  // This time the tab hasn't heard of the damage when it saves.
+  second = damage(tab, `"low":3`, `"low":`)
+  for _ in 0..2 { tab.click("Following track") }
+  kept = ["", ".2", ".3"].map(ending => tab.stored(:local, "progress.unread{ending}"))
+  expect kept == [some(first), some(second), none]
+}
+
+test "the line stays until it's dismissed, and comes back only for new damage" {
+  tab = open_tab("/")
+  expect not shows_line(tab)
+  text = each("", "not JSON", "[]", `{"attempts":{"tea-1":{"plan":{"lanes":[]}}}}`)
+  tab.store(:local, "progress", text)
+  tab.reload()
+  if each(false, true) {
+    write(tab, "A1", "exactly 4")
+    tab.reload()
+  }
+
+  expect shows_line(tab)
+  tab.click("Dismiss")
+  expect not shows_line(tab)
+  tab.reload()
+  expect not shows_line(tab) and tab.stored(:local, "progress.unread") == text
+  _ = damage(tab, `"number":1`, `"number":0`)
+  tab.reload()
+  expect shows_line(tab)
+}
+
+test "open tabs all show the line, keep their Undo, and lose the line when one dismisses it" {
+  (one, other) = (open_tab("/"), open_tab("/?level=tea&track=1"))
+  write(one, "A1", "exactly 4")
+  write(other, "A1", "exactly 2")
+  _ = damage(one, `"low":2`, `"low":x`, is_heard: true)
+  expect shows_line(one) and shows_line(other)
+  expect plan_text(other) == ". . . . . . . . . ."
+  other.click("Dismiss")
+  expect not shows_line(one) and not shows_line(other)
+  expect plan_text(one) == "4 . . . . . . ." and not one.is_disabled("Undo")
+}
+
+test "what the last release saved opens whole, with no line" {
+  tab = open_tab("/")
+  lanes = [[4, 1, 2, 3], [2, 4, 1, 3]].map(
+    lane => lane.map(height => `{"low":H,"high":H}`.replace("H", "{height}")).join(",")
+  )
+
+  text = `{"last_played":{"level":"tea","number":12},"attempts":{"breakfast-1":{"plan":{"lanes":[[LANES]]},"was_solved":true}}}`
+  tab.store(:local, "progress", text.replace("LANES", lanes.join("],[")))
+  tab.visit("/")
+  expect tab.address() == "/?level=tea&track=12" and not shows_line(tab)
+  tab.visit("/?level=breakfast&track=1")
+  expect is_first_track_solved(tab)
+}
+
+test "on a small phone, it's still one line" {
+  tab = open_tab("/")
+  tab.resize(320, 700)
+  tab.store(:local, "progress", "x")
+  expect tab.bounding_box(css(".damage p")).height < 25.0
+  expect not tab.overflows_horizontally(css("html"))
+}
