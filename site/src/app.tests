@@ -17,6 +17,20 @@ test "heights and limits are written on the chosen post" {
   expect plan_text(tab) == ". 3 . . . . . ."
 }
 
+test "a limit replaces an exact height, but joins another limit" {
+  (first, second, range) = each(
+    ("exactly 3", "at least 2", "2–4"),
+    ("exactly 2", "at most 3", "1–3"),
+    ("exactly 3", "at least 3", "3–4"),
+    ("at least 2", "at most 3", "2–3"),
+  )
+
+  tab = open_tab("/")
+  write(tab, "A1", first)
+  tab.click(second)
+  expect plan_text(tab) == "{range} . . . . . . ."
+}
+
 test "a height that's used twice in a lane is pointed out" {
   tab = open_tab("/")
   write(tab, "A1", "exactly 3")

@@ -79,12 +79,6 @@ test "every key counts once however long it's held, but for those that step alon
   stepping: List<Text> = ["left", "right", "up", "down", "n", "p", "mod+z", "mod+shift+z"]
   for index, command in all_commands(2) {
     repeats = 1 + index % 2
-
-    // On a post that's already 3, "at least 3" would look just like "exactly 3".
-    if command.id is :write(:at_least(_) | :at_most(_)) {
-      for tab in [held, tapped] { tab.press("backspace") }
-    }
-
     for chord in command.keys.split(' ') {
       hold_chord(held, chord, repeats)
       taps = if stepping.has(chord) { 1 + repeats } else { 1 }

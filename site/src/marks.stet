@@ -4,8 +4,8 @@ import ./track { Post, Track }
 
 pub type Mark = exactly(Int) | at_least(Int) | at_most(Int) | erase
 
-// Returns a post's range after a mark, on a track whose heights go up to `size`. A limit keeps the
-// range's other end, unless the two would cross.
+// Returns a post's range after a mark, on a track whose heights go up to `size`. A limit replaces
+// an exact height. It keeps any other range's other end, unless the two would cross.
 pub fn marked(range: Range, mark: Mark, size: Int) -> Range {
   require is_within(range, size)
   claim is_within(result, size)
@@ -16,9 +16,9 @@ pub fn marked(range: Range, mark: Mark, size: Int) -> Range {
       result == range
     :exactly(height) => result.low == height and result.high == height
     :at_least(low) => result.low == low
-      and result.high == if range.high < low { size } else { range.high }
+      and result.high == if range.low == range.high or range.high < low { size } else { range.high }
     :at_most(high) => result.high == high
-      and result.low == if range.low > high { 1 } else { range.low }
+      and result.low == if range.low == range.high or range.low > high { 1 } else { range.low }
     :erase => result.low == 1 and result.high == size
   }
 
@@ -27,12 +27,14 @@ pub fn marked(range: Range, mark: Mark, size: Int) -> Range {
     if range.has(height) and is_true_of(mark, height) { result.has(height) }
   }
 
+  blank = Range { low: 1, high: size }
+  limits = if range.is_fixed() { blank } else { range }
   match mark {
     :exactly(height) | :at_least(height) | :at_most(height) if not (1 <= height <= size) => range
     :exactly(height) => Range.exactly(height)
-    :at_least(low) => Range { low, high: if low <= range.high { range.high } else { size } }
-    :at_most(high) => Range { low: if range.low <= high { range.low } else { 1 }, high }
-    :erase => Range { low: 1, high: size }
+    :at_least(low) => Range { low, high: if low <= limits.high { limits.high } else { size } }
+    :at_most(high) => Range { low: if limits.low <= high { limits.low } else { 1 }, high }
+    :erase => blank
   }
 }
 

@@ -9,6 +9,13 @@ test "a limit keeps the other end of the range, unless they'd cross" {
   expect marked(Range.exactly(4), :at_most(2), 5) == Range { low: 1, high: 2 }
 }
 
+test "a limit replaces an exact height" {
+  expect marked(Range.exactly(3), :at_least(2), 5) == Range { low: 2, high: 5 }
+  expect marked(Range.exactly(3), :at_most(4), 5) == Range { low: 1, high: 4 }
+  expect marked(Range.exactly(3), :at_most(3), 5) == Range { low: 1, high: 3 }
+  expect marked(Range.exactly(3), :at_least(6), 5) == Range.exactly(3)
+}
+
 expect marked(two_to_four, :exactly(1), 5) == Range.exactly(1)
 expect marked(two_to_four, :exactly(6), 5) == two_to_four
 expect marked(two_to_four, :erase, 5) == Range { low: 1, high: 5 }
