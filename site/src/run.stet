@@ -1,8 +1,8 @@
 // Runs a trial's marble again, on the player's plan, where some heights are only ranges.
 import ./deduce { energy_left }
-import ./ranges { Ranges, allows, covers }
+import ./ranges { Ranges, allows, covers, range_of }
 import ./track { Heights, Post, height_of }
-import ./trial { Launch, Trial, can_clear, clears_exactly }
+import ./trial { Launch, Release, Trial, can_clear, clears_exactly }
 
 // The marble clears this many posts for certain. If `is_settled` is false, it's waiting at the next
 // one, which the plan doesn't say enough about.
@@ -28,14 +28,10 @@ pub fn run_on(launch: Launch, ranges: Ranges) -> Run {
     (height, left) = (ranges.at(post), energy_left(launch.release, step, ranges))
     if height.high > left.low {
       // These two ways to fill in the plan are the worst and the best for the marble.
-      spec hardest = raised(lowest(ranges), post, ranges)
-      spec easiest = match launch.release {
-        :drop(_, _) => lowest(ranges)
-        :flick(from, _) => raised(lowest(ranges), from, ranges)
-      }
-
-      prove allows(ranges, hardest) and not can_clear(launch, step, hardest)
-      prove allows(ranges, easiest) and (height.low > left.high or can_clear(launch, step, easiest))
+      spec worst = raised(lowest(ranges), post, ranges)
+      spec best = easiest(launch.release, ranges)
+      prove allows(ranges, worst) and not can_clear(launch, step, worst)
+      prove allows(ranges, best) and (height.low > left.high or can_clear(launch, step, best))
       return Run { cleared: step, is_settled: height.low > left.high }
     }
   }
@@ -59,7 +55,7 @@ spec fn waits_at(launch: Launch, step: Int, ranges: Ranges) -> Bool {
 }
 
 // The plan filled in with each post as low as it can be. Only proofs use this.
-fn lowest(ranges: Ranges) -> Heights {
+pub fn lowest(ranges: Ranges) -> Heights {
   claim allows(ranges, result)
   claim every post: Post {
     if covers(ranges, post) { height_of(post, result) == ranges.at(post).low }
@@ -69,13 +65,32 @@ fn lowest(ranges: Ranges) -> Heights {
 }
 
 // The same heights, but with one post as high as the plan lets it be.
-spec fn raised(heights: Heights, post: Post, ranges: Ranges) -> Heights {
+pub spec fn raised(heights: Heights, post: Post, ranges: Ranges) -> Heights {
   require allows(ranges, heights) and covers(ranges, post)
   claim allows(ranges, result)
 
-  high = ranges.lanes[post.lane][post.column].high
-  lane = heights.lanes[post.lane].with_item_at(post.column, high)
+  with_height(heights, post, range_of(post, ranges).high, ranges)
+}
+
+pub spec fn with_height(heights: Heights, post: Post, height: Int, ranges: Ranges) -> Heights {
+  require allows(ranges, heights) and covers(ranges, post) and range_of(post, ranges).has(height)
+  claim allows(ranges, result)
+  claim every other: Post {
+    height_of(other, result) == if other == post { height } else { height_of(other, heights) }
+  }
+
+  lane = heights.lanes[post.lane].with_item_at(post.column, height)
   Heights { lanes: heights.lanes.with_item_at(post.lane, lane) }
+}
+
+// The plan filled in to give a marble the most energy, and the lowest posts to get over.
+pub spec fn easiest(release: Release, ranges: Ranges) -> Heights {
+  require release is :drop(_, _) or covers(ranges, release.post())
+
+  match release {
+    :drop(_, _) => lowest(ranges)
+    :flick(from, _) => raised(lowest(ranges), from, ranges)
+  }
 }
 
 // How the run on the plan compares with the trial in the notebook.

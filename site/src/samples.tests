@@ -80,3 +80,16 @@ pub fn scribbled(puzzle: Puzzle, edit rng: Rng, mistakes: Size) -> Ranges {
 
   ranges
 }
+
+// A plan that owes nothing to the answer, with about a third of its posts blank.
+pub fn guessed(track: Track, edit rng: Rng) -> Ranges {
+  var ranges = Ranges.open(track)
+  for place in track.posts() {
+    (one, other) = (rng.between(1, track.size), rng.between(1, track.size))
+    if rng.below(3) > 0 {
+      ranges.set(place, Range { low: min(one, other), high: max(one, other) })
+    }
+  }
+
+  ranges
+}
