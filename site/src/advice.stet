@@ -3,7 +3,7 @@ import ./dead_end { took_place }
 import ./deduce { Meeting, energy_left }
 import ./hints { Hint }
 import ./marble { marble_of }
-import ./names { lane_name, post_name, spoken }
+import ./names { bound, lane_name, post_name, spoken }
 import ./ranges { Range, Ranges }
 import ./track { Heights }
 import ./trial { Trial, can_clear, clears_exactly }
@@ -94,10 +94,4 @@ fn since_flick(meeting: Meeting, trials: [Trial], plan: Ranges) -> Text {
 fn event(meeting: Meeting, trials: [Trial]) -> Text {
   post = post_name(trials[meeting.trial].launch.route[meeting.step])
   if topic_of(meeting, trials) == :cleared { "cleared {post}" } else { "was stopped by {post}" }
-}
-
-// Just the end of a range that the argument rests on.
-fn bound(range: Range, is_upper: Bool = false) -> Text {
-  if range.is_fixed() { return "{range.low}" }
-  if is_upper { "at most {range.high}" } else { "at least {range.low}" }
 }

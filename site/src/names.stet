@@ -21,3 +21,9 @@ pub fn figures(range: Range) -> Text {
 pub fn spoken(range: Range) -> Text {
   if range.is_fixed() { "{range.low}" } else { "{range.low} to {range.high}" }
 }
+
+// Just the end of a range that an argument rests on.
+pub fn bound(range: Range, is_upper: Bool = false) -> Text {
+  if range.is_fixed() { return "{range.low}" }
+  if is_upper { "at most {range.high}" } else { "at least {range.low}" }
+}

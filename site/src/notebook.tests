@@ -114,3 +114,19 @@ test "wherever the notebook has been scrolled to, a marble that's rolled comes i
     expect (key, shows_chosen_entry(tab)) == (key, true)
   }
 }
+
+test "a cross comes for every marble whose trial a mark contradicts, and for no other" {
+  tab = open_tab("/?level=lunch&track=1")
+  write(tab, "B4", "exactly 3")
+  expect ticks(tab) == "n.n....."
+  tab.click("Erase")
+  tab.click("at least 2")
+  expect ticks(tab) == "n......."
+}
+
+test "a repeated height gives no marble a cross" {
+  tab = open_tab("/")
+  write(tab, "A1", "exactly 1")
+  write(tab, "A2", "exactly 1")
+  expect tab.count(css(".repeated")) == 2 and not ticks(tab).has('n')
+}

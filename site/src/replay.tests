@@ -1,5 +1,5 @@
 import test_tabs { BrowserTab, css, open_tab, wait }
-import ./playing { choose_marble, write }
+import ./playing { choose_marble, ticks, write }
 
 with test_tabs
 
@@ -42,4 +42,31 @@ test "choosing another marble in the middle of a run starts that one from its re
   wait(8s)
   expect stacks_passed(tab) == 1
   expect tab.is_visible("Mango runs into the mug, just as it really did.")
+}
+
+test "a marble with a cross still waits where the plan stops deciding, and is given the reason" {
+  tab = open_tab("/")
+  tab.set_frame_rate(10)
+  choose_marble(tab, 3)
+  write(tab, "B2", "exactly 1")
+  expect ticks(tab) == "...n.."
+  wait(8s)
+  expect stacks_passed(tab) == 0 and tab.count(css(".puzzled")) == 1
+  expect tab.is_visible("B2 really stopped Plum with 1 left, but your plan has B2 as 1.")
+  tab.click("Undo")
+  expect ticks(tab) == "......"
+}
+
+test "a flick gets a cross for two posts that can't go together" {
+  tab = open_tab("/?level=tea&track=1")
+  choose_marble(tab, 4)
+  write(tab, "A3", "exactly 4")
+  expect ticks(tab) == "......"
+  write(tab, "B4", "exactly 2")
+  expect ticks(tab) == "n...n."
+  expect tab.is_visible(
+    "On your plan, clearing A3 needs B1 to be at least 4, but stopping at B4 needs it to be at most 2. Mango really did both."
+  )
+  tab.click("exactly 4")
+  expect ticks(tab) == "n....."
 }

@@ -1,4 +1,5 @@
 // Runs a trial's marble again, on the player's plan, where some heights are only ranges.
+import ./clash { clash_of }
 import ./deduce { energy_left }
 import ./ranges { Ranges, allows, covers, range_of }
 import ./track { Heights, Post, height_of }
@@ -104,8 +105,12 @@ pub fn judge(trial: Trial, ranges: Ranges) -> Verdict {
     }
   }
 
-  // A tick is never late. A cross is held back only while the marble is waiting at a post that it
-  // really met.
+  // A marble has a cross exactly when its trial can't come out right.
+  claim (result == :disagrees) == every heights: Heights {
+    not allows(ranges, heights) or not clears_exactly(trial.launch, trial.cleared, heights)
+  }
+
+  // A tick is never late either, and a marble with no mark is waiting at a post that it really met.
   claim if every heights: Heights {
     not allows(ranges, heights) or clears_exactly(trial.launch, trial.cleared, heights)
   } {
@@ -118,9 +123,6 @@ pub fn judge(trial: Trial, ranges: Ranges) -> Verdict {
 
   claim if ranges.is_full() { result != :open }
 
-  run = run_on(trial.launch, ranges)
-  prove allows(ranges, lowest(ranges))
-  if run.cleared > trial.cleared { return :disagrees }
-  if not run.is_settled { return :open }
-  if run.cleared == trial.cleared { :agrees } else { :disagrees }
+  if clash_of(trial, ranges) is not none { return :disagrees }
+  if run_on(trial.launch, ranges).is_settled { :agrees } else { :open }
 }

@@ -24,9 +24,9 @@ test "a flick is only as certain as the post that it leaves" {
   expect judge(trial, plan("1-4 1-4 1-4 1-4 / 1-4 3-4 3 1-4")) == :disagrees
 }
 
-test "a marble that's waiting gets no cross yet, even if a later post is sure to be wrong" {
+test "a marble that's waiting gets its cross if a later post is sure to be wrong" {
   // It really cleared B1 and B2, with 3 and 2 left.
   trial = dropped("B1", 4)
-  expect judge(trial, plan("1-4 1-4 1-4 1-4 / 1-4 4 1-4 1-4")) == :open
+  expect judge(trial, plan("1-4 1-4 1-4 1-4 / 1-4 4 1-4 1-4")) == :disagrees
   expect judge(trial, plan("1-4 1-4 1-4 1-4 / 1-3 4 1-4 1-4")) == :disagrees
 }
