@@ -68,6 +68,16 @@ pub fn clash_of(trial: Trial, ranges: Ranges) -> Clash? {
   none
 }
 
+// The posts that the reason for a marble's cross is about. There are none if it has no cross.
+pub fn blamed_posts(trial: Trial, ranges: Ranges) -> List<Post> {
+  route = trial.launch.route
+  match clash_of(trial, ranges) {
+    some(:alone(step)) => [route[step]]
+    some(:together(step, _, _)) => [route[step], route[trial.cleared]]
+    none => []
+  }
+}
+
 fn is_possible(trial: Trial, step: Size, ranges: Ranges) -> Bool {
   claim result == can_go_right(trial, step, ranges)
 

@@ -1,4 +1,5 @@
 import random
+import ./clash { blamed_posts }
 import ./level { PuzzleId }
 import ./ranges { Range }
 import ./run { judge }
@@ -111,6 +112,11 @@ fn expect_sentences(trials: [Trial], ranges: Ranges) {
     text = commentary("Mint", trial, ranges)
     run = run_on(trial.launch, ranges)
     stop = trial.turning_place().map(post_name)
+
+    // The side view picks out just the route's posts that the reason for a cross names.
+    named = trial.launch.route.filter(post => text.contains(post_name(post)))
+    expect blamed_posts(trial, ranges)
+      == if judge(trial, ranges) == :disagrees { named } else { [] }
     match judge(trial, ranges) {
       :agrees => {
         ending = if stop is some(name) { "turns back at {name}" } else { "runs into the mug" }

@@ -15,6 +15,10 @@ text { text-anchor: middle; dominant-baseline: central }
 .chosen .name-tag { fill: var(--lane) }
 .chosen .name { fill: white }
 
+.blame rect { fill: none; stroke: var(--destructive); stroke-width: 3 }
+.blame .sign { fill: #bf2b2b; stroke: white; stroke-width: 1.2; stroke-linejoin: round }
+.blame .bang { stroke: white; stroke-width: 2; stroke-linecap: round }
+
 .energy { pointer-events: none }
 .energy rect { fill: #f5b400; opacity: 0.12 }
 .energy path { fill: none; stroke: light-dark(#d98e00, #f5c242); stroke-width: 2.5; stroke-dasharray: 7 4 }

@@ -1,5 +1,6 @@
 // One marble's route from the side, built to the heights on the plan.
 import ./backdrop { Backdrop }
+import ./clash { blamed_posts }
 import ./deduce { energy_left }
 import ./layout { Layout }
 import ./marble { Marble }
@@ -27,6 +28,7 @@ pub view SideView(
 ) {
   live stage = Stage { layout, levels: layout.columns + headroom }
   live shape = Profile(trial.launch, ranges)
+  live blamed = blamed_posts(trial, ranges)
 
   <svg
     class="side-view"
@@ -50,6 +52,7 @@ pub view SideView(
         range={ranges.at(post)}
         stage={@stage}
         is_chosen={chosen == post}
+        is_blamed={@blamed.has(post)}
         on.choose={on.choose(post)}
       />
     }
@@ -89,7 +92,14 @@ fn signed(amount: Int) -> Text {
 }
 
 // The cans that are certainly there are solid, and those that may be are outlines.
-view Stack(post: Post, range: Range, stage: Stage, is_chosen: Bool, on.choose) {
+view Stack(
+  post: Post,
+  range: Range,
+  stage: Stage,
+  is_chosen: Bool,
+  is_blamed: Bool = false,
+  on.choose,
+) {
   (width, height) = (stage.can_width(), stage.can_height())
 
   <g
@@ -126,6 +136,20 @@ view Stack(post: Post, range: Range, stage: Stage, is_chosen: Bool, on.choose) {
     }
     <rect class="name-tag" x="-15" y={counter_y + 8.0} width="30" height="17" rx="5"/>
     <text class="name" y={counter_y + 17.0}>{post_name(post)}</text>
+    if is_blamed {
+      <Blame top={stage.y(F64(range.high))} width={width * 1.36 + 8.0}/>
+    }
+  </g>
+}
+
+// A frame round a stack and a warning sign at its foot, which stand out without their color.
+view Blame(top: F64, width: F64) {
+  <g class="blame">
+    <rect x={-width / 2.0} y={top - 3.0} width={width} height={counter_y - top + 6.0} rx="6"/>
+    <g transform="translate(0 {counter_y - 4.0}) scale(1.2)">
+      <path class="sign" d="M0 -8 L8.5 7 H-8.5 Z"/>
+      <path class="bang" d="M0 -3 V1.5 M0 4.6 v0.1"/>
+    </g>
   </g>
 }
 
