@@ -1,5 +1,5 @@
 // The kitchen behind the track. It's kept pale, so that nothing in it is taken for a clue.
-import ./stage { Stage, counter_y, stage_height }
+import ./stage { Stage, counter_y }
 
 pub view Backdrop(stage: Stage) {
   width = stage.layout.width
@@ -14,7 +14,7 @@ pub view Backdrop(stage: Stage) {
         <g transform="translate({width * 0.47} 44)"><Shelf/></g>
       }
     </g>
-    <rect class="counter" y={counter_y} width={width} height={stage_height - counter_y}/>
+    <rect class="counter" y={counter_y} width={width} height={stage.height() - counter_y}/>
     <rect class="counter-top" y={counter_y} width={width} height="5"/>
     for level in 1..=stage.levels {
       <text class="scale" x="9" y={stage.y(F64(level)) + 8.0}>"{level}"</text>

@@ -65,7 +65,16 @@ view Rules() {
       " off a post. A flick of +2 off a post that's 3 high starts with 5, so these marbles tie two unknown heights together."
     </li>
     <li>
+      "Until you know that post's height, the side view gives a flicked marble's energy as a sum. "
+      <b>"B1's height − 1"</b>
+      " is what's left three posts after a flick of +2 off B1: the marble has gained 2 and lost 3. If B1 is 4 high, that's 3."
+    </li>
+    <li>
       "The side view runs each marble on your plan. Cans that you aren't sure of are outlines, and a marble waits if they matter."
+    </li>
+    <li>
+      "A marble gets a "<b>"cross"</b>
+      " as soon as its trial can't come out right on your plan. The side view says why, and puts a warning sign on the posts to blame."
     </li>
     <li>"Every track has just one answer, and you never need to guess."</li>
   </ul>

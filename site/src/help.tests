@@ -1,5 +1,5 @@
 import test_tabs { css, open_tab }
-import ./playing { plan_text }
+import ./playing { choose_marble, plan_text }
 
 test "the help's example shows what its caption says, and its keys don't reach the plan"
     with test_tabs {
@@ -9,4 +9,16 @@ test "the help's example shows what its caption says, and its keys don't reach t
   tab.press("3")
   tab.click("Got it")
   expect tab.count(css("dialog")) == 0 and plan_text(tab) == ". . . . . . . ."
+}
+
+test "the help explains a sum, in the words of a real label" with test_tabs {
+  // Mango was flicked off B1 with +2, and B4 is its third post.
+  tab = open_tab("/?level=tea&track=1")
+  choose_marble(tab, 4)
+  expect tab.texts(css(".ticket.stopped")) == ["✕ B1's height − 1"]
+  tab.click("How to play")
+  expect tab.has_text(
+    css("dialog"),
+    "B1's height − 1 is what's left three posts after a flick of +2 off B1",
+  )
 }

@@ -56,7 +56,8 @@ test "a flicked marble is given by the post that it left, in the notebook and in
     == ["Mango flicked off B1 with +2, P Q crossed cleared A2 A3 turned back at B4"]
   expect tab.texts(css(".switch.crossed")) == ["P", "Q"]
   expect tab.texts(css(".stack-of-cans .name")) == ["B1", "A2", "A3", "B4", "B5"]
-  expect tab.texts(css(".ticket")) == ["flick +2", "✓ B1+1 left", "✓ B1 left", "✕ B1−1 left"]
+  expect tab.texts(css(".ticket"))
+    == ["flick +2", "✓ B1's height + 1", "✓ B1's height + 0", "✕ B1's height − 1"]
   write(tab, "B1", "exactly 4")
   expect tab.texts(css(".ticket")) == ["flick +2", "✓ 5 left", "✓ 4 left", "✕ 3 left"]
 }

@@ -10,7 +10,7 @@ import ./ranges { Range, Ranges }
 import ./rolling { RollingMarble }
 import ./run { run_on }
 import ./setter { headroom }
-import ./stage { Stage, book_height, counter_y, stage_height }
+import ./stage { Stage, book_height, counter_y }
 import ./track { Post }
 import ./trial { Release, Trial }
 
@@ -32,7 +32,7 @@ pub view SideView(
 
   <svg
     class="side-view"
-    viewBox="0 0 {layout.width} {stage_height}"
+    viewBox="0 0 {layout.width} {@stage.height()}"
     role="img"
     aria-label="The marble's route, from the side"
   >
@@ -70,7 +70,7 @@ pub view SideView(
     for step, post in trial.posts_met() key post {
       <Ticket
         x={@stage.x(F64(post.column))}
-        text={left_text(trial.launch.release, step, ranges)}
+        lines={left_lines(trial.launch.release, step, ranges, layout.is_narrow())}
         kind={if step < trial.cleared { :cleared } else { :stopped }}
         stage={@stage}
       />
@@ -78,17 +78,21 @@ pub view SideView(
   </svg>
 }
 
-// Until the post that a marble was flicked off is known, its energy is given in terms of that post.
-fn left_text(release: Release, step: Int, ranges: Ranges) -> Text {
+// Until the post that a marble was flicked off is known, its energy is a sum on that post's height.
+fn left_lines(release: Release, step: Int, ranges: Ranges, is_narrow: Bool) -> List<Text> {
   left = energy_left(release, step, ranges)
   match release {
-    :flick(from, push) if not left.is_fixed() => "{post_name(from)}{signed(push - step - 1)}"
-    else => if left.low < 0 { "none" } else { "{left.low}" }
+    :flick(from, push) if not left.is_fixed() => {
+      (whose, sum) = ("{post_name(from)}'s", "height {signed(push - step - 1)}")
+      if is_narrow { [whose, sum] } else { ["{whose} {sum}"] }
+    }
+    _ if left.low < 0 => [if is_narrow { "none" } else { "none left" }]
+    else => ["{left.low} left"]
   }
 }
 
 fn signed(amount: Int) -> Text {
-  if amount == 0 { "" } else if amount > 0 { "+{amount}" } else { "−{-amount}" }
+  if amount < 0 { "− {-amount}" } else { "+ {amount}" }
 }
 
 // The cans that are certainly there are solid, and those that may be are outlines.
@@ -184,12 +188,12 @@ view Start(release: Release, shape: Profile, stage: Stage) {
       </g>
       <Ticket
         x={x}
-        text="{if stage.layout.is_narrow() { "" } else { "drop " }}{energy}"
+        lines={[if stage.layout.is_narrow() { "{energy}" } else { "drop {energy}" }]}
         kind={:start}
         stage={stage}
       />
     }
-    :flick(_, push) => <Ticket x={x} text="flick +{push}" kind={:start} stage={stage}/>
+    :flick(_, push) => <Ticket x={x} lines={["flick +{push}"]} kind={:start} stage={stage}/>
   }
 }
 
@@ -228,24 +232,26 @@ view Mug(shape: Profile, stage: Stage) {
   </g>
 }
 
-table TicketKind | sign: Str | noun: Str {
-  start          | ""        | ""
-  cleared        | "✓ "      | " left"
-  stopped        | "✕ "      | " left"
+table TicketKind | sign: Str {
+  start          | ""
+  cleared        | "✓ "
+  stopped        | "✕ "
 }
 
+const line_height = 12.0
+
 // A label on the edge of the counter, which gives the marble's energy in the real trial.
-view Ticket(x: F64, text: Str, kind: TicketKind, stage: Stage) {
-  words =
-    "{kind.sign}{text}{if stage.layout.is_narrow() and text.size > 1 { "" } else { kind.noun }}"
-  width = min(F64(words.char_count()) * 6.4 + 16.0, stage.layout.pitch() - 3.0)
+view Ticket(x: F64, lines: List<Text>, kind: TicketKind, stage: Stage) {
+  rows = ["{kind.sign}{lines[0]}"] + lines[1..]
+  longest = rows.map(row => row.char_count()).max() else panic("a label has a line")
+  width = min(F64(longest) * 6.4 + 16.0, stage.layout.pitch() - 3.0)
 
   <g
     class="ticket {kind.name}"
     class.tight={stage.layout.is_narrow()}
     transform="translate({x} {counter_y + 37.0})"
   >
-    <rect x={-width / 2.0} y="-9" width={width} height="18" rx="9"/>
-    <text>{words}</text>
+    <rect x={-width / 2.0} y="-9" width={width} height={F64(rows.size) * line_height + 6.0} rx="9"/>
+    for index, row in rows key index { <text y={F64(index) * line_height}>{row}</text> }
   </g>
 }

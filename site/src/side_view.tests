@@ -2,12 +2,27 @@ import test_tabs { css, open_tab }
 import ./playing { choose_marble, write }
 import ./samples { flicked, plan }
 
-test "a flicked marble's energy is named after its post until that's known" {
+test "a flicked marble's energy is a sum on its post's height until that's known" {
   release = flicked("A1", 2).launch.release
   open = plan("1-3 1-4 1-4 1-4 / 1-4 1-4 1-4 1-4")
-  expect [0, 1, 2].map(step => left_text(release, step, open)) == ["A1+1", "A1", "A1−1"]
+  expect [0, 1, 2].flat_map(step => left_lines(release, step, open, false))
+    == ["A1's height + 1", "A1's height + 0", "A1's height − 1"]
   known = plan("1 1-4 1-4 1-4 / 1-4 1-4 1-4 1-4")
-  expect [0, 1, 2, 3].map(step => left_text(release, step, known)) == ["2", "1", "0", "none"]
+  expect [0, 1, 2, 3].flat_map(step => left_lines(release, step, known, false))
+    == ["2 left", "1 left", "0 left", "none left"]
+}
+
+test "the sums fit their labels on the most crowded track, and on a phone too" with test_tabs {
+  tab = open_tab("/?level=feast&track=1")
+  tab.resize(each(320, 390, 641, 1280), 800)
+  choose_marble(tab, 6)
+  expect tab.texts(css(".ticket text")).join(" ")
+    == "flick +2 ✓ A1's height + 1 ✓ A1's height + 0 ✓ A1's height − 1 ✓ A1's height − 2 ✕ A1's height − 3"
+  (label, words) =
+    (tab.bounding_box(css(".stopped rect")), tab.bounding_box(css(".stopped text:last-child")))
+  picture = tab.bounding_box(css(".side-view"))
+  expect label.x < words.x and words.x + words.width < label.x + label.width
+  expect words.y + words.height <= label.y + label.height < picture.y + picture.height
 }
 
 test "the side view follows the chosen marble's route, with its energy at each post"

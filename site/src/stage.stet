@@ -1,8 +1,6 @@
 // Where things go in the side view.
 import ./layout { Layout }
 
-pub const stage_height = 280.0
-
 // The top of the kitchen counter.
 pub const counter_y = 230.0
 
@@ -13,6 +11,11 @@ const top_margin = 26.0
 
 // `levels` is how many cans high the picture is.
 pub data Stage { layout: Layout, levels: Int }
+
+// A phone's labels may take two lines.
+pub fn Stage.height(self) -> F64 {
+  if @layout.is_narrow() { 292.0 } else { 280.0 }
+}
 
 pub fn Stage.x(self, column: F64) -> F64 { @layout.x(column) }
 
