@@ -1,4 +1,4 @@
-import test_tabs { css, open_tab }
+import test_tabs { BrowserTab, css, open_tab, wait }
 import ./playing { plan_text, write }
 
 with test_tabs
@@ -44,4 +44,29 @@ test "a hint goes away when the plan that it was for changes" {
   }
 
   expect not tab.is_visible("Pencil it in")
+}
+
+fn is_hint_on_screen(tab: BrowserTab, height: Int) -> Bool {
+  boxes = [tab.bounding_box(css(".advice")), tab.bounding_box(css(".coach .primary"))]
+  boxes.all(box => box.y >= 0.0 and box.y + box.height <= F64(height))
+}
+
+// Scrolls the page until the bottom of the Hint button is this far down the window, if it can be.
+fn scroll_hint_button_to(tab: BrowserTab, y: Int) {
+  button = tab.bounding_box("Hint")
+  tab.scroll_by(css("html"), 0.0, button.y + button.height - F64(y))
+  wait(500ms)
+}
+
+test "on a phone, a hint that's asked for at the bottom of the screen comes into view" {
+  tab = open_tab("/?level=feast&track=1")
+  tab.resize(390, 800)
+  tab.set_frame_rate(10)
+  scroll_hint_button_to(tab, 799)
+  expect tab.bounding_box("Hint").y > 760.0
+  tab.click("Hint")
+  wait(1s)
+  expect tab.texts(css(".advice"))
+    == ["Cleared Plum cleared C2 with 1 left, so C2 is at most 1. That leaves only 1."]
+  expect tab.is_visible("Pencil it in") and is_hint_on_screen(tab, 800)
 }
