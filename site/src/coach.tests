@@ -70,3 +70,26 @@ test "on a phone, a hint that's asked for at the bottom of the screen comes into
     == ["Cleared Plum cleared C2 with 1 left, so C2 is at most 1. That leaves only 1."]
   expect tab.is_visible("Pencil it in") and is_hint_on_screen(tab, 800)
 }
+
+test "wherever the page is, a hint comes into view, and nothing scrolls if it's there already" {
+  set_time_limit(120s)
+  (width, height) = each((320, 500), (800, 700), (1100, 400))
+  tab = open_tab("/?level=feast&track=1")
+  tab.resize(width, height)
+  tab.set_frame_rate(4)
+
+  // A hint that's asked for again has the same words, so it's known beforehand whether they fit.
+  tab.press("h")
+  wait(500ms)
+  expect is_hint_on_screen(tab, height)
+  foot = tab.bounding_box(css(".coach .primary"))
+  depth = (foot.y + foot.height - tab.bounding_box("Hint").y - foot.height).to_int_clamped(0, 999)
+  for y in [height - 1, height - depth + 3, height - depth - 3, 40, -200] {
+    scroll_hint_button_to(tab, y)
+    (was_in_view, before) = (is_hint_on_screen(tab, height), tab.bounding_box(css(".page")))
+    tab.press_in("Hint", "enter")
+    wait(500ms)
+    expect (y, is_hint_on_screen(tab, height)) == (y, true)
+    if was_in_view { expect (y, tab.bounding_box(css(".page"))) == (y, before) }
+  }
+}
