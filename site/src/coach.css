@@ -1,6 +1,7 @@
 .coach { flex: none; background: light-dark(#fffbe6, #2b2718) }
 .coach > header { padding-top: 6px }
-.words { display: grid; gap: 8px; place-content: start; justify-items: start; min-height: 120px; padding: 2px 14px 12px }
+.words { min-height: 120px; padding: 2px 14px 12px }
+#given-hint { display: grid; gap: 8px; justify-items: start; scroll-margin: 40px 0 12px }
 p { margin: 0; font-size: 0.9rem; line-height: 1.45 }
 
 .topic { padding: 2px 8px; border-radius: 1rem; color: white; font-size: 0.8rem; white-space: nowrap }

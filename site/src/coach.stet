@@ -1,8 +1,21 @@
 // The card that gives the rule, or a hint when one is asked for.
 import icons { Icon }
+import page
 import ./advice { advice_for }
 import ./game
 import ./hints { Hint }
+
+// On a phone the card is at the foot of the page, where a hint could go unseen.
+pub action show_hint() {
+  restart if running
+
+  game.ask_for_hint()
+  await next_draw()
+  box = page.rect("#given-hint") else return
+  if box.y < 0.0 or box.y + box.height > F64(Window.size().1) {
+    Window.scroll_into_view("given-hint")
+  }
+}
 
 pub view Coach() {
   <section class="panel coach" aria-label="Hints">
@@ -10,7 +23,7 @@ pub view Coach() {
       <h2>
         if game.hint is none { "How high is each post?" } else { "A hint" }
       </h2>
-      <button id="hint" class="small" disabled={game.is_solved} on.click={game.ask_for_hint()}>
+      <button id="hint" class="small" disabled={game.is_solved} on.click={show_hint()}>
         <Icon name={icons.lightbulb}/>"Hint"
       </button>
     </header>
@@ -36,16 +49,18 @@ view Rule() {
 view HintText(hint: Hint) {
   advice = advice_for(hint, game.puzzle.trials, game.ranges)
 
-  <p class="advice">
-    <b class="topic {advice.topic.name}">{advice.topic.title}</b>" {advice.text}"
-  </p>
-  <button
-    class="primary small"
-    on.click={
-      game.take_hint()
-      Window.focus("hint")
-    }
-  >
-    if hint.reason is none { "Rub it out" } else { "Pencil it in" }
-  </button>
+  <div id="given-hint">
+    <p class="advice">
+      <b class="topic {advice.topic.name}">{advice.topic.title}</b>" {advice.text}"
+    </p>
+    <button
+      class="primary small"
+      on.click={
+        game.take_hint()
+        Window.focus("hint")
+      }
+    >
+      if hint.reason is none { "Rub it out" } else { "Pencil it in" }
+    </button>
+  </div>
 }

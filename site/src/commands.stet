@@ -1,5 +1,6 @@
 // What the keys do.
 import widgets/shortcuts { Command }
+import ./coach
 import ./game
 import ./marks { Mark }
 import ./plan { focus_post }
@@ -67,7 +68,7 @@ pub fn perform(chosen: Action, is_held: Bool) {
     :change_marble(by) =>
       game.choose_trial((game.trial_index + by).floor_mod(game.puzzle.trials.size))
     :roll => game.roll_again()
-    :hint => if game.hint is none { game.ask_for_hint() } else { game.take_hint() }
+    :hint => if game.hint is none { coach.show_hint() } else { game.take_hint() }
     :undo => game.step_back()
     :redo => game.step_forward()
   }
