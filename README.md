@@ -2,7 +2,7 @@
 
 A logic puzzle. A child has built a branching marble track on stacks of cans, and kept a notebook of where each test marble turned back. From that, you work out the height of every post.
 
-Choose a marble in the notebook to see its route. Choose a post on the plan, and write its height, or just that it's at least or at most some number. The side view runs the marble on what you've written, and the notebook ticks each trial that comes out as it really did. **Hint** gives the next step of the reasoning, or finds a mistake. **How to play** lists the keys.
+Choose a marble in the notebook to see its route. Choose a post on the plan, and write its height, or just that it's at least or at most some number. The side view runs the marble on what you've written, and the notebook ticks each trial that comes out as it really did, and crosses each that can't. **Hint** gives the next step of the reasoning, or finds a mistake. **How to play** lists the keys.
 
 There are five levels, from Breakfast (8 posts) to Feast (24), with 9,999 numbered tracks each. Plans are saved in the browser, and the address gives a friend the same track.
 
@@ -34,10 +34,18 @@ The brief doesn't say what a release point is, or whether the unit is lost befor
 
 ## When a save is damaged
 
-- A track whose saved entry can't be read opens blank, and every other plan and solved mark stays. An unreadable note of the last track played costs only that note.
-- Whenever something saved can't be read, the page says so in one line, and keeps the text. Once dismissed, the line doesn't return for the same damage.
+Progress is one text in the browser's local storage, under `progress`.
 
-A browser that's killed may lose its last minute of saves.
+- A track whose saved entry can't be read opens blank, and every other plan and solved mark stays, even if the text is no longer JSON. The track's own solved mark stays too, if that can still be read. An unreadable note of the last track played costs only that note.
+- A plan that doesn't fit its track counts as unreadable. So does an entry for a track that this version doesn't have.
+- Whenever something saved can't be read, the page says so in one line, in every tab, until it's dismissed. Then it doesn't return for the same damage.
+- Before a damaged text is saved over, it's copied whole to `progress.unread`. Later ones go to `progress.unread.2` and so on.
+
+The limits:
+
+- A browser that's killed may lose its last minute of saves.
+- If there's room to save but not for that copy, which takes thousands of plans, new work is saved without it.
+- Damage that still reads as a good save, such as a 2 changed to a 3, isn't noticed. If it gives one entry the name of another on the same level, nothing tells which is which. The first one's plan is used, the line shows, and the copy has both.
 
 ## What's proved
 
@@ -48,9 +56,10 @@ The proofs are about the rules' functions, for calls that return. Apart from the
 - **A plan counts as solved** when it is that answer, and only then (puzzle.stet).
 - **You never need to guess.** Every plan but the finished answer gets a hint, and working one out never hangs or panics. If the plan has a mistake, the hint erases one, and it calls nothing else a mistake. Otherwise it narrows a post's range by one step of the reasoning, and never rules out the real height (hints.stet).
 - **A hint's label is right.** It says Cleared or Stopped by what its marble really did at the post that it met. For a flick, that may not be the post that's narrowed (advice.stet). Its sentence is only tested.
-- **A tick or a cross is never premature,** however the plan's ranges are filled in. A tick comes as soon as every way of filling them in agrees with the trial. A marble waits only at a post that could go either way, a cross is held back only then, and a full plan gets one or the other for every marble (run.stet).
+- **A marble has a cross exactly when its trial can't come out right,** however the plan's ranges are filled in. It has a tick exactly when every way of filling them in agrees with the trial. It waits only at a post that could go either way, and a full plan gets a tick or a cross for every marble (run.stet).
+- **The reason that's found for a cross is true.** It's the first post that can't go as recorded, or if there's none, two whose needs of the flick's post can't both be met (clash.stet). Putting that in words, with the energy left, and picking out the posts are only tested.
 - **A mark writes what it says,** and keeps a post's range within the track's heights. A true mark never makes a mistake of a range that was right. A height counts as repeated just when another post in its lane has it (marks.stet).
-- **Saving one track's plan leaves every other as it was,** and none of `Progress`'s methods drops a plan or makes a solved track unsolved. A level opens at its first unsolved track (progress.stet). Getting that into the browser's storage and back is only tested.
+- **Saving one track's plan leaves every other as it was,** and none of `Progress`'s methods drops a plan or makes a solved track unsolved. A level opens at its first unsolved track (progress.stet). Whatever the saved text says, no track is read with a plan that doesn't fit it. Getting progress into the browser's storage and back, and what damage costs, are only tested.
 - **A level's name and a number read back as the same track** (level.stet). Putting them in the address is only tested.
 - **The page calls `catch_up` before it saves any plan** (app.stet). That this reads the newest save, and that the plan is then made from it, is only tested.
 
@@ -58,14 +67,14 @@ The proofs are about the rules' functions, for calls that return. Apart from the
 
 - Each track is solved from nothing as it's set, by the reasoning that the hints use, and only one that passes becomes a puzzle. The proofs above hold for all that pass. If one didn't, the setter would panic.
 - Each marble that the setter tries has to start on the track, and cross only its switches.
-- A saved plan that doesn't fit its track is ignored, and the next mark replaces it.
 
 ## What's only tested
 
 - **All 49,995 tracks,** by test/every_track.stet. Each passes the setter's check, has no spare trial and no more trials than there are marble names, and has the same heights, switches and trials as when it was published. That's as native code. What the page's JavaScript sets is pinned for the first track of each level.
 - **A hint's sentence.** Over real tracks, proofreading.tests reads each figure back against the notebook and the plan, and checks that the ending follows and is what gets pencilled in.
 - That the hint is the first step of an argument that fixes a post, and that the one on show is never left over from another plan.
-- That the side view's sentence goes with the notebook's tick.
+- **That damage costs only the part that it's in.** progress.tests puts ten kinds of slip at every place in a save, cuts it short at every place, and replaces drawn stretches with drawn text. damage.tests covers the line and the copies.
+- **The side view's sentence.** It goes with the notebook's tick, and the posts that are picked out are those that it blames. commentary.tests compares a waiting marble's reason with those that trying every height finds.
 - All that the page draws and does: the notebook, the plan, the side view, where the rolling marble turns, the keys, Undo, saving, scrolling, and screens from 320 pixels wide. In game.tests, two tabs take turns at random and are compared with a plain model. In saving.tests, a tab that missed a save is compared with one that heard it.
 
 ## The code
@@ -74,12 +83,12 @@ It's all in site/src, with each file's tests and styles beside it.
 
 | Part | Files |
 |-|-|
-| The rules | track, trial, ranges, deduce, reasons, dead_end, puzzle, marks, run |
+| The rules | track, trial, ranges, deduce, reasons, dead_end, puzzle, marks, run, clash |
 | Setting and hinting | level, setter, hints |
 | Words | names, advice, commentary |
 | Geometry | layout, stage, profile, ride |
-| State | game, progress, commands |
-| Views | app, picker, replay, side_view, backdrop, rolling, marble, plan, keypad, notebook, coach, finish, help |
+| State | game, progress, scraps, commands |
+| Views | app, picker, replay, side_view, backdrop, rolling, marble, plan, keypad, notebook, coach, finish, help, damage |
 
 Saved plans and addresses name a track only by its level and number, so a change to the setter's choices changes what they refer to. test/every_track.stet fails if that happens.
 
@@ -87,4 +96,4 @@ The page uses Stet's look, icons, tabs, dialog, shortcuts and undo. It leaves th
 
 - extra/data_table, since the notebook is a list of buttons with nothing to sort, which becomes a sideways strip on a phone.
 - widgets/range_slider, since with six heights at most, a key sets a limit in one press.
-- widgets/toasts, since hints and verdicts have to stay while they're read.
+- widgets/toasts, since hints and verdicts have to stay while they're read, and the line about damage has to outlast a reload and go from every tab when it's dismissed.
