@@ -44,7 +44,7 @@ Progress is one text in the browser's local storage, under `progress`.
 The limits:
 
 - A browser that's killed may lose its last minute of saves.
-- If there's room to save but not for that copy, which takes thousands of plans, new work is saved without it.
+- If there's room to save but not for that copy, as with thousands of plans, new work is saved without it.
 - Damage that still reads as a good save, such as a 2 changed to a 3, isn't noticed. If it gives one entry the name of another on the same level, nothing tells which is which. The first one's plan is used, the line shows, and the copy has both.
 
 ## What's proved
