@@ -4,6 +4,8 @@ A logic puzzle. A child has built a branching marble track on stacks of cans, an
 
 Choose a marble in the notebook to see its route. Choose a post on the plan, and write its height, or just that it's at least or at most some number. The side view runs the marble on what you've written, and the notebook ticks each trial that comes out as it really did, and crosses each that can't. **Hint** gives the next step of the reasoning, or finds a mistake. **How to play** lists the keys.
 
+Every track has a second mode, **Roll your own**, with the same heights and switches but an empty notebook. There you choose the marbles, and try to fix every height with as few as you can.
+
 There are five levels, from Breakfast (8 posts) to Feast (24), with 9,999 numbered tracks each. Plans are saved in the browser, and the address gives a friend the same track.
 
     stet run --watch     # serves it at http://127.0.0.1:8080
@@ -32,9 +34,23 @@ It's written in Stet, whose pages are experimental. It has been tried only in Ch
 
 The brief doesn't say what a release point is, or whether the unit is lost before the climb. Those were decided as above.
 
+## Roll your own
+
+The page tells you nothing about the real heights except how your marbles ended. A *fitting track* is any set of heights that keeps the lanes' rule and makes all of them end as they did.
+
+- A marble starts at the chosen post. A drop's energy is from 2 to the lane's length plus 2. From Tea onward it may instead be flicked with +1 or +2, off any post but a lane's last.
+- Its entry joins the end of the notebook, lists only the crossed switches that it reached, and is chosen. One that would only repeat an entry isn't counted, and that entry is chosen.
+- There's no limit on marbles. After the 24th, names come round again, as in "Cherry 2".
+- Undo, Redo and Start over change only the plan. Nothing takes a marble back, and tabs share them.
+- A plan is solved exactly when it's the only fitting track, so a roll can finish a full plan. If it's one of several, the page says that others fit too. No marble can be rolled while the finish shows.
+- Par is 6, 14, 9, 19 and 25, from Breakfast to Feast.
+- Hint first questions a range that shuts out a height that its post has on some fitting track, taking the first such post and its lowest such height. Otherwise it gives a step of the reasoning, from your marbles alone. Otherwise it offers to set up a marble that will let a range be narrowed, however it ends. A roll takes away the hint on show.
+- Each mode has its own plan and solved mark for a track. The address and the last track played include the mode. Changing mode keeps the track, and clears Undo.
+- A level opens at its first track that's solved in neither mode.
+
 ## When a save is damaged
 
-Progress is one text in the browser's local storage, under `progress`.
+Progress is one text in the browser's local storage, under `progress`. Roll your own has another, under `own-progress`, and all of this goes for each by itself. So a damaged entry costs only that track in that mode, with its marbles.
 
 - A track whose saved entry can't be read opens blank, and every other plan and solved mark stays, even if the text is no longer JSON. The track's own solved mark stays too, if that can still be read. An unreadable note of the last track played costs only that note.
 - A plan that doesn't fit its track counts as unreadable. So does an entry for a track that this version doesn't have.
