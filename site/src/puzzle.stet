@@ -53,7 +53,7 @@ pub fn Puzzle.is_solved_on(self, plan: Ranges) -> Bool {
   @is_solved_by(heights)
 }
 
-fn is_explanation(heights: Heights, track: Track, trials: [Trial]) -> Bool {
+pub fn is_explanation(heights: Heights, track: Track, trials: [Trial]) -> Bool {
   claim result == explains(heights, track, trials)
 
   heights.suit(track) and trials.all(trial => trial.launch.roll(heights) == trial.cleared)

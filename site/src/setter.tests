@@ -1,3 +1,5 @@
+import ./fitting { orders_of }
+
 // Counts the ways to finish these heights that explain the trials, by trying them all. It shares
 // nothing with the setter's reasoning.
 fn count_answers(puzzle: Puzzle, lanes: List<List<Int>>, orders: [List<Int>]) -> Int {
@@ -7,20 +9,6 @@ fn count_answers(puzzle: Puzzle, lanes: List<List<Int>>, orders: [List<Int>]) ->
 
   heights = Heights { lanes }
   if puzzle.trials.all(trial => trial.launch.roll(heights) == trial.cleared) { 1 } else { 0 }
-}
-
-fn orders_of(size: Int) -> List<List<Int>> {
-  if size == 0 { return [List<Int>()] }
-  var orders = List<List<Int>>()
-  for shorter in orders_of(size - 1) {
-    for place in 0..size {
-      var order = copy shorter
-      order.insert(place, size)
-      orders.push(order)
-    }
-  }
-
-  orders
 }
 
 test "trying every set of heights finds just one answer" {
