@@ -2,7 +2,7 @@
 import ./dead_end { took_place }
 import ./deduce { Meeting, energy_left }
 import ./hints { Hint }
-import ./marble { marble_of }
+import ./marble { marble_name }
 import ./names { bound, lane_name, post_name, spoken }
 import ./ranges { Range, Ranges }
 import ./track { Heights }
@@ -74,7 +74,7 @@ fn at_post(meeting: Meeting, trials: [Trial], plan: Ranges) -> Text {
   release = trials[meeting.trial].launch.release
   is_cleared = topic_of(meeting, trials) == :cleared
   left = bound(energy_left(release, meeting.step, plan), is_upper: is_cleared)
-  what_happened = "{marble_of(meeting.trial).title} {event(meeting, trials)} with {left} left"
+  what_happened = "{marble_name(meeting.trial)} {event(meeting, trials)} with {left} left"
   :flick(from, _) = release else return what_happened
   "{post_name(from)} is {bound(plan.at(from), is_upper: is_cleared)}. Flicked off it, {what_happened}"
 }
@@ -86,7 +86,7 @@ fn since_flick(meeting: Meeting, trials: [Trial], plan: Ranges) -> Text {
   :flick(from, push) = launch.release else panic("only a flick limits the post that it leaves")
   post = launch.route[meeting.step]
   height = bound(plan.at(post), is_upper: topic_of(meeting, trials) == :stopped)
-  marble = marble_of(meeting.trial).title
+  marble = marble_name(meeting.trial)
   budget = "gaining {push} from its flick off {post_name(from)} and losing {meeting.step + 1}"
   "{post_name(post)} is {height}. After {budget}, {marble} {event(meeting, trials)}"
 }

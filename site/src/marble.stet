@@ -27,8 +27,20 @@ pub table Marble | title: Str | glass: Literal | swirl: Literal {
   ginger         | "Ginger"   | "#c4a05a"      | "#b8431a"
 }
 
-// test/every_track.stet checks that no track has more trials than there are marbles.
-pub fn marble_of(trial: Size) -> Marble { Marble.all[trial] }
+pub fn marble_of(trial: Size) -> Marble { Marble.all[trial % Marble.all.size] }
+
+// Once the bag is empty the names come round again, as in "Cherry 2".
+pub fn marble_name(trial: Size) -> Text {
+  (title, round) = (marble_of(trial).title, trial / Marble.all.size + 1)
+  if round == 1 { "{title}" } else { "{title} {round}" }
+}
+
+test marble_name {
+  0  => "Cherry"
+  23 => "Ginger"
+  24 => "Cherry 2"
+  49 => "Lemon 3"
+}
 
 // A marble that's centered on the origin of the drawing that it's in, and turned by `spin` degrees.
 pub view Glass(marble: Marble, radius: F64, spin: F64 = 0.0) {

@@ -2,7 +2,7 @@
 import icons { Icon }
 import page
 import ./game
-import ./marble { MarbleIcon, marble_of }
+import ./marble { MarbleIcon, marble_name, marble_of }
 import ./names { post_name, switch_name }
 import ./run { Verdict }
 import ./track { Post }
@@ -71,7 +71,7 @@ view Entry(index: Size, trial: Trial) {
   >
     <MarbleIcon marble={marble}/>
     <span class="release">
-      <b>{marble.title}</b>
+      <b>{marble_name(index)}</b>
       " {release_text(trial.launch)}"
       if not crossed.is_empty() { ", {crossed.join(" ")} crossed" }
     </span>

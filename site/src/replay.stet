@@ -3,7 +3,7 @@ import icons { Icon }
 import ./commentary { commentary }
 import ./game
 import ./layout { Layout }
-import ./marble { marble_of }
+import ./marble { marble_name, marble_of }
 import ./side_view { SideView }
 
 pub view Replay(layout: Layout) {
@@ -21,7 +21,7 @@ pub view Replay(layout: Layout) {
     />
     <div class="caption">
       <p role="status" class={game.verdicts[game.trial_index].name}>
-        {commentary(@marble.title, game.trial, game.ranges)}
+        {commentary(marble_name(game.trial_index), game.trial, game.ranges)}
       </p>
       <button class="small" on.click={game.roll_again()}>
         <Icon name={icons.play}/>"Roll again"

@@ -64,7 +64,7 @@ fn choose_trials(level: Level, track: Track, heights: Heights, edit rng: Rng) ->
     best = candidates.max_by(trial => merit(trial, track, trials, ranges))
       else panic("some marbles were tried")
     if merit(best, track, trials, ranges) == 0 { continue }
-    trials.push(tidied(best, track, heights))
+    trials.push(best.tidied(track, heights))
     ranges = settle(track, trials, ranges)
   }
 
@@ -96,14 +96,6 @@ fn any_launch(level: Level, track: Track, edit rng: Rng) -> Launch {
   }
 
   Launch(track, release, crossed)
-}
-
-// A switch that the marble never reached is set straight again, so that there's less to read.
-fn tidied(trial: Trial, track: Track, heights: Heights) -> Trial {
-  release = trial.launch.release
-  rolled_to = if release is :drop(_, _) { trial.posts_met()[1..] } else { trial.posts_met() }
-  crossed = trial.launch.crossed.filter(switch => rolled_to.any(post => switch.leads_to(post)))
-  Trial(Launch(track, release, crossed), heights)
 }
 
 // A later marble often makes an earlier one needless.

@@ -1,11 +1,14 @@
 // The layout of the track as seen from above: lanes of posts, with switches between the lanes.
 // Marbles roll from column 0 toward the last column.
+import json { Json }
 
 pub data Post { lane: Int, column: Int }
+pub Post is Json
 
 // A switch lies in the gap after `column`, and joins `lane` to the lane below it. When it's
 // crossed, a marble in either of the two lanes changes to the other.
 pub data Switch { lane: Int, column: Int }
+pub Switch is Json
 
 pub fn Switch.leads_to(self, post: Post) -> Bool {
   post.column == @column + 1 and @lane <= post.lane <= @lane + 1

@@ -1,9 +1,11 @@
 // How a marble rolls, and the record of one that has.
+import json { Json }
 import ./track { Heights, Post, Switch, Track, height_of, is_stacked }
 
 // A marble is either dropped into a lane just before a post, with an energy that's known, or
 // flicked off the top of a post, with that post's height and a push.
 pub type Release = drop(before: Post, energy: Size) | flick(from: Post, push: Size)
+pub Release is Json
 
 // The post that the marble is dropped before, or flicked off.
 pub fn Release.post(self) -> Post {
@@ -126,6 +128,14 @@ pub fn Trial.turning_place(self) -> Post? { @launch.route.get(@cleared) }
 
 // The posts that the marble cleared, and then the one that stopped it.
 pub fn Trial.posts_met(self) -> [Post] { @launch.route[..min(@cleared + 1, @launch.route.size)] }
+
+// A switch that the marble never reached is set straight again, so that there's less to read.
+pub fn Trial.tidied(self, track: Track, heights: Heights) -> Trial {
+  release = @launch.release
+  rolled_to = if release is :drop(_, _) { @posts_met()[1..] } else { @posts_met() }
+  crossed = @launch.crossed.filter(switch => rolled_to.any(post => switch.leads_to(post)))
+  Trial(Launch(track, release, crossed), heights)
+}
 
 // Whether these heights obey the lanes' rule, and would make every trial end as it did.
 pub spec fn explains(heights: Heights, track: Track, trials: [Trial]) -> Bool {
