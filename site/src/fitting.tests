@@ -3,6 +3,7 @@
 import random { Rng }
 import ./clues { Clues }
 import ./puzzle { Puzzle }
+import ./ranges { Range, Ranges }
 import ./track { Heights, Post }
 import ./trial { Launch, Release, Trial }
 
@@ -61,4 +62,8 @@ pub fn any_trials(puzzle: Puzzle, count: Int, edit rng: Rng) -> List<Trial> {
   }
 
   trials
+}
+
+pub fn plan_of(heights: Heights) -> Ranges {
+  Ranges { lanes: heights.lanes.map(lane => lane.map(Range.exactly)) }
 }
