@@ -1,4 +1,5 @@
 // Chooses the next hint: a mistake if the plan has one, and otherwise a step of the reasoning.
+import ./clues { Clues }
 import ./dead_end { is_about, is_dead_end, is_used_up }
 import ./deduce { Deduction, Reason, deduce, narrows }
 import ./marks { is_plan_of }
@@ -48,19 +49,48 @@ pub fn next_hint(puzzle: Puzzle, plan: Ranges) -> Hint? {
     return Hint { post, range: Range { low: 1, high: puzzle.track.size }, reason: none }
   }
 
+  next_step(puzzle.clues(), plan)
+}
+
+// Returns none if no step of the reasoning follows from the plan.
+pub fn next_step(clues: Clues, plan: Ranges) -> Hint? {
+  proved require fits(plan, clues.track)
+  claim terminates
+  claim never panics
+  claim if result is some(hint) { is_step(hint, clues, plan) }
+  claim every heights: Heights {
+    if clues.admit(heights) and allows(plan, heights) {
+      match result {
+        some(hint) => hint.range.has(height_of(hint.post, heights))
+        none => is_dead_end(plan, clues.track, clues.trials)
+      }
+    }
+  }
+
   // The search only says which steps to try first, so whether there's a hint doesn't rest on it.
-  reasons = shortest_argument(puzzle, plan) + all_reasons(puzzle.track, puzzle.trials)
+  reasons = shortest_argument(clues, plan) + all_reasons(clues.track, clues.trials)
   for index, reason in reasons {
-    invariant every tried in reasons[..index] {
-      if is_about(tried, puzzle.track, puzzle.trials) { is_used_up(tried, puzzle.trials, plan) }
+    invariant every heights: Heights {
+      if clues.admit(heights) and allows(plan, heights) {
+        every tried in reasons[..index] {
+          if is_about(tried, clues.track, clues.trials) { is_used_up(tried, clues.trials, plan) }
+        }
+      }
     }
 
-    found = step_from(reason, puzzle, plan) else continue
+    found = step_from(reason, clues, plan) else continue
     return Hint { post: found.post, range: found.range, reason }
   }
 
-  prove is_dead_end(plan, puzzle.track, puzzle.trials)
   none
+}
+
+// The hint is what follows from its reason, and narrows a range.
+pub spec fn is_step(hint: Hint, clues: Clues, plan: Ranges) -> Bool {
+  hint.reason is some(reason)
+    and is_about(reason, clues.track, clues.trials)
+    and deduce(reason, clues.trials, plan) == Deduction { post: hint.post, range: hint.range }
+    and narrows(hint.post, hint.range, plan)
 }
 
 fn first_mistake(plan: Ranges, answer: Heights) -> Post? {
@@ -84,30 +114,30 @@ fn first_mistake(plan: Ranges, answer: Heights) -> Post? {
 
 // The fewest steps that were found to fix one more post. Following these keeps the hints from
 // wandering through limits that don't lead anywhere yet.
-fn shortest_argument(puzzle: Puzzle, plan: Ranges) -> List<Reason> {
-  proved require fits(plan, puzzle.track)
+fn shortest_argument(clues: Clues, plan: Ranges) -> List<Reason> {
+  proved require fits(plan, clues.track)
   claim never panics
-  claim are_about(result, puzzle)
+  claim are_about(result, clues)
 
-  reasons = all_reasons(puzzle.track, puzzle.trials)
+  reasons = all_reasons(clues.track, clues.trials)
   var known = copy plan
   var steps = List<Reason>(), arguments = List<List<Reason>>()
   loop {
     decreases doubt(known)
-    invariant fits(known, puzzle.track) and are_about(steps, puzzle)
-    invariant every argument in arguments { are_about(argument, puzzle) }
+    invariant fits(known, clues.track) and are_about(steps, clues)
+    invariant every argument in arguments { are_about(argument, clues) }
 
     spec doubt_before = doubt(known)
     steps_before = steps.size
     for reason in reasons {
       invariant steps.size >= steps_before
         and doubt(known) <= doubt_before - (steps.size - steps_before)
-      invariant fits(known, puzzle.track) and are_about(steps, puzzle)
+      invariant fits(known, clues.track) and are_about(steps, clues)
 
-      found = step_from(reason, puzzle, known) else continue
+      found = step_from(reason, clues, known) else continue
       known.set(found.post, found.range)
       steps.push(reason)
-      if found.range.is_fixed() { arguments.push(pared_down(steps, found.post, puzzle, plan)) }
+      if found.range.is_fixed() { arguments.push(pared_down(steps, found.post, clues, plan)) }
     }
 
     if steps.size == steps_before { return arguments.min_by(argument => argument.size) else [] }
@@ -115,43 +145,43 @@ fn shortest_argument(puzzle: Puzzle, plan: Ranges) -> List<Reason> {
 }
 
 // Leaves out each step that isn't needed to fix the goal.
-fn pared_down(take steps: List<Reason>, goal: Post, puzzle: Puzzle, plan: Ranges) -> List<Reason> {
-  proved require fits(plan, puzzle.track) and puzzle.track.has(goal) and are_about(steps, puzzle)
+fn pared_down(take steps: List<Reason>, goal: Post, clues: Clues, plan: Ranges) -> List<Reason> {
+  proved require fits(plan, clues.track) and clues.track.has(goal) and are_about(steps, clues)
   claim never panics
-  claim are_about(result, puzzle)
+  claim are_about(result, clues)
 
   for index in reverse 0..steps.size {
-    invariant index <= steps.size and are_about(steps, puzzle)
+    invariant index <= steps.size and are_about(steps, clues)
 
     var others = copy steps
     _ = others.remove(index)
-    if followed(others, puzzle, copy plan).at(goal).is_fixed() { steps = others }
+    if followed(others, clues, copy plan).at(goal).is_fixed() { steps = others }
   }
 
   steps
 }
 
-fn followed(steps: [Reason], puzzle: Puzzle, take plan: Ranges) -> Ranges {
-  proved require fits(plan, puzzle.track) and are_about(steps, puzzle)
+fn followed(steps: [Reason], clues: Clues, take plan: Ranges) -> Ranges {
+  proved require fits(plan, clues.track) and are_about(steps, clues)
   claim never panics
-  claim fits(result, puzzle.track)
+  claim fits(result, clues.track)
 
   for reason in steps {
-    if step_from(reason, puzzle, plan) is some(found) { plan.set(found.post, found.range) }
+    if step_from(reason, clues, plan) is some(found) { plan.set(found.post, found.range) }
   }
 
   plan
 }
 
-fn step_from(reason: Reason, puzzle: Puzzle, plan: Ranges) -> Deduction? {
-  proved require fits(plan, puzzle.track) and is_about(reason, puzzle.track, puzzle.trials)
+fn step_from(reason: Reason, clues: Clues, plan: Ranges) -> Deduction? {
+  proved require fits(plan, clues.track) and is_about(reason, clues.track, clues.trials)
   claim never panics
 
-  deduce(reason, puzzle.trials, plan)
+  deduce(reason, clues.trials, plan)
 }
 
-spec fn are_about(reasons: [Reason], puzzle: Puzzle) -> Bool {
-  every reason in reasons { is_about(reason, puzzle.track, puzzle.trials) }
+spec fn are_about(reasons: [Reason], clues: Clues) -> Bool {
+  every reason in reasons { is_about(reason, clues.track, clues.trials) }
 }
 
 // How many wrong heights the ranges still allow, which each step makes fewer.

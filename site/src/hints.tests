@@ -49,9 +49,9 @@ test "each hint is the first step of an argument that fixes another post" {
   puzzle = set_puzzle(PuzzleId { level: each(Level.all), number: each(5, 6) })
   var known = Ranges.open(puzzle.track)
   while next_hint(puzzle, known) is some(hint) {
-    argument = shortest_argument(puzzle, known)
+    argument = shortest_argument(puzzle.clues(), known)
     expect argument.first() == hint.reason
-    expect fixed_posts(followed(argument, puzzle, copy known)) > fixed_posts(known)
+    expect fixed_posts(followed(argument, puzzle.clues(), copy known)) > fixed_posts(known)
     known.set(hint.post, hint.range)
   }
 }

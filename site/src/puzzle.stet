@@ -1,4 +1,5 @@
 // A puzzle is a track and some trials that only one set of heights can explain.
+import ./clues { Clues }
 import ./dead_end { is_dead_end }
 import ./deduce { settle }
 import ./ranges { Ranges, allows, fits }
@@ -10,6 +11,7 @@ pub type Puzzle {
   pub readonly trials: List<Trial>,
   pub readonly answer: Heights,
 }
+  claim @track.size > 0
   // Every marble keeps to this track, so each post on its route has a real height.
   claim every trial in @trials { stays_on(trial.launch, @track) }
   claim every trial in @trials {
@@ -37,6 +39,8 @@ pub fn Puzzle.of(track: Track, trials: List<Trial>) -> Puzzle? {
   if not is_explanation(answer, track, trials) { return none }
   Puzzle { track, trials, answer }
 }
+
+pub fn Puzzle.clues(self) -> Clues { Clues(@track, @trials) }
 
 // The player's heights are judged by the rules, and not by comparing them with the answer.
 pub fn Puzzle.is_solved_by(self, heights: Heights) -> Bool {

@@ -1,0 +1,79 @@
+import random
+import ./deduce { deduce }
+import ./fitting { any_trials, plan_of }
+import ./level { Level, PuzzleId }
+import ./puzzle { Puzzle }
+import ./ranges { Range }
+import ./samples { guessed, post }
+import ./setter { set_puzzle }
+import ./setup { Setup, clues_from, is_offered }
+import ./standing { standing_of }
+import ./trial { Trial }
+
+fn drop(before: Str, energy: Size) -> Setup {
+  Setup { release: :drop(post(before), energy), crossed: [] }
+}
+
+test "a limit that only the lanes' rule shows isn't questioned, but one beyond it is" {
+  puzzle = set_puzzle(PuzzleId { level: :feast, number: 1 })
+  clues = clues_from([drop("D3", 4), drop("D5", 4)], puzzle.track, puzzle.answer)
+  var plan = Ranges.open(puzzle.track)
+  plan.set(post("D1"), Range { low: 4, high: 6 })
+  expect next_offer(clues, plan) is some(:change(_))
+  plan.set(post("D1"), Range { low: 5, high: 6 })
+  expect next_offer(clues, plan) == Offer.erase(ShutOut { post: post("D1"), height: 4 })
+}
+
+// Takes every hint and rolls every marble that's offered. Returns how many ranges were erased.
+fn follow_offers(puzzle: Puzzle, level: Level, take trials: List<Trial>, take plan: Ranges) -> Int {
+  var erased = Set<Post>()
+  loop {
+    clues = Clues(puzzle.track, trials)
+    offer = next_offer(clues, plan)
+    expect (offer is none) == (standing_of(plan, clues) == :solved)
+    match offer else break {
+      :erase(found) => {
+        expect not erased.has(found.post)
+        erased.add(found.post)
+        plan.set(found.post, Range { low: 1, high: level.size })
+      }
+      :change(hint) => plan.set(hint.post, hint.range)
+      :drop(before, energy) => {
+        setup = Setup { release: :drop(before, energy), crossed: [] }
+        entry = setup.entry(puzzle.track, puzzle.answer)
+        expect setup.is_allowed(level, puzzle.track) and not trials.has(entry)
+
+        // The post would be narrowed by the other ending too.
+        for cleared in 0..=1 {
+          ending = Trial { launch: entry.launch, cleared }
+          expect deduce(:met(Meeting { trial: 0, step: 0 }), [ending], plan)?.post == before
+        }
+
+        trials.push(entry)
+      }
+    }
+  }
+
+  expect plan == plan_of(puzzle.answer)
+  erased.size
+}
+
+test "hints alone finish a track from nothing, and erase no range on the way" {
+  set_time_limit(120s)
+  level = each(Level.all)
+  puzzle = set_puzzle(PuzzleId { level, number: each(1, 2, 9999) })
+  expect follow_offers(puzzle, level, [], Ranges.open(puzzle.track)) == 0
+}
+
+test "hints finish a track from any marbles and any plan, and erase no range twice" (
+  id: PuzzleId,
+  seed: u32,
+  marbles: u8,
+) {
+  set_time_limit(120s)
+  puzzle = set_puzzle(id)
+  var rng = random.new(seed)
+  trials = any_trials(puzzle, Int(marbles) % 30, edit rng)
+  plan = if rng.chance(0.3) { plan_of(puzzle.answer) } else { guessed(puzzle.track, edit rng) }
+  _ = follow_offers(puzzle, id.level, trials, plan)
+}
