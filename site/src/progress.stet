@@ -1,14 +1,19 @@
-// What the browser remembers between visits.
+// What the browser remembers of one mode between visits.
 import json { Json }
 import ./level { Level, PuzzleId, TrackNumber, last_number }
 import ./marks { is_plan_of }
 import ./ranges { Ranges, fits }
-import ./scraps { Scrap, scraps_of }
+import ./scraps { Scrap, says, scraps_of }
+import ./setter { track_of }
+import ./setup { Setup }
 import ./track { Track }
 
-// `was_solved` stays true if the player starts the track over.
-pub data Attempt { plan: Ranges? = none, was_solved: Bool = false }
+// `was_solved` stays true if the player starts the track over. `marbles` is none, and so isn't
+// written, until one is rolled.
+pub data Attempt { plan: Ranges? = none, was_solved: Bool = false, marbles: List<Setup>? = none }
 pub Attempt is Json
+
+pub fn Attempt.rolled(self) -> List<Setup> { @marbles else [] }
 
 // Only the methods here can change this.
 pub type Progress {
@@ -16,22 +21,30 @@ pub type Progress {
   attempts: Map<Text, Attempt> = Map(),
   // Something couldn't be read, and the player hasn't yet dismissed the line that says so.
   pub readonly has_damage: Bool = false,
+  // This mode was played last. Only Roll your own's progress ever says so.
+  pub readonly is_latest: Bool = false,
 }
-  // A solved track stays solved, and no track's plan is dropped.
+  // A solved track stays solved, no track's plan is dropped, and no marble is lost or changed.
   claim every method { keeps_work(old self, self) }
 
-pub Progress is Json
+// So the other mode's text has no field that a tab from before Roll your own would take for damage.
+pub Progress is Json { omits_defaults = true }
 
 spec fn keeps_work(was: Progress, now: Progress) -> Bool {
   every id: PuzzleId {
     (now.attempt(id).was_solved or not was.attempt(id).was_solved)
       and (now.attempt(id).plan is not none or was.attempt(id).plan is none)
+      and begins_with(now.attempt(id).rolled(), was.attempt(id).rolled())
   }
+}
+
+spec fn begins_with(marbles: [Setup], earlier: [Setup]) -> Bool {
+  earlier.size <= marbles.size and marbles[..earlier.size] == earlier
 }
 
 pub fn Progress.new() -> Progress {
   claim every id: PuzzleId {
-    result.attempt(id) == Attempt { plan: none, was_solved: false }
+    result.attempt(id) == Attempt { plan: none, was_solved: false, marbles: none }
   }
 
   Progress {}
@@ -57,6 +70,12 @@ pub fn Progress.visit(edit self, id: PuzzleId) {
   @last_played = id
 }
 
+pub fn Progress.set_latest(edit self, is_latest: Bool) {
+  claim identical(self, Progress { ..old self, is_latest })
+
+  @is_latest = is_latest
+}
+
 pub fn Progress.dismiss_damage(edit self) {
   claim identical(self, Progress { ..old self, has_damage: false })
 
@@ -66,6 +85,7 @@ pub fn Progress.dismiss_damage(edit self) {
 pub fn Progress.keep_plan(edit self, id: PuzzleId, plan: Ranges, is_solved: Bool) {
   claim @attempt(id).plan == plan and @last_played == id
   claim @attempt(id).was_solved == (is_solved or old @attempt(id).was_solved)
+  claim @attempt(id).marbles == old @attempt(id).marbles
 
   // Every other track is left as it was.
   claim every other: PuzzleId { other == id or @attempt(other) == (old self).attempt(other) } by {
@@ -78,15 +98,36 @@ pub fn Progress.keep_plan(edit self, id: PuzzleId, plan: Ranges, is_solved: Bool
   @last_played = id
 }
 
-// Returns the level's last track if they've all been solved.
-pub fn Progress.first_unsolved(self, level: Level) -> PuzzleId {
+// The marble joins the end of the notebook, unless it's there already.
+pub fn Progress.keep_marble(edit self, id: PuzzleId, marble: Setup, is_solved: Bool) {
+  spec earlier = (old self).attempt(id).rolled()
+  claim @attempt(id).rolled() == if earlier.has(marble) { earlier } else { earlier + [marble] }
+  claim @attempt(id).plan == old @attempt(id).plan and @last_played == id
+  claim @attempt(id).was_solved == (is_solved or old @attempt(id).was_solved)
+  claim every other: PuzzleId { other == id or @attempt(other) == (old self).attempt(other) } by {
+    keys_differ(id, other)
+  }
+
+  edit attempt = @attempts.get_or_insert(key_of(id), Attempt {})
+  if not attempt.rolled().has(marble) { attempt.marbles = attempt.rolled() + [marble] }
+  if is_solved { attempt.was_solved = true }
+  @last_played = id
+}
+
+// A track that's solved in `other` is passed over too. Returns the level's last track if they've
+// all been solved.
+pub fn Progress.first_unsolved(self, level: Level, other: Progress = Progress {}) -> PuzzleId {
   claim result.level == level
-  claim result.number == last_number or not @attempt(result).was_solved
-  claim every number in 1..result.number { @attempt(PuzzleId { level, number }).was_solved }
+  claim result.number == last_number
+    or not (@attempt(result).was_solved or other.attempt(result).was_solved)
+  claim every number in 1..result.number {
+    @attempt(PuzzleId { level, number }).was_solved
+      or other.attempt(PuzzleId { level, number }).was_solved
+  }
 
   for number in 1..last_number {
     id = PuzzleId { level, number }
-    if not @attempt(id).was_solved { return id }
+    if not @attempt(id).was_solved and not other.attempt(id).was_solved { return id }
   }
 
   PuzzleId { level, number: last_number }
@@ -100,6 +141,9 @@ pub fn Progress.read(text: Str) -> Progress {
       fits(plan, Track { lanes: id.level.lanes, size: id.level.size })
     }
   }
+
+  // Nor does it get a marble that couldn't have been rolled on it.
+  claim every id: PuzzleId { result.attempt(id).has_allowed_marbles(id) }
 
   read_whole(text) else salvage(text)
 }
@@ -116,19 +160,30 @@ fn read_whole(text: Str) -> Progress? {
   progress
 }
 
+fn Attempt.has_allowed_marbles(self, id: PuzzleId) -> Bool {
+  marbles = @marbles else return true
+  track = track_of(id)
+  marbles.all(marble => marble.is_allowed(id.level, track))
+}
+
 fn Attempt.suits(self, id: PuzzleId) -> Bool {
+  if not @has_allowed_marbles(id) { return false }
   plan = @plan else return true
   is_plan_of(plan, Track { lanes: id.level.lanes, size: id.level.size })
 }
 
 fn salvage(text: Str) -> Progress {
-  var progress = Progress { has_damage: true }
+  var progress = Progress { has_damage: true, is_latest: says(text, "is_latest") }
   for scrap in scraps_of(text, name => name == "last_played" or id_of(name) is not none) {
     if id_of(scrap.name) is some(id) {
       // A damaged name can repeat another track's, and mustn't blank it.
       edit attempt = progress.attempts.get_or_insert(scrap.name, Attempt {})
-      if attempt.plan is none { attempt.plan = plan_in(scrap, id) }
-      if scrap.says("was_solved") { attempt.was_solved = true }
+      if attempt.plan is none and attempt.marbles is none and attempt_in(scrap, id) is some(read) {
+        attempt.plan = read.plan
+        attempt.marbles = read.marbles
+      }
+
+      if says(scrap.text, "was_solved") { attempt.was_solved = true }
     } else if json.try_decode<PuzzleId>(scrap.object()) is some(id) {
       progress.last_played = id
     }
@@ -137,7 +192,7 @@ fn salvage(text: Str) -> Progress {
   progress
 }
 
-fn plan_in(scrap: Scrap, id: PuzzleId) -> Ranges? {
+fn attempt_in(scrap: Scrap, id: PuzzleId) -> Attempt? {
   attempt = try json.try_decode<Attempt>(scrap.object())
-  if attempt.suits(id) { attempt.plan } else { none }
+  if attempt.suits(id) { attempt } else { none }
 }

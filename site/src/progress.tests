@@ -1,5 +1,5 @@
 import ./ranges { Range }
-import ./samples { plan }
+import ./samples { plan, post }
 
 fn track(level: Level, number: TrackNumber) -> PuzzleId { PuzzleId { level, number } }
 
@@ -41,17 +41,27 @@ fn plan_for(id: PuzzleId) -> Ranges {
   }
 }
 
-// The odd-numbered tracks are solved.
-fn progress_on(ids: [PuzzleId]) -> Progress {
+fn marble_for(id: PuzzleId, energy: Size) -> Setup {
+  Setup { release: :drop(post("A1"), energy), crossed: track_of(id).switches[..1] }
+}
+
+// The odd-numbered tracks are solved. In Roll your own, each has two marbles.
+fn progress_on(ids: [PuzzleId], is_own: Bool = false) -> Progress {
   var progress = Progress()
-  for id in ids { progress.keep_plan(id, plan_for(id), id.number % 2 == 1) }
+  progress.set_latest(is_own)
+  for id in ids {
+    progress.keep_plan(id, plan_for(id), id.number % 2 == 1)
+    if not is_own { continue }
+    for energy in [6, 2 + id.number % 4] { progress.keep_marble(id, marble_for(id, energy), false) }
+  }
+
   progress
 }
 
 // Saves these tracks, and puts `junk` in place of some of the text. Each part that this didn't
 // touch has to be read as it was, and again after another save.
-fn expect_rest_kept(ids: [PuzzleId], at: Size, cut: Size, junk: Str) {
-  saved = progress_on(ids)
+fn expect_rest_kept(ids: [PuzzleId], is_own: Bool, at: Size, cut: Size, junk: Str) {
+  saved = progress_on(ids, is_own: is_own)
   text = json.encode(saved)
   from = at % text.size
   to = min(from + cut, text.size)
@@ -62,6 +72,7 @@ fn expect_rest_kept(ids: [PuzzleId], at: Size, cut: Size, junk: Str) {
       expect progress.last_played == saved.last_played
     }
 
+    if is_own and is_outside(from, to, text, "is_latest", "true") { expect progress.is_latest }
     for id in ids {
       if is_outside(from, to, text, key_of(id), json.encode(saved.attempt(id))) {
         expect (id, progress.attempt(id)) == (id, saved.attempt(id))
@@ -81,8 +92,9 @@ const three_tracks = [track(:breakfast, 1), track(:tea, 12), track(:breakfast, 3
 test "a slip at any place in the saved text costs only the part that it's in" {
   set_time_limit(120s)
   junk = each("", "x", `"x"`, "9", `"`, `\`, "\{", "}", "]", ",")
-  for at in 0..json.encode(progress_on(three_tracks)).size {
-    for cut in [0, 1] { expect_rest_kept(three_tracks, at, cut, junk) }
+  is_own = each(false, true)
+  for at in 0..json.encode(progress_on(three_tracks, is_own: is_own)).size {
+    for cut in [0, 1] { expect_rest_kept(three_tracks, is_own, at, cut, junk) }
   }
 }
 
@@ -93,12 +105,13 @@ test "whatever takes the place of a stretch of the saved text, the rest is kept"
   junk: Text,
 ) {
   ids = [track(:tea, numbers.0), track(:feast, numbers.1), track(:lunch, numbers.2)]
-  expect_rest_kept(ids, at, cut, junk)
+  expect_rest_kept(ids, each(false, true), at, cut, junk)
 }
 
 test "a save that's cut short keeps what came before the cut" {
-  for at in 0..json.encode(progress_on(three_tracks)).size {
-    expect_rest_kept(three_tracks, at, 10_000, "")
+  is_own = each(false, true)
+  for at in 0..json.encode(progress_on(three_tracks, is_own: is_own)).size {
+    expect_rest_kept(three_tracks, is_own, at, 10_000, "")
   }
 }
 
@@ -138,6 +151,53 @@ test "a save that's been laid out by an editor is still read, with or without da
 }
 
 test "whatever the page saves opens whole" (ids: List<PuzzleId>) {
-  text = json.encode(progress_on(ids))
-  expect not is_damaged(text) and Progress.read(text) == progress_on(ids)
+  saved = progress_on(ids, is_own: each(false, true))
+  text = json.encode(saved)
+  expect not is_damaged(text) and Progress.read(text) == saved
+}
+
+test "a marble is saved once, in this spelling, and a new plan leaves it alone" {
+  id = track(:tea, 1)
+  flick = Setup { release: :flick(post("B1"), 2), crossed: [] }
+  var progress = Progress()
+  for marble in [marble_for(id, 3), flick, marble_for(id, 3)] {
+    progress.keep_marble(id, marble, false)
+  }
+
+  expect json.encode(progress.attempt(id))
+    == `{"was_solved":false,"marbles":[{"release":{"drop":[{"lane":0,"column":0},3]},"crossed":[{"lane":0,"column":0}]},{"release":{"flick":[{"lane":1,"column":0},2]},"crossed":[]}]}`
+  progress.keep_plan(id, plan_for(id), false)
+  expect progress.attempt(id).rolled() == [marble_for(id, 3), flick]
+}
+
+test "a marble that can't be read, or couldn't have been rolled, leaves its track blank but solved" {
+  text = json.encode(progress_on([track(:breakfast, 1)], is_own: true))
+  (right, wrong) = each(
+    (`},6]`, `},7]`),
+    (`},6]`, `},1]`),
+    (`},6]`, `},x]`),
+    (`"drop":[{"lane":0,"column":0},6]`, `"flick":[{"lane":0,"column":0},1]`),
+    (`"drop":[{"lane":0`, `"drop":[{"lane":2`),
+    (`"drop":[{"lane":0`, `"drop":[{"lane":-9223372036854775808`),
+    (`"column":1}`, `"column":2}`),
+    (`"crossed"`, `"crosed"`),
+  )
+
+  opened = Progress.read(text.replace(right, wrong))
+  expect opened.has_damage and opened.attempt(track(:breakfast, 1)) == Attempt { was_solved: true }
+}
+
+// A tab that was opened before Roll your own would take any other name for damage.
+test "the other mode's text has no new field" {
+  text = json.encode(progress_on(three_tracks))
+  expect not text.contains("marbles") and not text.contains("is_latest")
+}
+
+test "a level can open at its first track that's solved in neither mode" {
+  (own, other) = (progress_on([track(:tea, 1), track(:tea, 5)]), progress_on([track(:tea, 3)]))
+  var both = copy other
+  both.keep_plan(track(:tea, 2), plan("1"), true)
+  expect own.first_unsolved(:tea, other: other) == track(:tea, 2)
+  expect own.first_unsolved(:tea, other: both) == track(:tea, 4)
+  expect both.first_unsolved(:tea) == track(:tea, 1)
 }

@@ -41,7 +41,7 @@ pub fn Scrap.object(self) -> Str {
 }
 
 // Whether the first member of this name is true, however broken the text around it is.
-pub fn Scrap.says(self, name: Str) -> Bool {
-  member = scraps_of(@text, it => it == name).first() else return false
+pub fn says(text: Str, name: Str) -> Bool {
+  member = scraps_of(text, it => it == name).first() else return false
   member.text.trim().starts_with("true")
 }

@@ -17,12 +17,20 @@ const marbles_tried = 40
 pub fn set_puzzle(id: PuzzleId) -> Puzzle {
   claim result.track.lanes == id.level.lanes and result.track.size == id.level.size
 
-  var rng = random.stream(id.number, Int(id.level))
+  var rng = stream_for(id)
   track = lay_track(id.level, edit rng)
   heights = stack_cans(track, edit rng)
   trials = without_spares(track, choose_trials(id.level, track, heights, edit rng))
   Puzzle.of(track, in_reading_order(trials)) else panic("the chosen trials fix every height")
 }
+
+// The puzzle's lanes and switches, which are much quicker to find than its trials.
+pub fn track_of(id: PuzzleId) -> Track {
+  var rng = stream_for(id)
+  lay_track(id.level, edit rng)
+}
+
+fn stream_for(id: PuzzleId) -> Rng { random.stream(id.number, Int(id.level)) }
 
 // The switches are staggered like bricks, so that no lane meets two in one gap.
 fn lay_track(level: Level, edit rng: Rng) -> Track {

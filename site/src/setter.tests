@@ -34,6 +34,10 @@ test "a puzzle has its level's size, stays on its own track, and has no trial to
   }
 }
 
+test "a track that's laid by itself is the puzzle's" (id: PuzzleId) {
+  expect track_of(id) == set_puzzle(id).track
+}
+
 test "no lane meets two switches in one gap" {
   track = set_puzzle(PuzzleId { level: :feast, number: each(1..=4) }).track
   expect track.posts().all(post => track.switches.count(switch => switch.leads_to(post)) <= 1)
