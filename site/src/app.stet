@@ -80,6 +80,13 @@ view DrawingBoard() {
   <section class="panel drawing-board" aria-label="Plan">
     <header><h2>"Your plan"</h2><PlanTools/></header>
     <div class="graph-paper"><Plan layout={@drawing}/></div>
+    <div role="status">
+      if game.standing == :one_of_several {
+        <p class="several">
+          "Your plan fits all your marbles, but other tracks fit too. Roll one that tells them apart."
+        </p>
+      }
+    </div>
     if game.is_solved { <Finish/> } else { <Keypad/> }
   </section>
 }

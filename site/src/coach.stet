@@ -23,7 +23,12 @@ pub view Coach() {
       <h2>
         if game.hint is none { "How high is each post?" } else { "A hint" }
       </h2>
-      <button id="hint" class="small" disabled={game.is_solved} on.click={show_hint()}>
+      <button
+        id="hint"
+        class="small"
+        disabled={game.is_solved or game.is_own}
+        on.click={show_hint()}
+      >
         <Icon name={icons.lightbulb}/>"Hint"
       </button>
     </header>
@@ -47,7 +52,7 @@ view Rule() {
 }
 
 view HintText(hint: Hint) {
-  advice = advice_for(hint, game.puzzle.trials, game.ranges)
+  advice = advice_for(hint, game.trials, game.ranges)
 
   <div id="given-hint">
     <p class="advice">

@@ -65,8 +65,9 @@ pub fn perform(chosen: Action, is_held: Bool) {
       game.choose_post(Post { lane: game.post.lane + lanes, column: game.post.column + columns })
       focus_post(game.post)
     }
-    :change_marble(by) =>
-      game.choose_trial((game.trial_index + by).floor_mod(game.puzzle.trials.size))
+    :change_marble(by) => if not game.trials.is_empty() {
+      game.choose_trial((game.trial_index + by).floor_mod(game.trials.size))
+    }
     :roll => game.roll_again()
     :hint => if game.hint is none { coach.show_hint() } else { game.take_hint() }
     :undo => game.step_back()

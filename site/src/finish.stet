@@ -7,10 +7,10 @@ pub view Finish() {
   <div class="finish">
     <div role="status">
       <h3>"That's the track!"</h3>
-      <p>"All {game.puzzle.trials.size} marbles run just as the notebook says."</p>
+      <p>"All {game.trials.size} marbles run just as the notebook says."</p>
     </div>
     <div class="bouncing">
-      for index in 0..game.puzzle.trials.size {
+      for index in 0..game.trials.size {
         <span style.animation-delay="{index * 70}ms"><MarbleIcon marble={marble_of(index)}/></span>
       }
     </div>

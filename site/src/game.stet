@@ -10,7 +10,10 @@ import ./ranges { Range, Ranges }
 import ./ride { Ride }
 import ./run { Verdict, judge }
 import ./setter { set_puzzle }
-import ./track { Post }
+import ./setup { clues_from }
+import ./standing { Standing, standing_of }
+import ./track { Post, Switch }
+import ./trial { Trial }
 
 const first_post = Post { lane: 0, column: 0 }
 
@@ -28,14 +31,36 @@ live saved = storage.slot(
   on.outside_change: notice_other_tab(),
 )
 
-pub live has_damage = @saved.value.has_damage
+// With a text of its own, Roll your own is safe from damage to the other mode's, and from a tab
+// that was opened before it existed.
+live own_saved = storage.slot(
+  "own-progress",
+  Progress(),
+  from_text: read_progress,
+  on.outside_change: notice_other_tab(),
+)
 
-pub var id = PuzzleId.parse(router.query("level") else "", router.query("track") else "")
-  else @saved.value.last_played
+pub live has_damage = @saved.value.has_damage or @own_saved.value.has_damage
 
-pub live puzzle = set_puzzle(@id)
+fn id_in_address() -> PuzzleId? {
+  PuzzleId.parse(router.query("level") else "", router.query("track") else "")
+}
+
+// Whether the mode is Roll your own. An address that names a track and no mode means the other one.
+pub var is_own =
+  router.query("mode") == "own" or (id_in_address() is none and @own_saved.value.is_latest)
+
+pub var id = id_in_address()
+  else if @is_own { @own_saved.value.last_played } else { @saved.value.last_played }
+
+// This has the real heights, so the views get only its clues.
+live puzzle = set_puzzle(@id)
 pub live track = @puzzle.track
-pub live attempt = @saved.value.attempt(@id)
+pub live attempt = if @is_own { @own_saved.value.attempt(@id) } else { @saved.value.attempt(@id) }
+
+live marbles = @attempt.rolled()
+live clues = if @is_own { clues_from(@marbles, @track, @puzzle.answer) } else { @puzzle.clues() }
+pub live trials = @clues.trials
 
 pub live ranges = @attempt.plan else Ranges.open(@track)
 
@@ -44,7 +69,13 @@ pub live ranges = @attempt.plan else Ranges.open(@track)
 var last_seen = @ranges
 tested claim @last_seen == @ranges
 
-pub live is_solved = @puzzle.is_solved_on(@ranges)
+pub live standing = standing_with(@ranges)
+pub live is_solved = @standing == :solved
+
+fn standing_with(plan: Ranges) -> Standing {
+  if @is_own { return standing_of(plan, @clues) }
+  if @puzzle.is_solved_on(plan) { :solved } else { :unfinished }
+}
 
 // The hint that's showing is never left over from another plan.
 tested claim @hint is none or @hint == next_hint(@puzzle, @ranges)
@@ -52,17 +83,24 @@ tested claim @hint is none or @hint == next_hint(@puzzle, @ranges)
 pub var post = first_post
 
 pub var trial_index: Size = 0
-pub live trial = @puzzle.trials[@trial_index]
-pub live verdicts: List<Verdict> = @puzzle.trials.map(trial => judge(trial, @ranges))
+
+// This is none while the notebook is empty.
+pub live trial: Trial? = @trials.get(@trial_index)
+pub live crossed: List<Switch> = @trial?.launch.crossed else []
+pub live verdicts: List<Verdict> = @trials.map(trial => judge(trial, @ranges))
 
 // Whenever this changes, the side view starts its marble over and the notebook scrolls to it.
 pub var rolls = 0
 
-// The address names the track, so that it can be sent to a friend.
+// The address names the track and the mode, so that it can be sent to a friend.
 task show_address {
-  restart on @id
+  restart on @id, @is_own
 
-  router.replace("?level={@id.level.name}&track={@id.number}")
+  if @is_own {
+    router.replace("?level={@id.level.name}&track={@id.number}&mode=own")
+  } else {
+    router.replace("?level={@id.level.name}&track={@id.number}")
+  }
 }
 
 pub fn open(chosen: PuzzleId) {
@@ -74,7 +112,19 @@ pub fn open(chosen: PuzzleId) {
 }
 
 pub fn open_level(level: Level) {
-  if level != @id.level { open(@saved.value.first_unsolved(level)) }
+  if level == @id.level { return }
+  open(
+    if @is_own {
+      @own_saved.value.first_unsolved(level, other: @saved.value)
+    } else {
+      @saved.value.first_unsolved(level)
+    }
+  )
+}
+
+pub fn change_mode(wants_own: Bool) {
+  @is_own = wants_own
+  open(@id)
 }
 
 pub fn choose_post(chosen: Post) {
@@ -97,10 +147,10 @@ fn show_trial(index: Size) {
 action parade() {
   restart if running
 
-  for index in 0..@puzzle.trials.size {
+  for index, marble in copy @trials {
     if not @is_solved { return }
     show_trial(index)
-    await sleep(Ride(@trial.launch, @ranges).duration())
+    await sleep(Ride(marble.launch, @ranges).duration())
   }
 }
 
@@ -111,6 +161,7 @@ pub fn write(mark: Mark) {
 }
 
 pub fn ask_for_hint() {
+  if @is_own { return }
   @hint = next_hint(@puzzle, @ranges)
   given = @hint else return
   choose_post(given.post)
@@ -156,34 +207,55 @@ fn change_plan(next: Ranges) {
 
 fn keep(plan: Ranges) {
   @hint = none
-  (puzzle_id, is_right) = (@id, @puzzle.is_solved_on(plan))
+  (puzzle_id, is_right) = (@id, standing_with(plan) == :solved)
   save(it => it.keep_plan(puzzle_id, plan, is_right))
   @last_seen = plan
 }
 
 // This saves what could be read in place of the damaged text, so the line has no cause to return.
-pub fn dismiss_damage() { save(it => it.dismiss_damage()) }
+pub fn dismiss_damage() {
+  catch_up()
+  if @saved.value.has_damage { save_other(it => it.dismiss_damage()) }
+  if @own_saved.value.has_damage { save_own(it => it.dismiss_damage()) }
+}
 
 fn read_progress(text: Str) -> Progress? { Progress.read(text) }
 
-// Every save goes through here, since it writes back only what could be read.
+// Changes the progress of the mode that's being played, and notes which that is.
 fn save(change: pure fn(edit Progress)) {
   catch_up()
+  if @is_own {
+    save_own(it => {
+      change(edit it)
+      it.set_latest(true)
+    })
+  } else {
+    save_other(change)
+    if @own_saved.value.is_latest { save_own(it => it.set_latest(false)) }
+  }
+}
 
-  // After a save has failed, the slot's value no longer tells what the browser holds.
-  if @has_damage or @saved.has_failed { keep_unread_text() }
+// Every save goes through one of these two, since it writes back only what could be read. After a
+// save has failed, the slot's value no longer tells what the browser holds.
+fn save_own(change: pure fn(edit Progress)) {
+  if @own_saved.value.has_damage or @own_saved.has_failed { keep_unread_text("own-progress") }
+  @own_saved.change(change)
+}
+
+fn save_other(change: pure fn(edit Progress)) {
+  if @saved.value.has_damage or @saved.has_failed { keep_unread_text("progress") }
   @saved.change(change)
 }
 
 // Each damaged text is kept under a key of its own, so that later damage doesn't replace it.
-fn keep_unread_text() {
-  text = Storage.get(:local, "progress") else return
+fn keep_unread_text(slot: Str) {
+  text = Storage.get(:local, slot) else return
   if not is_damaged(text) { return }
-  var key = "progress.unread", copies = 1
+  var key = "{slot}.unread", copies = 1
   while Storage.get(:local, key) is some(earlier) {
     if earlier == text { return }
     copies += 1
-    key = "progress.unread.{copies}"
+    key = "{slot}.unread.{copies}"
   }
 
   // If there's no room for the copy, the player's new work comes first.
@@ -191,7 +263,10 @@ fn keep_unread_text() {
 }
 
 // A tab that has been asleep may not have heard of another's save.
-fn catch_up() { @saved.read_again() }
+fn catch_up() {
+  @saved.read_again()
+  @own_saved.read_again()
+}
 
 fn notice_other_tab() {
   if @ranges != @last_seen { forget_old_plans() }

@@ -12,6 +12,17 @@ pub table Level | title: Str  | lanes: Size | size: Size | flicks: Int {
 
 pub Level is Json
 
+// The count of marbles to aim for in Roll your own.
+pub fn Level.par(self) -> Int {
+  match self {
+    :breakfast => 6
+    :lunch => 14
+    :tea => 9
+    :dinner => 19
+    :feast => 25
+  }
+}
+
 pub const last_number = 9999
 
 pub type TrackNumber = Int where 1 <= it <= last_number

@@ -2,6 +2,8 @@
 ol { position: relative; margin: 0; padding: 0; overflow: auto; border-top: 1px solid var(--border); list-style: none }
 li { margin: 0 }
 li + li { border-top: 1px solid var(--border) }
+.count { font-weight: 600 }
+.nothing { margin: 0; padding: 12px 14px; font-size: 0.875rem }
 
 .entry {
   display: grid;

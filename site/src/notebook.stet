@@ -47,14 +47,26 @@ pub view Notebook() {
 
   <section class="panel notebook" aria-label="Notebook">
     <header>
-      <h2>"The notebook"</h2>
-      <small class="tally muted">"{@ticks} of {game.verdicts.size} match your plan"</small>
+      <h2>
+        if game.is_own { "Your notebook" } else { "The notebook" }
+      </h2>
+      if game.is_own {
+        <small class="count">
+          "{game.trials.size.with_noun("marble", "marbles")}, par {game.id.level.par()}"
+        </small>
+      }
+      if not game.trials.is_empty() {
+        <small class="tally muted">"{@ticks} of {game.verdicts.size} match your plan"</small>
+      }
     </header>
     <ol id="trials">
-      for index, trial in game.puzzle.trials key index {
+      for index, trial in game.trials key index {
         <li><Entry index={index} trial={trial}/></li>
       }
     </ol>
+    if game.trials.is_empty() {
+      <p class="nothing muted">"Nothing yet. Each marble that you roll goes in here."</p>
+    }
   </section>
 }
 

@@ -1,4 +1,4 @@
-// The controls that choose a level, and a track in its series.
+// The controls that choose a level, a track in its series, and the mode.
 import icons { Icon }
 import widgets/tabs
 import ./game
@@ -39,6 +39,15 @@ pub view Picker() {
       </span>
       <Step by={1} label="Following track"><Icon name={icons.chevron_right}/></Step>
     </div>
+    <label class="mode">
+      <input
+        type="checkbox"
+        role="switch"
+        checked={game.is_own}
+        on.change={game.change_mode(checked)}
+      />
+      "Roll your own"
+    </label>
   </nav>
 }
 

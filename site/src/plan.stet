@@ -48,10 +48,10 @@ pub view Plan(layout: Layout) {
   >
     for lane in 0..game.track.lanes { <Lane lane={lane} layout={layout}/> }
     for switch in game.track.switches key switch { <Branches switch={switch} layout={layout}/> }
-    <Trail layout={layout}/>
+    if game.trial is some(trial) { <Trail trial={trial} layout={layout}/> }
     for switch in game.track.switches key switch { <Knob switch={switch} layout={layout}/> }
     for post in game.track.posts() key post { <Lid post={post} layout={layout}/> }
-    <Pins layout={layout}/>
+    if game.trial is some(trial) { <Pins trial={trial} layout={layout}/> }
   </svg>
 }
 
@@ -72,7 +72,7 @@ view Branches(switch: Switch, layout: Layout) {
     from = Post { lane, column: switch.column }
     <path
       class="branch"
-      class.crossed={game.trial.launch.crossed.has(switch)}
+      class.crossed={game.crossed.has(switch)}
       d={rail(from, from.next([switch]), layout)}
     />
   }
@@ -81,40 +81,40 @@ view Branches(switch: Switch, layout: Layout) {
 view Knob(switch: Switch, layout: Layout) {
   (x, y) = (layout.x(F64(switch.column) + 0.5), lane_y(switch.lane) + lane_pitch / 2.0)
 
-  <g class="switch" class.crossed={game.trial.launch.crossed.has(switch)} aria-hidden="true">
+  <g class="switch" class.crossed={game.crossed.has(switch)} aria-hidden="true">
     <circle cx={x} cy={y} r="9"/>
     <text x={x} y={y}>{switch_name(switch, game.track)}</text>
   </g>
 }
 
 // The way that the chosen marble really went, from its release to its turning place or the mug.
-view Trail(layout: Layout) {
+view Trail(trial: Trial, layout: Layout) {
   marble = marble_of(game.trial_index)
-  (start, x) = match game.trial.launch.release {
+  (start, x) = match trial.launch.release {
     :drop(before, _) => (before, layout.x(F64(before.column) - 0.5))
     :flick(from, _) => (from, layout.x(F64(from.column)))
   }
 
   <g class="trail" style.--glass={marble.glass} aria-hidden="true">
-    <path d="M{x} {lane_y(start.lane)} H{layout.x(F64(start.column))} {trail(start, game.trial, layout)}"/>
-    if game.trial.launch.release is :drop(_, _) {
+    <path d="M{x} {lane_y(start.lane)} H{layout.x(F64(start.column))} {trail(start, trial, layout)}"/>
+    if trial.launch.release is :drop(_, _) {
       <g transform="translate({x} {lane_y(start.lane)})"><Glass marble={marble} radius={8.0}/></g>
     }
   </g>
 }
 
 // Pins on the posts that the chosen marble was flicked off, and turned back at.
-view Pins(layout: Layout) {
+view Pins(trial: Trial, layout: Layout) {
   marble = marble_of(game.trial_index)
   offset = lid_radius(layout) * 0.9
 
   <g class="pins" aria-hidden="true">
-    if game.trial.launch.release is :flick(from, _) {
+    if trial.launch.release is :flick(from, _) {
       <g transform="translate({layout.x(F64(from.column)) + offset} {lane_y(from.lane) - offset})">
         <Glass marble={marble} radius={8.0}/>
       </g>
     }
-    if game.trial.turning_place() is some(post) {
+    if trial.turning_place() is some(post) {
       <g
         class="turn"
         transform="translate({layout.x(F64(post.column)) - offset} {lane_y(post.lane) - offset})"

@@ -1,5 +1,5 @@
 // Steps and questions that the page tests share.
-import test_tabs { BrowserTab, css }
+import test_tabs { BrowserTab, css, open_tab }
 import ./samples { post }
 
 pub fn choose(tab: BrowserTab, name: Str) {
@@ -35,4 +35,22 @@ pub fn ticks(tab: BrowserTab) -> Text {
 pub fn solve_first_track(tab: BrowserTab) {
   names = ["A1", "A2", "A3", "A4", "B1", "B2", "B3", "B4"]
   for index, height in [4, 1, 2, 3, 2, 4, 1, 3] { write(tab, names[index], "exactly {height}") }
+}
+
+pub fn open_own(level: Str = "breakfast", number: Int = 1, browser: Str = "tab") -> BrowserTab {
+  tab = open_tab("/?level={level}&track={number}&mode=own", browser: browser)
+  tab.set_frame_rate(1)
+  tab
+}
+
+pub fn change_mode(tab: BrowserTab) { tab.click("Roll your own") }
+
+// Writes every height, from a text such as "4123 2413".
+pub fn write_all(tab: BrowserTab, heights: Str) {
+  for lane, row in heights.words().list() {
+    for column in 0..row.size {
+      tab.click(css("#post-{lane}-{column}"))
+      tab.press(row[column..column + 1])
+    }
+  }
 }

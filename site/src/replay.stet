@@ -4,26 +4,32 @@ import ./commentary { commentary }
 import ./game
 import ./layout { Layout }
 import ./marble { marble_name, marble_of }
-import ./side_view { SideView }
+import ./side_view { EmptyKitchen, SideView }
 
 pub view Replay(layout: Layout) {
-  live marble = marble_of(game.trial_index)
-
   <section class="panel replay" aria-label="Side view">
-    <SideView
-      marble={@marble}
-      trial={game.trial}
-      ranges={game.ranges}
-      layout={layout}
-      rolls={game.rolls}
-      chosen={game.post}
-      on.choose={game.choose_post(value)}
-    />
+    if game.trial is some(trial) {
+      <SideView
+        marble={marble_of(game.trial_index)}
+        trial={trial}
+        ranges={game.ranges}
+        layout={layout}
+        rolls={game.rolls}
+        chosen={game.post}
+        on.choose={game.choose_post(value)}
+      />
+    } else {
+      <EmptyKitchen layout={layout}/>
+    }
     <div class="caption">
-      <p role="status" class={game.verdicts[game.trial_index].name}>
-        {commentary(marble_name(game.trial_index), game.trial, game.ranges)}
+      <p role="status" class={game.verdicts.get(game.trial_index)?.name}>
+        if game.trial is some(trial) {
+          {commentary(marble_name(game.trial_index), trial, game.ranges)}
+        } else {
+          "Once you've rolled a marble, it runs here on the heights in your plan."
+        }
       </p>
-      <button class="small" on.click={game.roll_again()}>
+      <button class="small" disabled={game.trial is none} on.click={game.roll_again()}>
         <Icon name={icons.play}/>"Roll again"
       </button>
     </div>

@@ -26,7 +26,7 @@ pub view SideView(
   chosen: Post?,
   on.choose: Post,
 ) {
-  live stage = Stage { layout, levels: layout.columns + headroom }
+  live stage = stage_for(layout)
   live shape = Profile(trial.launch, ranges)
   live blamed = blamed_posts(trial, ranges)
 
@@ -77,6 +77,17 @@ pub view SideView(
     }
   </svg>
 }
+
+// This stands in for the side view until there's a marble to show.
+pub view EmptyKitchen(layout: Layout) {
+  stage = stage_for(layout)
+
+  <svg class="side-view" viewBox="0 0 {layout.width} {stage.height()}" aria-hidden="true">
+    <Backdrop stage={stage}/>
+  </svg>
+}
+
+fn stage_for(layout: Layout) -> Stage { Stage { layout, levels: layout.columns + headroom } }
 
 // Until the post that a marble was flicked off is known, its energy is a sum on that post's height.
 fn left_lines(release: Release, step: Int, ranges: Ranges, is_narrow: Bool) -> List<Text> {
