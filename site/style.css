@@ -52,7 +52,7 @@ html, body { background: light-dark(#f7efdf, #1a1715) }
   .masthead nav { order: 1; width: 100% }
   .kitchen { display: flex; flex-direction: column; gap: 8px }
   .kitchen > .main-column, .kitchen > .side-column { display: contents }
-  .drawing-board { order: 1 }
+  .drawing-board, .launcher { order: 1 }
   .coach { order: 2 }
 }
 

@@ -10,6 +10,7 @@ import ./finish { Finish }
 import ./game
 import ./help { Help }
 import ./keypad { Keypad, PlanTools }
+import ./launcher { Launcher }
 import ./layout { Layout, narrow, wide }
 import ./marble { MarbleIcon }
 import ./notebook { Notebook }
@@ -52,7 +53,11 @@ view Page() {
     <main>
       <tabs.Panel id="levels" class="kitchen">
         <div class="main-column"><Replay layout={@drawing}/><DrawingBoard/></div>
-        <div class="side-column"><Coach/><Notebook/></div>
+        <div class="side-column">
+          if game.can_roll { <Launcher/> }
+          <Coach/>
+          <Notebook/>
+        </div>
       </tabs.Panel>
     </main>
   </div>

@@ -1,11 +1,7 @@
 import test_tabs { BrowserTab, css, open_tab, wait }
-import ./playing { choose_marble, plan_text, solve_first_track, ticks, write }
+import ./playing { choose_marble, chosen_marble, plan_text, solve_first_track, ticks, write }
 
 with test_tabs
-
-fn marble_shown(tab: BrowserTab) -> Text {
-  tab.texts(css(".entry[aria-pressed=true] .release b")).join("")
-}
 
 test "the right heights finish the track, and lead on to the next" {
   tab = open_tab("/")
@@ -43,7 +39,7 @@ test "every marble then runs in turn, unless the player takes over" {
   solve_first_track(tab)
   var seen: List<Text> = []
   for _ in 0..40 {
-    if seen.last() != marble_shown(tab) { seen.push(marble_shown(tab)) }
+    if seen.last() != chosen_marble(tab) { seen.push(chosen_marble(tab)) }
     wait(1s)
   }
 
@@ -53,5 +49,5 @@ test "every marble then runs in turn, unless the player takes over" {
   tab.click("exactly 3")
   choose_marble(tab, 2)
   wait(30s)
-  expect marble_shown(tab) == "Mint"
+  expect chosen_marble(tab) == "Mint"
 }

@@ -10,10 +10,10 @@ import ./ranges { Range, Ranges }
 import ./ride { Ride }
 import ./run { Verdict, judge }
 import ./setter { set_puzzle }
-import ./setup { clues_from }
+import ./setup { Setup, Start, clues_from, is_offered }
 import ./standing { Standing, standing_of }
 import ./track { Post, Switch }
-import ./trial { Trial }
+import ./trial { Launch, Trial }
 
 const first_post = Post { lane: 0, column: 0 }
 
@@ -86,11 +86,35 @@ pub var trial_index: Size = 0
 
 // This is none while the notebook is empty.
 pub live trial: Trial? = @trials.get(@trial_index)
-pub live crossed: List<Switch> = @trial?.launch.crossed else []
 pub live verdicts: List<Verdict> = @trials.map(trial => judge(trial, @ranges))
 
 // Whenever this changes, the side view starts its marble over and the notebook scrolls to it.
 pub var rolls = 0
+
+pub live can_roll = @is_own and not @is_solved
+
+// A marble that's being set up at the chosen post. The plan shows it in place of the chosen trial.
+data Draft { start: Start?, crossed: List<Switch> }
+
+var draft: Draft? = none
+pub live is_setting_up = @can_roll and @draft is not none
+pub live start = @draft?.start
+
+// A draft begins with the switches as the plan shows them, so there's no setting that can't be
+// seen.
+pub live crossed: List<Switch> = if @is_setting_up {
+  @draft?.crossed else []
+} else {
+  @trial?.launch.crossed else []
+}
+
+// What Roll would roll.
+pub live launch = drafted_launch()
+
+// What became of the last press of Roll, for as long as its entry is the chosen one.
+pub type Outcome = counted | repeat
+
+pub var outcome: Outcome? = none
 
 // The address names the track and the mode, so that it can be sent to a friend.
 task show_address {
@@ -141,6 +165,46 @@ pub fn roll_again() { choose_trial(@trial_index) }
 fn show_trial(index: Size) {
   @trial_index = index
   @rolls += 1
+  @draft = none
+  @outcome = none
+}
+
+pub fn can_start(chosen: Start) -> Bool {
+  @can_roll and is_offered(chosen.at(@post), @id.level, @track)
+}
+
+fn drafted_launch() -> Launch? {
+  chosen = try @start
+  if not can_start(chosen) { return none }
+  Setup { release: chosen.at(@post), crossed: @crossed }.launch(@track)
+}
+
+pub fn choose_start(chosen: Start) {
+  if can_start(chosen) { @draft = Draft { start: chosen, crossed: @crossed } }
+}
+
+pub fn throw_switch(switch: Switch) {
+  if not @can_roll { return }
+  others = @crossed.filter(it => it != switch)
+  @draft = Draft {
+    start: @start,
+    crossed: if @crossed.has(switch) { others } else { others + [switch] },
+  }
+}
+
+pub fn roll() {
+  catch_up()
+  entry = Setup.of(@launch else return).entry(@track, @puzzle.answer)
+  earlier = @trials.find(entry)
+  if earlier is none { keep_marble(Setup.of(entry.launch)) }
+  choose_trial(earlier else @trials.size - 1)
+  @outcome = if earlier is none { :counted } else { :repeat }
+}
+
+fn keep_marble(marble: Setup) {
+  after = clues_from(@marbles + [marble], @track, @puzzle.answer)
+  (puzzle_id, is_right) = (@id, standing_of(@ranges, after) == :solved)
+  save(it => it.keep_marble(puzzle_id, marble, is_right))
 }
 
 // Once the track is solved, every marble runs in turn.
@@ -270,6 +334,9 @@ fn catch_up() {
 
 fn notice_other_tab() {
   if @ranges != @last_seen { forget_old_plans() }
+
+  // Only damage can take the chosen marble away.
+  if @trial is none and @trial_index > 0 { choose_trial(0) }
 }
 
 // This is for when the plan is replaced, by another track's or from another tab. An Undo would then

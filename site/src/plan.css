@@ -15,7 +15,12 @@ path { fill: none; stroke-linecap: round; stroke-linejoin: round }
 .switch.crossed circle { fill: var(--foreground); stroke: var(--card) }
 .switch.crossed text { fill: var(--card) }
 
+.switch circle.handle { fill: transparent; stroke: none; stroke-width: 3; cursor: pointer; outline: none }
+.switch circle.handle:hover { stroke: var(--border) }
+.switch circle.handle:focus-visible { stroke: var(--foreground) }
+
 .trail > path { stroke: var(--glass); stroke-width: 7 }
+.trail.draft > path { stroke-dasharray: 5 11 }
 .pins { pointer-events: none }
 .turn circle { fill: var(--destructive-fill); stroke: var(--card); stroke-width: 1.5 }
 .turn path { stroke: white; stroke-width: 1.7 }

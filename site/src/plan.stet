@@ -1,7 +1,7 @@
 // The track from above, where the player fills in the heights.
 import ./game
 import ./layout { Layout }
-import ./marble { Glass, marble_of }
+import ./marble { Glass, Marble, marble_of }
 import ./marks { is_repeated }
 import ./names { figures, lane_name, post_name, spoken, switch_name }
 import ./track { Post, Switch }
@@ -40,6 +40,15 @@ fn lid_radius(layout: Layout) -> F64 {
 pub fn focus_post(post: Post) { Window.focus("post-{post.lane}-{post.column}") }
 
 pub view Plan(layout: Layout) {
+  // A marble that's being set up is drawn all the way to the mug, in the color that it will have.
+  live shown = if game.is_setting_up {
+    game.launch.map(launch => Trial { launch, cleared: launch.route.size })
+  } else {
+    game.trial
+  }
+
+  live marble = marble_of(if game.is_setting_up { game.trials.size } else { game.trial_index })
+
   <svg
     class="plan"
     viewBox="0 0 {layout.width} {lane_y(game.track.lanes - 1) + top_margin}"
@@ -48,10 +57,12 @@ pub view Plan(layout: Layout) {
   >
     for lane in 0..game.track.lanes { <Lane lane={lane} layout={layout}/> }
     for switch in game.track.switches key switch { <Branches switch={switch} layout={layout}/> }
-    if game.trial is some(trial) { <Trail trial={trial} layout={layout}/> }
+    if @shown is some(trial) {
+      <Trail trial={trial} marble={@marble} layout={layout}/>
+    }
     for switch in game.track.switches key switch { <Knob switch={switch} layout={layout}/> }
     for post in game.track.posts() key post { <Lid post={post} layout={layout}/> }
-    if game.trial is some(trial) { <Pins trial={trial} layout={layout}/> }
+    if @shown is some(trial) { <Pins trial={trial} marble={@marble} layout={layout}/> }
   </svg>
 }
 
@@ -81,21 +92,42 @@ view Branches(switch: Switch, layout: Layout) {
 view Knob(switch: Switch, layout: Layout) {
   (x, y) = (layout.x(F64(switch.column) + 0.5), lane_y(switch.lane) + lane_pitch / 2.0)
 
-  <g class="switch" class.crossed={game.crossed.has(switch)} aria-hidden="true">
-    <circle cx={x} cy={y} r="9"/>
+  <g class="switch" class.crossed={game.crossed.has(switch)} aria-hidden={not game.can_roll}>
+    <circle cx={x} cy={y} r={if game.can_roll { 12 } else { 9 }}/>
     <text x={x} y={y}>{switch_name(switch, game.track)}</text>
+    if game.can_roll { <Handle switch={switch} x={x} y={y}/> }
   </g>
 }
 
+// It's larger than the knob, so that a finger can hit it on a small phone.
+view Handle(switch: Switch, x: F64, y: F64) {
+  <circle
+    class="handle"
+    cx={x}
+    cy={y}
+    r="18"
+    role="button"
+    tabindex="0"
+    aria-label="Cross switch {switch_name(switch, game.track)}"
+    aria-pressed={game.crossed.has(switch)}
+    on.click={game.throw_switch(switch)}
+    on.keydown={
+      if event.key is "Enter" | " " {
+        event.prevent_default()
+        if not event.repeat { game.throw_switch(switch) }
+      }
+    }
+  />
+}
+
 // The way that the chosen marble really went, from its release to its turning place or the mug.
-view Trail(trial: Trial, layout: Layout) {
-  marble = marble_of(game.trial_index)
+view Trail(trial: Trial, marble: Marble, layout: Layout) {
   (start, x) = match trial.launch.release {
     :drop(before, _) => (before, layout.x(F64(before.column) - 0.5))
     :flick(from, _) => (from, layout.x(F64(from.column)))
   }
 
-  <g class="trail" style.--glass={marble.glass} aria-hidden="true">
+  <g class="trail" class.draft={game.is_setting_up} style.--glass={marble.glass} aria-hidden="true">
     <path d="M{x} {lane_y(start.lane)} H{layout.x(F64(start.column))} {trail(start, trial, layout)}"/>
     if trial.launch.release is :drop(_, _) {
       <g transform="translate({x} {lane_y(start.lane)})"><Glass marble={marble} radius={8.0}/></g>
@@ -104,8 +136,7 @@ view Trail(trial: Trial, layout: Layout) {
 }
 
 // Pins on the posts that the chosen marble was flicked off, and turned back at.
-view Pins(trial: Trial, layout: Layout) {
-  marble = marble_of(game.trial_index)
+view Pins(trial: Trial, marble: Marble, layout: Layout) {
   offset = lid_radius(layout) * 0.9
 
   <g class="pins" aria-hidden="true">

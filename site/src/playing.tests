@@ -54,3 +54,25 @@ pub fn write_all(tab: BrowserTab, heights: Str) {
     }
   }
 }
+
+// Sets up a marble from words such as "B1 flick +2 P Q". Other switches are straightened.
+pub fn set_up(tab: BrowserTab, marble: Str) {
+  words = marble.words().list()
+  choose(tab, words[0])
+  tab.click("{words[1]} with {words[2]}")
+  crossed = tab.texts(css(".switch.crossed"))
+  for name in tab.texts(css(".switch")) {
+    if crossed.has(name) != words[3..].any(it => it == name) { tab.click("Cross switch {name}") }
+  }
+}
+
+pub fn roll(tab: BrowserTab, marble: Str) {
+  set_up(tab, marble)
+  tab.click("Roll")
+}
+
+pub fn entries(tab: BrowserTab) -> List<Text> { tab.texts(css(".entry")) }
+
+pub fn chosen_marble(tab: BrowserTab) -> Text {
+  tab.texts(css(".entry[aria-pressed=true] .release b")).join("")
+}

@@ -3,7 +3,7 @@ import json { Json }
 import ./clues { Clues }
 import ./level { Level }
 import ./setter { headroom }
-import ./track { Heights, Switch, Track, is_stacked }
+import ./track { Heights, Post, Switch, Track, is_stacked }
 import ./trial { Launch, Release, Trial, clears_exactly }
 
 // This is all that's saved of a marble. How it ends is left to the real heights, so no saved text
@@ -13,6 +13,16 @@ pub Setup is Json
 
 pub fn Setup.of(launch: Launch) -> Setup {
   Setup { release: launch.release, crossed: launch.crossed }
+}
+
+// A release, apart from its post.
+pub type Start = drop(energy: Size) | flick(push: Size)
+
+pub fn Start.at(self, post: Post) -> Release {
+  match self {
+    :drop(energy) => :drop(post, energy)
+    :flick(push) => :flick(post, push)
+  }
 }
 
 pub fn is_offered(release: Release, level: Level, track: Track) -> Bool {
