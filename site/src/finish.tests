@@ -1,5 +1,8 @@
 import test_tabs { BrowserTab, css, open_tab, wait }
-import ./playing { choose_marble, chosen_marble, plan_text, solve_first_track, ticks, write }
+import ./playing {
+  change_mode, choose_marble, chosen_marble, entries, open_own, plan_text, roll, set_up,
+  solve_first_track, ticks, write, write_all,
+}
 
 with test_tabs
 
@@ -50,4 +53,57 @@ test "every marble then runs in turn, unless the player takes over" {
   choose_marble(tab, 2)
   wait(30s)
   expect chosen_marble(tab) == "Mint"
+}
+
+const tea_marbles: List<Text> = [
+  "B1 flick +2 P Q", "A1 flick +1 P Q", "A1 drop 3", "A2 drop 5", "A4 flick +1",
+]
+
+test "in Roll your own, the real heights are solved only once the marbles leave no others" {
+  set_time_limit(120s)
+  tab = open_own(level: "tea")
+  write_all(tab, "21453 42153")
+  for marble in tea_marbles {
+    expect tab.has_text(css(".several"), "other tracks fit too")
+      and not tab.is_visible("That's the track!")
+    expect tab.texts(css(".track-number")) == ["Track 1"]
+    roll(tab, marble)
+  }
+
+  expect tab.texts(css(".entry .route")) == [
+    "cleared A2 A3 turned back at B4",
+    "cleared B2 B3 turned back at A4",
+    "cleared A1 A2 turned back at A3",
+    "cleared A2 turned back at A3",
+    "cleared A5 into the mug",
+  ]
+
+  expect tab.is_visible("You fixed every height with 5 marbles, which is 4 under par.")
+  expect chosen_marble(tab) == "Mango"
+    and tab.count(css(".several, .launcher, .switch [role=button]")) == 0
+  tab.click("Start over")
+  tab.reload()
+  expect tab.texts(css(".track-number")) == ["Track 1 (solved)"] and tab.is_visible("Roll")
+  change_mode(tab)
+  expect tab.texts(css(".track-number")) == ["Track 1"]
+  tab.click("Lunch")
+  tab.click("Tea")
+  expect tab.address() == "/?level=tea&track=1"
+}
+
+test "the last height finishes it too, and a tab that missed that can't roll" {
+  set_time_limit(120s)
+  tab = open_own(level: "tea")
+  for marble in tea_marbles { roll(tab, marble) }
+  unsolved = tab.stored(:local, "own-progress")
+  write_all(tab, "21453 42153")
+  expect tab.texts(css(".track-number")) == ["Track 1 (solved)"]
+  solved = tab.stored(:local, "own-progress")
+  tab.store(:local, "own-progress", unsolved)
+  set_up(tab, "B2 drop 4")
+  tab.store(:local, "own-progress", solved, is_heard: false)
+  tab.click("Roll")
+  expect entries(tab).size == 5 and tab.is_visible("That's the track!")
+  tab.click("Next track")
+  expect tab.address() == "/?level=tea&track=2&mode=own" and entries(tab).is_empty()
 }
