@@ -4,6 +4,7 @@ import ./deduce { Meeting, energy_left }
 import ./hints { Hint }
 import ./marble { marble_name }
 import ./names { bound, lane_name, post_name, spoken }
+import ./offer { Offer }
 import ./ranges { Range, Ranges }
 import ./track { Heights }
 import ./trial { Trial, can_clear, clears_exactly }
@@ -13,9 +14,25 @@ pub table Topic | title: Str {
   stopped       | "Stopped"
   lane          | "Once per lane"
   mistake       | "Look again"
+  marble        | "Roll one"
 }
 
 pub data Advice { topic: Topic, text: Text }
+
+pub fn advice_on(offer: Offer, trials: [Trial], plan: Ranges) -> Advice {
+  (name, range) = (post_name(offer.post()), spoken(plan.at(offer.post())))
+  match offer {
+    :erase(found) => Advice {
+      topic: :mistake,
+      text: "Your plan has {name} as {range}, but going by your marbles, {name} could still be {found.height}.",
+    }
+    :change(hint) => advice_for(hint, trials, plan)
+    :drop(_, energy) => Advice {
+      topic: :marble,
+      text: "Drop a marble before {name} with {energy}. If it gets over, {name} is at most {energy - 1}. If not, {name} is at least {energy}.",
+    }
+  }
+}
 
 pub fn advice_for(hint: Hint, trials: [Trial], plan: Ranges) -> Advice {
   // A hint is labeled Cleared or Stopped by what its marble really did at that post.

@@ -1,9 +1,9 @@
 // The card that gives the rule, or a hint when one is asked for.
 import icons { Icon }
 import page
-import ./advice { advice_for }
+import ./advice { advice_on }
 import ./game
-import ./hints { Hint }
+import ./offer { Offer }
 
 // On a phone the card is at the foot of the page, where a hint could go unseen.
 pub action show_hint() {
@@ -23,12 +23,7 @@ pub view Coach() {
       <h2>
         if game.hint is none { "How high is each post?" } else { "A hint" }
       </h2>
-      <button
-        id="hint"
-        class="small"
-        disabled={game.is_solved or game.is_own}
-        on.click={show_hint()}
-      >
+      <button id="hint" class="small" disabled={game.is_solved} on.click={show_hint()}>
         <Icon name={icons.lightbulb}/>"Hint"
       </button>
     </header>
@@ -45,14 +40,16 @@ view Rule() {
     <b>"1 to {game.track.size}, once each"</b>"."
     if game.id.level.flicks > 0 {
       " A "<b>"flicked"</b>" marble starts with its post's height plus the flick."
+    } else if game.is_own {
+      " Roll marbles until only one set of heights fits them all."
     } else {
       " Choose a marble, see what it got over, and fill in the plan."
     }
   </p>
 }
 
-view HintText(hint: Hint) {
-  advice = advice_for(hint, game.trials, game.ranges)
+view HintText(hint: Offer) {
+  advice = advice_on(hint, game.trials, game.ranges)
 
   <div id="given-hint">
     <p class="advice">
@@ -62,10 +59,14 @@ view HintText(hint: Hint) {
       class="primary small"
       on.click={
         game.take_hint()
-        Window.focus("hint")
+        Window.focus(if hint is :drop(_, _) { "roll" } else { "hint" })
       }
     >
-      if hint.reason is none { "Rub it out" } else { "Pencil it in" }
+      match advice.topic {
+        :mistake => "Rub it out"
+        :marble => "Set it up"
+        else => "Pencil it in"
+      }
     </button>
   </div>
 }

@@ -1,5 +1,5 @@
 import test_tabs { BrowserTab, css, open_tab, wait }
-import ./playing { plan_text, write }
+import ./playing { entries, open_own, plan_text, roll, write }
 
 with test_tabs
 
@@ -92,4 +92,67 @@ test "wherever the page is, a hint comes into view, and nothing scrolls if it's 
     expect (y, is_hint_on_screen(tab, height)) == (y, true)
     if was_in_view { expect (y, tab.bounding_box(css(".page"))) == (y, before) }
   }
+}
+
+test "in Roll your own, a guess is questioned in the same way whether or not it's right" {
+  (right, wrong) = (open_own(), open_own(number: 3))
+  for tab in [right, wrong] {
+    roll(tab, "A1 drop 5")
+    expect entries(tab) == ["Cherry dropped before A1 with 5 cleared A1 A2 A3 turned back at A4"]
+    write(tab, "A2", "exactly 1")
+    tab.click("Hint")
+    expect tab.texts(css(".advice"))
+      == ["Look again Your plan has A2 as 1, but going by your marbles, A2 could still be 2."]
+  }
+
+  expect right.texts(css(".page")).map(it => it.replace("Track 1", "Track 3"))
+    == wrong.texts(css(".page"))
+  right.click("Rub it out")
+  expect plan_text(right) == ". . . . . . . ."
+}
+
+test "a limit that the marbles show isn't questioned, though no one step gives it" {
+  tab = open_own(level: "feast")
+  for marble in ["D3 drop 4", "D5 drop 4"] { roll(tab, marble) }
+  expect tab.texts(css(".entry .route"))
+    == ["cleared D3 D4 turned back at D5", "cleared D5 turned back at D6"]
+  write(tab, "D1", "at least 4")
+  tab.click("Hint")
+  expect tab.is_visible("Pencil it in")
+  write(tab, "D1", "at least 5")
+  tab.click("Hint")
+  expect tab.has_text(css(".advice"), "D1 could still be 4.")
+}
+
+test "when the steps run out, a hint sets up a marble, and leaves Roll to the player" {
+  tab = open_own()
+  tab.click("Post B2: 1 to 4")
+  tab.click("Hint")
+  expect tab.texts(css(".advice")) == [
+    "Roll one Drop a marble before A1 with 3. If it gets over, A1 is at most 2. If not, A1 is at least 3.",
+  ]
+  tab.click("Post B2: 1 to 4")
+  tab.click("Set it up")
+  expect entries(tab).is_empty() and tab.is_focused("Roll")
+  tab.press("enter")
+  expect entries(tab) == ["Cherry dropped before A1 with 3 turned back at A1"]
+  tab.click("Hint")
+  expect tab.texts(css(".advice"))
+    == ["Stopped Cherry was stopped by A1 with 2 left, so A1 is at least 3."]
+}
+
+test "a roll takes away the hint, even if it's a repeat or in another tab, but leaves Undo" {
+  tab = open_own()
+  roll(tab, "A1 drop 3")
+  write(tab, "A1", "at least 2")
+  tab.click("Hint")
+  roll(open_own(number: 2), "A1 drop 3")
+  expect tab.is_visible("Pencil it in")
+  match each("new", "repeat", "tab") {
+    "new" => roll(tab, "B1 drop 3")
+    "repeat" => roll(tab, "A1 drop 3")
+    else => roll(open_own(), "B1 drop 3")
+  }
+
+  expect tab.count(css(".advice")) == 0 and not tab.is_disabled("Undo")
 }

@@ -107,3 +107,30 @@ test "the last height finishes it too, and a tab that missed that can't roll" {
   tab.click("Next track")
   expect tab.address() == "/?level=tea&track=2&mode=own" and entries(tab).is_empty()
 }
+
+test "after a whole bag of marbles, hints alone finish the largest track" {
+  set_time_limit(300s)
+  tab = open_own(level: "feast")
+  for lane in ["A", "B", "C", "D"] {
+    for column in 1..=6 { roll(tab, "{lane}{column} drop 2") }
+  }
+
+  roll(tab, "A1 drop 3")
+  expect chosen_marble(tab) == "Cherry 2" and tab.has_text(css(".caption"), "Cherry 2 ")
+  var count = 25
+  while not tab.is_disabled("Hint") {
+    tab.click("Hint")
+    if tab.count(css(".topic.marble")) == 0 {
+      tab.click("Pencil it in")
+      continue
+    }
+
+    tab.click("Set it up")
+    tab.click("Roll")
+    count += 1
+    expect tab.texts(css(".count")) == ["{count} marbles, par 25"]
+  }
+
+  expect plan_text(tab) == "6 4 2 1 5 3 1 2 5 4 6 3 3 1 5 4 2 6 5 6 2 1 3 4"
+  expect tab.has_text(css(".finish"), "{count} marbles, which is {count - 25} over par.")
+}

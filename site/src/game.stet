@@ -2,9 +2,10 @@
 import router
 import storage
 import extra/undo
-import ./hints { Hint, next_hint }
+import ./hints { next_hint }
 import ./level { Level, PuzzleId }
 import ./marks { Mark, marked }
+import ./offer { Offer, next_offer }
 import ./progress { Progress, is_damaged }
 import ./ranges { Range, Ranges }
 import ./ride { Ride }
@@ -21,8 +22,8 @@ var history = undo.History<Ranges>.new()
 pub live can_undo = @history.can_undo()
 pub live can_redo = @history.can_redo()
 
-// A hint is about the plan as it stood, so any change to the plan takes it away.
-pub var hint: Hint? = none
+// A hint is about the plan and the notebook as they stood, so any change to either takes it away.
+pub var hint: Offer? = none
 
 live saved = storage.slot(
   "progress",
@@ -69,6 +70,10 @@ pub live ranges = @attempt.plan else Ranges.open(@track)
 var last_seen = @ranges
 tested claim @last_seen == @ranges
 
+// The same for the marbles, which only the hint depends on.
+var marbles_seen = @marbles
+tested claim @marbles_seen == @marbles
+
 pub live standing = standing_with(@ranges)
 pub live is_solved = @standing == :solved
 
@@ -77,8 +82,13 @@ fn standing_with(plan: Ranges) -> Standing {
   if @puzzle.is_solved_on(plan) { :solved } else { :unfinished }
 }
 
-// The hint that's showing is never left over from another plan.
-tested claim @hint is none or @hint == next_hint(@puzzle, @ranges)
+// The hint that's showing is never left over from another plan or notebook.
+tested claim @hint is none or @hint == fresh_hint()
+
+fn fresh_hint() -> Offer? {
+  if @is_own { return next_offer(@clues, @ranges) }
+  Offer.change(try next_hint(@puzzle, @ranges))
+}
 
 pub var post = first_post
 
@@ -197,6 +207,7 @@ pub fn roll() {
   entry = Setup.of(@launch else return).entry(@track, @puzzle.answer)
   earlier = @trials.find(entry)
   if earlier is none { keep_marble(Setup.of(entry.launch)) }
+  forget_hint()
   choose_trial(earlier else @trials.size - 1)
   @outcome = if earlier is none { :counted } else { :repeat }
 }
@@ -225,18 +236,24 @@ pub fn write(mark: Mark) {
 }
 
 pub fn ask_for_hint() {
-  if @is_own { return }
-  @hint = next_hint(@puzzle, @ranges)
+  @hint = fresh_hint()
   given = @hint else return
-  choose_post(given.post)
-  if given.reason is some(:met(meeting) | :flicked(meeting)) { choose_trial(meeting.trial) }
+  choose_post(given.post())
+  if given is :change(step) and step.reason is some(:met(meeting) | :flicked(meeting)) {
+    choose_trial(meeting.trial)
+  }
 }
 
+// A hint that sets up a marble stays until that's rolled.
 pub fn take_hint() {
   catch_up()
   given = @hint else return
-  choose_post(given.post)
-  change_post(given.post, given.range)
+  choose_post(given.post())
+  match given {
+    :erase(found) => change_post(found.post, Range { low: 1, high: @track.size })
+    :change(step) => change_post(step.post, step.range)
+    :drop(_, energy) => @draft = Draft { start: Start.drop(energy), crossed: [] }
+  }
 }
 
 pub fn start_over() {
@@ -334,6 +351,7 @@ fn catch_up() {
 
 fn notice_other_tab() {
   if @ranges != @last_seen { forget_old_plans() }
+  if @marbles != @marbles_seen { forget_hint() }
 
   // Only damage can take the chosen marble away.
   if @trial is none and @trial_index > 0 { choose_trial(0) }
@@ -343,6 +361,11 @@ fn notice_other_tab() {
 // wipe out work that wasn't done here.
 fn forget_old_plans() {
   @history.clear()
-  @hint = none
   @last_seen = @ranges
+  forget_hint()
+}
+
+fn forget_hint() {
+  @hint = none
+  @marbles_seen = @marbles
 }

@@ -11,6 +11,14 @@ import ./track { Heights, Post, height_of }
 // What the Hint button offers to do. The other mode only ever offers a change.
 pub type Offer = erase(ShutOut) | change(Hint) | drop(before: Post, energy: Size)
 
+pub fn Offer.post(self) -> Post {
+  match self {
+    :erase(found) => found.post
+    :change(hint) => hint.post
+    :drop(before, _) => before
+  }
+}
+
 // Returns none if the plan is the only fitting track.
 pub fn next_offer(clues: Clues, plan: Ranges) -> Offer? {
   require is_plan_of(plan, clues.track)
