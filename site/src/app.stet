@@ -4,7 +4,7 @@ import site
 import widgets/shortcuts
 import widgets/tabs
 import ./coach { Coach }
-import ./commands { all_commands, perform }
+import ./commands { all_commands, own_commands, perform }
 import ./damage { DamageNotice }
 import ./finish { Finish }
 import ./game
@@ -42,7 +42,11 @@ task follow_window {
 
 view Page() {
   var listener = shortcuts.Listener()
-  live keys = all_commands(game.track.size)
+  live keys = if game.is_own {
+    own_commands(game.track) + all_commands(game.track.size)
+  } else {
+    all_commands(game.track.size)
+  }
 
   <div
     class="page"

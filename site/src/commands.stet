@@ -3,8 +3,11 @@ import widgets/shortcuts { Command }
 import ./coach
 import ./game
 import ./marks { Mark }
+import ./names { switch_name }
 import ./plan { focus_post }
-import ./track { Post }
+import ./setter { headroom }
+import ./setup { Start }
+import ./track { Post, Switch, Track }
 
 pub type Action =
   | write(Mark)
@@ -14,6 +17,9 @@ pub type Action =
   | hint
   | undo
   | redo
+  | choose_start(Start)
+  | throw(Switch)
+  | roll_new
 
 // Whether a key that's held goes on doing this. The rest would do harm: H would take hint after
 // hint, and the 3 of "at least 3" would go on to write exactly 3.
@@ -45,6 +51,51 @@ pub fn all_commands(size: Int) -> List<Command<Action>> {
   commands
 }
 
+// The help lists these too, where one drop, one flick and one switch stand for them all.
+pub fn listed_own_commands() -> List<Command<Action>> {
+  [
+    drop_command(3),
+    flick_command(1),
+    switch_command(Switch { lane: 0, column: 0 }, "P"),
+    roll_command(),
+  ]
+}
+
+// Drops and flicks that aren't on offer are here too, or their numbers would be written on the
+// plan.
+pub fn own_commands(track: Track) -> List<Command<Action>> {
+  var commands = track.switches.map(switch => switch_command(switch, switch_name(switch, track)))
+  for amount in 1..=track.size + headroom {
+    commands.append([drop_command(amount), flick_command(amount)])
+  }
+
+  commands + [roll_command()]
+}
+
+fn drop_command(energy: Size) -> Command<Action> {
+  Command<Action> {
+    id: :choose_start(:drop(energy)),
+    label: "Drop with {energy}",
+    keys: "d {energy}",
+  }
+}
+
+fn flick_command(push: Size) -> Command<Action> {
+  Command<Action> { id: :choose_start(:flick(push)), label: "Flick with +{push}", keys: "f {push}" }
+}
+
+fn switch_command(switch: Switch, name: Str) -> Command<Action> {
+  Command<Action> {
+    id: :throw(switch),
+    label: "Cross or straighten switch {name}",
+    keys: "shift+{name.lower_ascii()}",
+  }
+}
+
+fn roll_command() -> Command<Action> {
+  Command<Action> { id: :roll_new, label: "Roll the marble that's set up", keys: "g" }
+}
+
 fn height_commands(height: Int) -> List<Command<Action>> {
   [
     Command<Action> { id: :write(:exactly(height)), label: "Exactly {height}", keys: "{height}" },
@@ -72,5 +123,8 @@ pub fn perform(chosen: Action, is_held: Bool) {
     :hint => if game.hint is none { coach.show_hint() } else { game.take_hint() }
     :undo => game.step_back()
     :redo => game.step_forward()
+    :choose_start(start) => game.choose_start(start)
+    :throw(switch) => game.throw_switch(switch)
+    :roll_new => game.roll()
   }
 }

@@ -1,5 +1,5 @@
 import test_tabs { BrowserTab, css, open_tab, wait }
-import ./playing { plan_text }
+import ./playing { entries, open_own, plan_text }
 
 with test_tabs
 
@@ -87,4 +87,37 @@ test "every key counts once however long it's held, but for those that step alon
 
     expect (command.keys, all_that_shows(held)) == (command.keys, all_that_shows(tapped))
   }
+}
+
+test "a marble can be set up and rolled by its keys" {
+  tab = open_own(level: "lunch")
+  for key in ["g", "down", "d", "5", "shift+p", "shift+q", "shift+q"] { tab.press(key) }
+  hold_chord(tab, "shift+r", 1)
+  hold(tab, "g", 1)
+  expect entries(tab)
+    == ["Cherry dropped before B1 with 5, P R crossed cleared B1 A2 A3 B4 turned back at B5"]
+
+  // Lunch has no flicks, and no drop is this low.
+  for key in ["f", "2", "g", "d", "1", "g"] { tab.press(key) }
+  expect entries(tab).size == 1
+    and not plan_text(tab).contains("1")
+    and not plan_text(tab).contains("2")
+}
+
+test "a marble can be set up and rolled by the keys that press any button" {
+  tab = open_tab("/?level=tea&track=1")
+  for key in ["d", "f", "shift+p", "g"] { tab.press(key) }
+  expect entries(tab).size == 6
+  tab.press_in("Roll your own", "space")
+  tab.press("down")
+  tab.press("shift+tab")
+  expect tab.is_focused("Cross switch Q")
+  tab.press("space")
+  tab.press("shift+tab")
+  hold(tab, "enter", 1)
+  tab.press_in("flick with +2", "enter")
+  tab.press_in("Roll", "enter")
+  expect entries(tab)
+    == ["Cherry flicked off B1 with +2, P Q crossed cleared A2 A3 turned back at B4"]
+  expect tab.is_focused("Roll")
 }

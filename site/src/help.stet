@@ -1,7 +1,7 @@
 // How to play, with a marble to watch.
 import widgets/dialog
 import widgets/shortcuts
-import ./commands { listed_commands }
+import ./commands { listed_commands, listed_own_commands }
 import ./layout { Layout }
 import ./ranges { Range, Ranges }
 import ./side_view { SideView }
@@ -43,7 +43,11 @@ pub view Help(width: F64, on.close) {
       </figcaption>
     </figure>
     <Rules/>
+    <OwnRules/>
     <details><summary>"Keys"</summary><shortcuts.Sheet commands={listed_commands()}/></details>
+    <details>
+      <summary>"Keys for Roll your own"</summary><shortcuts.Sheet commands={listed_own_commands()}/>
+    </details>
   </dialog.Dialog>
 }
 
@@ -77,5 +81,33 @@ view Rules() {
       " as soon as its trial can't come out right on your plan. The side view says why, and puts a warning sign on the posts to blame."
     </li>
     <li>"Every track has just one answer, and you never need to guess."</li>
+  </ul>
+}
+
+view OwnRules() {
+  <h3>"Roll your own"</h3>
+  <ul>
+    <li>
+      "Turn on "
+      <b>"Roll your own"</b>
+      " to play the same track with an empty notebook. You choose the marbles, and the page tells you nothing but how they end."
+    </li>
+    <li>
+      "Choose a post and a drop or a flick, and press switches on the plan to cross or straighten them. The plan shows the route. Then press "
+      <b>"Roll"</b>"."
+    </li>
+    <li>
+      "Your plan is solved when it's the "
+      <b>"only"</b>
+      " set of heights that fits all your marbles, so a lucky guess isn't enough."
+    </li>
+    <li>
+      "Try to match the level's "
+      <b>"par"</b>
+      ", or use fewer marbles still. A repeat isn't counted, but Undo and Start over never take a marble back."
+    </li>
+    <li>
+      "A hint goes by your marbles alone, and offers one to roll when they have no more to tell."
+    </li>
   </ul>
 }

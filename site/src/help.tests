@@ -22,3 +22,14 @@ test "the help explains a sum, in the words of a real label" with test_tabs {
     "B1's height − 1 is what's left three posts after a flick of +2 off B1",
   )
 }
+
+test "the help explains Roll your own, and lists its keys" with test_tabs {
+  tab = open_tab("/")
+  tab.click("How to play")
+  expect tab.has_text(
+    css("dialog"),
+    "Turn on Roll your own to play the same track with an empty notebook",
+  )
+  tab.click("Keys for Roll your own")
+  expect tab.is_visible("Cross or straighten switch P")
+}
