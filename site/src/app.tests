@@ -71,7 +71,7 @@ test "the largest track fits a phone, and the notebook follows the chosen marble
 
 test "nothing that's pressed at random breaks the page" {
   set_time_limit(120s)
-  tab = open_tab(each("/", "/?level=tea&track=3"))
+  tab = open_tab(each("/", "/?level=tea&track=3", "/?level=tea&track=3&mode=own"))
   tab.set_frame_rate(4)
   tab.run_random_steps(80)
 }

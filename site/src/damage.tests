@@ -1,16 +1,22 @@
 import test_tabs { BrowserTab, css, open_tab }
-import ./playing { plan_text, solve_first_track, write }
+import ./playing { change_mode, entries, open_own, plan_text, roll, solve_first_track, write }
 
 with test_tabs
 
 fn shows_line(tab: BrowserTab) -> Bool { tab.is_visible("Some saved progress couldn't be read.") }
 
 // Edits the saved text, as someone might by hand. Returns the text as it then is.
-fn damage(tab: BrowserTab, right: Str, wrong: Str, is_heard: Bool = false) -> Text {
-  saved = tab.stored(:local, "progress") else panic("something has been saved")
+fn damage(
+  tab: BrowserTab,
+  right: Str,
+  wrong: Str,
+  is_heard: Bool = false,
+  slot: Str = "progress",
+) -> Text {
+  saved = tab.stored(:local, slot) else panic("something has been saved")
   expect saved.contains(right)
   damaged = saved.replace(right, wrong)
-  tab.store(:local, "progress", damaged, is_heard: is_heard)
+  tab.store(:local, slot, damaged, is_heard: is_heard)
   damaged
 }
 
@@ -121,4 +127,39 @@ test "on a small phone, it's still one line" {
   tab.store(:local, "progress", "x")
   expect tab.bounding_box(css(".damage p")).height < 25.0
   expect not tab.overflows_horizontally(css("html"))
+}
+
+test "a damaged marble costs only that track in Roll your own" {
+  set_time_limit(120s)
+  tab = open_tab("/")
+  tab.set_frame_rate(1)
+  solve_first_track(tab)
+  change_mode(tab)
+  roll(tab, "A1 drop 6")
+  tab.click("Tea")
+  roll(tab, "A1 drop 3")
+  (wrong, is_heard) = each(("},x]", false), ("},9]", true))
+  text = damage(tab, "},6]", wrong, is_heard: is_heard, slot: "own-progress")
+  tab.visit("/")
+  expect shows_line(tab) and tab.address() == "/?level=tea&track=1&mode=own"
+  expect entries(tab) == ["Cherry dropped before A1 with 3 cleared A1 A2 turned back at A3"]
+  tab.click("Breakfast")
+  expect tab.address() == "/?level=breakfast&track=2&mode=own"
+  tab.click("Previous track")
+  expect entries(tab).is_empty() and tab.stored(:local, "own-progress.unread") == text
+  change_mode(tab)
+  expect is_first_track_solved(tab) and shows_line(tab)
+}
+
+test "one line stands for damage in both modes, and damage in one leaves the other alone" {
+  tab = open_own()
+  roll(tab, "A1 drop 6")
+  tab.store(:local, "progress", "x")
+  expect shows_line(tab) and entries(tab).size == 1
+  tab.store(:local, "own-progress", "y")
+  tab.click("Dismiss")
+  tab.reload()
+  expect not shows_line(tab)
+  expect tab.stored(:local, "progress.unread") == "x"
+    and tab.stored(:local, "own-progress.unread") == "y"
 }

@@ -38,8 +38,10 @@ live own_saved = storage.slot(
   "own-progress",
   Progress(),
   from_text: read_progress,
-  on.outside_change: notice_other_tab(),
+  on.outside_change: notice_own_progress(),
 )
+
+var rolled_here = List<(PuzzleId, Setup)>()
 
 pub live has_damage = @saved.value.has_damage or @own_saved.value.has_damage
 
@@ -216,6 +218,7 @@ fn keep_marble(marble: Setup) {
   after = clues_from(@marbles + [marble], @track, @puzzle.answer)
   (puzzle_id, is_right) = (@id, standing_of(@ranges, after) == :solved)
   save(it => it.keep_marble(puzzle_id, marble, is_right))
+  @rolled_here.push((puzzle_id, marble))
 }
 
 // Once the track is solved, every marble runs in turn.
@@ -347,6 +350,24 @@ fn keep_unread_text(slot: Str) {
 fn catch_up() {
   @saved.read_again()
   @own_saved.read_again()
+}
+
+// The browser has no lock on its storage, so another tab that saved at the same moment may have
+// written over a marble. That's put back, but not one that went with a text that was cleared or
+// damaged.
+fn notice_own_progress() {
+  lost = @rolled_here.filter(
+    ((puzzle_id, marble)) => not @own_saved.value.attempt(puzzle_id).rolled().has(marble)
+  )
+  if not lost.is_empty() {
+    if Storage.get(:local, "own-progress") is some(text) and not is_damaged(text) {
+      save_own(it => for (puzzle_id, marble) in lost { it.keep_marble(puzzle_id, marble, false) })
+    } else {
+      @rolled_here.retain(it => not lost.has(it))
+    }
+  }
+
+  notice_other_tab()
 }
 
 fn notice_other_tab() {

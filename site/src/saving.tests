@@ -1,6 +1,9 @@
 import json
 import test_tabs { BrowserTab, css, open_tab }
-import ./playing { choose_marble, plan_text, solve_first_track, write }
+import ./playing {
+  choose_marble, chosen_marble, entries, open_own, plan_text, roll, set_up, solve_first_track,
+  write,
+}
 import ./progress { Progress }
 import ./samples { plan }
 
@@ -146,4 +149,71 @@ test "a plan that couldn't be saved isn't replaced by what another tab saves" {
   write(other, "A1", "exactly 2")
   write(one, "B4", "exactly 3")
   expect plan_text(one) == "4 . . . . . . 3" and plan_text(other) == "2 . . . . . . . . ."
+}
+
+const cherry_and_lemon: List<Text> = [
+  "Cherry dropped before A3 with 5 cleared A3 A4 into the mug",
+  "Lemon dropped before B1 with 3 cleared B1 turned back at B2",
+]
+
+test "tabs share marbles, even after a reload" {
+  (one, other) = (open_own(), open_own())
+  set_up(other, "B1 drop 3")
+  roll(one, "A3 drop 5")
+  other.click("Roll")
+  expect chosen_marble(one) == "Cherry" and chosen_marble(other) == "Lemon"
+  for tab in [one, other] {
+    expect entries(tab) == cherry_and_lemon
+    tab.reload()
+    expect entries(tab) == cherry_and_lemon
+  }
+}
+
+// What another tab saves, when all that it knows of is the marble that it has just rolled.
+fn rolled_elsewhere(marble: Str) -> Text? {
+  tab = open_own(browser: "elsewhere")
+  roll(tab, marble)
+  tab.stored(:local, "own-progress")
+}
+
+test "whatever is pressed, a tab that slept through a roll keeps that marble" {
+  set_time_limit(120s)
+  tab = open_own()
+  write(tab, "A1", "exactly 4")
+  set_up(tab, "B1 drop 3")
+  tab.store(:local, "own-progress", rolled_elsewhere("A3 drop 5"), is_heard: false)
+  control = each("Roll", "Undo", "Start over", "exactly 2", "Tea", "Roll your own")
+  tab.click(control)
+  tab.visit("/?level=breakfast&track=1&mode=own")
+  expect entries(tab) == cherry_and_lemon[..if control == "Roll" { 2 } else { 1 }]
+}
+
+test "when two tabs roll at the same moment, both marbles are kept" {
+  tab = open_own()
+  roll(tab, "B1 drop 3")
+  if each(false, true) { tab.click("Following track") }
+  tab.store(:local, "own-progress", rolled_elsewhere("A3 drop 5"))
+  tab.visit("/?level=breakfast&track=1&mode=own")
+  expect entries(tab) == cherry_and_lemon
+}
+
+test "marbles don't come back once the browser's storage has been cleared" {
+  tab = open_own()
+  for marble in ["B1 drop 3", "B2 drop 3"] { roll(tab, marble) }
+  tab.store(:local, "own-progress", none)
+  expect entries(tab).is_empty()
+  tab.store(:local, "own-progress", rolled_elsewhere("A3 drop 5"))
+  expect entries(tab) == cherry_and_lemon[..1] and chosen_marble(tab) == "Cherry"
+}
+
+test "a marble that couldn't be saved stays in its tab, and never replaces another tab's" {
+  (one, other) = (open_own(), open_own())
+  one.set_storage_full(true)
+  roll(one, "B1 drop 3")
+  one.set_storage_full(false)
+  roll(other, "A3 drop 5")
+  roll(one, "B2 drop 3")
+  other.reload()
+  expect entries(other) == cherry_and_lemon[..1] and entries(one).size == 2
+  expect one.has_text(css("[role=alert]"), "couldn't be saved")
 }
