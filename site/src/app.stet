@@ -23,6 +23,9 @@ const config = site.Config { base: "./" }
 // A plan is saved whole, so one that was made from an old copy would wipe out another tab's work.
 claim before game.keep(_) { game.catch_up called }
 
+// Whether a marble is a repeat, or finishes the plan, depends on what other tabs have rolled.
+claim before game.keep_marble(_) { game.catch_up called }
+
 // The style sheets change to a phone's layout at this width too.
 const widest_phone = 640
 

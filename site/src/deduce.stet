@@ -1,6 +1,6 @@
 // The reasoning that solves a track, a step at a time. The setter and the hints both use it.
 import ./dead_end { is_about, is_dead_end, is_used_up }
-import ./ranges { Range, Ranges, allows, covers, is_inside, range_of }
+import ./ranges { Range, Ranges, allows, covers, doubt, is_inside, range_of }
 import ./reasons { all_reasons }
 import ./track { Heights, Post, Track, height_of, is_stacked }
 import ./trial { Release, Trial, clears_exactly, explains }
@@ -157,6 +157,8 @@ pub fn settle(track: Track, trials: [Trial], start: Ranges) -> Ranges {
     if explains(heights, track, trials) and allows(start, heights) { allows(result, heights) }
   }
 
+  claim is_inside(result, start)
+
   // Steps that are taken in any other order get at least as far before they run out.
   claim every plan: Ranges {
     if is_inside(plan, start) and is_dead_end(plan, track, trials) { is_inside(plan, result) }
@@ -165,12 +167,16 @@ pub fn settle(track: Track, trials: [Trial], start: Ranges) -> Ranges {
   reasons = all_reasons(track, trials)
   var ranges = copy start
   loop {
+    decreases doubt(ranges)
     invariant every plan: Ranges {
       if is_inside(plan, start) and is_dead_end(plan, track, trials) { is_inside(plan, ranges) }
     }
 
+    spec doubt_before = doubt(ranges)
     var has_changed = false
     for reason in reasons {
+      invariant doubt(ranges) <= doubt_before - if has_changed { 1 } else { 0 }
+
       found = deduce(reason, trials, ranges) else continue
       ranges.set(found.post, found.range)
       has_changed = true

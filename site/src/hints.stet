@@ -4,7 +4,7 @@ import ./dead_end { is_about, is_dead_end, is_used_up }
 import ./deduce { Deduction, Reason, deduce, narrows }
 import ./marks { is_plan_of }
 import ./puzzle { Puzzle }
-import ./ranges { Range, Ranges, allows, fits }
+import ./ranges { Range, Ranges, allows, doubt, fits }
 import ./reasons { all_reasons }
 import ./track { Heights, Post, height_of }
 import ./trial { Trial }
@@ -54,7 +54,7 @@ pub fn next_hint(puzzle: Puzzle, plan: Ranges) -> Hint? {
 
 // Returns none if no step of the reasoning follows from the plan.
 pub fn next_step(clues: Clues, plan: Ranges) -> Hint? {
-  proved require fits(plan, clues.track)
+  require is_plan_of(plan, clues.track)
   claim terminates
   claim never panics
   claim if result is some(hint) { is_step(hint, clues, plan) }
@@ -182,11 +182,4 @@ fn step_from(reason: Reason, clues: Clues, plan: Ranges) -> Deduction? {
 
 spec fn are_about(reasons: [Reason], clues: Clues) -> Bool {
   every reason in reasons { is_about(reason, clues.track, clues.trials) }
-}
-
-// How many wrong heights the ranges still allow, which each step makes fewer.
-spec fn doubt(ranges: Ranges) -> Int {
-  claim result >= 0
-
-  ranges.lanes.sum(lane => lane.sum(range => range.high - range.low))
 }

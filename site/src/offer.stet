@@ -1,7 +1,7 @@
 // Chooses the next hint in Roll your own, from the player's marbles alone.
 import ./clues { Clues }
-import ./dead_end { is_dead_end }
-import ./deduce { Meeting }
+import ./dead_end { is_about, is_dead_end, is_used_up }
+import ./deduce { Meeting, Reason }
 import ./hints { Hint, is_step, next_step }
 import ./marks { is_plan_of }
 import ./ranges { Ranges, allows }
@@ -22,6 +22,8 @@ pub fn Offer.post(self) -> Post {
 // Returns none if the plan is the only fitting track.
 pub fn next_offer(clues: Clues, plan: Ranges) -> Offer? {
   require is_plan_of(plan, clues.track)
+
+  claim terminates
 
   // A range that shuts out a fitting track comes before anything else.
   claim (result is some(:erase(_))) == not has_room_for_all(plan, clues)
@@ -45,11 +47,28 @@ pub fn next_offer(clues: Clues, plan: Ranges) -> Offer? {
       }
   }
 
+  // So it's never wasted on a repeat.
+  claim every heights: Heights {
+    if result is some(:drop(post, energy)) and clues.admit(heights) {
+      every trial in clues.trials { trial.launch.release != :drop(post, energy) }
+    }
+  }
+
   claim (result is none) == (plan.is_full() and has_room_for_all(plan, clues))
 
   if first_shut_out(clues, plan) is some(found) { return Offer.erase(found) }
   if next_step(clues, plan) is some(hint) { return Offer.change(hint) }
-  post = try clues.track.posts().first_where(it => not plan.at(it).is_fixed())
+  post = try plan.open_posts().first()
   range = plan.at(post)
-  Offer.drop(post, (range.low + range.high) / 2 + 1)
+  energy = (range.low + range.high) / 2 + 1
+
+  // If it had been rolled, the post that it met first would give a step.
+  prove every index, trial in clues.trials {
+    if trial.launch.release == :drop(post, energy) {
+      spec first = Reason.met(Meeting { trial: index, step: 0 })
+      is_about(first, clues.track, clues.trials) and not is_used_up(first, clues.trials, plan)
+    }
+  }
+
+  Offer.drop(post, energy)
 }

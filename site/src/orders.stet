@@ -9,11 +9,23 @@ pub fn all_orders(size: Size) -> List<List<Int>> {
   }
 
   var orders: List<List<Int>> = [[]]
-  for _ in 0..size {
-    var longer = List<List<Int>>()
-    for order in orders {
-      for height in 1..=size {
-        if not order.has(height) { longer.push(order + [height]) }
+  for length in 0..size {
+    invariant every order in orders { order.size == length }
+    invariant every lane: List<Int> {
+      if is_full_set(lane, size) {
+        any order in orders { order == lane[..length] }
+      }
+    }
+
+    longer = lengthened(orders, size)
+    prove every lane: List<Int> {
+      if is_full_set(lane, size) {
+        any order in longer { order == lane[..length + 1] }
+      }
+    } by {
+      if orders.first_where(it => it == lane[..length]) is some(start) {
+        prove 1 <= lane[length] <= size and not start.has(lane[length])
+        prove start + [lane[length]] == lane[..length + 1]
       }
     }
 
@@ -21,6 +33,28 @@ pub fn all_orders(size: Size) -> List<List<Int>> {
   }
 
   orders
+}
+
+// Each order, with each height that it lacks put on its end.
+fn lengthened(orders: [List<Int>], size: Size) -> List<List<Int>> {
+  claim every longer in result {
+    any order in orders { longer.size == order.size + 1 }
+  }
+
+  claim every order in orders {
+    every height in 1..=size {
+      order.has(height) or any longer in result { longer == order + [height] }
+    }
+  }
+
+  var longer = List<List<Int>>()
+  for order in orders {
+    for height in 1..=size {
+      if not order.has(height) { longer.push(order + [height]) }
+    }
+  }
+
+  longer
 }
 
 pub spec fn lies_in(order: [Int], lane: [Range]) -> Bool {
@@ -56,6 +90,8 @@ pub fn drawn_in(lane: [Range], orders: [List<Int>]) -> List<Range>? {
 }
 
 pub fn has_room(lane: [Range], order: [Int]) -> Bool {
+  claim if order.size == lane.size { result == lies_in(order, lane) }
+
   for column, range in lane {
     if not range.has(order[column]) { return false }
   }

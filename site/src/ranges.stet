@@ -51,8 +51,37 @@ pub fn Ranges.is_full(self) -> Bool {
   @lanes.all(lane => lane.all(range => range.is_fixed()))
 }
 
+// The posts that aren't fixed yet, lane by lane.
+pub fn Ranges.open_posts(self) -> List<Post> {
+  claim result.is_empty() == @is_full()
+  claim every post in result { covers(self, post) and not range_of(post, self).is_fixed() }
+
+  var posts = List<Post>()
+  for lane, ranges in @lanes {
+    invariant posts.is_empty() == every done in @lanes[..lane] {
+      every range in done { range.low == range.high }
+    }
+
+    for column, range in ranges {
+      invariant posts.is_empty()
+        == ((every done in @lanes[..lane] {
+          every it in done { it.low == it.high }
+        }) and every it in ranges[..column] { it.low == it.high })
+
+      if not range.is_fixed() { posts.push(Post { lane, column }) }
+    }
+  }
+
+  posts
+}
+
 // The heights, once every post is fixed.
 pub fn Ranges.heights(self) -> Heights? {
+  claim (result is none) == not @is_full()
+  claim if result is some(found) {
+    every heights: Heights { allows(self, heights) == (heights == found) }
+  }
+
   if not @is_full() { return none }
   Heights { lanes: @lanes.map(lane => lane.map(range => range.low)) }
 }
@@ -94,4 +123,16 @@ pub spec fn is_inside(inner: Ranges, outer: Ranges) -> Bool {
       outer.lanes[lane][column].spans(inner.lanes[lane][column])
     }
   }
+}
+
+// How many wrong heights the ranges still allow, which each step makes fewer.
+pub spec fn doubt(ranges: Ranges) -> Int {
+  claim result >= 0
+
+  ranges.lanes.sum(lane => lane.sum(range => range.high - range.low))
+}
+
+pub proof fn narrower_has_less_doubt(inner: Ranges, outer: Ranges) {
+  require is_inside(inner, outer)
+  claim inner == outer or doubt(inner) < doubt(outer)
 }

@@ -2,9 +2,9 @@
 // misses nothing that the marbles show.
 import ./clues { Clues }
 import ./deduce { settle }
-import ./orders { all_orders, drawn_in, has_room }
+import ./orders { all_orders, drawn_in, has_room, lies_in }
 import ./puzzle { is_explanation }
-import ./ranges { Range, Ranges, allows, fits, is_inside }
+import ./ranges { Range, Ranges, allows, doubt, fits, is_inside, narrower_has_less_doubt, range_of }
 import ./ties { Tie, are_kept, are_on, tied, ties_of }
 import ./track { Heights, Post, height_of }
 
@@ -16,6 +16,18 @@ pub type Search {
   known: Ranges,
   orders: List<List<List<Int>>>,
 }
+  claim fits(@known, @clues.track) and are_on(@ties, @clues.track)
+  claim @orders.size == @clues.track.lanes
+  claim every lane in @orders {
+    every order in lane { order.size == @clues.track.size }
+  }
+  claim every heights: Heights {
+    if @clues.admit(heights) {
+      allows(@known, heights)
+        and are_kept(@ties, heights)
+        and every lane in 0..@orders.size { @orders[lane].has(heights.lanes[lane]) }
+    }
+  }
 
 pub fn Search.new(clues: Clues) -> Search {
   claim result.clues == clues
@@ -53,15 +65,35 @@ fn Search.suppose(
   ranges: Ranges,
   edit dead_ends: Map<Post, Int>,
 ) -> Heights? {
+  proved require fits(ranges, @clues.track) and @clues.track.has(post)
+  proved require range_of(post, ranges).has(height)
+  decreases doubt(ranges) - (range_of(post, ranges).high - range_of(post, ranges).low)
+  claim if result is some(found) {
+    @clues.admit(found) and allows(ranges, found) and height_of(post, found) == height
+  }
+
+  claim every heights: Heights {
+    if @clues.admit(heights) and allows(ranges, heights) and height_of(post, heights) == height {
+      result is not none
+    }
+  }
+
   var supposed = copy ranges
   supposed.set(post, Range.exactly(height))
+  spec start = supposed
   narrower = try @tightened(supposed, ranges)
   next = @post_to_guess(narrower, dead_ends) else {
     heights = try narrower.heights()
     return if is_explanation(heights, @clues.track, @clues.trials) { heights } else { none }
   }
 
-  for guess in narrower.at(next).low..=narrower.at(next).high {
+  proof narrower_has_less_doubt(narrower, start)
+  range = narrower.at(next)
+  for guess in range.low..range.high + 1 {
+    invariant every heights: Heights {
+      if @clues.admit(heights) and allows(narrower, heights) { height_of(next, heights) >= guess }
+    }
+
     if @suppose(next, guess, narrower, edit dead_ends) is some(heights) { return heights }
   }
 
@@ -73,8 +105,15 @@ fn Search.suppose(
 // for every way of filling in the others. So this takes one that's still tied to another lane, and
 // of those, the one that has been a dead end most often.
 fn Search.post_to_guess(self, ranges: Ranges, dead_ends: Map<Post, Int>) -> Post? {
+  proved require fits(ranges, @clues.track)
+  claim if result is some(post) {
+    @clues.track.has(post) and not range_of(post, ranges).is_fixed()
+  } else {
+    ranges.is_full()
+  }
+
   at_risk = @ties.filter(tie => tie.post.lane != tie.other.lane and tie.could_break(ranges))
-  @clues.track.posts().filter(post => not ranges.at(post).is_fixed()).max_by(post => {
+  ranges.open_posts().max_by(post => {
     count = at_risk.count(tie => tie.post == post or tie.other == post)
     (count > 0, dead_ends.get(post) else 0, count)
   })
@@ -83,15 +122,44 @@ fn Search.post_to_guess(self, ranges: Ranges, dead_ends: Map<Post, Int>) -> Post
 // Narrows the ranges by the ties and the lanes' orders until nothing changes. Returns none if that
 // leaves no room. A lane that's still as it was in `checked` isn't looked at again.
 fn Search.tightened(self, take ranges: Ranges, take checked: Ranges) -> Ranges? {
+  proved require fits(ranges, @clues.track)
+  claim if result is some(narrower) { is_inside(narrower, old ranges) }
+  claim every heights: Heights {
+    if @clues.admit(heights) and allows(old ranges, heights) {
+      result is some(narrower) and allows(narrower, heights)
+    }
+  }
+
   loop {
+    decreases (doubt(ranges), if ranges == checked { 0 } else { 1 })
+    invariant is_inside(ranges, old ranges) and fits(ranges, @clues.track)
+    invariant every heights: Heights {
+      if @clues.admit(heights) and allows(old ranges, heights) { allows(ranges, heights) }
+    }
+
+    spec before = ranges
     ranges = try tied(ranges, @ties)
     if ranges == checked { return ranges }
+    spec after_ties = ranges
     for lane, orders in @orders {
+      invariant is_inside(ranges, after_ties) and fits(ranges, @clues.track)
+      invariant every heights: Heights {
+        if @clues.admit(heights) and allows(old ranges, heights) { allows(ranges, heights) }
+      }
+
+      prove every heights: Heights {
+        if @clues.admit(heights) and allows(ranges, heights) {
+          orders.has(heights.lanes[lane]) and lies_in(heights.lanes[lane], ranges.lanes[lane])
+        }
+      }
+
       if ranges.lanes[lane] != checked.lanes[lane] {
         ranges.lanes[lane] = try drawn_in(ranges.lanes[lane], orders)
       }
     }
 
+    proof narrower_has_less_doubt(after_ties, before)
+    proof narrower_has_less_doubt(ranges, after_ties)
     checked = ranges
   }
 }

@@ -57,6 +57,7 @@ pub fn Setup.launch(self, track: Track) -> Launch {
 pub fn Setup.entry(self, track: Track, heights: Heights) -> Trial {
   claim result.launch.release == @release
   claim clears_exactly(result.launch, result.cleared, heights)
+  claim result.cleared == @launch(track).roll(heights)
 
   Trial(@launch(track), heights).tidied(track, heights)
 }
@@ -67,4 +68,16 @@ pub fn clues_from(marbles: [Setup], track: Track, heights: Heights) -> Clues {
   claim if is_stacked(heights, track) { result.admit(heights) }
 
   Clues(track, marbles.map(marble => marble.entry(track, heights)))
+}
+
+// On two tracks where a marble ends alike, nothing in its entry tells them apart.
+pub proof fn entry_tells_only_the_ending(
+  marble: Setup,
+  track: Track,
+  one: Heights,
+  other: Heights,
+) {
+  claim if marble.entry(track, one) returns first and marble.entry(track, other) returns second {
+    if first.cleared == second.cleared { first == second }
+  }
 }

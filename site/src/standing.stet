@@ -47,6 +47,17 @@ pub fn first_shut_out(clues: Clues, plan: Ranges) -> ShutOut? {
     }
   }
 
+  prove every heights: Heights {
+    if clues.admit(heights) {
+      every lane in 0..clues.track.lanes {
+        every column in 0..clues.track.size {
+          not is_shut_out(Post { lane, column }, heights.lanes[lane][column], clues, plan)
+            and height_of(Post { lane, column }, heights) == heights.lanes[lane][column]
+        }
+      }
+    }
+  }
+
   none
 }
 
@@ -60,6 +71,11 @@ pub fn standing_of(plan: Ranges, clues: Clues) -> Standing {
     and any heights: Heights { allows(plan, heights) and clues.admit(heights) }
   claim (result == :unfinished) == not is_fitting
   claim (result == :solved) == (is_fitting and has_room_for_all(plan, clues))
+
+  // So whatever the real heights are, a solved plan has them.
+  claim every real: Heights {
+    if result == :solved and clues.admit(real) { plan.heights() == real }
+  }
 
   heights = plan.heights() else return :unfinished
   if not is_explanation(heights, clues.track, clues.trials) { return :unfinished }

@@ -81,6 +81,22 @@ pub proof fn lanes_never_merge(track: Track, crossed: [Switch], one: Post, other
   claim if one.next(crossed) == other.next(crossed) { one == other }
 }
 
+// Only a switch that leads to the next post has a say in which that is.
+pub proof fn other_switches_do_nothing(
+  track: Track,
+  post: Post,
+  crossed: [Switch],
+  fewer: [Switch],
+) {
+  require track.has(post)
+  require every switch in fewer { crossed.has(switch) }
+  require every switch in crossed {
+    if switch.leads_to(post.next(crossed)) { fewer.has(switch) }
+  }
+
+  claim post.next(fewer) == post.next(crossed)
+}
+
 // The height of every post, in cans, a lane at a time.
 pub data Heights { lanes: List<List<Int>> }
 

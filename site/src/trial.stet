@@ -1,6 +1,6 @@
 // How a marble rolls, and the record of one that has.
 import json { Json }
-import ./track { Heights, Post, Switch, Track, height_of, is_stacked }
+import ./track { Heights, Post, Switch, Track, height_of, is_stacked, other_switches_do_nothing }
 
 // A marble is either dropped into a lane just before a post, with an energy that's known, or
 // flicked off the top of a post, with that post's height and a push.
@@ -131,10 +131,61 @@ pub fn Trial.posts_met(self) -> [Post] { @launch.route[..min(@cleared + 1, @laun
 
 // A switch that the marble never reached is set straight again, so that there's less to read.
 pub fn Trial.tidied(self, track: Track, heights: Heights) -> Trial {
+  claim result.launch.release == @launch.release
+  claim clears_exactly(result.launch, result.cleared, heights)
+  claim every switch: Switch {
+    result.launch.crossed.has(switch) == (@launch.crossed.has(switch) and was_reached(switch, self))
+  }
+
+  // The marble still meets the same posts, and ends in the same way.
+  claim if stays_on(@launch, track) and clears_exactly(@launch, @cleared, heights) {
+    result.cleared == @cleared and result.posts_met() == @posts_met()
+  }
+
   release = @launch.release
   rolled_to = if release is :drop(_, _) { @posts_met()[1..] } else { @posts_met() }
   crossed = @launch.crossed.filter(switch => rolled_to.any(post => switch.leads_to(post)))
-  Trial(Launch(track, release, crossed), heights)
+  launch = Launch(track, release, crossed)
+  prove if stays_on(@launch, track) {
+    launch.route.size == @launch.route.size
+      and every step in 0..@posts_met().size { launch.route[step] == @launch.route[step] }
+  } by {
+    routes_agree(track, self, launch, @posts_met().size - 1)
+  }
+
+  Trial(launch, heights)
+}
+
+proof fn routes_agree(track: Track, trial: Trial, tidy: Launch, last: Int) {
+  require stays_on(trial.launch, track)
+  require tidy.release == trial.launch.release and tidy.route.size == trial.launch.route.size
+  require every switch: Switch {
+    tidy.crossed.has(switch) == (trial.launch.crossed.has(switch) and was_reached(switch, trial))
+  }
+
+  require 0 <= last < trial.posts_met().size
+  claim every step in 0..=last { tidy.route[step] == trial.launch.route[step] }
+
+  if last > 0 { routes_agree(track, trial, tidy, last - 1) }
+  prove every switch in trial.launch.crossed {
+    if switch.leads_to(trial.launch.route[last]) and (last > 0 or tidy.release is :flick(_, _)) {
+      tidy.crossed.has(switch)
+    }
+  }
+
+  if last > 0 or tidy.release is :flick(_, _) {
+    from = if last > 0 { trial.launch.route[last - 1] } else { tidy.release.post() }
+    other_switches_do_nothing(track, from, trial.launch.crossed, tidy.crossed)
+  }
+
+  prove tidy.route[last] == trial.launch.route[last]
+}
+
+// The marble rolled through the switch's gap, in one of its two lanes.
+pub spec fn was_reached(switch: Switch, trial: Trial) -> Bool {
+  any step in 0..trial.posts_met().size {
+    switch.leads_to(trial.launch.route[step]) and (step > 0 or trial.launch.release is :flick(_, _))
+  }
 }
 
 // Whether these heights obey the lanes' rule, and would make every trial end as it did.
