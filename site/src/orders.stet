@@ -10,14 +10,9 @@ pub fn all_orders(size: Size) -> List<List<Int>> {
 
   var orders: List<List<Int>> = [[]]
   for length in 0..size {
-    invariant every order in orders { order.size == length }
-    invariant every lane: List<Int> {
-      if is_full_set(lane, size) {
-        any order in orders { order == lane[..length] }
-      }
-    }
-
     longer = lengthened(orders, size)
+
+    // Every lane begins with one of these, since its next height is one that it hasn't used.
     prove every lane: List<Int> {
       if is_full_set(lane, size) {
         any order in longer { order == lane[..length + 1] }
@@ -25,7 +20,6 @@ pub fn all_orders(size: Size) -> List<List<Int>> {
     } by {
       if orders.first_where(it => it == lane[..length]) is some(start) {
         prove 1 <= lane[length] <= size and not start.has(lane[length])
-        prove start + [lane[length]] == lane[..length + 1]
       }
     }
 

@@ -63,11 +63,6 @@ pub fn Ranges.open_posts(self) -> List<Post> {
     }
 
     for column, range in ranges {
-      invariant posts.is_empty()
-        == ((every done in @lanes[..lane] {
-          every it in done { it.low == it.high }
-        }) and every it in ranges[..column] { it.low == it.high })
-
       if not range.is_fixed() { posts.push(Post { lane, column }) }
     }
   }

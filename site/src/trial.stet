@@ -167,18 +167,11 @@ proof fn routes_agree(track: Track, trial: Trial, tidy: Launch, last: Int) {
   claim every step in 0..=last { tidy.route[step] == trial.launch.route[step] }
 
   if last > 0 { routes_agree(track, trial, tidy, last - 1) }
-  prove every switch in trial.launch.crossed {
-    if switch.leads_to(trial.launch.route[last]) and (last > 0 or tidy.release is :flick(_, _)) {
-      tidy.crossed.has(switch)
-    }
-  }
 
   if last > 0 or tidy.release is :flick(_, _) {
     from = if last > 0 { trial.launch.route[last - 1] } else { tidy.release.post() }
     other_switches_do_nothing(track, from, trial.launch.crossed, tidy.crossed)
   }
-
-  prove tidy.route[last] == trial.launch.route[last]
 }
 
 // The marble rolled through the switch's gap, in one of its two lanes.
