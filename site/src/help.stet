@@ -107,7 +107,7 @@ view OwnRules() {
       ", or use fewer marbles still. A repeat isn't counted, but Undo and Start over never take a marble back."
     </li>
     <li>
-      "A hint goes by your marbles alone, and offers one to roll when they have no more to tell."
+      "A hint goes by your marbles alone, and offers one to roll when it has no step left to give."
     </li>
   </ul>
 }

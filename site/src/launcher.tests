@@ -1,4 +1,4 @@
-import test_tabs { BrowserTab, css }
+import test_tabs { BrowserTab, css, wait }
 import ./playing {
   change_mode, choose, choose_marble, chosen_marble, entries, open_own, plan_text, roll, set_up,
   ticks, write,
@@ -93,7 +93,9 @@ test "the largest track can be played at any width, with controls that a finger 
   for index, width in [320, 640, 641, 1000, 1001, 1280] {
     tab.resize(width, 800)
     roll(tab, "C{index + 1} drop 8 Q V")
+    wait(1s)
     expect (width, entries(tab).size) == (width, index + 1)
+    expect tab.bounding_box(css("#trial-{index}")).overlaps(tab.bounding_box(css("#trials")))
     expect (width, tab.overflows_horizontally(css("html, .panel, .starts"))) == (width, false)
     for box in tab.bounding_boxes(css(".starts button, .switch [role=button]")) {
       expect (width, min(box.width, box.height) >= 24.0) == (width, true)
