@@ -39,13 +39,14 @@ The brief doesn't say what a release point is, or whether the unit is lost befor
 The page tells you nothing about the real heights except how your marbles ended. A *fitting track* is any set of heights that keeps the lanes' rule and makes all of them end as they did.
 
 - A marble starts at the chosen post. A drop's energy is from 2 to the lane's length plus 2. From Tea onward it may instead be flicked with +1 or +2, off any post but a lane's last.
+- A marble that's being set up begins with the switches as the plan shows them, and its dashed route takes the place of the chosen marble's. Choosing an entry puts it away. Roll does nothing until a route shows.
 - Its entry joins the end of the notebook, lists only the crossed switches that it reached, and is chosen. One that would only repeat an entry isn't counted, and that entry is chosen.
 - There's no limit on marbles. After the 24th, names come round again, as in "Cherry 2".
-- Undo, Redo and Start over change only the plan. Nothing takes a marble back, and tabs share them.
-- A plan is solved exactly when it's the only fitting track, so a roll can finish a full plan. If it's one of several, the page says that others fit too. No marble can be rolled while the finish shows.
+- Undo, Redo and Start over change only the plan. Nothing takes a marble back, and tabs share them. If two tabs roll at the same instant, both marbles are kept, but one moves down a place and takes the next name.
+- A plan is solved exactly when it's the only fitting track, so a roll can finish a full plan. If it's one of several, the page says that others fit too. No marble can be rolled while the finish shows. When a roll finishes the plan, that marble stays chosen, and the others don't run in turn.
 - Par is 6, 14, 9, 19 and 25, from Breakfast to Feast.
-- Hint first questions a range that shuts out a height that its post has on some fitting track, taking the first such post and its lowest such height. Otherwise it gives a step of the reasoning, from your marbles alone. Otherwise it offers to set up a marble that will let a range be narrowed, however it ends. A roll takes away the hint on show.
-- Each mode has its own plan and solved mark for a track. The address and the last track played include the mode. Changing mode keeps the track, and clears Undo.
+- Hint first questions a range that shuts out a height that its post has on some fitting track, taking the first such post and its lowest such height. Otherwise it gives a step of the reasoning, from your marbles alone. Otherwise it offers to set up a marble that will let a range be narrowed, however it ends. A roll takes away the hint on show, even if it's a repeat or in another tab. The marble that's offered is a plain drop, so hints alone won't make par.
+- Each mode has its own plan and solved mark for a track. The address and the last track played include the mode, as in `?level=tea&track=1&mode=own`. Changing mode keeps the track, and clears Undo.
 - A level opens at its first track that's solved in neither mode.
 
 ## When a save is damaged
@@ -53,9 +54,9 @@ The page tells you nothing about the real heights except how your marbles ended.
 Progress is one text in the browser's local storage, under `progress`. Roll your own has another, under `own-progress`, and all of this goes for each by itself. So a damaged entry costs only that track in that mode, with its marbles.
 
 - A track whose saved entry can't be read opens blank, and every other plan and solved mark stays, even if the text is no longer JSON. The track's own solved mark stays too, if that can still be read. An unreadable note of the last track played costs only that note.
-- A plan that doesn't fit its track counts as unreadable. So does an entry for a track that this version doesn't have.
+- A plan that doesn't fit its track counts as unreadable. So does a marble that couldn't have been rolled on it, and an entry for a track that this version doesn't have.
 - Whenever something saved can't be read, the page says so in one line, in every tab, until it's dismissed. Then it doesn't return for the same damage.
-- Before a damaged text is saved over, it's copied whole to `progress.unread`. Later ones go to `progress.unread.2` and so on.
+- Before a damaged text is saved over, it's copied whole to `progress.unread`. Later ones go to `progress.unread.2` and so on. Roll your own's go to `own-progress.unread`.
 
 The limits:
 
@@ -63,21 +64,26 @@ The limits:
 - If there's room to save but not for that copy, as with thousands of plans, new work is saved without it.
 - Damage that still reads as a good save, such as a 2 changed to a 3, isn't noticed. If it gives one entry the name of another on the same level, nothing tells which is which. The first one's plan is used, the line shows, and the copy has both.
 
+If the browser has no room to save, the page says so, and a new marble is kept only in its tab, as a plan is. Only how a marble was set up is saved, so damage that isn't noticed may turn it into another marble, but never gives it a false ending.
+
 ## What's proved
 
 The proofs are about the rules' functions, for calls that return. Apart from the last one here, they stop where the page calls those functions and draws their answers.
 
 - **A marble rolls by the rule** (trial.stet). A crossed switch sends it into that switch's other lane, and nothing else makes it change lanes (track.stet). In a puzzle, every route stays on the track and runs to its end (puzzle.stet).
 - **Every puzzle has exactly one answer.** The answer uses each height once per lane and makes every trial end as recorded, and no other heights do (puzzle.stet).
-- **A plan counts as solved** when it is that answer, and only then (puzzle.stet).
-- **You never need to guess.** Every plan but the finished answer gets a hint, and working one out never hangs or panics. If the plan has a mistake, the hint erases one, and it calls nothing else a mistake. Otherwise it narrows a post's range by one step of the reasoning, and never rules out the real height (hints.stet).
+- **A plan counts as solved,** with the child's notebook, when it is that answer, and only then (puzzle.stet).
+- **You never need to guess.** With the child's notebook, every plan but the finished answer gets a hint, and working one out never hangs or panics. If the plan has a mistake, the hint erases one, and it calls nothing else a mistake. Otherwise it narrows a post's range by one step of the reasoning, and never rules out the real height (hints.stet).
 - **A hint's label is right.** It says Cleared or Stopped by what its marble really did at the post that it met. For a flick, that may not be the post that's narrowed (advice.stet). Its sentence is only tested.
 - **A marble has a cross exactly when its trial can't come out right,** however the plan's ranges are filled in. It has a tick exactly when every way of filling them in agrees with the trial. It waits only at a post that could go either way, and a full plan gets a tick or a cross for every marble (run.stet).
 - **The reason that's found for a cross is true.** It's the first post that can't go as recorded, or if there's none, two whose needs of the flick's post can't both be met (clash.stet). Putting that in words, with the energy left, and picking out the posts are only tested.
 - **A mark writes what it says,** and keeps a post's range within the track's heights. A true mark never makes a mistake of a range that was right. A height counts as repeated just when another post in its lane has it (marks.stet).
-- **Saving one track's plan leaves every other as it was,** and none of `Progress`'s methods drops a plan or makes a solved track unsolved. A level opens at its first unsolved track (progress.stet). Whatever the saved text says, no track is read with a plan that doesn't fit it. Getting progress into the browser's storage and back, and what damage costs, are only tested.
+- **In Roll your own, the drops and flicks on offer are those above,** and a marble's entry ends as the real heights decide (setup.stet). Of the switches that it was set up with, it lists just those that it reached (trial.stet). On two tracks where it ends alike, its entry is the same. Judging a plan and choosing a hint are given only the track and the entries. That the page draws nothing else of the real heights is only tested.
+- **There, a plan is solved exactly when it's the only fitting track,** so a solved plan has the real heights. It's one of several exactly when it's a fitting track and there's another (standing.stet). The search behind that misses no fitting track, and makes none up (search.stet).
+- **There, every plan gets a hint unless it's full and shuts out no fitting track,** and working one out never hangs (offer.stet). It questions a range exactly when one shuts out a fitting track, and names the first post and the lowest height. A step narrows a range and shuts out none. A marble is offered only when there's no step, is never a repeat, and would cut its post's range either way. That a whole run of hints reaches the finish is only tested.
+- **Saving one track's plan or marble leaves every other track as it was,** and none of `Progress`'s methods drops a plan, loses or changes a marble, or makes a solved track unsolved. A level opens at its first unsolved track, or its first that's solved in neither mode (progress.stet). Whatever the saved text says, no track is read with a plan that doesn't fit it, or a marble that isn't allowed on it. Getting progress into the browser's storage and back, and what damage costs, are only tested.
 - **A level's name and a number read back as the same track** (level.stet). Putting them in the address is only tested.
-- **The page calls `catch_up` before it saves any plan** (app.stet). That this reads the newest save, and that the plan is then made from it, is only tested.
+- **The page calls `catch_up` before it saves any plan or newly rolled marble** (app.stet). That this reads the newest save, and that the change is then made to it, is only tested.
 
 ## What's checked at run time
 
@@ -88,10 +94,13 @@ The proofs are about the rules' functions, for calls that return. Apart from the
 
 - **All 49,995 tracks,** by test/every_track.stet. Each passes the setter's check, has no spare trial and no more trials than there are marble names, and has the same heights, switches and trials as when it was published. That's as native code. What the page's JavaScript sets is pinned for the first track of each level.
 - **A hint's sentence.** Over real tracks, proofreading.tests reads each figure back against the notebook and the plan, and checks that the ending follows and is what gets pencilled in.
-- That the hint is the first step of an argument that fixes a post, and that the one on show is never left over from another plan.
+- That the hint is the first step of an argument that fixes a post, and that the one on show is never left over from another plan or notebook.
+- **Roll your own from end to end.** search.tests and standing.tests compare it with listing every fitting track. offer.tests follows the hints to the finish from drawn marbles and plans. saving.tests has tabs that sleep through a roll, or write over one.
 - **That damage costs only the part that it's in.** progress.tests puts ten kinds of slip at every place in a save, cuts it short at every place, and replaces drawn stretches with drawn text. damage.tests covers the line and the copies.
 - **The side view's sentence.** It goes with the notebook's tick, and the posts that are picked out are those that it blames. commentary.tests compares a waiting marble's reason with those that trying every height finds.
 - All that the page draws and does: the notebook, the plan, the side view, where the rolling marble turns, the keys, Undo, saving, scrolling, and screens from 320 pixels wide. In game.tests, two tabs take turns at random and are compared with a plain model. In saving.tests, a tab that missed a save is compared with one that heard it.
+
+Speed was measured by hand, in Chromium on a desktop. On Feast with 100 marbles, Roll, Hint and writing a height each took under 50 ms. So they did on the hardest notebooks that a search for slow ones found. No bound on the time is proved.
 
 ## The code
 
@@ -101,14 +110,15 @@ It's all in site/src, with each file's tests and styles beside it.
 |-|-|
 | The rules | track, trial, ranges, deduce, reasons, dead_end, puzzle, marks, run, clash |
 | Setting and hinting | level, setter, hints |
+| Roll your own's rules | setup, clues, ties, orders, search, standing, offer |
 | Words | names, advice, commentary |
 | Geometry | layout, stage, profile, ride |
 | State | game, progress, scraps, commands |
-| Views | app, picker, replay, side_view, backdrop, rolling, marble, plan, keypad, notebook, coach, finish, help, damage |
+| Views | app, picker, replay, side_view, backdrop, rolling, marble, plan, keypad, launcher, notebook, coach, finish, help, damage |
 
 Saved plans and addresses name a track only by its level and number, so a change to the setter's choices changes what they refer to. test/every_track.stet fails if that happens.
 
-The page uses Stet's look, icons, tabs, dialog, shortcuts and undo. It leaves three parts that might have fitted:
+The page uses Stet's look (with its switch for the mode), icons, tabs, dialog, shortcuts and undo. It leaves three parts that might have fitted:
 
 - extra/data_table, since the notebook is a list of buttons with nothing to sort, which becomes a sideways strip on a phone.
 - widgets/range_slider, since with six heights at most, a key sets a limit in one press.
