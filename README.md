@@ -2,7 +2,7 @@
 
 A logic puzzle. A child has built a branching marble track on stacks of cans, and kept a notebook of where each test marble turned back. From that, you work out the height of every post.
 
-Choose a marble in the notebook to see its route. Choose a post on the plan, and write its height, or just that it's at least or at most some number. The side view runs the marble on what you've written, and the notebook ticks each trial that comes out as it really did, and crosses each that can't. **Hint** gives the next step of the reasoning, or finds a mistake. **How to play** lists the keys.
+Choose a marble in the notebook to see its route. Choose a post on the plan, and write its height, or just that it's at least or at most some number. The side view runs the marble on what you've written, and the notebook ticks each trial that comes out as it really did, and crosses each that can't. **Hint** gives the next step of the reasoning, or finds a mistake. **Check** says how many posts have a mistake, but not which. **How to play** lists the keys.
 
 Every track has a second mode, **Roll your own**, with the same heights and switches but an empty notebook. There you choose the marbles, and try to fix every height with as few as you can.
 
@@ -48,6 +48,18 @@ The page tells you nothing about the real heights except how your marbles ended.
 - Hint first questions a range that shuts out a height that its post has on some fitting track, taking the first such post and its lowest such height. Otherwise it gives a step of the reasoning, from your marbles alone. Otherwise it offers to set up a marble that will let a range be narrowed, however it ends. A roll takes away the hint on show, even if it's a repeat or in another tab. The marble that's offered is a plain drop, so hints alone won't make par.
 - Each mode has its own plan and solved mark for a track. The address and the last track played include the mode, as in `?level=tea&track=1&mode=own`. Changing mode keeps the track, and clears Undo.
 - A level opens at its first track that's solved in neither mode.
+
+## Check
+
+Check counts the posts that have a mistake, in either mode. A post has one when no height in its range can be right, so it counts once, and a blank post never does. On a blank plan there's nothing to check.
+
+- With the child's notebook, that's a range that leaves out the post's real height.
+- In Roll your own, Check goes by your marbles alone, or it would give the real heights away for free. A post has a mistake when no fitting track gives it a height in its range. So a guess that could still be right isn't one, though Hint questions it.
+- Each post is judged by itself. In Roll your own, two guesses that can't both be right, such as two 4s in a lane, aren't counted while either could be. The plan still points out a repeated height.
+- The answer and a hint take each other's place. It comes into view as a hint does, and goes whenever a hint would: when the plan, the track or the mode changes, or a marble is rolled.
+- Check changes nothing else, and nothing about it is saved. It's disabled while the finish shows.
+
+The ticket doesn't say what "can't be right" means in Roll your own. That was decided as above.
 
 ## When a save is damaged
 
