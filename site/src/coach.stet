@@ -1,34 +1,52 @@
-// The card that gives the rule, or a hint when one is asked for.
+// The card that gives the rule, or what Hint or Check has to say.
 import icons { Icon }
 import page
 import ./advice { advice_on }
 import ./game
 import ./offer { Offer }
 
-// On a phone the card is at the foot of the page, where a hint could go unseen.
-pub action show_hint() {
+pub fn show_hint() {
+  game.ask_for_hint()
+  bring_into_view()
+}
+
+pub fn show_check() {
+  game.check()
+  bring_into_view()
+}
+
+// On a phone the card is at the foot of the page, where a reply could go unseen.
+action bring_into_view() {
   restart if running
 
-  game.ask_for_hint()
   await next_draw()
-  box = page.rect("#given-hint") else return
-  if box.y < 0.0 or box.y + box.height > F64(Window.size().1) {
-    Window.scroll_into_view("given-hint")
-  }
+  box = page.rect("#reply") else return
+  if box.y < 0.0 or box.y + box.height > F64(Window.size().1) { Window.scroll_into_view("reply") }
 }
 
 pub view Coach() {
   <section class="panel coach" aria-label="Hints">
     <header>
       <h2>
-        if game.hint is none { "How high is each post?" } else { "A hint" }
+        match game.reply {
+          none => "How high is each post?"
+          some(:hint(_)) => "A hint"
+          some(:check(_)) => "A check"
+        }
       </h2>
+      <button class="small" disabled={game.is_solved} on.click={show_check()}>
+        <Icon name={icons.check}/>"Check"
+      </button>
       <button id="hint" class="small" disabled={game.is_solved} on.click={show_hint()}>
         <Icon name={icons.lightbulb}/>"Hint"
       </button>
     </header>
     <div class="words" aria-live="polite">
-      if game.hint is some(hint) { <HintText hint={hint}/> } else { <Rule/> }
+      match game.reply {
+        none => <Rule/>
+        some(:hint(hint)) => <HintText hint={hint}/>
+        some(:check(finding)) => <p id="reply" class="finding">{finding.sentence()}</p>
+      }
     </div>
   </section>
 }
@@ -51,7 +69,7 @@ view Rule() {
 view HintText(hint: Offer) {
   advice = advice_on(hint, game.trials, game.ranges)
 
-  <div id="given-hint">
+  <div id="reply">
     <p class="advice">
       <b class="topic {advice.topic.name}">{advice.topic.title}</b>" {advice.text}"
     </p>

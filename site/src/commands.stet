@@ -15,6 +15,7 @@ pub type Action =
   | change_marble(by: Int)
   | roll
   | hint
+  | check
   | undo
   | redo
   | choose_start(Start)
@@ -34,6 +35,7 @@ pub fn listed_commands() -> List<Command<Action>> {
     Command<Action> { id: :change_marble(-1), label: "Previous marble", keys: "p" },
     Command<Action> { id: :roll, label: "Roll again", keys: "r" },
     Command<Action> { id: :hint, label: "Get a hint, and then take it", keys: "h" },
+    Command<Action> { id: :check, label: "Check my plan", keys: "c" },
     Command<Action> { id: :undo, label: "Undo", keys: "mod+z" },
     Command<Action> { id: :redo, label: "Redo", keys: "mod+shift+z" },
   ]
@@ -120,7 +122,8 @@ pub fn perform(chosen: Action, is_held: Bool) {
       game.choose_trial((game.trial_index + by).floor_mod(game.trials.size))
     }
     :roll => game.roll_again()
-    :hint => if game.hint is none { coach.show_hint() } else { game.take_hint() }
+    :hint => if game.reply is some(:hint(_)) { game.take_hint() } else { coach.show_hint() }
+    :check => coach.show_check()
     :undo => game.step_back()
     :redo => game.step_forward()
     :choose_start(start) => game.choose_start(start)

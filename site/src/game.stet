@@ -5,6 +5,7 @@ import extra/undo
 import ./hints { next_hint }
 import ./level { Level, PuzzleId }
 import ./marks { Mark, marked }
+import ./mistakes { Finding, check_plan }
 import ./offer { Offer, next_offer }
 import ./progress { Progress, is_damaged }
 import ./ranges { Range, Ranges }
@@ -22,8 +23,11 @@ var history = undo.History<Ranges>.new()
 pub live can_undo = @history.can_undo()
 pub live can_redo = @history.can_redo()
 
-// A hint is about the plan and the notebook as they stood, so any change to either takes it away.
-pub var hint: Offer? = none
+// What Hint or Check last said. It's about the plan and the notebook as they stood, so any change to
+// either takes it away.
+pub type Reply = hint(Offer) | check(Finding)
+
+pub var reply: Reply? = none
 
 live saved = storage.slot(
   "progress",
@@ -67,12 +71,12 @@ pub live trials = @clues.trials
 
 pub live ranges = @attempt.plan else Ranges.open(@track)
 
-// The plan that the history and the hint belong to. By this, a tab can tell whether another one
+// The plan that the history and the reply belong to. By this, a tab can tell whether another one
 // has saved this track or just a different one.
 var last_seen = @ranges
 tested claim @last_seen == @ranges
 
-// The same for the marbles, which only the hint depends on.
+// The same for the marbles, which only the reply depends on.
 var marbles_seen = @marbles
 tested claim @marbles_seen == @marbles
 
@@ -84,8 +88,9 @@ fn standing_with(plan: Ranges) -> Standing {
   if @puzzle.is_solved_on(plan) { :solved } else { :unfinished }
 }
 
-// The hint that's showing is never left over from another plan or notebook.
-tested claim @hint is none or @hint == fresh_hint()
+// What's showing is never left over from another plan or notebook.
+tested claim if @reply is some(:hint(given)) { fresh_hint() == given }
+tested claim if @reply is some(:check(finding)) { check_plan(@clues, @ranges) == finding }
 
 fn fresh_hint() -> Offer? {
   if @is_own { return next_offer(@clues, @ranges) }
@@ -209,7 +214,7 @@ pub fn roll() {
   entry = Setup.of(@launch else return).entry(@track, @puzzle.answer)
   earlier = @trials.find(entry)
   if earlier is none { keep_marble(Setup.of(entry.launch)) }
-  forget_hint()
+  forget_reply()
   choose_trial(earlier else @trials.size - 1)
   @outcome = if earlier is none { :counted } else { :repeat }
 }
@@ -239,18 +244,23 @@ pub fn write(mark: Mark) {
 }
 
 pub fn ask_for_hint() {
-  @hint = fresh_hint()
-  given = @hint else return
+  given = fresh_hint() else return
+  @reply = Reply.hint(given)
   choose_post(given.post())
   if given is :change(step) and step.reason is some(:met(meeting) | :flicked(meeting)) {
     choose_trial(meeting.trial)
   }
 }
 
+// This is about the plan on show. Catching up with other tabs could replace that, and clear Undo.
+pub fn check() {
+  if not @is_solved { @reply = Reply.check(check_plan(@clues, @ranges)) }
+}
+
 // A hint that sets up a marble stays until that's rolled.
 pub fn take_hint() {
   catch_up()
-  given = @hint else return
+  some(:hint(given)) = @reply else return
   choose_post(given.post())
   match given {
     :erase(found) => change_post(found.post, Range { low: 1, high: @track.size })
@@ -290,7 +300,7 @@ fn change_plan(next: Ranges) {
 }
 
 fn keep(plan: Ranges) {
-  @hint = none
+  @reply = none
   (puzzle_id, is_right) = (@id, standing_with(plan) == :solved)
   save(it => it.keep_plan(puzzle_id, plan, is_right))
   @last_seen = plan
@@ -372,7 +382,7 @@ fn notice_own_progress() {
 
 fn notice_other_tab() {
   if @ranges != @last_seen { forget_old_plans() }
-  if @marbles != @marbles_seen { forget_hint() }
+  if @marbles != @marbles_seen { forget_reply() }
 
   // Only damage can take the chosen marble away.
   if @trial is none and @trial_index > 0 { choose_trial(0) }
@@ -383,10 +393,10 @@ fn notice_other_tab() {
 fn forget_old_plans() {
   @history.clear()
   @last_seen = @ranges
-  forget_hint()
+  forget_reply()
 }
 
-fn forget_hint() {
-  @hint = none
+fn forget_reply() {
+  @reply = none
   @marbles_seen = @marbles
 }
