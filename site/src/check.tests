@@ -1,7 +1,8 @@
 // Breakfast 1 is 4123 2413, and Tea 1 is 21453 42153.
 import test_tabs { BrowserTab, css, open_tab, wait }
 import ./playing {
-  choose, choose_marble, chosen_marble, open_own, plan_text, roll, write, write_all,
+  change_mode, choose, choose_marble, chosen_marble, open_own, plan_text, roll, set_up, write,
+  write_all,
 }
 
 with test_tabs
@@ -101,6 +102,48 @@ test "an answer shows only in its own tab, and goes when another tab changes the
   expect checked(first) == "1 post has a mistake." and answer(second) == ""
   write(second, "A1", "exactly 4")
   expect answer(first) == ""
+}
+
+test "the answer goes whenever a hint would, and stays when a hint would" {
+  set_time_limit(120s)
+  tab = open_own()
+  roll(tab, "A1 drop 3")
+  write(tab, "A1", "exactly 1")
+  expect checked(tab) == "1 post has a mistake."
+  tab.click("exactly 1")
+  set_up(tab, "B2 drop 4")
+  choose_marble(tab, 0)
+  roll(open_own(number: 2), "A1 drop 3")
+  expect answer(tab) == "1 post has a mistake."
+  match each("roll", "repeat", "tab", "track", "mode", "start over") {
+    "roll" => roll(tab, "B1 drop 3")
+    "repeat" => roll(tab, "A1 drop 3")
+    "tab" => roll(open_own(), "B1 drop 3")
+    "track" => tab.click("Following track")
+    "mode" => change_mode(tab)
+    else => tab.click("Start over")
+  }
+
+  expect answer(tab) == ""
+}
+
+// All that's saved, and all that shows outside the card.
+fn all_but_the_card(tab: BrowserTab) -> List<Text> {
+  tab.stored_keys(:local).map(key => "{key}: {tab.stored(:local, key) else "none"}")
+    + tab.texts(css(".replay .caption, .launcher, .lid, .entry, [aria-pressed=true], :disabled"))
+}
+
+test "Check changes nothing else, even in a tab that slept through another's save" {
+  tab = open_own()
+  roll(tab, "A1 drop 3")
+  earlier = tab.stored(:local, "own-progress")
+  for key in ["1", "right", "2", "ctrl+z"] { tab.press(key) }
+  set_up(tab, "B1 drop 4 P")
+  if each(false, true) { tab.store(:local, "own-progress", earlier, is_heard: false) }
+  before = all_but_the_card(tab)
+  expect checked(tab) == "1 post has a mistake."
+  expect all_but_the_card(tab) == before
+  expect not tab.is_disabled("Undo") and not tab.is_disabled("Redo")
 }
 
 test "on a phone, the answer comes into view" {

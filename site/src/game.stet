@@ -23,8 +23,8 @@ var history = undo.History<Ranges>.new()
 pub live can_undo = @history.can_undo()
 pub live can_redo = @history.can_redo()
 
-// What Hint or Check last said. It's about the plan and the notebook as they stood, so any change to
-// either takes it away.
+// What Hint or Check last said. It's about the plan and the notebook as they stood, so any change
+// to either takes it away.
 pub type Reply = hint(Offer) | check(Finding)
 
 pub var reply: Reply? = none

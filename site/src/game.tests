@@ -6,17 +6,20 @@ import ./names { post_name }
 import ./playing { choose, plan_text, ticks }
 import ./puzzle { Puzzle }
 
-type Step = write | ask | hint | finish | undo | redo | start_over | other_track | reload
+type Step = write | ask | hint | check | finish | undo | redo | start_over | other_track | reload
 
 // What the browser should remember of a track.
 data Sheet { puzzle: Puzzle, plan: Ranges, was_solved: Bool = false }
+
+// What the card beside the plan has in it.
+type Card = rule | hint | answer
 
 // What one tab should remember by itself. `sheet` is 0 for track 1, and 1 for track 2.
 data Desk {
   sheet: Size = 0,
   undos: List<Ranges> = [],
   redos: List<Ranges> = [],
-  has_hint: Bool = false,
+  card: Card = :rule,
 }
 
 data Model { sheets: List<Sheet>, desks: List<Desk> }
@@ -30,12 +33,21 @@ fn Sheet.is_right(self) -> Bool {
   @plan.lanes == @puzzle.answer.lanes.map(lane => lane.map(Range.exactly))
 }
 
-// A tab keeps its Undo and its hint until someone else changes the plan that they're about.
+fn Sheet.answer_to_check(self) -> Text {
+  if @plan == Ranges.open(@puzzle.track) { return "Nothing to check yet." }
+  match @puzzle.track.posts().count(it => not @plan.at(it).has(@puzzle.answer.at(it))) {
+    0 => "No mistakes so far."
+    1 => "1 post has a mistake."
+    count => "{count} posts have mistakes."
+  }
+}
+
+// A tab keeps its Undo and its card until someone else changes the plan that they're about.
 fn Model.save(edit self, who: Size, plan: Ranges) {
   edit sheet = @sheets[@desks[who].sheet]
   sheet.plan = plan
   if sheet.is_right() { sheet.was_solved = true }
-  @desks[who].has_hint = false
+  @desks[who].card = :rule
   if @desks[1 - who].sheet == @desks[who].sheet { @forget(1 - who) }
 }
 
@@ -75,7 +87,13 @@ fn take_step(step: Step, tab: BrowserTab, who: Size, edit model: Model, edit rng
     }
     :ask => if not sheet.is_right() {
       tab.click("Hint")
-      model.desks[who].has_hint = true
+      model.desks[who].card = :hint
+    }
+    :check => {
+      before = tab.stored(:local, "progress")
+      tab.press("c")
+      expect tab.stored(:local, "progress") == before
+      if not sheet.is_right() { model.desks[who].card = :answer }
     }
     :hint => if next_hint(sheet.puzzle, sheet.plan) is some(given) {
       advice = advice_for(given, sheet.puzzle.trials, sheet.plan)
@@ -136,7 +154,9 @@ fn expect_shown(tab: BrowserTab, desk: Desk, sheet: Sheet) {
     == ["Track {desk.sheet + 1}{if sheet.was_solved { " (solved)" } else { "" }}"]
   expect tab.is_disabled("Undo") == desk.undos.is_empty()
   expect tab.is_disabled("Redo") == desk.redos.is_empty()
-  expect tab.is_visible("A hint") == desk.has_hint
+  expect tab.is_visible("A hint") == (desk.card == :hint)
+  expect tab.texts(css(".finding")).join("")
+    == if desk.card == :answer { sheet.answer_to_check() } else { "" }
 }
 
 table tick_of(verdict: Verdict) -> Str {
@@ -165,6 +185,7 @@ test "two tabs agree with a plain model, whatever is done in them" with test_tab
     turns.append([[:write, :hint], [:hint, :undo], [:hint, :hint, :undo, :undo, :redo, :redo]])
   }
 
+  turns.append([[:start_over, :write, :write, :check, :undo, :check, :redo], [:write, :check]])
   rng.shuffle(edit turns)
   for turn in turns {
     who = rng.below(2)
