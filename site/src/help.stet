@@ -80,6 +80,10 @@ view Rules() {
       "A marble gets a "<b>"cross"</b>
       " as soon as its trial can't come out right on your plan. The side view says why, and puts a warning sign on the posts to blame."
     </li>
+    <li>
+      <b>"Check"</b>
+      " says how many posts have a mistake, but not which. A mistake is a height or a limit that can't be right. Use it as often as you like."
+    </li>
     <li>"Every track has just one answer, and you never need to guess."</li>
   </ul>
 }
@@ -108,6 +112,9 @@ view OwnRules() {
     </li>
     <li>
       "A hint goes by your marbles alone, and offers one to roll when it has no step left to give."
+    </li>
+    <li>
+      "Check goes by your marbles too, one post at a time. A guess that could still be right isn't a mistake, though a hint will question it."
     </li>
   </ul>
 }

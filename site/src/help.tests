@@ -33,3 +33,11 @@ test "the help explains Roll your own, and lists its keys" with test_tabs {
   tab.click("Keys for Roll your own")
   expect tab.is_visible("Cross or straighten switch P")
 }
+
+test "the help explains Check, and lists its key" with test_tabs {
+  tab = open_tab("/")
+  tab.click("How to play")
+  expect tab.has_text(css("dialog"), "Check says how many posts have a mistake, but not which.")
+  tab.click("Keys")
+  expect tab.texts(css("dialog details[open]"))[0].contains("Check my plan C ")
+}
