@@ -13,7 +13,7 @@ pub type Action =
   | write(Mark)
   | move(lanes: Int, columns: Int)
   | change_marble(by: Int)
-  | roll
+  | watch_again
   | hint
   | check
   | undo
@@ -33,7 +33,7 @@ pub fn listed_commands() -> List<Command<Action>> {
     Command<Action> { id: :move(0, 1), label: "Choose a post, with any arrow", keys: "right" },
     Command<Action> { id: :change_marble(1), label: "Next marble", keys: "n" },
     Command<Action> { id: :change_marble(-1), label: "Previous marble", keys: "p" },
-    Command<Action> { id: :roll, label: "Roll again", keys: "r" },
+    Command<Action> { id: :watch_again, label: "Watch again", keys: "r" },
     Command<Action> { id: :hint, label: "Get a hint, and then take it", keys: "h" },
     Command<Action> { id: :check, label: "Check my plan", keys: "c" },
     Command<Action> { id: :undo, label: "Undo", keys: "mod+z" },
@@ -121,7 +121,7 @@ pub fn perform(chosen: Action, is_held: Bool) {
     :change_marble(by) => if not game.trials.is_empty() {
       game.choose_trial((game.trial_index + by).floor_mod(game.trials.size))
     }
-    :roll => game.roll_again()
+    :watch_again => game.watch_again()
     :hint => if game.reply is some(:hint(_)) { game.take_hint() } else { coach.show_hint() }
     :check => coach.show_check()
     :undo => game.step_back()

@@ -177,7 +177,7 @@ pub fn choose_trial(index: Size) {
   show_trial(index)
 }
 
-pub fn roll_again() { choose_trial(@trial_index) }
+pub fn watch_again() { choose_trial(@trial_index) }
 
 fn show_trial(index: Size) {
   @trial_index = index

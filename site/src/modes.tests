@@ -7,7 +7,7 @@ test "Roll your own starts with an empty notebook, and gives the level's par" {
   (level, par) = each(("breakfast", 6), ("lunch", 14), ("tea", 9), ("dinner", 19), ("feast", 25))
   tab = open_own(level: level)
   for key in ["n", "p", "r"] { tab.press(key) }
-  expect tab.is_checked("Roll your own") and tab.is_disabled("Roll again")
+  expect tab.is_checked("Roll your own") and tab.is_disabled("Watch again")
   expect tab.count(css(".entry, .trail, .stack-of-cans, .switch.crossed")) == 0
   expect tab.texts(css(".count")) == ["0 marbles, par {par}"]
 }

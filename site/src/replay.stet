@@ -29,8 +29,8 @@ pub view Replay(layout: Layout) {
           "Once you've rolled a marble, it runs here on the heights in your plan."
         }
       </p>
-      <button class="small" disabled={game.trial is none} on.click={game.roll_again()}>
-        <Icon name={icons.play}/>"Roll again"
+      <button class="small" disabled={game.trial is none} on.click={game.watch_again()}>
+        <Icon name={icons.play}/>"Watch again"
       </button>
     </div>
   </section>

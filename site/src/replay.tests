@@ -30,7 +30,7 @@ test "the marble runs as far as the plan can take it, and again when that change
   // A post that makes no difference to the run doesn't start it over.
   write(tab, "B1", "exactly 2")
   expect stacks_passed(tab) == 3
-  tab.click("Roll again")
+  if each(true, false) { tab.click("Watch again") } else { tab.press("r") }
   expect stacks_passed(tab) == 0
 }
 
