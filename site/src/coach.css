@@ -1,8 +1,8 @@
 .coach { flex: none; background: light-dark(#fffbe6, #2b2718) }
 
 /* In a narrow card it's the heading that wraps, so the buttons stay put when it changes. */
-.coach > header { flex-wrap: nowrap; gap: 4px; align-items: start; padding-top: 7px }
-.coach > header h2 { flex: 1; padding-top: 3px; white-space: normal }
+.coach > header { flex-wrap: nowrap; gap: 4px; align-items: start; padding-top: 8px }
+.coach > header h2 { flex: 1; margin-top: 3px; white-space: normal }
 .words { min-height: 120px; padding: 2px 14px 12px }
 #reply { display: grid; gap: 8px; justify-items: start; scroll-margin: 40px 0 12px }
 p { margin: 0; font-size: 0.9rem; line-height: 1.45 }

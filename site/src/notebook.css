@@ -1,4 +1,8 @@
 .notebook { display: flex; flex-direction: column; min-height: 0 }
+
+/* In Roll your own the heading takes two lines, and a long list mustn't squeeze it. */
+.notebook > header { flex: none; padding-block: 11px 7px }
+
 ol { position: relative; margin: 0; padding: 0; overflow: auto; border-top: 1px solid var(--border); list-style: none }
 li { margin: 0 }
 li + li { border-top: 1px solid var(--border) }

@@ -1,6 +1,6 @@
 // These use the first Breakfast track, whose heights are 4 1 2 3 in lane A and 2 4 1 3 in lane B.
 import test_tabs { BrowserTab, css, open_tab, wait }
-import ./playing { choose, choose_marble, ticks, write }
+import ./playing { choose, choose_marble, open_own, roll, ticks, write }
 
 with test_tabs
 
@@ -130,4 +130,29 @@ test "a repeated height gives no marble a cross" {
   write(tab, "A1", "exactly 1")
   write(tab, "A2", "exactly 1")
   expect tab.count(css(".repeated")) == 2 and not ticks(tab).has('n')
+}
+
+// How far a card's heading is below its top.
+fn room_above_heading(tab: BrowserTab, card: Str) -> F64 {
+  tab.bounding_box(css("{card} h2")).y - tab.bounding_box(css(card)).y
+}
+
+test "over a long list, the heading has as much room as the others, and is clear of the entries" {
+  set_time_limit(120s)
+  tab = open_own(level: "feast")
+  for index in 0..21 {
+    roll(tab, "{["A", "B", "C", "D"][index / 6]}{index % 6 + 1} drop 2")
+  }
+
+  expect tab.texts(css(".count")) == ["21 marbles, par 25"]
+  for width in [1280, 1020, 390] {
+    tab.resize(width, 800)
+    for card in [".drawing-board", ".launcher", ".coach"] {
+      is_roomy = room_above_heading(tab, ".notebook") >= room_above_heading(tab, card)
+      expect (width, card, is_roomy) == (width, card, true)
+    }
+
+    tally = tab.bounding_box(css(".tally"))
+    expect tally.y + tally.height + 6.0 <= tab.bounding_box(css("#trials")).y
+  }
 }
