@@ -48,8 +48,15 @@ html, body { background: light-dark(#f7efdf, #1a1715) }
 /* The side column takes its height from the main one, and the notebook scrolls inside it. */
 .kitchen > .side-column { display: flex; flex-direction: column; gap: 12px; min-height: calc(100dvh - 84px); contain: size }
 
-@media (max-width: 1000px) {
+@media (min-width: 390px) { .masthead h1 { white-space: nowrap } }
+
+/* The picker no longer fits beside the title, so it takes a row of its own. */
+@media (max-width: 1200px) {
   .masthead nav { order: 1; width: 100% }
+  .kitchen > .side-column { min-height: calc(100dvh - 130px) }
+}
+
+@media (max-width: 1000px) {
   .kitchen { display: flex; flex-direction: column; gap: 8px }
   .kitchen > .main-column, .kitchen > .side-column { display: contents }
   .drawing-board, .launcher { order: 1 }

@@ -103,3 +103,18 @@ test "no panel cuts anything off, at either end of each layout's widths" {
     expect (width, tab.overflows_horizontally(css("html, .panel, .keypad"))) == (width, false)
   }
 }
+
+test "the title keeps to one line from 390 pixels up, with How to play beside it" {
+  set_time_limit(120s)
+  tab = open_tab(each("/", "/?level=feast&track=9999&mode=own"))
+  tab.set_frame_rate(4)
+  for width in [390, 640, 641, 1000, 1001, 1020, 1100, 1200, 1201, 1280] {
+    tab.resize(width, 800)
+    (title, help) = (tab.bounding_box(css("h1")), tab.bounding_box("How to play"))
+
+    // Even on a phone, two lines would be taller than this.
+    expect (width, title.height < 30.0) == (width, true)
+    expect (width, help.y < title.y + title.height) == (width, true)
+    expect (width, tab.overflows_horizontally(css("html, h1"))) == (width, false)
+  }
+}
