@@ -45,7 +45,7 @@ The page tells you nothing about the real heights except how your marbles ended.
 - Undo, Redo and Start over change only the plan. Nothing takes a marble back, and tabs share them. If two tabs roll at the same instant, both marbles are kept, but one moves down a place and takes the next name.
 - A plan is solved exactly when it's the only fitting track, so a roll can finish a full plan. If it's one of several, the page says that others fit too. No marble can be rolled while the finish shows. When a roll finishes the plan, that marble stays chosen, and the others don't run in turn.
 - Par is 6, 14, 9, 19 and 25, from Breakfast to Feast.
-- Hint first questions a range that shuts out a height that its post has on some fitting track, taking the first such post and its lowest such height. Otherwise it gives a step of the reasoning, from your marbles alone. Otherwise it offers to set up a marble that will let a range be narrowed, however it ends. A roll takes away the hint on show, even if it's a repeat or in another tab. The marble that's offered is a plain drop, so hints alone won't make par.
+- Hint first questions a range that shuts out a height that its post has on some fitting track, taking the first such post and its lowest such height. Otherwise it gives a step of the reasoning, from your marbles alone. Otherwise it offers to set up a marble that will let a range be narrowed, however it ends. A roll takes away the hint on show, even if it's a repeat or in another tab. The marble that's offered is a plain drop. Hints alone usually finish over par, but not always: they finish Feast 1 four under.
 - Each mode has its own plan and solved mark for a track. The address and the last track played include the mode, as in `?level=tea&track=1&mode=own`. Changing mode keeps the track, and clears Undo.
 - A level opens at its first track that's solved in neither mode.
 
@@ -76,7 +76,7 @@ The limits:
 - If there's room to save but not for that copy, as with thousands of plans, new work is saved without it.
 - Damage that still reads as a good save, such as a 2 changed to a 3, isn't noticed. If it gives one entry the name of another on the same level, nothing tells which is which. The first one's plan is used, the line shows, and the copy has both.
 
-If the browser has no room to save, the page says so, and a new marble is kept only in its tab, as a plan is. Only how a marble was set up is saved, so damage that isn't noticed may turn it into another marble, but never gives it a false ending.
+If the browser has no room to save, the page says so, and a new marble is kept only in its tab, as a plan is. A reload loses a marble that there was no room to save. Only how a marble was set up is saved, so damage that isn't noticed may turn it into another marble, but never gives it a false ending.
 
 ## What's proved
 

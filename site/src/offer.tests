@@ -24,8 +24,15 @@ test "a limit that only the lanes' rule shows isn't questioned, but one beyond i
   expect next_offer(clues, plan) == Offer.erase(ShutOut { post: post("D1"), height: 4 })
 }
 
-// Takes every hint and rolls every marble that's offered. Returns how many ranges were erased.
-fn follow_offers(puzzle: Puzzle, level: Level, take trials: List<Trial>, take plan: Ranges) -> Int {
+data Followed { erased: Size, marbles: Size }
+
+// Takes every hint and rolls every marble that's offered.
+fn follow_offers(
+  puzzle: Puzzle,
+  level: Level,
+  take trials: List<Trial>,
+  take plan: Ranges,
+) -> Followed {
   var erased = Set<Post>()
   loop {
     clues = Clues(puzzle.track, trials)
@@ -55,14 +62,20 @@ fn follow_offers(puzzle: Puzzle, level: Level, take trials: List<Trial>, take pl
   }
 
   expect plan == plan_of(puzzle.answer)
-  erased.size
+  Followed { erased: erased.size, marbles: trials.size }
 }
 
 test "hints alone finish a track from nothing, and erase no range on the way" {
   set_time_limit(120s)
   level = each(Level.all)
   puzzle = set_puzzle(PuzzleId { level, number: each(1, 2, 9999) })
-  expect follow_offers(puzzle, level, [], Ranges.open(puzzle.track)) == 0
+  expect follow_offers(puzzle, level, [], Ranges.open(puzzle.track)).erased == 0
+}
+
+test "hints alone finish Feast 1 four under par" {
+  puzzle = set_puzzle(PuzzleId { level: :feast, number: 1 })
+  expect follow_offers(puzzle, :feast, [], Ranges.open(puzzle.track)).marbles
+    == Level.feast.par() - 4
 }
 
 test "hints finish a track from any marbles and any plan, and erase no range twice" (

@@ -216,4 +216,6 @@ test "a marble that couldn't be saved stays in its tab, and never replaces anoth
   other.reload()
   expect entries(other) == cherry_and_lemon[..1] and entries(one).size == 2
   expect one.has_text(css("[role=alert]"), "couldn't be saved")
+  one.reload()
+  expect entries(one) == cherry_and_lemon[..1]
 }
