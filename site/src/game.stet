@@ -254,6 +254,8 @@ pub fn ask_for_hint() {
 
 // This is about the plan on show. Catching up with other tabs could replace that, and clear Undo.
 pub fn check() {
+  claim save_own never called and save_other never called and catch_up never called
+
   if not @is_solved { @reply = Reply.check(check_plan(@clues, @ranges)) }
 }
 

@@ -2,27 +2,76 @@
 // the real heights away. With the child's notebook, those are the only fitting track.
 import ./clues { Clues }
 import ./marks { is_plan_of }
-import ./ranges { Range, Ranges }
+import ./puzzle { Puzzle }
+import ./ranges { Ranges, range_of }
 import ./search { Search }
-import ./track { Post }
+import ./track { Heights, Post, height_of }
 
 // All that Check tells the player.
 pub type Finding = blank_plan | mistakes(count: Size)
 
+spec fn is_wrong_on(heights: Heights, post: Post, plan: Ranges) -> Bool {
+  not range_of(post, plan).has(height_of(post, heights))
+}
+
+// The post's range can't be right, whichever fitting track is the real one.
+spec fn has_mistake(post: Post, clues: Clues, plan: Ranges) -> Bool {
+  every heights: Heights {
+    if clues.admit(heights) { is_wrong_on(heights, post, plan) }
+  }
+}
+
 pub fn check_plan(clues: Clues, plan: Ranges) -> Finding {
   require is_plan_of(plan, clues.track)
 
+  claim terminates
+  claim (result == :blank_plan) == every lane in plan.lanes {
+    every range in lane { range.low == 1 and range.high == clues.track.size }
+  }
+
+  claim if result is :mistakes(count) {
+    count == clues.track.posts().count(post => has_mistake(post, clues, plan))
+  }
+
+  // The player is never sent looking for more mistakes than the plan really has.
+  claim every real: Heights {
+    if result is :mistakes(count) and clues.admit(real) {
+      count <= clues.track.posts().count(post => is_wrong_on(real, post, plan))
+    }
+  }
+
   if plan == Ranges.open(clues.track) { return :blank_plan }
   search = Search(clues)
-  :mistakes(clues.track.posts().count(post => not could_be_right(post, plan.at(post), search)))
+  :mistakes(clues.track.posts().count(post => not could_be_right(post, plan, search)))
 }
 
-fn could_be_right(post: Post, range: Range, search: Search) -> Bool {
+fn could_be_right(post: Post, plan: Ranges, search: Search) -> Bool {
+  require is_plan_of(plan, search.clues.track) and search.clues.track.has(post)
+  claim result == not has_mistake(post, search.clues, plan)
+
+  range = plan.at(post)
   for height in range.low..=range.high {
+    invariant every heights: Heights {
+      if search.clues.admit(heights) { not (range.low <= height_of(post, heights) < height) }
+    }
+
     if search.could_be(post, height) { return true }
   }
 
   false
+}
+
+// With the child's notebook no slip is missed, since a mistake is any range without the real
+// height.
+pub proof fn finds_every_slip(puzzle: Puzzle, clues: Clues, post: Post, plan: Ranges) {
+  require clues.track == puzzle.track and clues.trials == puzzle.trials
+  claim has_mistake(post, clues, plan) == is_wrong_on(puzzle.answer, post, plan)
+}
+
+pub proof fn blank_post_has_no_mistake(clues: Clues, real: Heights, post: Post, plan: Ranges) {
+  require clues.admit(real) and clues.track.has(post)
+  require range_of(post, plan).low == 1 and range_of(post, plan).high == clues.track.size
+  claim not has_mistake(post, clues, plan)
 }
 
 pub fn Finding.sentence(self) -> Text {

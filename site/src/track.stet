@@ -35,7 +35,9 @@ fn Switch.is_just_below(self, upper: Switch) -> Bool {
 pub fn Track.has(self, post: Post) -> Bool { 0 <= post.lane < @lanes and 0 <= post.column < @size }
 
 pub fn Track.posts(self) -> List<Post> {
+  // Each post is listed just once, so none is counted twice.
   claim every post: Post { result.has(post) == @has(post) }
+  claim result.size == @lanes * @size
 
   var posts = List<Post>()
   for lane in 0..@lanes {
