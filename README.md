@@ -28,8 +28,8 @@ It's written in Stet, whose pages are experimental. It has been tried only in Ch
 - The sentence under the side view gives a cross's reason, and the side view picks out the posts that it blames. That's the first post that can't go as recorded, or if each can alone, two that need different heights of the post that the marble was flicked off.
 - A limit replaces an exact height, so "at least 2" on a 3 gives 2 upward. On any other range it keeps the other end, unless the two would cross.
 - Start over doesn't ask, since Undo brings the plan back. A track that has been solved stays marked as solved, even if it's started over.
-- After Hint, the page scrolls only if the hint's words or its button are out of view.
-- Tabs share what's saved. When one changes a track's plan, any others on that track lose their Undo and their hint.
+- After Hint or Check, the page scrolls only if the words, or a hint's button, are out of view.
+- Tabs share what's saved. When one changes a track's plan, any others on that track lose their Undo, and their hint or Check's answer.
 - A key that's held counts once, unless it moves, changes marble, undoes or redoes.
 
 The brief doesn't say what a release point is, or whether the unit is lost before the climb. Those were decided as above.
@@ -54,7 +54,7 @@ The page tells you nothing about the real heights except how your marbles ended.
 Check counts the posts that have a mistake, in either mode. A post has one when no height in its range can be right, so it counts once, and a blank post never does. On a blank plan there's nothing to check.
 
 - With the child's notebook, that's a range that leaves out the post's real height.
-- In Roll your own, Check goes by your marbles alone, or it would give the real heights away for free. A post has a mistake when no fitting track gives it a height in its range. So a guess that could still be right isn't one, though Hint questions it.
+- In Roll your own, Check goes by your marbles alone, or it would give the real heights away for free. A post has a mistake when no fitting track gives it a height in its range. So a guess that could still be right isn't one, though Hint may question it.
 - Each post is judged by itself. In Roll your own, two guesses that can't both be right, such as two 4s in a lane, aren't counted while either could be. The plan still points out a repeated height.
 - The answer and a hint take each other's place. It comes into view as a hint does, and goes whenever a hint would: when the plan, the track or the mode changes, or a marble is rolled.
 - Check changes nothing else, and nothing about it is saved. It's disabled while the finish shows.
@@ -80,7 +80,7 @@ If the browser has no room to save, the page says so, and a new marble is kept o
 
 ## What's proved
 
-The proofs are about the rules' functions, for calls that return. Apart from the last one here, they stop where the page calls those functions and draws their answers.
+The proofs are about the rules' functions, for calls that return. Apart from the last two here, they stop where the page calls those functions and draws their answers.
 
 - **A marble rolls by the rule** (trial.stet). A crossed switch sends it into that switch's other lane, and nothing else makes it change lanes (track.stet). In a puzzle, every route stays on the track and runs to its end (puzzle.stet).
 - **Every puzzle has exactly one answer.** The answer uses each height once per lane and makes every trial end as recorded, and no other heights do (puzzle.stet).
@@ -90,11 +90,13 @@ The proofs are about the rules' functions, for calls that return. Apart from the
 - **A marble has a cross exactly when its trial can't come out right,** however the plan's ranges are filled in. It has a tick exactly when every way of filling them in agrees with the trial. It waits only at a post that could go either way, and a full plan gets a tick or a cross for every marble (run.stet).
 - **The reason that's found for a cross is true.** It's the first post that can't go as recorded, or if there's none, two whose needs of the flick's post can't both be met (clash.stet). Putting that in words, with the energy left, and picking out the posts are only tested.
 - **A mark writes what it says,** and keeps a post's range within the track's heights. A true mark never makes a mistake of a range that was right. A height counts as repeated just when another post in its lane has it (marks.stet).
-- **In Roll your own, the drops and flicks on offer are those above,** and a marble's entry ends as the real heights decide (setup.stet). Of the switches that it was set up with, it lists just those that it reached (trial.stet). On two tracks where it ends alike, its entry is the same. Judging a plan and choosing a hint are given only the track and the entries. That the page draws nothing else of the real heights is only tested.
+- **In Roll your own, the drops and flicks on offer are those above,** and a marble's entry ends as the real heights decide (setup.stet). Of the switches that it was set up with, it lists just those that it reached (trial.stet). On two tracks where it ends alike, its entry is the same. Judging a plan, checking it and choosing a hint are given only the track and the entries. That the page draws nothing else of the real heights is only tested.
 - **There, a plan is solved exactly when it's the only fitting track,** so a solved plan has the real heights. It's one of several exactly when it's a fitting track and there's another (standing.stet). The search behind that misses no fitting track, and makes none up (search.stet).
 - **There, every plan gets a hint unless it's full and shuts out no fitting track,** and working one out never hangs (offer.stet). It questions a range exactly when one shuts out a fitting track, and names the first post and the lowest height. A step narrows a range and shuts out none. A marble is offered only when there's no step, is never a repeat, and would cut its post's range either way. That a whole run of hints reaches the finish is only tested.
+- **Check counts exactly the posts whose range no fitting track agrees with,** and never hangs (mistakes.stet). So it never counts a blank post, or more posts than are really wrong. With the child's notebook, it counts every range that leaves out the real height. It finds nothing to check exactly when the plan is blank. Its sentence is only tested.
 - **Saving one track's plan or marble leaves every other track as it was,** and none of `Progress`'s methods drops a plan, loses or changes a marble, or makes a solved track unsolved. A level opens at its first unsolved track, or its first that's solved in neither mode (progress.stet). Whatever the saved text says, no track is read with a plan that doesn't fit it, or a marble that isn't allowed on it. Getting progress into the browser's storage and back, and what damage costs, are only tested.
 - **A level's name and a number read back as the same track** (level.stet). Putting them in the address is only tested.
+- **Working out Check's answer never saves, or catches up with another tab's save** (game.stet). That it leaves Undo and the chosen post and marble alone is only tested.
 - **The page calls `catch_up` before it saves any plan or newly rolled marble** (app.stet). That this reads the newest save, and that the change is then made to it, is only tested.
 
 ## What's checked at run time
@@ -106,13 +108,13 @@ The proofs are about the rules' functions, for calls that return. Apart from the
 
 - **All 49,995 tracks,** by test/every_track.stet. Each passes the setter's check, has no spare trial and no more trials than there are marble names, and has the same heights, switches and trials as when it was published. That's as native code. What the page's JavaScript sets is pinned for the first track of each level.
 - **A hint's sentence.** Over real tracks, proofreading.tests reads each figure back against the notebook and the plan, and checks that the ending follows and is what gets pencilled in.
-- That the hint is the first step of an argument that fixes a post, and that the one on show is never left over from another plan or notebook.
-- **Roll your own from end to end.** search.tests and standing.tests compare it with listing every fitting track. offer.tests follows the hints to the finish from drawn marbles and plans. saving.tests has tabs that sleep through a roll, or write over one.
+- That the hint is the first step of an argument that fixes a post, and that the hint or Check's answer on show is never left over from another plan or notebook.
+- **Roll your own from end to end.** search.tests, standing.tests and mistakes.tests compare it with listing every fitting track. offer.tests follows the hints to the finish from drawn marbles and plans. saving.tests has tabs that sleep through a roll, or write over one.
 - **That damage costs only the part that it's in.** progress.tests puts ten kinds of slip at every place in a save, cuts it short at every place, and replaces drawn stretches with drawn text. damage.tests covers the line and the copies.
 - **The side view's sentence.** It goes with the notebook's tick, and the posts that are picked out are those that it blames. commentary.tests compares a waiting marble's reason with those that trying every height finds.
 - All that the page draws and does: the notebook, the plan, the side view, where the rolling marble turns, the keys, Undo, saving, scrolling, and screens from 320 pixels wide. In game.tests, two tabs take turns at random and are compared with a plain model. In saving.tests, a tab that missed a save is compared with one that heard it.
 
-Speed was measured by hand, in Chromium on a desktop. On Feast with 100 marbles, Roll, Hint and writing a height each took under 50 ms. So they did on the hardest notebooks that a search for slow ones found. No bound on the time is proved.
+Speed was measured by hand, in Chromium on a desktop. On Feast with 100 marbles, Roll, Hint and writing a height each took under 50 ms. So they did on the hardest notebooks that a search for slow ones found. Check took under 30 ms, on the slowest plans and notebooks that such a search found, and on Feast with 349 marbles. No bound on the time is proved.
 
 ## The code
 
@@ -121,7 +123,7 @@ It's all in site/src, with each file's tests and styles beside it.
 | Part | Files |
 |-|-|
 | The rules | track, trial, ranges, deduce, reasons, dead_end, puzzle, marks, run, clash |
-| Setting and hinting | level, setter, hints |
+| Setting, hinting and checking | level, setter, hints, mistakes |
 | Roll your own's rules | setup, clues, ties, orders, search, standing, offer |
 | Words | names, advice, commentary |
 | Geometry | layout, stage, profile, ride |

@@ -114,7 +114,7 @@ view OwnRules() {
       "A hint goes by your marbles alone, and offers one to roll when it has no step left to give."
     </li>
     <li>
-      "Check goes by your marbles too, one post at a time. A guess that could still be right isn't a mistake, though a hint will question it."
+      "Check goes by your marbles too, one post at a time. A guess that could still be right isn't a mistake, though a hint may question it."
     </li>
   </ul>
 }
