@@ -80,24 +80,41 @@ If the browser has no room to save, the page says so, and a new marble is kept o
 
 ## What's proved
 
-The proofs are about the rules' functions, for calls that return. Apart from the last two here, they stop where the page calls those functions and draws their answers.
+The proofs cover how each answer is worked out, whenever the page gets as far as an answer. They don't cover how the page asks for it, words it or draws it. That's only tested.
 
-- **A marble rolls by the rule** (trial.stet). A crossed switch sends it into that switch's other lane, and nothing else makes it change lanes (track.stet). In a puzzle, every route stays on the track and runs to its end (puzzle.stet).
-- **Every puzzle has exactly one answer.** The answer uses each height once per lane and makes every trial end as recorded, and no other heights do (puzzle.stet).
-- **A plan counts as solved,** with the child's notebook, when it is that answer, and only then (puzzle.stet).
-- **You never need to guess.** With the child's notebook, every plan but the finished answer gets a hint, and working one out never hangs or panics. If the plan has a mistake, the hint erases one, and it calls nothing else a mistake. Otherwise it narrows a post's range by one step of the reasoning, and never rules out the real height (hints.stet).
-- **A hint's label is right.** It says Cleared or Stopped by what its marble really did at the post that it met. For a flick, that may not be the post that's narrowed (advice.stet). Its sentence is only tested.
-- **A marble has a cross exactly when its trial can't come out right,** however the plan's ranges are filled in. It has a tick exactly when every way of filling them in agrees with the trial. It waits only at a post that could go either way, and a full plan gets a tick or a cross for every marble (run.stet).
-- **The reason that's found for a cross is true.** It's the first post that can't go as recorded, or if there's none, two whose needs of the flick's post can't both be met (clash.stet). Putting that in words, with the energy left, and picking out the posts are only tested.
-- **A mark writes what it says,** and keeps a post's range within the track's heights. A true mark never makes a mistake of a range that was right. A height counts as repeated just when another post in its lane has it (marks.stet).
-- **In Roll your own, the drops and flicks on offer are those above,** and a marble's entry ends as the real heights decide (setup.stet). Of the switches that it was set up with, it lists just those that it reached (trial.stet). On two tracks where it ends alike, its entry is the same. Judging a plan, checking it and choosing a hint are given only the track and the entries. That the page draws nothing else of the real heights is only tested.
-- **There, a plan is solved exactly when it's the only fitting track,** so a solved plan has the real heights. It's one of several exactly when it's a fitting track and there's another (standing.stet). The search behind that misses no fitting track, and makes none up (search.stet).
-- **There, every plan gets a hint unless it's full and shuts out no fitting track,** and working one out never hangs (offer.stet). It questions a range exactly when one shuts out a fitting track, and names the first post and the lowest height. A step narrows a range and shuts out none. A marble is offered only when there's no step, is never a repeat, and would cut its post's range either way. That a whole run of hints reaches the finish is only tested.
-- **Check counts exactly the posts whose range no fitting track agrees with,** and never hangs (mistakes.stet). So it never counts a blank post, or more posts than are really wrong. With the child's notebook, it counts every range that leaves out the real height. It finds nothing to check exactly when the plan is blank. Its sentence is only tested.
-- **Saving one track's plan or marble leaves every other track as it was,** and none of `Progress`'s methods drops a plan, loses or changes a marble, or makes a solved track unsolved. A level opens at its first unsolved track, or its first that's solved in neither mode (progress.stet). Whatever the saved text says, no track is read with a plan that doesn't fit it, or a marble that isn't allowed on it. Getting progress into the browser's storage and back, and what damage costs, are only tested.
-- **A level's name and a number read back as the same track** (level.stet). Putting them in the address is only tested.
-- **Working out Check's answer never saves, or catches up with another tab's save** (game.stet). That it leaves Undo and the chosen post and marble alone is only tested.
-- **The page calls `catch_up` before it saves any plan or newly rolled marble** (app.stet). That this reads the newest save, and that the change is then made to it, is only tested.
+In both modes:
+
+- **A marble rolls by the rule** (trial.stet). A crossed switch sends it into that switch's other lane, and nothing else makes it change lanes (track.stet). Its route stays on the track and runs to the end.
+- **A marble has a cross exactly when its trial can't come out right,** however the plan's ranges are filled in, even with a height repeated in a lane. It has a tick exactly when every way of filling them in agrees with the trial. It waits only at a post that could go either way, so a full plan gets a tick or a cross for every marble (run.stet).
+- **The reason that's found for a cross is true.** It's the first post that can't go as recorded. If there's none, it's two posts that need different heights of the one that the marble was flicked off (clash.stet).
+- **A hint is Cleared or Stopped by what its marble really did** at the post that it met. For a flick, that may not be the post that's narrowed (advice.stet).
+- **A height or a limit is written as you gave it,** and stays within the track's heights. A true one never spoils a range that was right. A height counts as repeated exactly when another post in its lane has it (marks.stet).
+- **Check never hangs, and never counts a blank post or more posts than are really wrong.** It has nothing to check exactly when the plan is blank (mistakes.stet).
+
+With the child's notebook:
+
+- **Every puzzle has exactly one answer.** It uses each height once per lane and makes every trial end as recorded, and no other heights do. This is checked as each track is set, and it's the check that's proved right (puzzle.stet).
+- **A plan is solved exactly when it's that answer** (puzzle.stet).
+- **You never need to guess.** Every unsolved plan gets a hint, and working one out never hangs or crashes. If the plan has a mistake, the hint erases one, and it calls nothing else a mistake. Otherwise it narrows a range by one step of the reasoning, and never rules out the real height (hints.stet).
+- **Check counts every post whose range leaves out its real height** (mistakes.stet).
+
+In Roll your own:
+
+- **The drops and flicks on offer are those above, and a marble ends as the real heights decide.** Its entry gives away nothing about them but that ending (setup.stet). It's only tested that the notebook has each marble that you rolled, in order, with just the switches that it reached.
+- **A plan is solved exactly when it's the only fitting track,** so a solved plan has the real heights. It's one of several exactly when it's a fitting track and there's another (standing.stet).
+- **Every unsolved plan gets a hint,** and working one out never hangs (offer.stet). The hint questions a range exactly when one shuts out a fitting track, and names the first such post and its lowest such height. A step narrows a range, and shuts out no fitting track. A marble is offered only when there's no step. It's never a repeat, and either ending lets its post's range be narrowed. That a whole run of hints reaches the finish is only tested.
+- **Check counts exactly the posts whose range is wrong on every fitting track** (mistakes.stet). It takes one post at a time, so "No mistakes so far." doesn't prove that the whole plan could be right.
+- Hint, Check and judging a plan are given only the track and your notebook. That nothing else on the page shows the real heights is only tested.
+
+Saving and addresses:
+
+- **Recording one track's plan or marble leaves every other track as it was.** It never leaves a track without its plan, loses or changes a marble, or makes a solved track unsolved (progress.stet).
+- **Whatever the saved text says, no track opens with a plan that doesn't fit it,** or with a marble that isn't allowed on it (progress.stet).
+- **A level opens at its first unsolved track,** or in Roll your own, its first that's solved in neither mode (progress.stet).
+- **A level's name and a track's number, as they go in an address, read back as the same track** (level.stet).
+- **The page's usual steps for saving a plan or a new marble run only after it has looked for other tabs' saves** (app.stet). Check neither looks for those saves nor uses the usual steps for saving (game.stet).
+
+Nothing is proved about the browser's storage itself. So it's only tested that your work gets there and back, that one tab doesn't write over another's, and that damage costs only its own part. It's also only tested that Check leaves what's saved, Undo, and the chosen post and marble as they were.
 
 ## What's checked at run time
 
