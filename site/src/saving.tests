@@ -151,6 +151,28 @@ test "a plan that couldn't be saved isn't replaced by what another tab saves" {
   expect plan_text(one) == "4 . . . . . . 3" and plan_text(other) == "2 . . . . . . . . ."
 }
 
+test "once there's room again, work is saved, even if another tab has saved meanwhile" {
+  tab = open_tab("/")
+  tab.set_frame_rate(1)
+  tab.set_storage_full(true)
+  write(tab, "A1", "exactly 4")
+  tab.click("Dismiss")
+  tab.set_storage_full(false)
+  other = open_tab("/?level=tea&track=1")
+  write(other, "A1", "exactly 2")
+  other.close()
+  solve_first_track(tab)
+  tab.click("Next track")
+  write(tab, "A1", "exactly 3")
+  tab.reload()
+  expect tab.is_visible("Track 2") and plan_text(tab) == "3 . . . . . . ."
+  tab.click("Previous track")
+  expect plan_text(tab) == "4 1 2 3 2 4 1 3"
+  expect tab.texts(css(".track-number")) == ["Track 1 (solved)"]
+  tab.click("Tea")
+  expect plan_text(tab) == "2 . . . . . . . . ."
+}
+
 const cherry_and_lemon: List<Text> = [
   "Cherry dropped before A3 with 5 cleared A3 A4 into the mug",
   "Lemon dropped before B1 with 3 cleared B1 turned back at B2",
@@ -210,12 +232,13 @@ test "a marble that couldn't be saved stays in its tab, and never replaces anoth
   (one, other) = (open_own(), open_own())
   one.set_storage_full(true)
   roll(one, "B1 drop 3")
+  expect entries(one).size == 1 and one.has_text(css("[role=alert]"), "couldn't be saved")
   one.set_storage_full(false)
   roll(other, "A3 drop 5")
   roll(one, "B2 drop 3")
-  other.reload()
-  expect entries(other) == cherry_and_lemon[..1] and entries(one).size == 2
-  expect one.has_text(css("[role=alert]"), "couldn't be saved")
-  one.reload()
-  expect entries(one) == cherry_and_lemon[..1]
+  expect one.count(css("[role=alert]")) == 0
+  for tab in [one, other] {
+    tab.reload()
+    expect entries(tab) == cherry_and_lemon + ["Mint dropped before B2 with 3 turned back at B2"]
+  }
 }
