@@ -1,0 +1,122 @@
+// When storage fills up, the browser still has to hold all the work that there was room for.
+import random { Rng }
+import test_tabs { BrowserTab, css, open_tab }
+import ./level { PuzzleId }
+import ./names { figures }
+import ./playing { change_mode, plan_text }
+import ./progress { Attempt, Progress }
+import ./setup { Setup }
+import ./track { Post }
+
+with test_tabs
+
+type Step = write | write_again | undo | roll | other_track | other_mode | dismiss | reload
+
+// A Breakfast track in one of the modes.
+data Place { is_own: Bool, number: Int }
+
+// What the browser has to hold for a place. `plans` has the last one that there was room for, and
+// then any that came later, which may have been saved since.
+data Owed { plans: List<Text> = [". . . . . . . ."], marbles: List<Setup> = [] }
+
+fn place_of(tab: BrowserTab) -> Place {
+  Place {
+    is_own: tab.address().contains("mode=own"),
+    number: if tab.address().contains("track=1") { 1 } else { 2 },
+  }
+}
+
+fn saved_at(place: Place, tab: BrowserTab) -> Attempt {
+  text = tab.stored(:local, if place.is_own { "own-progress" } else { "progress" })
+  Progress.read(text else return Attempt {})
+    .attempt(PuzzleId { level: :breakfast, number: place.number })
+}
+
+fn lids_of(attempt: Attempt) -> Text {
+  plan = attempt.plan else return ". . . . . . . ."
+  plan.lanes.flat_map(lane => lane.map(figures)).join(" ").replace("1–4", ".")
+}
+
+fn take_step(step: Step, tab: BrowserTab, has_room: Bool, edit owed: Owed, edit rng: Rng) {
+  post = Post { lane: rng.below(2), column: rng.below(4) }
+  match step {
+    :write | :write_again | :undo => {
+      if step == :undo and tab.is_disabled("Undo") { return }
+      if step == :write { tab.click(css("#post-{post.lane}-{post.column}")) }
+
+      // With no 4 the track is never solved, so marbles can always be rolled.
+      tab.press(match step {
+        :write => "{rng.between(1, 3)}"
+        :write_again => "1"
+        else => "ctrl+z"
+      })
+
+      if has_room { owed.plans.clear() }
+      owed.plans.push(plan_text(tab))
+    }
+    :roll => if place_of(tab).is_own {
+      // Nothing else crosses a switch, so they're all straight.
+      energy = rng.between(2, 3)
+      tab.click(css("#post-{post.lane}-{post.column}"))
+      for key in ["d", "{energy}", "g"] { tab.press(key) }
+      if has_room {
+        owed.marbles.push(Setup { release: :drop(post, energy), crossed: [] })
+      }
+    }
+    :other_track =>
+      tab.click(if place_of(tab).number == 1 { "Following track" } else { "Previous track" })
+    :other_mode => change_mode(tab)
+    :dismiss => if tab.count("Dismiss") == 1 { tab.click("Dismiss") }
+    :reload => tab.reload()
+  }
+}
+
+// Two tabs take turns at random, and what's saved is checked after each step.
+test "whenever storage fills and is freed, only work that there was no room for is lost" {
+  set_time_limit(120s)
+  (seed, mode) = (each(1..=3), each("", "&mode=own"))
+  var rng = random.new(seed)
+  tabs = [1, 1 + seed % 2].map(number => open_tab("/?level=breakfast&track={number}{mode}"))
+  for tab in tabs { tab.set_frame_rate(1) }
+  var owed = Map<Place, Owed>()
+  steps: List<Step> = Step.all + [:write, :write, :write, :write_again, :roll, :roll, :roll]
+  for has_room in [true, false, true, false, true, false, true, false, true] {
+    for tab in tabs { tab.set_storage_full(not has_room) }
+    for _ in 0..rng.between(3, 6) {
+      (tab, step) = (tabs[rng.below(2)], steps[rng.below(steps.size)])
+      take_step(step, tab, has_room, edit owed.get_or_insert(place_of(tab), Owed {}), edit rng)
+      for place, work in owed {
+        saved = saved_at(place, tab)
+        expect work.plans.has(lids_of(saved))
+        for marble in work.marbles { expect saved.rolled().count(it => it == marble) == 1 }
+      }
+    }
+  }
+}
+
+// Leaves room to change a plan that's saved, but not to add one.
+fn nearly_fill(tab: BrowserTab, slot: Str) {
+  saved = tab.stored(:local, slot) else panic("something has been saved")
+  tab.store(:local, "filler", "x".repeat(5 * 1024 * 1024 - saved.size - 200))
+}
+
+test "work that there's room for isn't held up by earlier work that there's none for" {
+  (mode, slot) = each(("", "progress"), ("&mode=own", "own-progress"))
+  tab = open_tab("/?level=breakfast&track=1{mode}")
+  tab.press("1")
+  nearly_fill(tab, slot)
+  tab.click("Following track")
+  tab.press("2")
+  tab.click("Dismiss")
+  tab.click("Previous track")
+  tab.press("3")
+  expect lids_of(saved_at(place_of(tab), tab)) == "3 . . . . . . ."
+
+  // The earlier work is still in the tab, and is saved once it fits.
+  tab.store(:local, "filler", none)
+  tab.press("4")
+  tab.reload()
+  expect plan_text(tab) == "4 . . . . . . ."
+  tab.click("Following track")
+  expect plan_text(tab) == "2 . . . . . . ."
+}
