@@ -76,7 +76,15 @@ The limits:
 - If there's room to save but not for that copy, as with thousands of plans, new work is saved without it.
 - Damage that still reads as a good save, such as a 2 changed to a 3, isn't noticed. If it gives one entry the name of another on the same level, nothing tells which is which. The first one's plan is used, the line shows, and the copy has both.
 
-If the browser has no room to save, the page says so, and a new marble is kept only in its tab, as a plan is. A reload loses a marble that there was no room to save. Only how a marble was set up is saved, so damage that isn't noticed may turn it into another marble, but never gives it a false ending.
+Only how a marble was set up is saved, so damage that isn't noticed may turn it into another marble, but never gives it a false ending.
+
+## When there's no room to save
+
+The page says so, and keeps the work in its tab. Only that work can be lost, as by a reload.
+
+- Once there's room, the next write, roll or change of track saves it all. A change that there's room for is saved even while earlier work doesn't fit.
+- What other tabs have saved meanwhile is kept, and shows here too. A marble that was waiting goes after theirs. If one has saved a plan for the same track, that replaces the plan that was waiting.
+- The warning goes once everything is saved. If it's dismissed before then, it doesn't return until the next time that room runs out.
 
 ## What's proved
 
@@ -109,12 +117,13 @@ In Roll your own:
 Saving and addresses:
 
 - **Recording one track's plan or marble leaves every other track as it was.** It never leaves a track without its plan, loses or changes a marble, or makes a solved track unsolved (progress.stet).
+- **Adding the work that there was no room for loses nothing that another tab has saved.** It brings in every marble and solved mark that was waiting, and each such plan unless another has been saved for its track (progress.stet).
 - **Whatever the saved text says, no track opens with a plan that doesn't fit it,** or with a marble that isn't allowed on it (progress.stet).
 - **A level opens at its first unsolved track,** or in Roll your own, its first that's solved in neither mode (progress.stet).
 - **A level's name and a track's number, as they go in an address, read back as the same track** (level.stet).
 - **The page's usual steps for saving a plan or a new marble run only after it has looked for other tabs' saves** (app.stet). Check neither looks for those saves nor uses the usual steps for saving (game.stet).
 
-Nothing is proved about the browser's storage itself. So it's only tested that your work gets there and back, that one tab doesn't write over another's, and that damage costs only its own part. It's also only tested that Check leaves what's saved, Undo, and the chosen post and marble as they were.
+Nothing is proved about the browser's storage itself. So it's only tested that your work gets there and back, that one tab doesn't write over another's, that saving starts again once there's room, and that damage costs only its own part. It's also only tested that Check leaves what's saved, Undo, and the chosen post and marble as they were.
 
 ## What's checked at run time
 
@@ -129,7 +138,7 @@ Nothing is proved about the browser's storage itself. So it's only tested that y
 - **Roll your own from end to end.** search.tests, standing.tests and mistakes.tests compare it with listing every fitting track. offer.tests follows the hints to the finish from drawn marbles and plans. saving.tests has tabs that sleep through a roll, or write over one.
 - **That damage costs only the part that it's in.** progress.tests puts ten kinds of slip at every place in a save, cuts it short at every place, and replaces drawn stretches with drawn text. damage.tests covers the line and the copies.
 - **The side view's sentence.** It goes with the notebook's tick, and the posts that are picked out are those that it blames. commentary.tests compares a waiting marble's reason with those that trying every height finds.
-- All that the page draws and does: the notebook, the plan, the side view, where the rolling marble turns, the keys, Undo, saving, scrolling, and screens from 320 pixels wide. In game.tests, two tabs take turns at random and are compared with a plain model. In saving.tests, a tab that missed a save is compared with one that heard it.
+- All that the page draws and does: the notebook, the plan, the side view, where the rolling marble turns, the keys, Undo, saving, scrolling, and screens from 320 pixels wide. In game.tests, two tabs take turns at random and are compared with a plain model. In saving.tests, a tab that missed a save is compared with one that heard it. In no_room.tests, two tabs take turns at random while storage fills and is freed, and what's saved is checked after each step.
 
 Speed was measured by hand, in Chromium on a desktop. On Feast with 100 marbles, Roll, Hint and writing a height each took under 50 ms. So they did on the hardest notebooks that a search for slow ones found. Check took under 30 ms, on the slowest plans and notebooks that such a search found, and on Feast with 349 marbles. No bound on the time is proved.
 
@@ -144,7 +153,7 @@ It's all in site/src, with each file's tests and styles beside it.
 | Roll your own's rules | setup, clues, ties, orders, search, standing, offer |
 | Words | names, advice, commentary |
 | Geometry | layout, stage, profile, ride |
-| State | game, progress, scraps, commands |
+| State | game, progress, saving, scraps, commands |
 | Views | app, picker, replay, side_view, backdrop, rolling, marble, plan, keypad, launcher, notebook, coach, finish, help, damage |
 
 Saved plans and addresses name a track only by its level and number, so a change to the setter's choices changes what they refer to. test/every_track.stet fails if that happens.

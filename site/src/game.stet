@@ -11,6 +11,7 @@ import ./progress { Progress, is_damaged }
 import ./ranges { Range, Ranges }
 import ./ride { Ride }
 import ./run { Verdict, judge }
+import ./saving
 import ./setter { set_puzzle }
 import ./setup { Setup, Start, clues_from, is_offered }
 import ./standing { Standing, standing_of }
@@ -44,6 +45,10 @@ live own_saved = storage.slot(
   from_text: read_progress,
   on.outside_change: notice_own_progress(),
 )
+
+// A slot doesn't hear other tabs while it has unsaved work.
+live other_tabs =
+  storage.watch("", on.outside_change: if @saved.has_failed or @own_saved.has_failed { catch_up() })
 
 var rolled_here = List<(PuzzleId, Setup)>()
 
@@ -331,37 +336,17 @@ fn save(change: pure fn(edit Progress)) {
   }
 }
 
-// Every save goes through one of these two, since it writes back only what could be read. After a
-// save has failed, the slot's value no longer tells what the browser holds.
-fn save_own(change: pure fn(edit Progress)) {
-  if @own_saved.value.has_damage or @own_saved.has_failed { keep_unread_text("own-progress") }
-  @own_saved.change(change)
-}
+fn save_own(change: pure fn(edit Progress)) { saving.save("own-progress", @own_saved, change) }
 
-fn save_other(change: pure fn(edit Progress)) {
-  if @saved.value.has_damage or @saved.has_failed { keep_unread_text("progress") }
-  @saved.change(change)
-}
+fn save_other(change: pure fn(edit Progress)) { saving.save("progress", @saved, change) }
 
-// Each damaged text is kept under a key of its own, so that later damage doesn't replace it.
-fn keep_unread_text(slot: Str) {
-  text = Storage.get(:local, slot) else return
-  if not is_damaged(text) { return }
-  var key = "{slot}.unread", copies = 1
-  while Storage.get(:local, key) is some(earlier) {
-    if earlier == text { return }
-    copies += 1
-    key = "{slot}.unread.{copies}"
-  }
-
-  // If there's no room for the copy, the player's new work comes first.
-  _ = Storage.set(:local, key, text)
-}
-
-// A tab that has been asleep may not have heard of another's save.
+// A tab that has been asleep may not have heard of another's save, and there may now be room for
+// work that's unsaved.
 fn catch_up() {
   @saved.read_again()
   @own_saved.read_again()
+  if saving.try_again("progress", @saved) { notice_other_tab() }
+  if saving.try_again("own-progress", @own_saved) { notice_own_progress() }
 }
 
 // The browser has no lock on its storage, so another tab that saved at the same moment may have
@@ -377,6 +362,12 @@ fn notice_own_progress() {
     } else {
       @rolled_here.retain(it => not lost.has(it))
     }
+  }
+
+  // One tab's marble and another's plan may finish a track that neither did alone.
+  if @is_own and @is_solved and not @attempt.was_solved {
+    (puzzle_id, plan) = (@id, @ranges)
+    save_own(it => it.keep_plan(puzzle_id, plan, true))
   }
 
   notice_other_tab()

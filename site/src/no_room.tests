@@ -3,7 +3,7 @@ import random { Rng }
 import test_tabs { BrowserTab, css, open_tab }
 import ./level { PuzzleId }
 import ./names { figures }
-import ./playing { change_mode, plan_text }
+import ./playing { change_mode, entries, open_own, plan_text, roll, write, write_all }
 import ./progress { Attempt, Progress }
 import ./setup { Setup }
 import ./track { Post }
@@ -119,4 +119,54 @@ test "work that there's room for isn't held up by earlier work that there's none
   expect plan_text(tab) == "4 . . . . . . ."
   tab.click("Following track")
   expect plan_text(tab) == "2 . . . . . . ."
+}
+
+test "writing the same height again, or repeating a marble, saves what there was no room for" {
+  tab = open_own()
+  tab.set_storage_full(true)
+  roll(tab, "A1 drop 3")
+  tab.press("4")
+  tab.click("Dismiss")
+  tab.set_storage_full(false)
+  if each(false, true) { tab.press("4") } else { roll(tab, "A1 drop 3") }
+  tab.reload()
+  expect plan_text(tab) == "4 . . . . . . ." and entries(tab).size == 1
+}
+
+test "a plan that there was no room for gives way to one that another tab has saved" {
+  (one, other) = (open_tab("/"), open_tab("/"))
+  one.set_storage_full(true)
+  one.press("4")
+  one.set_storage_full(false)
+  other.press("2")
+  expect plan_text(one) == "2 . . . . . . ." and one.is_disabled("Undo")
+}
+
+test "clearing the site's storage to make room keeps the plan that was waiting for it" {
+  tab = open_tab("/")
+  tab.press("4")
+  tab.set_storage_full(true)
+  write(tab, "A2", "exactly 1")
+  tab.set_storage_full(false)
+  tab.store(:local, "progress", none, is_heard: each(false, true))
+  write(tab, "A3", "exactly 2")
+  tab.reload()
+  expect plan_text(tab) == "4 1 2 . . . . ."
+}
+
+test "a track is marked when an unsaved marble and another tab's plan finish it together" {
+  set_time_limit(120s)
+  (one, other) = (open_own(), open_own())
+  for marble in ["B1 drop 6 P", "A2 drop 3 P", "A3 drop 5", "B1 drop 3", "B4 drop 4"] {
+    roll(one, marble)
+  }
+
+  write_all(other, "4123 241")
+  one.set_storage_full(true)
+  roll(one, "A3 drop 2")
+  one.set_storage_full(false)
+  write(other, "B4", "exactly 3")
+  other.reload()
+  expect other.is_visible("That's the track!")
+  expect other.texts(css(".track-number")) == ["Track 1 (solved)"]
 }

@@ -62,7 +62,9 @@ pub proof fn keys_differ(one: PuzzleId, other: PuzzleId) {
   claim if key_of(one) == key_of(other) { one == other }
 }
 
-pub fn Progress.attempt(self, id: PuzzleId) -> Attempt { @attempts.get(key_of(id)) else Attempt {} }
+pub fn Progress.attempt(self, id: PuzzleId) -> Attempt { @under(key_of(id)) }
+
+fn Progress.under(self, key: Str) -> Attempt { @attempts.get(key) else Attempt {} }
 
 pub fn Progress.visit(edit self, id: PuzzleId) {
   claim identical(self, Progress { ..old self, last_played: id })
@@ -112,6 +114,51 @@ pub fn Progress.keep_marble(edit self, id: PuzzleId, marble: Setup, is_solved: B
   if not attempt.rolled().has(marble) { attempt.marbles = attempt.rolled() + [marble] }
   if is_solved { attempt.was_solved = true }
   @last_played = id
+}
+
+// Adds the work that a tab had no room to save, which is whatever `mine` has that `before` hasn't.
+pub fn Progress.add_unsaved(edit self, mine: Progress, before: Progress) {
+  claim every id: PuzzleId {
+    joins(@attempt(id), (old self).attempt(id), mine.attempt(id), before.attempt(id))
+  }
+
+  for key, attempt in mine.attempts {
+    invariant every name: Text {
+      if _rest.has(name) {
+        @under(name) == (old self).under(name)
+      } else {
+        joins(@under(name), (old self).under(name), mine.under(name), before.under(name))
+      }
+    }
+
+    earlier = before.under(key)
+    if attempt != earlier {
+      @attempts.get_or_insert(key, Attempt {}).add_unsaved(attempt, earlier)
+    }
+  }
+}
+
+spec fn joins(joined: Attempt, saved: Attempt, mine: Attempt, before: Attempt) -> Bool {
+  // A plan that another tab has saved meanwhile stays, since there was room for that one.
+  keeps_saved_plan = mine.plan is none
+    or mine.plan == before.plan
+    or (saved.plan is not none and saved.plan != before.plan)
+
+  joined.plan == (if keeps_saved_plan { saved.plan } else { mine.plan })
+    and (joined.was_solved or not saved.was_solved)
+    and (joined.was_solved or before.was_solved or not mine.was_solved)
+    and begins_with(joined.rolled(), saved.rolled())
+    and every marble in mine.rolled() { before.rolled().has(marble) or joined.rolled().has(marble) }
+}
+
+fn Attempt.add_unsaved(edit self, mine: Attempt, before: Attempt) {
+  claim joins(self, old self, mine, before)
+
+  is_new = mine.plan is not none and mine.plan != before.plan
+  if is_new and (@plan is none or @plan == before.plan) { @plan = mine.plan }
+  if mine.was_solved { @was_solved = true }
+  unsaved = mine.rolled().filter(it => not before.rolled().has(it) and not @rolled().has(it))
+  if not unsaved.is_empty() { @marbles = @rolled() + unsaved }
 }
 
 // A track that's solved in `other` is passed over too. Returns the level's last track if they've
