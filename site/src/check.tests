@@ -96,6 +96,35 @@ test "in Roll your own, a guess gets the same answer whether or not it's right" 
   expect checked(tab) == "1 post has a mistake."
 }
 
+const no_one_post = "No one post is to blame, but your plan can't be right as a whole."
+
+test "guesses that could each be right don't pass if a marble rules them out together" {
+  tab = open_own(level: "tea")
+  roll(tab, "A1 flick +1")
+  write(tab, "A1", "exactly 2")
+  write(tab, "A2", "exactly 3")
+  expect checked(tab) == no_one_post
+  write(tab, "A1", "exactly 1")
+  expect checked(tab) == "1 post has a mistake."
+  write(tab, "A1", "exactly 3")
+  write(tab, "A2", "exactly 2")
+  expect checked(tab) == "No mistakes so far."
+}
+
+test "nor do they pass if the lanes' rule does" {
+  tab = open_own()
+  for name in ["A1", "A2", "A3"] { write(tab, name, "at most 2") }
+  expect checked(tab) == no_one_post
+  tab.click("Erase")
+  expect checked(tab) == "No mistakes so far."
+  tab.click("Start over")
+  for name in ["A1", "A2"] { write(tab, name, "exactly 4") }
+  expect checked(tab) == no_one_post
+  change_mode(tab)
+  for name in ["A1", "A2"] { write(tab, name, "exactly 4") }
+  expect checked(tab) == "1 post has a mistake."
+}
+
 test "an answer shows only in its own tab, and goes when another tab changes the plan" {
   (first, second) = (open_tab("/"), open_tab("/"))
   write(first, "A1", "exactly 3")
