@@ -3,7 +3,7 @@
 import ./clues { Clues }
 import ./marks { is_plan_of }
 import ./puzzle { Puzzle }
-import ./ranges { Ranges, range_of }
+import ./ranges { Ranges, allows, range_of }
 import ./search { Search }
 import ./track { Heights, Post, height_of }
 
@@ -19,6 +19,10 @@ spec fn has_mistake(post: Post, clues: Clues, plan: Ranges) -> Bool {
   every heights: Heights {
     if clues.admit(heights) { is_wrong_on(heights, post, plan) }
   }
+}
+
+spec fn could_all_be_right(plan: Ranges, clues: Clues) -> Bool {
+  any heights: Heights { clues.admit(heights) and allows(plan, heights) }
 }
 
 pub fn check_plan(clues: Clues, plan: Ranges) -> Finding {
@@ -39,6 +43,9 @@ pub fn check_plan(clues: Clues, plan: Ranges) -> Finding {
       count <= clues.track.posts().count(post => is_wrong_on(real, post, plan))
     }
   }
+
+  // Nor are they told that all is well, unless the whole plan could be right.
+  claim if result == :mistakes(0) { could_all_be_right(plan, clues) }
 
   if plan == Ranges.open(clues.track) { return :blank_plan }
   search = Search(clues)
