@@ -55,7 +55,8 @@ Check counts the posts that have a mistake, in either mode. A post has one when 
 
 - With the child's notebook, that's a range that leaves out the post's real height.
 - In Roll your own, Check goes by your marbles alone, or it would give the real heights away for free. A post has a mistake when no fitting track gives it a height in its range. So a guess that could still be right isn't one, though Hint may question it.
-- Each post is judged by itself. In Roll your own, two guesses that can't both be right, such as two 4s in a lane, aren't counted while either could be. The plan still points out a repeated height.
+- Each post is counted by itself. In Roll your own, two guesses that can't both be right, such as two 4s in a lane, aren't counted while either could be.
+- If no post has a mistake, but no fitting track is within all the ranges, it says "No one post is to blame, but your plan can't be right as a whole." That happens only in Roll your own.
 - The answer and a hint take each other's place. It comes into view as a hint does, and goes whenever a hint would: when the plan, the track or the mode changes, or a marble is rolled.
 - Check changes nothing else, and nothing about it is saved. It's disabled while the finish shows.
 
@@ -97,6 +98,7 @@ In both modes:
 - **The reason that's found for a cross is true.** It's the first post that can't go as recorded. If there's none, it's two posts that need different heights of the one that the marble was flicked off (clash.stet).
 - **A hint is Cleared or Stopped by what its marble really did** at the post that it met. For a flick, that may not be the post that's narrowed (advice.stet).
 - **A height or a limit is written as you gave it,** and stays within the track's heights. A true one never spoils a range that was right. A height counts as repeated exactly when another post in its lane has it (marks.stet).
+- **Check says "No mistakes so far." only if the whole plan could be right,** going by the notebook (mistakes.stet).
 - **Check never hangs, and never counts a blank post or more posts than are really wrong.** It has nothing to check exactly when the plan is blank (mistakes.stet).
 
 With the child's notebook:
@@ -111,7 +113,7 @@ In Roll your own:
 - **The drops and flicks on offer are those above, and a marble ends as the real heights decide.** Its entry gives away nothing about them but that ending (setup.stet). It's only tested that the notebook has each marble that you rolled, in order, with just the switches that it reached.
 - **A plan is solved exactly when it's the only fitting track,** so a solved plan has the real heights. It's one of several exactly when it's a fitting track and there's another (standing.stet).
 - **Every unsolved plan gets a hint,** and working one out never hangs (offer.stet). The hint questions a range exactly when one shuts out a fitting track, and names the first such post and its lowest such height. A step narrows a range, and shuts out no fitting track. A marble is offered only when there's no step. It's never a repeat, and either ending lets its post's range be narrowed. That a whole run of hints reaches the finish is only tested.
-- **Check counts exactly the posts whose range is wrong on every fitting track** (mistakes.stet). It takes one post at a time, so "No mistakes so far." doesn't prove that the whole plan could be right.
+- **Check counts exactly the posts whose range is wrong on every fitting track** (mistakes.stet). If there are none, it says that no one post is to blame exactly when no fitting track is within all the ranges.
 - Hint, Check and judging a plan are given only the track and your notebook. That nothing else on the page shows the real heights is only tested.
 
 Saving and addresses:

@@ -116,5 +116,9 @@ view OwnRules() {
     <li>
       "Check goes by your marbles too, one post at a time. A guess that could still be right isn't a mistake, though a hint may question it."
     </li>
+    <li>
+      "If Check says that "<b>"no one post is to blame"</b>
+      ", each thing that you've written could be right by itself, but they can't all be right together. Look for a marble with a cross, or a lane that has no room for one of its heights."
+    </li>
   </ul>
 }

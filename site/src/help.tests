@@ -38,6 +38,7 @@ test "the help explains Check, and lists its key" with test_tabs {
   tab = open_tab("/")
   tab.click("How to play")
   expect tab.has_text(css("dialog"), "Check says how many posts have a mistake, but not which.")
+  expect tab.has_text(css("dialog"), "If Check says that no one post is to blame, each thing")
   tab.click("Keys")
   expect tab.texts(css("dialog details[open]"))[0].contains("Check my plan C ")
 }

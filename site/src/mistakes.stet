@@ -1,4 +1,4 @@
-// Counts a plan's mistakes, for Check. It's given only the clues, so in Roll your own it can't give
+// Finds a plan's mistakes, for Check. It's given only the clues, so in Roll your own it can't give
 // the real heights away. With the child's notebook, those are the only fitting track.
 import ./clues { Clues }
 import ./marks { is_plan_of }
@@ -7,8 +7,9 @@ import ./ranges { Ranges, allows, range_of }
 import ./search { Search }
 import ./track { Heights, Post, height_of }
 
-// All that Check tells the player.
-pub type Finding = blank_plan | mistakes(count: Size)
+// All that Check tells the player. A plan is `impossible` if no one post has a mistake, but its
+// ranges can't all be right together.
+pub type Finding = blank_plan | mistakes(count: Size) | impossible
 
 spec fn is_wrong_on(heights: Heights, post: Post, plan: Ranges) -> Bool {
   not range_of(post, plan).has(height_of(post, heights))
@@ -46,10 +47,15 @@ pub fn check_plan(clues: Clues, plan: Ranges) -> Finding {
 
   // Nor are they told that all is well, unless the whole plan could be right.
   claim if result == :mistakes(0) { could_all_be_right(plan, clues) }
+  claim if result == :impossible {
+    not could_all_be_right(plan, clues)
+      and clues.track.posts().count(post => has_mistake(post, clues, plan)) == 0
+  }
 
   if plan == Ranges.open(clues.track) { return :blank_plan }
   search = Search(clues)
-  :mistakes(clues.track.posts().count(post => not could_be_right(post, plan, search)))
+  count = clues.track.posts().count(post => not could_be_right(post, plan, search))
+  if count == 0 and not search.has_track_within(plan) { :impossible } else { :mistakes(count) }
 }
 
 fn could_be_right(post: Post, plan: Ranges, search: Search) -> Bool {
@@ -87,5 +93,6 @@ pub fn Finding.sentence(self) -> Text {
     :mistakes(0) => "No mistakes so far."
     :mistakes(1) => "1 post has a mistake."
     :mistakes(count) => "{count} posts have mistakes."
+    :impossible => "No one post is to blame, but your plan can't be right as a whole."
   }
 }

@@ -1,6 +1,7 @@
-import random
+import random { Rng }
 import ./fitting { any_trials, fitting_tracks, plan_of }
 import ./level { Level, PuzzleId }
+import ./ranges { Range }
 import ./samples { guessed, plan, scribbled, small_track, small_trials }
 import ./setter { set_puzzle }
 
@@ -16,8 +17,9 @@ test answer_to {
   "4 4 1-4 1-2 / 1-4 2-3 1-4 1-4", 8     => "3 posts have mistakes."
   "1 2 3 4 / 1 2 3 4", 8                 => "8 posts have mistakes."
 
-  // With no marbles, any one post could be any height.
-  "4 4 1-4 1-2 / 1-4 2-3 1-4 1-4", 0     => "No mistakes so far."
+  // With no marbles, any one post could be any height, but a lane has only one 4.
+  "4 3 1-4 1-2 / 1-4 2-3 1-4 1-4", 0     => "No mistakes so far."
+  "4 4 1-4 1-2 / 1-4 2-3 1-4 1-4", 0     => "No one post is to blame, but your plan can't be right as a whole."
 
   // The first marble shows that A2 is 4, so no other post in its lane is.
   "4 4 1-4 1-2 / 1-4 2-3 1-4 1-4", 1     => "1 post has a mistake."
@@ -46,13 +48,33 @@ test "from any marbles, it counts the ranges that every fitting track misses" (
   var rng = random.new(seed)
   clues = Clues(puzzle.track, any_trials(puzzle, Int(marbles) % 16, edit rng))
   tracks = fitting_tracks(clues)
-  for written in [plan_of(tracks[rng.below(tracks.size)]), guessed(puzzle.track, edit rng)] {
+  whole = plan_of(tracks[rng.below(tracks.size)])
+  for written in [whole, guessed(puzzle.track, edit rng), patched(tracks, clues, edit rng)] {
     wrong =
       clues.track.posts().count(post => not tracks.any(it => written.at(post).has(it.at(post))))
     is_blank = written.lanes.all(
       lane => lane.all(range => range.low == 1 and range.high == clues.track.size)
     )
 
-    expect check_plan(clues, written) == if is_blank { :blank_plan } else { :mistakes(wrong) }
+    holds_a_track =
+      tracks.any(it => clues.track.posts().all(post => written.at(post).has(it.at(post))))
+    expect check_plan(clues, written)
+      == if is_blank {
+        :blank_plan
+      } else if wrong == 0 and not holds_a_track {
+        :impossible
+      } else {
+        :mistakes(wrong)
+      }
   }
+}
+
+// A few posts each have their height from a different fitting track, so none has a mistake.
+fn patched(tracks: [Heights], clues: Clues, edit rng: Rng) -> Ranges {
+  var ranges = Ranges.open(clues.track)
+  for post in rng.sample(clues.track.posts(), rng.between(2, 5)) {
+    ranges.set(post, Range.exactly(tracks[rng.below(tracks.size)].at(post)))
+  }
+
+  ranges
 }

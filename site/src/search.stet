@@ -2,6 +2,7 @@
 // misses nothing that the marbles show.
 import ./clues { Clues }
 import ./deduce { settle }
+import ./marks { is_plan_of }
 import ./orders { all_orders, drawn_in, has_room, lies_in }
 import ./puzzle { is_explanation }
 import ./ranges { Range, Ranges, allows, doubt, fits, is_inside, narrower_has_less_doubt, range_of }
@@ -57,6 +58,15 @@ pub fn Search.could_be(self, post: Post, height: Int) -> Bool {
   @known.at(post).has(height) and @suppose(post, height, @known, edit dead_ends) is not none
 }
 
+// Whether some fitting track is within all of these ranges at once.
+pub fn Search.has_track_within(self, ranges: Ranges) -> Bool {
+  require is_plan_of(ranges, @clues.track)
+  claim result == any heights: Heights { @clues.admit(heights) and allows(ranges, heights) }
+
+  var dead_ends = Map<Post, Int>()
+  @track_within(ranges, @known, edit dead_ends) is not none
+}
+
 // Looks within the ranges for a fitting track on which the post has this height.
 fn Search.suppose(
   self,
@@ -67,7 +77,7 @@ fn Search.suppose(
 ) -> Heights? {
   proved require fits(ranges, @clues.track) and @clues.track.has(post)
   proved require range_of(post, ranges).has(height)
-  decreases doubt(ranges) - (range_of(post, ranges).high - range_of(post, ranges).low)
+  decreases (doubt(ranges) - (range_of(post, ranges).high - range_of(post, ranges).low), 1)
   claim if result is some(found) {
     @clues.admit(found) and allows(ranges, found) and height_of(post, found) == height
   }
@@ -80,14 +90,30 @@ fn Search.suppose(
 
   var supposed = copy ranges
   supposed.set(post, Range.exactly(height))
-  spec start = supposed
-  narrower = try @tightened(supposed, ranges)
+  @track_within(supposed, ranges, edit dead_ends)
+}
+
+// Looks within the ranges for a fitting track. `checked` is as for `tightened`.
+fn Search.track_within(
+  self,
+  ranges: Ranges,
+  checked: Ranges,
+  edit dead_ends: Map<Post, Int>,
+) -> Heights? {
+  proved require fits(ranges, @clues.track)
+  decreases (doubt(ranges), 0)
+  claim if result is some(found) { @clues.admit(found) and allows(ranges, found) }
+  claim every heights: Heights {
+    if @clues.admit(heights) and allows(ranges, heights) { result is not none }
+  }
+
+  narrower = try @tightened(ranges, checked)
   next = @post_to_guess(narrower, dead_ends) else {
     heights = try narrower.heights()
     return if is_explanation(heights, @clues.track, @clues.trials) { heights } else { none }
   }
 
-  proof narrower_has_less_doubt(narrower, start)
+  proof narrower_has_less_doubt(narrower, ranges)
   range = narrower.at(next)
   for guess in range.low..range.high + 1 {
     invariant every heights: Heights {
