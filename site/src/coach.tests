@@ -141,6 +141,48 @@ test "when the steps run out, a hint sets up a marble, and leaves Roll to the pl
     == ["Stopped Cherry was stopped by A1 with 2 left, so A1 is at least 3."]
 }
 
+// Asks for a hint and takes it, and returns its words.
+fn take_hint(tab: BrowserTab) -> Text {
+  tab.press("h")
+  words = tab.texts(css(".advice")).join("")
+  tab.press("h")
+  words
+}
+
+test "a hint gives the limit in place of a marble whose result is certain" {
+  set_time_limit(120s)
+  tab = open_own()
+  for marble in ["A2 drop 3 P", "A3 drop 3"] { roll(tab, marble) }
+  for _ in 0..7 { expect take_hint(tab).contains(", so ") }
+  expect plan_text(tab).starts_with(". 1–2 1–2 ")
+  tab.click("Hint")
+  expect tab.texts(css(".advice"))
+    == ["No need to roll On every track that fits your marbles, A1 is at least 3."]
+  tab.click("Pencil it in")
+  expect plan_text(tab).starts_with("3–4 1–2 1–2 ")
+  expect tab.texts(css(".count")) == ["2 marbles, par 6"]
+  expect take_hint(tab).starts_with("Roll one Drop a marble before A1 with 4.")
+  tab.click("Undo")
+  expect plan_text(tab).starts_with(". 1–2 1–2 ")
+}
+
+test "hints offer no marble once the notebook fixes every height" {
+  set_time_limit(120s)
+  tab = open_own(level: "tea")
+  for marble in ["A5 drop 4", "A1 drop 3", "B1 flick +2 P Q", "B2 drop 3 Q"] { roll(tab, marble) }
+  var limits = List<Text>()
+  while not tab.is_visible("That's the track!") {
+    words = take_hint(tab)
+    expect not words.contains("Drop a marble")
+    if words.cut_text("On every track that fits your marbles, ") is (_, some(limit)) {
+      limits.push(limit)
+    }
+  }
+
+  expect limits == ["A3 is at most 4.", "B1 is at most 4."]
+  expect tab.is_visible("You fixed every height with 4 marbles, which is 5 under par.")
+}
+
 test "a roll takes away the hint, even if it's a repeat or in another tab, but leaves Undo" {
   tab = open_own()
   roll(tab, "A1 drop 3")
