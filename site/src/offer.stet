@@ -54,6 +54,16 @@ pub fn next_offer(clues: Clues, plan: Ranges) -> Offer? {
     }
   }
 
+  // Nor on a result that's certain: it gets over on some fitting track, and not on some other.
+  claim if result is some(:drop(post, energy)) {
+    (any heights: Heights {
+      clues.admit(heights) and height_of(post, heights) <= energy - 1
+    })
+      and any heights: Heights {
+        clues.admit(heights) and height_of(post, heights) > energy - 1
+      }
+  }
+
   claim (result is none) == (plan.is_full() and has_room_for_all(plan, clues))
 
   if first_shut_out(clues, plan) is some(found) { return Offer.erase(found) }
