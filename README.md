@@ -45,7 +45,7 @@ The page tells you nothing about the real heights except how your marbles ended.
 - Undo, Redo and Start over change only the plan. Nothing takes a marble back, and tabs share them. If two tabs roll at the same instant, both marbles are kept, but one moves down a place and takes the next name.
 - A plan is solved exactly when it's the only fitting track, so a roll can finish a full plan. If it's one of several, the page says that others fit too. No marble can be rolled while the finish shows. When a roll finishes the plan, that marble stays chosen, and the others don't run in turn.
 - Par is 6, 14, 9, 19 and 25, from Breakfast to Feast.
-- Hint first questions a range that shuts out a height that its post has on some fitting track, taking the first such post and its lowest such height. Otherwise it gives a step of the reasoning, from your marbles alone. Otherwise it offers to set up a marble that will let a range be narrowed, however it ends. A roll takes away the hint on show, even if it's a repeat or in another tab. The marble that's offered is a plain drop. Hints alone usually finish over par, but not always: they finish Feast 1 four under.
+- Hint first questions a range that shuts out a height that its post has on some fitting track, taking the first such post and its lowest such height. Otherwise it gives a step of the reasoning, from your marbles alone. Otherwise it offers to set up a marble that will let a range be narrowed, however it ends. If that marble would get over its post on every fitting track, or on none, it gives that limit instead, to pencil in. A roll takes away the hint on show, even if it's a repeat or in another tab. The marble that's offered is a plain drop. Hints alone usually finish over par, but not always: they finish Feast 1 four under.
 - Each mode has its own plan and solved mark for a track. The address and the last track played include the mode, as in `?level=tea&track=1&mode=own`. Changing mode keeps the track, and clears Undo.
 - A level opens at its first track that's solved in neither mode.
 
@@ -112,7 +112,8 @@ In Roll your own:
 
 - **The drops and flicks on offer are those above, and a marble ends as the real heights decide.** Its entry gives away nothing about them but that ending (setup.stet). It's only tested that the notebook has each marble that you rolled, in order, with just the switches that it reached.
 - **A plan is solved exactly when it's the only fitting track,** so a solved plan has the real heights. It's one of several exactly when it's a fitting track and there's another (standing.stet).
-- **Every unsolved plan gets a hint,** and working one out never hangs (offer.stet). The hint questions a range exactly when one shuts out a fitting track, and names the first such post and its lowest such height. A step narrows a range, and shuts out no fitting track. A marble is offered only when there's no step. It's never a repeat, and either ending lets its post's range be narrowed. That a whole run of hints reaches the finish is only tested.
+- **Every unsolved plan gets a hint,** and working one out never hangs (offer.stet). The hint questions a range exactly when one shuts out a fitting track, and names the first such post and its lowest such height. A step or a limit narrows a range, and shuts out no fitting track. A limit or a marble is offered only when there's no step. That a whole run of hints reaches the finish is only tested, and so is which limit or marble is chosen.
+- **A hint never offers a marble whose result at its post is already certain** (offer.stet). It gets over on some fitting track and not on another. It's never a repeat, and either ending lets its post's range be narrowed.
 - **Check counts exactly the posts whose range is wrong on every fitting track** (mistakes.stet). If there are none, it says that no one post is to blame exactly when no fitting track is within all the ranges.
 - Hint, Check and judging a plan are given only the track and your notebook. That nothing else on the page shows the real heights is only tested.
 
@@ -137,7 +138,7 @@ Nothing is proved about the browser's storage itself. So it's only tested that y
 - **All 49,995 tracks,** by test/every_track.stet. Each passes the setter's check, has no spare trial and no more trials than there are marble names, and has the same heights, switches and trials as when it was published. That's as native code. What the page's JavaScript sets is pinned for the first track of each level.
 - **A hint's sentence.** Over real tracks, proofreading.tests reads each figure back against the notebook and the plan, and checks that the ending follows and is what gets pencilled in.
 - That the hint is the first step of an argument that fixes a post, and that the hint or Check's answer on show is never left over from another plan or notebook.
-- **Roll your own from end to end.** search.tests, standing.tests and mistakes.tests compare it with listing every fitting track. offer.tests follows the hints to the finish from drawn marbles and plans. saving.tests has tabs that sleep through a roll, or write over one.
+- **Roll your own from end to end.** search.tests, standing.tests, mistakes.tests and offer.tests compare it with listing every fitting track. offer.tests also follows the hints to the finish from drawn marbles and plans. saving.tests has tabs that sleep through a roll, or write over one.
 - **That damage costs only the part that it's in.** progress.tests puts ten kinds of slip at every place in a save, cuts it short at every place, and replaces drawn stretches with drawn text. damage.tests covers the line and the copies.
 - **The side view's sentence.** It goes with the notebook's tick, and the posts that are picked out are those that it blames. commentary.tests compares a waiting marble's reason with those that trying every height finds.
 - All that the page draws and does: the notebook, the plan, the side view, where the rolling marble turns, the keys, Undo, saving, scrolling, and screens from 320 pixels wide. In game.tests, two tabs take turns at random and are compared with a plain model. In saving.tests, a tab that missed a save is compared with one that heard it. In no_room.tests, two tabs take turns at random while storage fills and is freed, and what's saved is checked after each step.

@@ -14,6 +14,7 @@ pub table Topic | title: Str {
   stopped       | "Stopped"
   lane          | "Once per lane"
   mistake       | "Look again"
+  limit         | "No need to roll"
   marble        | "Roll one"
 }
 
@@ -27,6 +28,10 @@ pub fn advice_on(offer: Offer, trials: [Trial], plan: Ranges) -> Advice {
       text: "Your plan has {name} as {range}, but going by your marbles, {name} could still be {found.height}.",
     }
     :change(hint) => advice_for(hint, trials, plan)
+    :limit(post, narrower) => Advice {
+      topic: :limit,
+      text: "On every track that fits your marbles, {name} is {limit_text(plan.at(post), narrower)}.",
+    }
     :drop(_, energy) => Advice {
       topic: :marble,
       text: "Drop a marble before {name} with {energy}. If it gets over, {name} is at most {energy - 1}. If not, {name} is at least {energy}.",
@@ -81,8 +86,12 @@ fn topic_of(meeting: Meeting, trials: [Trial]) -> Topic {
   if meeting.step < trials[meeting.trial].cleared { :cleared } else { :stopped }
 }
 
+fn limit_text(before: Range, after: Range) -> Text {
+  if after.low > before.low { "at least {after.low}" } else { "at most {after.high}" }
+}
+
 fn change_text(before: Range, after: Range) -> Text {
-  limit = if after.low > before.low { "at least {after.low}" } else { "at most {after.high}" }
+  limit = limit_text(before, after)
   if after.is_fixed() { "{limit}. That leaves only {after.low}." } else { "{limit}." }
 }
 

@@ -13,4 +13,5 @@ p { margin: 0; font-size: 0.9rem; line-height: 1.45 }
 .topic.stopped { background: #bf2b2b }
 .topic.lane { background: #3f5f9e }
 .topic.mistake { background: #8a5a00 }
+.topic.limit { background: #1a7571 }
 .topic.marble { background: #7a459d }

@@ -272,6 +272,7 @@ pub fn take_hint() {
   match given {
     :erase(found) => change_post(found.post, Range { low: 1, high: @track.size })
     :change(step) => change_post(step.post, step.range)
+    :limit(place, range) => change_post(place, range)
     :drop(_, energy) => @draft = Draft { start: Start.drop(energy), crossed: [] }
   }
 }

@@ -111,7 +111,7 @@ view OwnRules() {
       ", or use fewer marbles still. A repeat isn't counted, but Undo and Start over never take a marble back."
     </li>
     <li>
-      "A hint goes by your marbles alone, and offers one to roll when it has no step left to give."
+      "A hint goes by your marbles alone, and offers one to roll when it has no step left to give. If that marble's result is already certain, it gives the limit instead."
     </li>
     <li>
       "Check goes by your marbles too, one post at a time. A guess that could still be right isn't a mistake, though a hint may question it."

@@ -62,16 +62,7 @@ fn could_be_right(post: Post, plan: Ranges, search: Search) -> Bool {
   require is_plan_of(plan, search.clues.track) and search.clues.track.has(post)
   claim result == not has_mistake(post, search.clues, plan)
 
-  range = plan.at(post)
-  for height in range.low..=range.high {
-    invariant every heights: Heights {
-      if search.clues.admit(heights) { not (range.low <= height_of(post, heights) < height) }
-    }
-
-    if search.could_be(post, height) { return true }
-  }
-
-  false
+  search.could_be_in(post, plan.at(post))
 }
 
 // With the child's notebook no slip is missed, since a mistake is any range without the real

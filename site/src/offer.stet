@@ -1,21 +1,27 @@
 // Chooses the next hint in Roll your own, from the player's marbles alone.
 import ./clues { Clues }
 import ./dead_end { is_about, is_dead_end, is_used_up }
-import ./deduce { Meeting, Reason }
+import ./deduce { Meeting, Reason, narrows }
 import ./hints { Hint, is_step, next_step }
 import ./marks { is_plan_of }
-import ./ranges { Ranges, allows }
+import ./ranges { Range, Ranges, allows }
+import ./search { Search }
 import ./standing { ShutOut, first_shut_out, has_room_for_all, is_first_shut_out }
 import ./track { Heights, Post, height_of }
 
-// What the Hint button offers to do. The other mode only ever offers a change.
-pub type Offer = erase(ShutOut) | change(Hint) | drop(before: Post, energy: Size)
+// What the Hint button offers to do. The other mode only ever offers a change. A limit holds on
+// every fitting track, though no step gives it.
+pub type Offer =
+  | erase(ShutOut)
+  | change(Hint)
+  | limit(post: Post, range: Range)
+  | drop(before: Post, energy: Size)
 
 pub fn Offer.post(self) -> Post {
   match self {
     :erase(found) => found.post
     :change(hint) => hint.post
-    :drop(before, _) => before
+    :limit(post, _) | :drop(post, _) => post
   }
 }
 
@@ -34,6 +40,18 @@ pub fn next_offer(clues: Clues, plan: Ranges) -> Offer? {
     is_step(hint, clues, plan) and every heights: Heights {
       if clues.admit(heights) { hint.range.has(height_of(hint.post, heights)) }
     }
+  }
+
+  // So does a limit, which moves just one end, and comes only once the steps have run out.
+  claim if result is some(:limit(post, range)) {
+    clues.track.has(post)
+      and narrows(post, range, plan)
+      and (range.low == plan.at(post).low or range.high == plan.at(post).high)
+      and every heights: Heights {
+        if clues.admit(heights) {
+          range.has(height_of(post, heights)) and is_dead_end(plan, clues.track, clues.trials)
+        }
+      }
   }
 
   // A marble is offered only once the steps have run out. It meets its post with at least the
@@ -71,6 +89,10 @@ pub fn next_offer(clues: Clues, plan: Ranges) -> Offer? {
   post = try plan.open_posts().first()
   range = plan.at(post)
   energy = (range.low + range.high) / 2 + 1
+  (over, stopped) = (Range { ..range, high: energy - 1 }, Range { ..range, low: energy })
+  search = Search(clues)
+  if not search.could_be_in(post, over) { return Offer.limit(post, stopped) }
+  if not search.could_be_in(post, stopped) { return Offer.limit(post, over) }
 
   // If it had been rolled, the post that it met first would give a step.
   prove every index, trial in clues.trials {

@@ -1,9 +1,8 @@
 import random
 import ./deduce { deduce }
-import ./fitting { any_trials, plan_of }
+import ./fitting { any_trials, fitting_tracks, plan_of }
 import ./level { Level, PuzzleId }
 import ./puzzle { Puzzle }
-import ./ranges { Range }
 import ./samples { guessed, post }
 import ./setter { set_puzzle }
 import ./setup { Setup, clues_from, is_offered }
@@ -45,6 +44,10 @@ fn follow_offers(
         plan.set(found.post, Range { low: 1, high: level.size })
       }
       :change(hint) => plan.set(hint.post, hint.range)
+      :limit(place, range) => {
+        expect range.has(puzzle.answer.at(place))
+        plan.set(place, range)
+      }
       :drop(before, energy) => {
         setup = Setup { release: :drop(before, energy), crossed: [] }
         entry = setup.entry(puzzle.track, puzzle.answer)
@@ -89,4 +92,42 @@ test "hints finish a track from any marbles and any plan, and erase no range twi
   trials = any_trials(puzzle, Int(marbles) % 30, edit rng)
   plan = if rng.chance(0.3) { plan_of(puzzle.answer) } else { guessed(puzzle.track, edit rng) }
   _ = follow_offers(puzzle, id.level, trials, plan)
+}
+
+test "once the steps run out, a marble is offered unless every fitting track agrees about it" (
+  number: u8,
+  seed: u32,
+  marbles: u8,
+) {
+  set_time_limit(120s)
+  puzzle = set_puzzle(PuzzleId { level: each(Level.breakfast, Level.tea), number: 1 + Int(number) })
+  var rng = random.new(seed)
+  clues = Clues(puzzle.track, any_trials(puzzle, Int(marbles) % 16, edit rng))
+  tracks = fitting_tracks(clues)
+  var plan = Ranges.open(puzzle.track)
+  while next_offer(clues, plan) is some(offer) {
+    if offer is :change(hint) {
+      plan.set(hint.post, hint.range)
+      continue
+    }
+
+    // The marble in question reaches the first open post with the middle of its range left.
+    place = plan.open_posts()[0]
+    range = copy plan.at(place)
+    left = (range.low + range.high) / 2
+    cleared = tracks.count(it => it.at(place) <= left)
+    if 0 < cleared < tracks.size {
+      expect offer == :drop(place, left + 1)
+      return
+    }
+
+    limit = if cleared == 0 {
+      Range { ..range, low: left + 1 }
+    } else {
+      Range { ..range, high: left }
+    }
+
+    expect offer == :limit(place, limit)
+    plan.set(place, limit)
+  }
 }

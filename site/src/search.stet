@@ -58,6 +58,23 @@ pub fn Search.could_be(self, post: Post, height: Int) -> Bool {
   @known.at(post).has(height) and @suppose(post, height, @known, edit dead_ends) is not none
 }
 
+pub fn Search.could_be_in(self, post: Post, range: Range) -> Bool {
+  require @clues.track.has(post)
+  claim result == any heights: Heights {
+    @clues.admit(heights) and range.has(height_of(post, heights))
+  }
+
+  for height in range.low..=range.high {
+    invariant every heights: Heights {
+      if @clues.admit(heights) { not (range.low <= height_of(post, heights) < height) }
+    }
+
+    if @could_be(post, height) { return true }
+  }
+
+  false
+}
+
 // Whether some fitting track is within all of these ranges at once.
 pub fn Search.has_track_within(self, ranges: Ranges) -> Bool {
   require is_plan_of(ranges, @clues.track)
