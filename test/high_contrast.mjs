@@ -32,8 +32,8 @@ chromium.on("error", () => {
   rmSync(profile, { recursive: true });
   process.exit(0);
 });
-chromium.on("exit", () => {
-  rmSync(profile, { recursive: true, maxRetries: 10 });
+chromium.on("close", () => {
+  rmSync(profile, { recursive: true, force: true, maxRetries: 10 });
   process.exit(process.exitCode ?? 1);
 });
 
@@ -83,10 +83,6 @@ async function click(selector) {
   await settle();
 }
 
-async function roll(lane, column, energy) {
-  for (const it of [`#post-${lane}-${column}`, `[aria-label="drop with ${energy}"]`, "#roll"]) await click(it);
-}
-
 // Runs in the page. Gives each piece of text in the element, and its contrast with what's behind it.
 function contrastsIn(selector) {
   const canvas = new OffscreenCanvas(1, 1).getContext("2d", { willReadFrequently: true });
@@ -102,11 +98,13 @@ function contrastsIn(selector) {
   };
   const backgrounds = it => (it ? [...backgrounds(it.parentElement), getComputedStyle(it).backgroundColor] : []);
 
+  // Drawings keep their own colors, and a control that's disabled is meant to be faint.
+  const exempt = "svg, .sr-only, :disabled, [aria-disabled=true]";
   const found = [];
   const texts = document.createTreeWalker(document.querySelector(selector), NodeFilter.SHOW_TEXT);
   while (texts.nextNode()) {
     const [text, element] = [texts.currentNode.data.trim(), texts.currentNode.parentElement];
-    if (!text || !element.checkVisibility() || element.closest(".sr-only")) continue;
+    if (!text || !element.checkVisibility() || element.closest(exempt)) continue;
     const layers = backgrounds(element);
     const [back, front] = [luminance(layers), luminance([...layers, getComputedStyle(element).color])];
     found.push({ text, contrast: Math.max(back / front, front / back) });
@@ -120,7 +118,8 @@ async function expectReadable(scheme, selector) {
   const found = await inPage(contrastsIn, selector);
   if (found.length == 0) faults.add(`${scheme}: ${selector} has no words`);
   for (const { text, contrast } of found) {
-    if (!(contrast >= leastContrast)) faults.add(`${scheme}: "${text}" has a contrast of ${contrast.toFixed(1)}`);
+    const figure = Math.floor(contrast * 100) / 100;
+    if (!(figure >= leastContrast)) faults.add(`${scheme}: "${text}" has a contrast of ${figure}`);
   }
 }
 
@@ -142,8 +141,30 @@ async function checkNotebook(scheme) {
   }
 
   await visit("level=breakfast&track=1&mode=own");
-  await roll(0, 0, 6);
+  for (const selector of ['[aria-label="drop with 6"]', "#roll"]) await click(selector);
   await expectReadable(scheme, chosen);
+}
+
+// Reads all of the page's words, with each color of marble, each lane's keys and each card on show.
+async function checkWholePage(scheme) {
+  const after = async (...selectors) => {
+    for (const selector of selectors) {
+      await click(selector);
+      await expectReadable(scheme, "body");
+    }
+  };
+
+  await visit("level=feast&track=1&mode=own");
+  for (let lane = 0; lane < 4; lane++) {
+    for (let column = 0; column < 6; column++) {
+      await after(`#post-${lane}-${column}`, '[aria-label="drop with 6"]', "#roll");
+    }
+    await after('[aria-label="at least 2"]', '[aria-label="at most 5"]', '[aria-label="exactly 3"]');
+  }
+
+  await after(".coach header button", "#hint", ".masthead > button");
+  await visit("level=breakfast&track=1");
+  while (await inPage(() => document.querySelector(".finish") == null)) await after("#hint", "#reply button");
 }
 
 try {
@@ -154,6 +175,7 @@ try {
     const features = [{ name: "forced-colors", value: "active" }, { name: "prefers-color-scheme", value: scheme }];
     await send("Emulation.setEmulatedMedia", { features });
     await checkNotebook(scheme);
+    await checkWholePage(scheme);
   }
 } catch (error) {
   faults.add(error.stack);
@@ -161,4 +183,5 @@ try {
 
 for (const fault of faults) console.error(fault);
 process.exitCode = faults.size == 0 ? 0 : 1;
-chromium.kill();
+sessionId = undefined;
+send("Browser.close");
