@@ -10,7 +10,7 @@ There are five levels, from Breakfast (8 posts) to Feast (24), with 9,999 number
 
     stet run --watch     # serves it at http://127.0.0.1:8080
     stet test            # runs the tests, some of which need Chromium
-    stet test --scripts  # also sets every track, which takes about a minute
+    stet test --scripts  # also sets every track and checks high contrast, which takes about a minute
     stet prove           # proves the claims
     stet release         # writes the site to site/dist
 
@@ -29,6 +29,7 @@ It's written in Stet, whose pages are experimental. It has been tried only in Ch
 - A limit replaces an exact height, so "at least 2" on a 3 gives 2 upward. On any other range it keeps the other end, unless the two would cross.
 - Start over doesn't ask, since Undo brings the plan back. A track that has been solved stays marked as solved, even if it's started over.
 - After Hint or Check, the page scrolls only if the words, or a hint's button, are out of view.
+- With forced colors on, the chosen notebook entry and the pressed keys take the system's highlight colors, whatever the marble or the lane.
 - Tabs share what's saved. When one changes a track's plan, any others on that track lose their Undo, and their hint or Check's answer.
 - A key that's held counts once, unless it moves, changes marble, undoes or redoes.
 
@@ -141,6 +142,7 @@ Nothing is proved about the browser's storage itself. So it's only tested that y
 - **Roll your own from end to end.** search.tests, standing.tests, mistakes.tests and offer.tests compare it with listing every fitting track. offer.tests also follows the hints to the finish from drawn marbles and plans. saving.tests has tabs that sleep through a roll, or write over one.
 - **That damage costs only the part that it's in.** progress.tests puts ten kinds of slip at every place in a save, cuts it short at every place, and replaces drawn stretches with drawn text. damage.tests covers the line and the copies.
 - **The side view's sentence.** It goes with the notebook's tick, and the posts that are picked out are those that it blames. commentary.tests compares a waiting marble's reason with those that trying every height finds.
+- **High contrast,** by test/high_contrast.mjs, in Chromium's light and dark emulations. Words outside the drawings and disabled controls have a contrast of at least 4.5 to 1, with each of the 24 marbles chosen.
 - All that the page draws and does: the notebook, the plan, the side view, where the rolling marble turns, the keys, Undo, saving, scrolling, and screens from 320 pixels wide. In game.tests, two tabs take turns at random and are compared with a plain model. In saving.tests, a tab that missed a save is compared with one that heard it. In no_room.tests, two tabs take turns at random while storage fills and is freed, and what's saved is checked after each step.
 
 Speed was measured by hand, in Chromium on a desktop. On Feast with 100 marbles, Roll, Hint and writing a height each took under 50 ms. So they did on the hardest notebooks that a search for slow ones found. Check took under 30 ms, on the slowest plans and notebooks that such a search found, and on Feast with 349 marbles. No bound on the time is proved.

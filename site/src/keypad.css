@@ -20,6 +20,10 @@
 .keys button[aria-pressed="true"] { background: var(--lane); border-color: var(--lane); color: white }
 .tools { display: flex }
 
+@media (forced-colors: active) {
+  .keys button[aria-pressed="true"] { background: Highlight; border-color: Highlight; color: HighlightText }
+}
+
 @media (max-width: 640px) {
   .keypad { display: grid; justify-content: stretch; padding: 10px }
   .tools button { padding-inline: 7px }

@@ -39,6 +39,13 @@ li + li { border-top: 1px solid var(--border) }
 .tick.agrees { color: var(--success) }
 .tick.disagrees { color: var(--destructive) }
 
+/* A pressed button's colors aren't forced, so it has to choose the person's own for all its words. */
+@media (forced-colors: active) {
+  .entry[aria-pressed="true"] { background: Highlight; color: HighlightText; outline-color: HighlightText; box-shadow: none }
+  .entry[aria-pressed="true"] :is(.route, .turn, .tag, .tick) { color: inherit }
+  .entry[aria-pressed="true"] .tag.chosen { background: HighlightText; color: Highlight }
+}
+
 /* With one column, the notebook is a strip between the side view and the plan. */
 @media (max-width: 1000px) {
   ol { display: flex; scroll-snap-type: x proximity }
