@@ -1,5 +1,5 @@
 import test_tabs { BrowserTab, css, open_tab, wait }
-import ./playing { entries, open_own, plan_text }
+import ./playing { choose, entries, open_own, plan_text }
 
 with test_tabs
 
@@ -59,6 +59,36 @@ test "a limit stays a limit if its number is held" {
   tab.press("l")
   hold(tab, "3", 1)
   expect plan_text(tab) == "3–4 . . . . . . ."
+}
+
+// The heading of each group of buttons that's picked out.
+fn waiting(tab: BrowserTab) -> Text { tab.texts(css(".waiting > span")).join(", ") }
+
+test "a letter waits for its number however long that takes, until a click or another key" {
+  tab = open_own()
+  tab.press("l")
+  wait(1m)
+  before = waiting(tab)
+  tab.press("3")
+  expect plan_text(tab) == "3–4 . . . . . . ."
+  expect before == "A1 is at least" and waiting(tab) == ""
+  tab.press("d")
+  wait(5s)
+  expect waiting(tab) == "Drop with"
+  tab.press("3")
+  expect tab.attribute("drop with 3", "aria-pressed") == "true"
+  tab.press("l")
+  choose(tab, "A2")
+  tab.press("1")
+  choose(tab, "A3")
+  for key in ["l", "m", "2"] { tab.press(key) }
+  choose(tab, "A4")
+  tab.press("l")
+  hold(tab, "shift", 0)
+  tab.press("3")
+  choose(tab, "B1")
+  for key in ["l", "escape", "2"] { tab.press(key) }
+  expect plan_text(tab) == "3–4 1 1–2 3–4 2 . . ."
 }
 
 // Holds a key such as "mod+shift+z", of which only the last part repeats.
