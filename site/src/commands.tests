@@ -1,5 +1,8 @@
+import random
 import test_tabs { BrowserTab, css, open_tab, wait }
 import ./playing { choose, entries, open_own, plan_text }
+import ./level { PuzzleId }
+import ./setter { track_of }
 
 with test_tabs
 
@@ -116,6 +119,23 @@ test "every key counts once however long it's held, but for those that step alon
     }
 
     expect (command.keys, all_that_shows(held)) == (command.keys, all_that_shows(tapped))
+  }
+}
+
+test "no pause changes what any key does" {
+  set_time_limit(120s)
+  (slow, quick) = (open_own(level: "tea"), open_own(level: "tea", browser: "other"))
+  track = track_of(PuzzleId { level: :tea, number: 1 })
+  var commands = own_commands(track) + all_commands(track.size), rng = random.new(1)
+  rng.shuffle(edit commands)
+  for command in commands {
+    for chord in command.keys.split(' ') { hold_chord(quick, chord, 0) }
+    for chord in command.keys.split(' ') {
+      hold_chord(slow, chord, 0)
+      wait(10m)
+    }
+
+    expect (command.keys, all_that_shows(slow)) == (command.keys, all_that_shows(quick))
   }
 }
 
