@@ -31,6 +31,7 @@ It's written in Stet, whose pages are experimental. It has been tried only in Ch
 - After Hint or Check, the page scrolls only if the words, or a hint's button, are out of view.
 - With forced colors on, the chosen notebook entry and the pressed keys take the system's highlight colors, whatever the marble or the lane.
 - Tabs share what's saved. When one changes a track's plan, any others on that track lose their Undo, and their hint or Check's answer.
+- L and M, and D and F in Roll your own, wait for their number however long it takes, and their group of buttons is outlined meanwhile. A click or any other key ends the wait, and does what it usually does. Shift by itself, holding the letter down and scrolling don't end it. F waits even on a level with no flicks, where there's no group to outline, so that its number isn't written on the plan.
 - A key that's held counts once, unless it moves, changes marble, undoes or redoes.
 
 The brief doesn't say what a release point is, or whether the unit is lost before the climb. Those were decided as above.

@@ -40,6 +40,9 @@ html, body { background: light-dark(#f7efdf, #1a1715) }
     linear-gradient(90deg, var(--line) 1px, transparent 0) 0 0 / 16px 16px;
 }
 
+/* The group of buttons whose letter has been pressed. An outline shows in high contrast too. */
+.waiting { border-radius: var(--radius); outline: 2px solid var(--lane-ink); outline-offset: 2px }
+
 .several { margin: 0; padding: 6px 14px; border-top: 1px solid var(--border); background: var(--warning-soft); font-size: 0.875rem }
 
 .kitchen { display: grid; grid-template-columns: minmax(0, 1fr) clamp(310px, 30vw, 370px); gap: 12px 16px }

@@ -1,10 +1,9 @@
 // The page's frame. The game's state is in game.stet, and README.md has a map of the rest.
 import icons { Icon }
 import site
-import widgets/shortcuts
 import widgets/tabs
 import ./coach { Coach }
-import ./commands { all_commands, own_commands, perform }
+import ./commands
 import ./damage { DamageNotice }
 import ./finish { Finish }
 import ./game
@@ -44,17 +43,7 @@ task follow_window {
 }
 
 view Page() {
-  var listener = shortcuts.Listener()
-  live keys = if game.is_own {
-    own_commands(game.track) + all_commands(game.track.size)
-  } else {
-    all_commands(game.track.size)
-  }
-
-  <div
-    class="page"
-    on.keydown={if @listener.press(event, @keys) is some(chosen) { perform(chosen, event.repeat) }}
-  >
+  <div class="page" on.keydown={commands.press(event)}>
     <Masthead/>
     <DamageNotice/>
     <main>

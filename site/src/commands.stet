@@ -9,7 +9,37 @@ import ./setter { headroom }
 import ./setup { Start }
 import ./track { Post, Switch, Track }
 
+// The groups of buttons whose keys are a letter and then a number.
+pub table Group | letter: Str {
+  at_least      | "l"
+  at_most       | "m"
+  drop          | "d"
+  flick         | "f"
+}
+
+// The group whose letter has been pressed, until its number, another key or a click.
+pub var waiting: Group? = none
+
+var listener = shortcuts.Listener()
+
+live playable = if game.is_own {
+  own_commands(game.track) + all_commands(game.track.size)
+} else {
+  all_commands(game.track.size)
+}
+
+// A disabled button has no click, and a screen reader's click has no pointer.
+task end_wait_at_click {
+  run while @waiting is not none
+
+  await Window.wait_for(["click", "pointerup"])
+  end_wait()
+}
+
+pub fn end_wait() { @waiting = none }
+
 pub type Action =
+  | wait_for(Group)
   | write(Mark)
   | move(lanes: Int, columns: Int)
   | change_marble(by: Int)
@@ -41,7 +71,7 @@ pub fn listed_commands() -> List<Command<Action>> {
   ]
 }
 
-pub fn all_commands(size: Int) -> List<Command<Action>> {
+fn all_commands(size: Int) -> List<Command<Action>> {
   var commands = listed_commands() + [
     Command<Action> { id: :write(:erase), label: "Erase", keys: "delete" },
     Command<Action> { id: :move(0, -1), label: "Left", keys: "left" },
@@ -65,7 +95,7 @@ pub fn listed_own_commands() -> List<Command<Action>> {
 
 // Drops and flicks that aren't on offer are here too, or their numbers would be written on the
 // plan.
-pub fn own_commands(track: Track) -> List<Command<Action>> {
+fn own_commands(track: Track) -> List<Command<Action>> {
   var commands = track.switches.map(switch => switch_command(switch, switch_name(switch, track)))
   for amount in 1..=track.size + headroom {
     commands.append([drop_command(amount), flick_command(amount)])
@@ -110,9 +140,36 @@ fn height_commands(height: Int) -> List<Command<Action>> {
   ]
 }
 
-pub fn perform(chosen: Action, is_held: Bool) {
+pub fn press(event: KeyEvent) {
+  chosen = @listener.press(event, next_keys(@playable, @waiting))
+
+  // Some keyboards need Shift for a number.
+  if not event.repeat and event.key != "Shift" { end_wait() }
+  perform(chosen else return, event.repeat)
+}
+
+// What each key would do if it came next. The listener soon gives up on the second key of two, so
+// it's only given single ones. Of two that are alike, it takes the earlier.
+fn next_keys(commands: [Command<Action>], begun: Group?) -> List<Command<Action>> {
+  var numbers = List<Command<Action>>(), others = List<Command<Action>>()
+  for command in commands {
+    (letter, some(number)) = command.keys.cut(' ') else {
+      others.push(command)
+      continue
+    }
+
+    group = Group.all.first_where(it => it.letter == letter) else panic("{letter} has no group")
+    others.push(Command<Action> { ..command, id: :wait_for(group), keys: letter })
+    if group == begun { numbers.push(Command<Action> { ..command, keys: number }) }
+  }
+
+  numbers + others
+}
+
+fn perform(chosen: Action, is_held: Bool) {
   if is_held and not chosen.repeats() { return }
   match chosen {
+    :wait_for(group) => @waiting = group
     :write(mark) => game.write(mark)
     :move(lanes, columns) => {
       game.choose_post(Post { lane: game.post.lane + lanes, column: game.post.column + columns })

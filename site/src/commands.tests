@@ -65,19 +65,19 @@ test "a limit stays a limit if its number is held" {
 }
 
 // The heading of each group of buttons that's picked out.
-fn waiting(tab: BrowserTab) -> Text { tab.texts(css(".waiting > span")).join(", ") }
+fn picked_out(tab: BrowserTab) -> Text { tab.texts(css(".waiting > span")).join(", ") }
 
 test "a letter waits for its number however long that takes, until a click or another key" {
   tab = open_own()
   tab.press("l")
   wait(1m)
-  before = waiting(tab)
+  before = picked_out(tab)
   tab.press("3")
   expect plan_text(tab) == "3–4 . . . . . . ."
-  expect before == "A1 is at least" and waiting(tab) == ""
+  expect before == "A1 is at least" and picked_out(tab) == ""
   tab.press("d")
   wait(5s)
-  expect waiting(tab) == "Drop with"
+  expect picked_out(tab) == "Drop with"
   tab.press("3")
   expect tab.attribute("drop with 3", "aria-pressed") == "true"
   tab.press("l")
@@ -92,6 +92,60 @@ test "a letter waits for its number however long that takes, until a click or an
   choose(tab, "B1")
   for key in ["l", "escape", "2"] { tab.press(key) }
   expect plan_text(tab) == "3–4 1 1–2 3–4 2 . . ."
+}
+
+test "each letter picks out its own group, and holding it neither ends the wait nor begins another" {
+  (letter, group) =
+    each(("l", "A1 is at least"), ("m", "A1 is at most"), ("d", "Drop with"), ("f", "Flick with"))
+  tab = open_own(level: "tea")
+  tab.key_down(letter)
+  tab.key_repeat(letter)
+  expect picked_out(tab) == group
+  tab.press("2")
+  tab.key_repeat(letter)
+  expect picked_out(tab) == "" and not plan_text(tab).starts_with("2 ")
+}
+
+test "any click or other key ends the wait, even one that does nothing else" {
+  tab = open_tab("/")
+  tab.focus("Breakfast")
+  tab.press("l")
+  match each(
+    "9",
+    "d",
+    "ctrl",
+    "tab",
+    "home",
+    "end",
+    "left",
+    "right",
+    "down",
+    "heading",
+    "disabled",
+    "help",
+  ) {
+    "heading" => tab.click(css("h1"))
+    "disabled" => {
+      (tools, redo) = (tab.bounding_box(css(".tools")), tab.bounding_box("Redo"))
+      tab.point_at(css(".tools"), redo.x - tools.x + redo.width / 2.0, tools.height / 2.0)
+      tab.pointer_down()
+      tab.pointer_up()
+    }
+    "help" => for button in ["How to play", "Got it"] { tab.click(button) }
+    key => hold(tab, key, 0)
+  }
+
+  expect picked_out(tab) == ""
+  tab.press("3")
+  expect plan_text(tab).split(' ').list().has("3")
+}
+
+test "scrolling the notebook doesn't end the wait" {
+  tab = open_tab("/?level=feast&track=1")
+  tab.press("m")
+  tab.scroll_by(css("#trials"), 0.0, 200.0)
+  tab.press("3")
+  expect plan_text(tab).starts_with("1–3 ")
 }
 
 // Holds a key such as "mod+shift+z", of which only the last part repeats.

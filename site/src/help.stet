@@ -44,7 +44,13 @@ pub view Help(width: F64, on.close) {
     </figure>
     <Rules/>
     <OwnRules/>
-    <details><summary>"Keys"</summary><shortcuts.Sheet commands={listed_commands()}/></details>
+    <details>
+      <summary>"Keys"</summary>
+      <shortcuts.Sheet commands={listed_commands()}/>
+      <p>
+        "A letter waits for its number as long as you like. A click or any other key ends the wait."
+      </p>
+    </details>
     <details>
       <summary>"Keys for Roll your own"</summary><shortcuts.Sheet commands={listed_own_commands()}/>
     </details>

@@ -1,5 +1,6 @@
 // The buttons that write on the chosen post.
 import icons { Icon }
+import ./commands
 import ./game
 import ./marks { Mark }
 import ./names { post_name }
@@ -33,7 +34,9 @@ view Keys(row: Row) {
     else => none
   }
 
-  <div class="keys {row.name}">
+  live is_waiting = (row, commands.waiting) is (:at_least, some(:at_least)) | (:at_most, some(:at_most))
+
+  <div class="keys {row.name}" class.waiting={@is_waiting}>
     <span><b>{post_name(game.post)}</b>" is {row.label}"</span>
     <div>
       for height in 1..=game.track.size {

@@ -1,7 +1,7 @@
 .launcher { flex: none }
 .launcher > header { padding-top: 6px }
 h2 b { color: var(--lane-ink) }
-.starts { display: grid; grid-template-columns: 4rem repeat(7, minmax(0, 1fr)); gap: 3px; align-items: center; padding: 4px 8px 0 14px }
+.starts { display: grid; grid-template-columns: 4rem repeat(7, minmax(0, 1fr)); gap: 3px; align-items: center; margin: 4px 8px 0; padding-left: 6px }
 .starts span { color: var(--muted-foreground); font-size: 0.85rem; white-space: nowrap }
 .starts button { min-width: 0; min-height: 34px; padding: 0; font-weight: 600 }
 .starts button[aria-pressed="true"] { background: var(--lane); border-color: var(--lane); color: white }

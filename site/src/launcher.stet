@@ -1,5 +1,6 @@
 // The card where a marble is set up and rolled, in Roll your own.
 import icons { Icon }
+import ./commands
 import ./game
 import ./marble { marble_name }
 import ./names { post_name }
@@ -22,14 +23,14 @@ pub view Launcher() {
         <Icon name={icons.play}/>"Roll"
       </button>
     </header>
-    <div class="starts">
+    <div class="starts" class.waiting={commands.waiting == :drop}>
       <span>"Drop with"</span>
       for energy in 2..=game.track.size + headroom {
         <Choice start={:drop(energy)} label="drop with {energy}">"{energy}"</Choice>
       }
     </div>
     if game.id.level.flicks > 0 {
-      <div class="starts">
+      <div class="starts" class.waiting={commands.waiting == :flick}>
         <span>"Flick with"</span>
         for push in 1..=headroom {
           <Choice start={:flick(push)} label="flick with +{push}">"+{push}"</Choice>

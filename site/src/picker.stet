@@ -1,6 +1,7 @@
 // The controls that choose a level, a track in its series, and the mode.
 import icons { Icon }
 import widgets/tabs
+import ./commands
 import ./game
 import ./level { Level }
 
@@ -20,12 +21,17 @@ pub view Picker() {
     tabindex="-1"
     on.pointerup={if not event.touch { free_the_arrows() }}
   >
+    // The tabs keep their keys from the page, even Home and End when those choose nothing new.
     <tabs.Tabs
       id="levels"
       aria-label="Level"
       items={Level.all}
       selected={game.id.level}
-      on.select={game.open_level(value)}
+      on.select={
+        commands.end_wait()
+        game.open_level(value)
+      }
+      on.keyup={if event.key is "Home" | "End" { commands.end_wait() }}
     >
       view label(level) { {level.title} }
     </tabs.Tabs>
