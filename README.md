@@ -27,7 +27,7 @@ It's written in Stet, whose pages are experimental. It has been tried only in Ch
 - A marble has a cross exactly when no way of filling in the ranges makes its trial end as recorded. It still rolls only as far as the plan decides.
 - The sentence under the side view gives a cross's reason, and the side view picks out the posts that it blames. That's the first post that can't go as recorded, or if each can alone, two that need different heights of the post that the marble was flicked off.
 - A limit replaces an exact height, so "at least 2" on a 3 gives 2 upward. On any other range it keeps the other end, unless the two would cross.
-- Start over doesn't ask, since Undo brings the plan back. A track that has been solved stays marked as solved, even if it's started over.
+- A track that has been solved stays marked as solved, even if it's started over.
 - After Hint or Check, the page scrolls only if the words, or a hint's button, are out of view.
 - With forced colors on, the chosen notebook entry and the pressed keys take the system's highlight colors, whatever the marble or the lane.
 - Tabs share what's saved. When one changes a track's plan, any others on that track lose their Undo, and their hint or Check's answer.
@@ -35,6 +35,12 @@ It's written in Stet, whose pages are experimental. It has been tried only in Ch
 - A key that's held counts once, unless it moves, changes marble, undoes or redoes.
 
 The brief doesn't say what a release point is, or whether the unit is lost before the climb. Those were decided as above.
+
+The limits:
+
+- Start over doesn't ask. Undo brings the plan back, but only until you change track or mode, or reload.
+- Since a limit replaces an exact height, writing one twice can widen a range. On 2–4, "at most 2" gives 2, and then 1–2.
+- The letter keys need a Latin keyboard layout.
 
 ## Roll your own
 
