@@ -93,7 +93,7 @@ The page says so, and keeps the work in its tab. Only that work can be lost, as 
 
 - Once there's room, the next write, roll or change of track saves it all. A change that there's room for is saved even while earlier work doesn't fit.
 - What other tabs have saved meanwhile is kept, and shows here too. A marble that was waiting goes after theirs. If one has saved a plan for the same track, that replaces the plan that was waiting.
-- The warning goes once everything is saved. If it's dismissed before then, it doesn't return until the next time that room runs out.
+- The warning goes once everything is saved. If it's dismissed, it stays away for as long as there's still no room.
 
 ## What's proved
 
@@ -134,7 +134,7 @@ Saving and addresses:
 - **A level's name and a track's number, as they go in an address, read back as the same track** (level.stet).
 - **The page's usual steps for saving a plan or a new marble run only after it has looked for other tabs' saves** (app.stet). Check neither looks for those saves nor uses the usual steps for saving (game.stet).
 
-Nothing is proved about the browser's storage itself. So it's only tested that your work gets there and back, that one tab doesn't write over another's, that saving starts again once there's room, and that damage costs only its own part. It's also only tested that Check leaves what's saved, Undo, and the chosen post and marble as they were.
+Nothing is proved about the browser's storage itself. So it's only tested that your work gets there and back, that one tab doesn't write over another's, that the page knows which work is waiting and saves it once there's room, and that damage costs only its own part. It's also only tested that Check leaves what's saved, Undo, and the chosen post and marble as they were.
 
 ## What's checked at run time
 
@@ -152,7 +152,7 @@ Nothing is proved about the browser's storage itself. So it's only tested that y
 - **High contrast,** by test/high_contrast.mjs, in Chromium's light and dark emulations. Words outside the drawings and disabled controls have a contrast of at least 4.5 to 1, with each of the 24 marbles chosen.
 - All that the page draws and does: the notebook, the plan, the side view, where the rolling marble turns, the keys, Undo, saving, scrolling, and screens from 320 pixels wide. In game.tests, two tabs take turns at random and are compared with a plain model. In saving.tests, a tab that missed a save is compared with one that heard it. In no_room.tests, two tabs take turns at random while storage fills and is freed, and what's saved is checked after each step.
 
-Speed was measured by hand, in Chromium on a desktop. On Feast with 100 marbles, Roll, Hint and writing a height each took under 50 ms. So they did on the hardest notebooks that a search for slow ones found. Check took under 30 ms, on the slowest plans and notebooks that such a search found, and on Feast with 349 marbles. No bound on the time is proved.
+Speed was measured by hand, in Chromium on a desktop. On Feast with 100 marbles, Roll, Hint and writing a height each took under 50 ms. So they did on the hardest notebooks that a search for slow ones found. Check took under 40 ms, on the slowest plans and notebooks that such a search found. With 3,000 Feast tracks saved and no room for more, writing a height took 0.2 s. No bound on the time is proved.
 
 ## The code
 
@@ -170,7 +170,7 @@ It's all in site/src, with each file's tests and styles beside it.
 
 Saved plans and addresses name a track only by its level and number, so a change to the setter's choices changes what they refer to. test/every_track.stet fails if that happens.
 
-The page uses Stet's look (with its switch for the mode), icons, tabs, dialog, shortcuts and undo. It leaves three parts that might have fitted:
+The page uses Stet's look (with its switch for the mode), icons, tabs, dialog, shortcuts and undo. It does its own waiting between a letter and its number, since shortcuts gives up after a moment. It leaves three parts that might have fitted:
 
 - extra/data_table, since the notebook is a list of buttons with nothing to sort, which becomes a sideways strip on a phone.
 - widgets/range_slider, since with six heights at most, a key sets a limit in one press.
