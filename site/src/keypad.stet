@@ -34,7 +34,8 @@ view Keys(row: Row) {
     else => none
   }
 
-  live is_waiting = (row, commands.waiting) is (:at_least, some(:at_least)) | (:at_most, some(:at_most))
+  live is_waiting =
+    (row, commands.waiting) is (:at_least, some(:at_least)) | (:at_most, some(:at_most))
 
   <div class="keys {row.name}" class.waiting={@is_waiting}>
     <span><b>{post_name(game.post)}</b>" is {row.label}"</span>
