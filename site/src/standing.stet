@@ -30,6 +30,14 @@ pub spec fn is_first_shut_out(found: ShutOut, clues: Clues, plan: Ranges) -> Boo
   }
 }
 
+spec fn is_clear_before(lane: Int, column: Int, from: Int, clues: Clues, plan: Ranges) -> Bool {
+  every post: Post, height: Int {
+    if is_shut_out(post, height, clues, plan) {
+      (lane, column, from) <= (post.lane, post.column, height)
+    }
+  }
+}
+
 pub fn first_shut_out(clues: Clues, plan: Ranges) -> ShutOut? {
   require is_plan_of(plan, clues.track)
   claim (result is none) == has_room_for_all(plan, clues)
@@ -37,9 +45,15 @@ pub fn first_shut_out(clues: Clues, plan: Ranges) -> ShutOut? {
 
   search = Search(clues)
   for lane, ranges in plan.lanes {
+    invariant is_clear_before(lane, 0, 1, clues, plan)
+
     for column, range in ranges {
+      invariant is_clear_before(lane, column, 1, clues, plan)
+
       post = Post { lane, column }
       for height in 1..=clues.track.size {
+        invariant is_clear_before(lane, column, height, clues, plan)
+
         if not range.has(height) and search.could_be(post, height) {
           return ShutOut { post, height }
         }
