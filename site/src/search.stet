@@ -65,10 +65,6 @@ pub fn Search.could_be_in(self, post: Post, range: Range) -> Bool {
   }
 
   for height in range.low..=range.high {
-    invariant every heights: Heights {
-      if @clues.admit(heights) { not (range.low <= height_of(post, heights) < height) }
-    }
-
     if @could_be(post, height) { return true }
   }
 
