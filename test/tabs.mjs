@@ -30,8 +30,7 @@ async function heightInNewTabWithOlderWork() {
 
 async function lastHeightInNewTab() {
   const first = await GameTab.on("tea 1");
-  for (const [at, height] of [2, 1, 4, 5, 3].entries()) await first.write(`A${at + 1}`, height);
-  for (const [at, height] of [4, 2, 1, 5].entries()) await first.write(`B${at + 1}`, height);
+  await first.writeAll("21453 4215");
   await first.visit("level=breakfast&track=1");
   await first.waitWith(() => first.write("A1", 4));
   const second = await GameTab.on("tea 1");
@@ -85,6 +84,26 @@ async function twoTabsWaiting() {
   equal(await tea.plan(), "2 1");
 }
 
+// The first tab has left the track by the time that it saves the marble, and the second is on it.
+async function finishedBetweenTabs() {
+  const first = await GameTab.on("breakfast 1 own");
+  const marbles = [["B1", 6, "P"], ["A2", 3, "P"], ["A3", 5], ["B1", 3], ["B4", 4]];
+  for (const marble of marbles) await first.drop(...marble);
+  await first.writeAll("4123 241");
+  const second = await GameTab.on("breakfast 1 own");
+  await first.fill();
+  await first.drop("A3", 2);
+  await first.press('[aria-label="Following track"]');
+  await second.write("B4", 3);
+  await first.makeRoom();
+  await first.write("A1", 2);
+  await second.reload();
+  equal(await second.showsFinish(), true);
+  equal(await second.isMarked(), true);
+  await first.reload();
+  equal(await first.plan(), "2");
+}
+
 const cases = [
   heightInNewTab,
   heightInNewTabWithOlderWork,
@@ -92,11 +111,15 @@ const cases = [
   heightInRollYourOwn,
   marbleOnTheSameTrack,
   twoTabsWaiting,
+  finishedBetweenTabs,
 ];
 
 const faults = new Set();
 for (const run of cases) {
   await run().catch(error => faults.add(`${run.name}: ${error.stack}`));
   await GameTab.closeAll();
+
+  // Whether such a write costs any work is down to luck, so each one is a fault.
+  for (const key of GameTab.idleWrites.splice(0)) faults.add(`${run.name}: a tab that wasn't in use wrote ${key}`);
 }
 finish(faults);

@@ -47,8 +47,7 @@ live own_saved = storage.slot(
 )
 
 // A slot doesn't hear other tabs while it has unsaved work.
-live other_tabs =
-  storage.watch("", on.outside_change: if @saved.has_failed or @own_saved.has_failed { catch_up() })
+live other_tabs = storage.watch("", on.outside_change: take_in_saves())
 
 var rolled_here = List<(PuzzleId, Setup)>()
 
@@ -350,10 +349,17 @@ fn catch_up() {
   if saving.try_again("own-progress", @own_saved) { notice_own_progress() }
 }
 
-// The browser has no lock on its storage, so another tab that saved at the same moment may have
-// written over a marble. That's put back, but not one that went with a text that was cleared or
-// damaged.
-fn notice_own_progress() {
+// The browser has no lock on its storage, so a tab that saved on hearing from another could write
+// over what the player is doing there.
+fn take_in_saves() {
+  claim never uses Storage.set
+
+  if @saved.has_failed or @own_saved.has_failed { catch_up() }
+}
+
+// Another tab that saved at the same moment may have written over a marble. That's put back, but
+// not one that went with a text that was cleared or damaged.
+fn put_back_marbles() {
   lost = @rolled_here.filter(
     ((puzzle_id, marble)) => not @own_saved.value.attempt(puzzle_id).rolled().has(marble)
   )
@@ -364,6 +370,12 @@ fn notice_own_progress() {
       @rolled_here.retain(it => not lost.has(it))
     }
   }
+}
+
+fn notice_own_progress() {
+  claim never uses Storage.set except [put_back_marbles]
+
+  put_back_marbles()
 
   // One tab's marble and another's plan may finish a track that neither did alone.
   if @is_own and @is_solved and not @attempt.was_solved {
@@ -375,6 +387,8 @@ fn notice_own_progress() {
 }
 
 fn notice_other_tab() {
+  claim never uses Storage.set
+
   if @ranges != @last_seen { forget_old_plans() }
   if @marbles != @marbles_seen { forget_reply() }
 

@@ -37,7 +37,22 @@ fn lids_of(attempt: Attempt) -> Text {
   plan.lanes.flat_map(lane => lane.map(figures)).join(" ").replace("1–4", ".")
 }
 
-fn take_step(step: Step, tab: BrowserTab, has_room: Bool, edit owed: Owed, edit rng: Rng) {
+fn expect_saved(owed: Map<Place, Owed>, tab: BrowserTab) {
+  for place, work in owed {
+    saved = saved_at(place, tab)
+    expect work.plans.has(lids_of(saved))
+    for marble in work.marbles { expect saved.rolled().count(it => it == marble) == 1 }
+  }
+}
+
+fn take_step(
+  step: Step,
+  tab: BrowserTab,
+  has_room: Bool,
+  edit all: Map<Place, Owed>,
+  edit rng: Rng,
+) {
+  edit owed = all.get_or_insert(place_of(tab), Owed {})
   post = Post { lane: rng.below(2), column: rng.below(4) }
   match step {
     :write | :write_again | :undo => {
@@ -84,14 +99,51 @@ test "whenever storage fills and is freed, only work that there was no room for 
     for tab in tabs { tab.set_storage_full(not has_room) }
     for _ in 0..rng.between(3, 6) {
       (tab, step) = (tabs[rng.below(2)], steps[rng.below(steps.size)])
-      take_step(step, tab, has_room, edit owed.get_or_insert(place_of(tab), Owed {}), edit rng)
-      for place, work in owed {
-        saved = saved_at(place, tab)
-        expect work.plans.has(lids_of(saved))
-        for marble in work.marbles { expect saved.rolled().count(it => it == marble) == 1 }
-      }
+      take_step(step, tab, has_room, edit owed, edit rng)
+      expect_saved(owed, tab)
     }
   }
+}
+
+// A real tab can hear of a save while the tab in use is making its next, so any write of its own
+// could go over that one.
+test "waiting work is saved by its tab's next write, roll or change of track, and no sooner" {
+  set_time_limit(120s)
+  (seed, mode, next) = each(
+    (1, "", Step.write),
+    (2, "", Step.other_track),
+    (3, "", Step.other_mode),
+    (4, "&mode=own", Step.write),
+    (5, "&mode=own", Step.roll),
+    (6, "&mode=own", Step.other_track),
+  )
+
+  var rng = random.new(seed), owed = Map<Place, Owed>()
+  address = "/?level=breakfast&track=1{mode}"
+  (tab, elsewhere) = (open_tab(address), open_tab(address, browser: "elsewhere"))
+  for it in [tab, elsewhere] { it.set_frame_rate(1) }
+  var steps: List<Step> = [:write, :roll, :other_mode, :write, :other_track, :roll, :other_mode]
+
+  // In the end there's room for all of this, so it's all owed.
+  tab.set_storage_full(true)
+  rng.shuffle(edit steps)
+  for step in steps { take_step(step, tab, true, edit owed, edit rng) }
+  tab.set_storage_full(false)
+
+  tab.store(:local, "any other key", "x")
+  expect tab.stored_keys(:local) == ["any other key"]
+  keys = ["progress", "own-progress"]
+  rng.shuffle(edit steps)
+  for step in steps[..4] {
+    take_step(step, elsewhere, true, edit owed, edit rng)
+    for key in keys { tab.store(:local, key, elsewhere.stored(:local, key)) }
+    for key in keys {
+      expect tab.stored(:local, key) == elsewhere.stored(:local, key)
+    }
+  }
+
+  take_step(next, tab, true, edit owed, edit rng)
+  expect_saved(owed, tab)
 }
 
 // Leaves room to change a plan that's saved, but not to add one.

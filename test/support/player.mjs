@@ -5,11 +5,16 @@ export class GameTab extends Tab {
   static all = new Set();
   static inUse = null;
 
+  // The keys that closed tabs wrote while the player was in another.
+  static idleWrites = [];
+
   // The track is named as in "tea 1" or "tea 1 own".
   static async on(track) {
     const tab = await this.open();
     this.all.add(tab);
     this.inUse = tab;
+    await tab.send("Page.enable");
+    await tab.send("Page.addScriptToEvaluateOnNewDocument", { source: `(${noteIdleWrites})()` });
     const [level, number, mode] = track.split(" ");
     await tab.visit(`level=${level}&track=${number}${mode ? `&mode=${mode}` : ""}`);
     return tab;
@@ -24,6 +29,7 @@ export class GameTab extends Tab {
   }
 
   async close() {
+    GameTab.idleWrites.push(...(await this.run(() => JSON.parse(window.name || "[]"))));
     GameTab.all.delete(this);
     await send("Target.closeTarget", { targetId: this.targetId });
   }
@@ -41,9 +47,10 @@ export class GameTab extends Tab {
 
   async reload() {
     await this.use();
-    const query = await this.run(() => location.search.slice(1));
-    await this.send("Page.navigate", { url: "about:blank" });
-    await this.visit(query);
+
+    // Then the old page can't be taken for the new one.
+    await this.run(() => document.querySelectorAll(".lid").forEach(it => it.remove()));
+    await this.visit(await this.run(() => location.search.slice(1)));
   }
 
   async press(...selectors) {
@@ -58,8 +65,20 @@ export class GameTab extends Tab {
     return this.press(selectorOf(post), `[aria-label="exactly ${height}"]`);
   }
 
-  drop(post, energy) {
-    return this.press(selectorOf(post), `[aria-label="drop with ${energy}"]`, "#roll");
+  // Writes heights such as "4123 24", from the start of each lane.
+  async writeAll(heights) {
+    for (const [lane, row] of heights.split(" ").entries()) {
+      for (const [column, height] of [...row].entries()) await this.write(`${"ABCD"[lane]}${column + 1}`, height);
+    }
+  }
+
+  async drop(post, energy, crossed = "") {
+    await this.press(selectorOf(post), `[aria-label="drop with ${energy}"]`);
+    const asShown = await this.texts(".switch.crossed");
+    for (const name of await this.texts(".switch")) {
+      if (asShown.includes(name) != crossed.includes(name)) await this.press(`[aria-label="Cross switch ${name}"]`);
+    }
+    await this.press("#roll");
   }
 
   dismiss() {
@@ -119,6 +138,15 @@ export class GameTab extends Tab {
   async isMarked() {
     return (await this.texts(".track-number"))[0].includes("(solved)");
   }
+}
+
+// Runs in the page. A tab's name outlasts a reload.
+function noteIdleWrites() {
+  const setItem = Storage.prototype.setItem;
+  Storage.prototype.setItem = function (key, text) {
+    if (document.hidden) window.name = JSON.stringify([...JSON.parse(window.name || "[]"), key]);
+    setItem.call(this, key, text);
+  };
 }
 
 function selectorOf(post) {
