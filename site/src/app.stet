@@ -16,6 +16,7 @@ import ./notebook { Notebook }
 import ./picker { Picker }
 import ./plan { Plan }
 import ./replay { Replay }
+import ./saving
 
 const config = site.Config { base: "./" }
 
@@ -24,6 +25,9 @@ claim before game.keep(_) { game.catch_up called }
 
 // Whether a marble is a repeat, or finishes the plan, depends on what other tabs have rolled.
 claim before game.keep_marble(_) { game.catch_up called }
+
+// Waiting work is saved in place of what the browser holds, so it has to be joined to that first.
+claim before saving.try_again(key, _) { saving.take_in(key) called }
 
 // The style sheets change to a phone's layout at this width too.
 const widest_phone = 640

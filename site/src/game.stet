@@ -46,12 +46,15 @@ live own_saved = storage.slot(
   on.outside_change: notice_own_progress(),
 )
 
+live other_progress = saving.shown("progress", @saved)
+live own_progress = saving.shown("own-progress", @own_saved)
+
 // A slot doesn't hear other tabs while it has unsaved work.
 live other_tabs = storage.watch("", on.outside_change: take_in_saves())
 
 var rolled_here = List<(PuzzleId, Setup)>()
 
-pub live has_damage = @saved.value.has_damage or @own_saved.value.has_damage
+pub live has_damage = @other_progress.has_damage or @own_progress.has_damage
 
 fn id_in_address() -> PuzzleId? {
   PuzzleId.parse(router.query("level") else "", router.query("track") else "")
@@ -59,15 +62,15 @@ fn id_in_address() -> PuzzleId? {
 
 // Whether the mode is Roll your own. An address that names a track and no mode means the other one.
 pub var is_own =
-  router.query("mode") == "own" or (id_in_address() is none and @own_saved.value.is_latest)
+  router.query("mode") == "own" or (id_in_address() is none and @own_progress.is_latest)
 
 pub var id = id_in_address()
-  else if @is_own { @own_saved.value.last_played } else { @saved.value.last_played }
+  else if @is_own { @own_progress.last_played } else { @other_progress.last_played }
 
 // This has the real heights, so the views get only its clues.
 live puzzle = set_puzzle(@id)
 pub live track = @puzzle.track
-pub live attempt = if @is_own { @own_saved.value.attempt(@id) } else { @saved.value.attempt(@id) }
+pub live attempt = if @is_own { @own_progress.attempt(@id) } else { @other_progress.attempt(@id) }
 
 live marbles = @attempt.rolled()
 live clues = if @is_own { clues_from(@marbles, @track, @puzzle.answer) } else { @puzzle.clues() }
@@ -160,9 +163,9 @@ pub fn open_level(level: Level) {
   if level == @id.level { return }
   open(
     if @is_own {
-      @own_saved.value.first_unsolved(level, other: @saved.value)
+      @own_progress.first_unsolved(level, other: @other_progress)
     } else {
-      @saved.value.first_unsolved(level)
+      @other_progress.first_unsolved(level)
     }
   )
 }
@@ -316,8 +319,8 @@ fn keep(plan: Ranges) {
 // This saves what could be read in place of the damaged text, so the line has no cause to return.
 pub fn dismiss_damage() {
   catch_up()
-  if @saved.value.has_damage { save_other(it => it.dismiss_damage()) }
-  if @own_saved.value.has_damage { save_own(it => it.dismiss_damage()) }
+  if @other_progress.has_damage { save_other(it => it.dismiss_damage()) }
+  if @own_progress.has_damage { save_own(it => it.dismiss_damage()) }
 }
 
 fn read_progress(text: Str) -> Progress? { Progress.read(text) }
@@ -332,7 +335,7 @@ fn save(change: pure fn(edit Progress)) {
     })
   } else {
     save_other(change)
-    if @own_saved.value.is_latest { save_own(it => it.set_latest(false)) }
+    if @own_progress.is_latest { save_own(it => it.set_latest(false)) }
   }
 }
 
@@ -345,49 +348,57 @@ fn save_other(change: pure fn(edit Progress)) { saving.save("progress", @saved, 
 fn catch_up() {
   @saved.read_again()
   @own_saved.read_again()
-  if saving.try_again("progress", @saved) { notice_other_tab() }
-  if saving.try_again("own-progress", @own_saved) { notice_own_progress() }
+  take_in_saves()
+  saving.try_again("progress", @saved)
+  saving.try_again("own-progress", @own_saved)
 }
 
-// The browser has no lock on its storage, so a tab that saved on hearing from another could write
-// over what the player is doing there.
+// Shows other tabs' saves in a tab that has work waiting. The browser has no lock on its storage,
+// so a tab that saved on hearing from another could write over what the player is doing there.
 fn take_in_saves() {
-  claim never uses Storage.set
+  // To the checker, reading a slot may run its handler.
+  claim never uses Storage.set except [save_lost_marbles]
 
-  if @saved.has_failed or @own_saved.has_failed { catch_up() }
-}
-
-// Another tab that saved at the same moment may have written over a marble. That's put back, but
-// not one that went with a text that was cleared or damaged.
-fn put_back_marbles() {
-  lost = @rolled_here.filter(
-    ((puzzle_id, marble)) => not @own_saved.value.attempt(puzzle_id).rolled().has(marble)
-  )
-  if not lost.is_empty() {
-    if Storage.get(:local, "own-progress") is some(text) and not is_damaged(text) {
-      save_own(it => for (puzzle_id, marble) in lost { it.keep_marble(puzzle_id, marble, false) })
-    } else {
-      @rolled_here.retain(it => not lost.has(it))
-    }
+  if saving.take_in("progress", @saved) { notice_other_tab() }
+  if saving.take_in("own-progress", @own_saved) {
+    lost = marbles_written_over()
+    if not lost.is_empty() { saving.amend("own-progress", it => put_back(edit it, lost)) }
+    notice_other_tab()
   }
 }
 
 fn notice_own_progress() {
-  claim never uses Storage.set except [put_back_marbles]
+  claim never uses Storage.set except [save_lost_marbles]
 
-  put_back_marbles()
-
-  // One tab's marble and another's plan may finish a track that neither did alone.
-  if @is_own and @is_solved and not @attempt.was_solved {
-    (puzzle_id, plan) = (@id, @ranges)
-    save_own(it => it.keep_plan(puzzle_id, plan, true))
-  }
-
+  save_lost_marbles()
   notice_other_tab()
 }
 
+fn save_lost_marbles() {
+  lost = marbles_written_over()
+  if not lost.is_empty() { save_own(it => put_back(edit it, lost)) }
+}
+
+// Another tab that saved at the same moment may have written over a marble. One that went with a
+// text that was cleared or damaged is forgotten instead.
+fn marbles_written_over() -> List<(PuzzleId, Setup)> {
+  lost = @rolled_here.filter(
+    ((puzzle_id, marble)) => not @own_progress.attempt(puzzle_id).rolled().has(marble)
+  )
+  if lost.is_empty() { return [] }
+  if Storage.get(:local, "own-progress") is some(text) and not is_damaged(text) { return lost }
+  @rolled_here.retain(it => not lost.has(it))
+  []
+}
+
+fn put_back(edit progress: Progress, lost: [(PuzzleId, Setup)]) {
+  theirs = copy progress
+  for (puzzle_id, marble) in lost { progress.keep_marble(puzzle_id, marble, false) }
+  progress.mark_finished(theirs)
+}
+
 fn notice_other_tab() {
-  claim never uses Storage.set
+  claim never uses Storage.set except [save_lost_marbles]
 
   if @ranges != @last_seen { forget_old_plans() }
   if @marbles != @marbles_seen { forget_reply() }

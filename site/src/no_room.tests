@@ -206,19 +206,40 @@ test "clearing the site's storage to make room keeps the plan that was waiting f
   expect plan_text(tab) == "4 1 2 . . . . ."
 }
 
+// With "A3 drop 2", these fix every height of Breakfast 1.
+const all_but_one_marble: List<Text> = [
+  "B1 drop 6 P", "A2 drop 3 P", "A3 drop 5", "B1 drop 3", "B4 drop 4",
+]
+
 test "a track is marked when an unsaved marble and another tab's plan finish it together" {
   set_time_limit(120s)
   (one, other) = (open_own(), open_own())
-  for marble in ["B1 drop 6 P", "A2 drop 3 P", "A3 drop 5", "B1 drop 3", "B4 drop 4"] {
-    roll(one, marble)
-  }
-
+  for marble in all_but_one_marble { roll(one, marble) }
   write_all(other, "4123 241")
   one.set_storage_full(true)
   roll(one, "A3 drop 2")
   one.set_storage_full(false)
   write(other, "B4", "exactly 3")
+  expect one.texts(css(".track-number")) == ["Track 1 (solved)"]
+  one.click("Next track")
   other.reload()
   expect other.is_visible("That's the track!")
   expect other.texts(css(".track-number")) == ["Track 1 (solved)"]
+}
+
+test "marbles that were written over can finish a track, and wait with any other unsaved work" {
+  set_time_limit(120s)
+  (tab, elsewhere) = (open_own(), open_own(browser: "elsewhere"))
+  for marble in all_but_one_marble + ["A3 drop 2"] { roll(tab, marble) }
+  is_waiting = each(false, true)
+  tab.set_storage_full(is_waiting)
+  tab.click("Following track")
+  tab.set_storage_full(false)
+  write_all(elsewhere, "4123 2413")
+  theirs = elsewhere.stored(:local, "own-progress")
+  tab.store(:local, "own-progress", theirs)
+  expect (tab.stored(:local, "own-progress") == theirs) == is_waiting
+  if is_waiting { tab.press("1") }
+  tab.visit("/?level=breakfast&track=1&mode=own")
+  expect entries(tab).size == 6 and tab.texts(css(".track-number")) == ["Track 1 (solved)"]
 }

@@ -4,8 +4,9 @@ import ./level { Level, PuzzleId, TrackNumber, last_number }
 import ./marks { is_plan_of }
 import ./ranges { Ranges, fits }
 import ./scraps { Scrap, says, scraps_of }
-import ./setter { track_of }
-import ./setup { Setup }
+import ./setter { set_puzzle, track_of }
+import ./setup { Setup, clues_from }
+import ./standing { standing_of }
 import ./track { Track }
 
 // `was_solved` stays true if the player starts the track over. `marbles` is none, and so isn't
@@ -159,6 +160,29 @@ fn Attempt.add_unsaved(edit self, mine: Attempt, before: Attempt) {
   if mine.was_solved { @was_solved = true }
   unsaved = mine.rolled().filter(it => not before.rolled().has(it) and not @rolled().has(it))
   if not unsaved.is_empty() { @marbles = @rolled() + unsaved }
+}
+
+// One tab's marble and another's plan may finish a track that neither did alone. This marks those
+// that have been finished by adding to `theirs`.
+pub fn Progress.mark_finished(edit self, theirs: Progress) {
+  claim every id: PuzzleId {
+    @attempt(id) == Attempt { ..(old self).attempt(id), was_solved: @attempt(id).was_solved }
+  }
+
+  for key, attempt in copy @attempts {
+    if attempt.was_solved or attempt == theirs.under(key) { continue }
+    if id_of(key) is some(id) and attempt.has_finished(id) { @attempts[key].was_solved = true }
+  }
+}
+
+// Whether the marbles that were rolled leave the plan as the only fitting track.
+fn Attempt.has_finished(self, id: PuzzleId) -> Bool {
+  (some(plan), some(marbles)) = (@plan, @marbles) else return false
+
+  // Setting a puzzle is slow.
+  if not plan.is_full() { return false }
+  puzzle = set_puzzle(id)
+  standing_of(plan, clues_from(marbles, puzzle.track, puzzle.answer)) == :solved
 }
 
 // A track that's solved in `other` is passed over too. Returns the level's last track if they've

@@ -201,3 +201,30 @@ test "a level can open at its first track that's solved in neither mode" {
   expect own.first_unsolved(:tea, other: both) == track(:tea, 4)
   expect both.first_unsolved(:tea) == track(:tea, 1)
 }
+
+test "work that's added to another tab's marks a track only if it leaves one fitting track" {
+  id = track(:tea, 1)
+  p_and_q = track_of(id).switches
+  marbles = [
+    Setup { release: :flick(post("B1"), 2), crossed: p_and_q },
+    Setup { release: :flick(post("A1"), 1), crossed: p_and_q },
+    Setup { release: :drop(post("A1"), 3), crossed: [] },
+    Setup { release: :drop(post("A2"), 5), crossed: [] },
+    Setup { release: :flick(post("A4"), 1), crossed: [] },
+  ]
+
+  (count, lane_b, is_finished) = each(
+    (5, "4 2 1 5 3", true),
+    (4, "4 2 1 5 3", false),
+    (0, "4 2 1 5 3", false),
+    (5, "2 4 1 5 3", false),
+    (5, "4 2 1 5 2-3", false),
+  )
+
+  var theirs = Progress()
+  theirs.keep_plan(id, plan("2 1 4 5 3 / {lane_b}"), false)
+  var both = copy theirs
+  for marble in marbles[..count] { both.keep_marble(id, marble, false) }
+  both.mark_finished(theirs)
+  expect both.attempt(id).was_solved == is_finished
+}

@@ -8,6 +8,14 @@ import ./progress { Progress, is_damaged }
 // that the browser last held tells that work from whatever other tabs save later.
 var last_held = Map<Text, Text?>()
 
+// The unsaved work, on top of what other tabs have saved since. A slot can't take a value without
+// saving it, so this stands in for the slot's until the next try.
+var joined = Map<Text, Progress>()
+
+pub fn shown(key: Str, slot: storage.slot<Progress>) -> Progress {
+  @joined.get(key) else slot.value
+}
+
 pub fn save(key: Str, slot: storage.slot<Progress>, change: pure fn(edit Progress)) {
   had_failed = slot.has_failed
   if slot.value.has_damage { keep_unread_text(key) }
@@ -24,21 +32,30 @@ fn save_alone(key: Str, change: pure fn(edit Progress)) {
   if Storage.set_if_unchanged(:local, key, @last_held[key], text) { @last_held[key] = text }
 }
 
-// Tries to save any work that's waiting. Returns whether that took in another tab's save.
-pub fn try_again(key: Str, slot: storage.slot<Progress>) -> Bool {
+// If work is waiting, joins it to what other tabs have saved. Returns whether they'd saved
+// anything.
+pub fn take_in(key: Str, slot: storage.slot<Progress>) -> Bool {
   if not slot.has_failed { return false }
-  keep_unread_text(key)
   held = Storage.get(:local, key)
-  if held == @last_held[key] {
-    slot.set(slot.value)
-    return false
-  }
-
-  var newer = progress_in(held)
-  newer.add_unsaved(slot.value, progress_in(@last_held[key]))
+  if held == @last_held[key] { return false }
+  theirs = progress_in(held)
+  var both = copy theirs
+  both.add_unsaved(shown(key, slot), progress_in(@last_held[key]))
+  both.mark_finished(theirs)
   @last_held[key] = held
-  slot.set(newer)
+  @joined[key] = both
   true
+}
+
+// Changes what `take_in` has just joined, without saving it.
+pub fn amend(key: Str, change: pure fn(edit Progress)) { change(edit @joined[key]) }
+
+// Tries to save any work that's waiting. This replaces what the browser holds, so take that in
+// first.
+pub fn try_again(key: Str, slot: storage.slot<Progress>) {
+  if not slot.has_failed { return }
+  keep_unread_text(key)
+  slot.set(@joined.swap_remove(key) else slot.value)
 }
 
 fn progress_in(held: Text?) -> Progress { Progress.read(held else return Progress()) }
