@@ -10,7 +10,8 @@ There are five levels, from Breakfast (8 posts) to Feast (24), with 9,999 number
 
     stet run --watch     # serves it at http://127.0.0.1:8080
     stet test            # runs the tests, some of which need Chromium
-    stet test --scripts  # also sets every track and checks high contrast, which takes about a minute
+    stet test --scripts  # also sets every track, and checks high contrast and real tabs, in about a minute more
+    slow/tabs.sh         # repeats the checks of real tabs ten times
     stet prove           # proves the claims
     stet release         # writes the site to site/dist
 
@@ -91,9 +92,13 @@ Only how a marble was set up is saved, so damage that isn't noticed may turn it 
 
 The page says so, and keeps the work in its tab. Only that work can be lost, as by a reload.
 
-- Once there's room, the next write, roll or change of track saves it all. A change that there's room for is saved even while earlier work doesn't fit.
-- What other tabs have saved meanwhile is kept, and shows here too. A marble that was waiting goes after theirs. If one has saved a plan for the same track, that replaces the plan that was waiting.
-- The warning goes once everything is saved. If it's dismissed, it stays away for as long as there's still no room.
+- Once there's room, your next write, roll or change of track or mode in that same tab saves it all. So do Undo, Redo and Start over. Making room doesn't, and neither does anything done in another tab, so until then a reload still loses it.
+- A tab that's waiting never saves by itself, since it could write over what you're doing in another.
+- A change that there's room for is saved even while earlier work doesn't fit.
+- What other tabs have saved meanwhile is kept, and shows here too. A marble that was waiting goes after theirs. If one has saved a plan for the same track, that replaces the plan that was waiting. If one tab's marble and another's plan finish a track together, it's marked as solved when the waiting one is saved.
+- The warning goes once its tab has saved everything. If it's dismissed, it stays away for as long as there's still no room.
+
+The limit: a waiting tab compares plans to tell that another has been saved. So if it's asleep while another tab changes that plan and then changes it back, the waiting plan isn't replaced.
 
 ## What's proved
 
@@ -128,11 +133,12 @@ In Roll your own:
 Saving and addresses:
 
 - **Recording one track's plan or marble leaves every other track as it was.** It never leaves a track without its plan, loses or changes a marble, or makes a solved track unsolved (progress.stet).
-- **Adding the work that there was no room for loses nothing that another tab has saved.** It brings in every marble and solved mark that was waiting, and each such plan unless another has been saved for its track (progress.stet).
+- **Adding the work that there was no room for loses nothing that another tab has saved.** It brings in every marble and solved mark that was waiting, and each such plan unless another has been saved for its track. Marking the tracks that this finishes changes nothing else. Which ones it marks is only tested (progress.stet).
+- **On hearing from another tab, a tab saves nothing, except by the step that puts back its own marbles** (game.stet). It's only tested that this step writes only when a marble has been written over, and never in a tab that's waiting to save that mode.
 - **Whatever the saved text says, no track opens with a plan that doesn't fit it,** or with a marble that isn't allowed on it (progress.stet).
 - **A level opens at its first unsolved track,** or in Roll your own, its first that's solved in neither mode (progress.stet).
 - **A level's name and a track's number, as they go in an address, read back as the same track** (level.stet).
-- **The page's usual steps for saving a plan or a new marble run only after it has looked for other tabs' saves** (app.stet). Check neither looks for those saves nor uses the usual steps for saving (game.stet).
+- **The page's usual steps for saving a plan or a new marble run only after it has looked for other tabs' saves** (app.stet). So does the step that saves waiting work. Check neither looks for those saves nor uses the usual steps for saving (game.stet).
 
 Nothing is proved about the browser's storage itself. So it's only tested that your work gets there and back, that one tab doesn't write over another's, that the page knows which work is waiting and saves it once there's room, and that damage costs only its own part. It's also only tested that Check leaves what's saved, Undo, and the chosen post and marble as they were.
 
@@ -151,6 +157,7 @@ Nothing is proved about the browser's storage itself. So it's only tested that y
 - **The side view's sentence.** It goes with the notebook's tick, and the posts that are picked out are those that it blames. commentary.tests compares a waiting marble's reason with those that trying every height finds.
 - **High contrast,** by test/high_contrast.mjs, in Chromium's light and dark emulations. Words outside the drawings and disabled controls have a contrast of at least 4.5 to 1, with each of the 24 marbles chosen.
 - All that the page draws and does: the notebook, the plan, the side view, where the rolling marble turns, the keys, Undo, saving, scrolling, and screens from 320 pixels wide. In game.tests, two tabs take turns at random and are compared with a plain model. In saving.tests, a tab that missed a save is compared with one that heard it. In no_room.tests, two tabs take turns at random while storage fills and is freed, and what's saved is checked after each step.
+- **Tabs that run side by side, with storage that's really full,** in Chromium. In test/tabs.mjs, work is done in one tab while others wait to save. In test/tabs_at_random.mjs, three tabs take turns and are compared with a plain model. Both fail if a tab that isn't in use writes anything.
 
 Speed was measured by hand, in Chromium on a desktop. On Feast with 100 marbles, Roll, Hint and writing a height each took under 50 ms. So they did on the hardest notebooks that a search for slow ones found. Check took under 40 ms, on the slowest plans and notebooks that such a search found. With 3,000 Feast tracks saved and no room for more, writing a height took 0.2 s. No bound on the time is proved.
 
