@@ -93,7 +93,7 @@ Only how a marble was set up is saved, so damage that isn't noticed may turn it 
 The page says so, and keeps the work in its tab. Only that work can be lost, as by a reload.
 
 - Once there's room, your next write, roll or change of track or mode in that same tab saves it all. So do Undo, Redo and Start over. Making room doesn't, and neither does anything done in another tab, so until then a reload still loses it.
-- A tab that's waiting never saves by itself, since it could write over what you're doing in another.
+- A tab never saves waiting work by itself, since it could write over what you're doing in another.
 - A change that there's room for is saved even while earlier work doesn't fit.
 - What other tabs have saved meanwhile is kept, and shows here too. A marble that was waiting goes after theirs. If one has saved a plan for the same track, that replaces the plan that was waiting. If one tab's marble and another's plan finish a track together, it's marked as solved when the waiting one is saved.
 - The warning goes once its tab has saved everything. If it's dismissed, it stays away for as long as there's still no room.
