@@ -1,5 +1,5 @@
 import test_tabs { BrowserTab, css, open_tab, wait }
-import ./playing { entries, open_own, plan_text, roll, write }
+import ./playing { choose, entries, open_own, plan_text, roll, write }
 
 with test_tabs
 
@@ -29,6 +29,24 @@ test "a hint finds a mistake, and offers to rub it out" {
     == ["Look again Your plan has B2 as 1 to 3, and that isn't right."]
   tab.click("Rub it out")
   expect plan_text(tab) == "4 . . . . . . ."
+}
+
+test "a mistake is rubbed out in the same way in both modes, and Undo brings it back" {
+  (mode, words) = each(
+    ("", "Your plan has A1 as 1, and that isn't right."),
+    ("&mode=own", "Your plan has A1 as 1, but going by your marbles, A1 could still be 2."),
+  )
+
+  tab = open_tab("/?level=breakfast&track=1{mode}")
+  write(tab, "A1", "exactly 1")
+  choose(tab, "B4")
+  tab.click("Hint")
+  expect tab.texts(css(".topic")) == ["Look again"]
+  expect tab.texts(css(".advice")) == ["Look again {words}"]
+  tab.click("Rub it out")
+  expect plan_text(tab) == ". . . . . . . ." and tab.is_focused("Hint")
+  tab.click("Undo")
+  expect plan_text(tab) == "1 . . . . . . ." and tab.count(css(".advice")) == 0
 }
 
 test "a hint goes away when the plan that it was for changes" {

@@ -140,6 +140,18 @@ test "any click or other key ends the wait, even one that does nothing else" {
   expect plan_text(tab).split(' ').list().has("3")
 }
 
+test "Delete erases a post, and a number that's too high ends the wait and writes nothing" {
+  tab = open_tab("/")
+  for key in ["4", "right", "1", "delete"] { tab.press(key) }
+  expect plan_text(tab) == "4 . . . . . . ."
+  tab.click("Undo")
+  expect plan_text(tab) == "4 1 . . . . . ."
+  for key in ["l", "5"] { tab.press(key) }
+  expect plan_text(tab) == "4 1 . . . . . ." and picked_out(tab) == ""
+  tab.press("3")
+  expect plan_text(tab) == "4 3 . . . . . ."
+}
+
 test "scrolling the notebook doesn't end the wait" {
   tab = open_tab("/?level=feast&track=1")
   tab.press("m")

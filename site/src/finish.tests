@@ -134,3 +134,12 @@ test "after a whole bag of marbles, hints alone finish the largest track" {
   expect plan_text(tab) == "6 4 2 1 5 3 1 2 5 4 6 3 3 1 5 4 2 6 5 6 2 1 3 4"
   expect tab.has_text(css(".finish"), "{count} marbles, which is {count - 25} over par.")
 }
+
+test "a level's last track can be finished, and leads on to no other" {
+  tab = open_tab("/?level=breakfast&track=9999")
+  expect tab.is_disabled("Following track")
+  write_all(tab, "3421 2413")
+  expect tab.is_visible("All 6 marbles run just as the notebook says.")
+  expect tab.texts(css(".track-number")) == ["Track 9999 (solved)"]
+  expect tab.count("Next track") == 0
+}

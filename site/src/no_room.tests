@@ -3,7 +3,9 @@ import random { Rng }
 import test_tabs { BrowserTab, css, open_tab }
 import ./level { PuzzleId }
 import ./names { figures }
-import ./playing { change_mode, entries, open_own, plan_text, roll, write, write_all }
+import ./playing {
+  change_mode, choose, choose_marble, entries, open_own, plan_text, roll, write, write_all,
+}
 import ./progress { Attempt, Progress }
 import ./setup { Setup }
 import ./track { Post }
@@ -144,6 +146,66 @@ test "waiting work is saved by its tab's next write, roll or change of track, an
 
   take_step(next, tab, true, edit owed, edit rng)
   expect_saved(owed, tab)
+}
+
+fn shows_warning(tab: BrowserTab) -> Bool {
+  tab.texts(css("[role=alert]")).any(it => it.contains("couldn't be saved"))
+}
+
+test "Undo saves the waiting work, and the warning stays until then, in its own tab alone" {
+  first = open_tab("/")
+  first.set_storage_full(true)
+  write(first, "A1", "exactly 4")
+  write(first, "A2", "exactly 1")
+  first.set_storage_full(false)
+  second = open_tab("/?level=tea&track=1")
+  write(second, "A1", "exactly 2")
+  expect shows_warning(first) and not shows_warning(second)
+  first.click("Undo")
+  expect not shows_warning(first)
+  for tab in [first, second] { tab.reload() }
+  expect plan_text(first) == "4 . . . . . . ." and plan_text(second) == "2 . . . . . . . . ."
+}
+
+test "Redo saves the waiting work" {
+  tab = open_tab("/")
+  tab.set_storage_full(true)
+  write(tab, "A1", "exactly 4")
+  write(tab, "A2", "exactly 1")
+  tab.click("Undo")
+  tab.set_storage_full(false)
+  expect shows_warning(tab)
+  tab.click("Redo")
+  expect not shows_warning(tab)
+  tab.reload()
+  expect plan_text(tab) == "4 1 . . . . . ."
+}
+
+test "Start over saves a marble that was waiting" {
+  tab = open_own()
+  tab.set_storage_full(true)
+  roll(tab, "B1 drop 3")
+  write(tab, "A1", "exactly 4")
+  tab.set_storage_full(false)
+  expect shows_warning(tab)
+  tab.click("Start over")
+  expect not shows_warning(tab)
+  tab.reload()
+  expect plan_text(tab) == ". . . . . . . ."
+  expect entries(tab) == ["Cherry dropped before B1 with 3 cleared B1 turned back at B2"]
+}
+
+test "Hint, Check and choosing a post or a marble don't save the waiting work" {
+  tab = open_tab("/")
+  tab.set_storage_full(true)
+  write(tab, "A1", "exactly 4")
+  tab.set_storage_full(false)
+  for button in ["Hint", "Check"] { tab.click(button) }
+  choose(tab, "B2")
+  choose_marble(tab, 3)
+  expect shows_warning(tab) and tab.stored_keys(:local).is_empty()
+  tab.reload()
+  expect plan_text(tab) == ". . . . . . . ."
 }
 
 // Leaves room to change a plan that's saved, but not to add one.
