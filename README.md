@@ -134,7 +134,7 @@ Saving and addresses:
 
 - **Recording one track's plan or marble leaves every other track as it was.** It never leaves a track without its plan, loses or changes a marble, or makes a solved track unsolved (progress.stet).
 - **Adding the work that there was no room for loses nothing that another tab has saved.** It brings in every marble and solved mark that was waiting, and each such plan unless another has been saved for its track. Marking the tracks that this finishes changes nothing else. Which ones it marks is only tested (progress.stet).
-- **On hearing from another tab, a tab saves nothing, except by the step that puts back its own marbles** (game.stet). It's only tested that this step writes only when a marble has been written over, and never in a tab that's waiting to save that mode.
+- **On hearing from another tab, a tab saves nothing, except by the step that puts back its own marbles** (saving.stet). It's only tested that this step writes only when a marble has been written over, and never in a tab that's waiting to save that mode.
 - **Whatever the saved text says, no track opens with a plan that doesn't fit it,** or with a marble that isn't allowed on it (progress.stet).
 - **A level opens at its first unsolved track,** or in Roll your own, its first that's solved in neither mode (progress.stet).
 - **A level's name and a track's number, as they go in an address, read back as the same track** (level.stet).

@@ -21,13 +21,13 @@ import ./saving
 const config = site.Config { base: "./" }
 
 // A plan is saved whole, so one that was made from an old copy would wipe out another tab's work.
-claim before game.keep(_) { game.catch_up called }
+claim before game.keep(_) { saving.catch_up called }
 
 // Whether a marble is a repeat, or finishes the plan, depends on what other tabs have rolled.
-claim before game.keep_marble(_) { game.catch_up called }
+claim before game.keep_marble(_) { saving.catch_up called }
 
 // Waiting work is saved in place of what the browser holds, so it has to be joined to that first.
-claim before saving.try_again(key, _) { saving.take_in(key) called }
+claim before saving.store_waiting_work(mode) { saving.take_in(mode) called }
 
 // The style sheets change to a phone's layout at this width too.
 const widest_phone = 640

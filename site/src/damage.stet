@@ -1,12 +1,12 @@
 // The line that says that something saved couldn't be read.
 import icons { Icon }
-import ./game
+import ./saving
 
 pub view DamageNotice() {
-  if game.has_damage {
+  if saving.has_damage {
     <div class="damage alert warning" role="alert">
       <p>"Some saved progress couldn't be read."</p>
-      <button class="ghost small" on.click={game.dismiss_damage()}>
+      <button class="ghost small" on.click={saving.dismiss_damage()}>
         <Icon name={icons.x}/><span class="wordy">"Dismiss"</span>
       </button>
     </div>

@@ -1,17 +1,15 @@
 // The game in progress: which puzzle is open, and what the player has written and chosen.
 import router
-import storage
 import extra/undo
 import ./hints { next_hint }
 import ./level { Level, PuzzleId }
 import ./marks { Mark, marked }
 import ./mistakes { Finding, check_plan }
 import ./offer { Offer, next_offer }
-import ./progress { Progress, is_damaged }
 import ./ranges { Range, Ranges }
 import ./ride { Ride }
 import ./run { Verdict, judge }
-import ./saving
+import ./saving { Mode, catch_up, progress_of }
 import ./setter { set_puzzle }
 import ./setup { Setup, Start, clues_from, is_offered }
 import ./standing { Standing, standing_of }
@@ -30,47 +28,25 @@ pub type Reply = hint(Offer) | check(Finding)
 
 pub var reply: Reply? = none
 
-live saved = storage.slot(
-  "progress",
-  Progress(),
-  from_text: read_progress,
-  on.outside_change: notice_other_tab(),
-)
-
-// With a text of its own, Roll your own is safe from damage to the other mode's, and from a tab
-// that was opened before it existed.
-live own_saved = storage.slot(
-  "own-progress",
-  Progress(),
-  from_text: read_progress,
-  on.outside_change: notice_own_progress(),
-)
-
-live other_progress = saving.shown("progress", @saved)
-live own_progress = saving.shown("own-progress", @own_saved)
-
-// A slot doesn't hear other tabs while it has unsaved work.
-live other_tabs = storage.watch("", on.outside_change: take_in_saves())
-
-var rolled_here = List<(PuzzleId, Setup)>()
-
-pub live has_damage = @other_progress.has_damage or @own_progress.has_damage
-
 fn id_in_address() -> PuzzleId? {
   PuzzleId.parse(router.query("level") else "", router.query("track") else "")
 }
 
-// Whether the mode is Roll your own. An address that names a track and no mode means the other one.
-pub var is_own =
-  router.query("mode") == "own" or (id_in_address() is none and @own_progress.is_latest)
+// An address that names a track and no mode means the child's notebook.
+fn first_mode() -> Mode {
+  if router.query("mode") == "own" { return :own }
+  if id_in_address() is none and progress_of(:own).is_latest { :own } else { :child }
+}
 
-pub var id = id_in_address()
-  else if @is_own { @own_progress.last_played } else { @other_progress.last_played }
+var mode = first_mode()
+pub live is_own = @mode == :own
+
+pub var id = id_in_address() else progress_of(@mode).last_played
 
 // This has the real heights, so the views get only its clues.
 live puzzle = set_puzzle(@id)
 pub live track = @puzzle.track
-pub live attempt = if @is_own { @own_progress.attempt(@id) } else { @other_progress.attempt(@id) }
+pub live attempt = progress_of(@mode).attempt(@id)
 
 live marbles = @attempt.rolled()
 live clues = if @is_own { clues_from(@marbles, @track, @puzzle.answer) } else { @puzzle.clues() }
@@ -156,22 +132,19 @@ pub fn open(chosen: PuzzleId) {
   @post = first_post
   forget_old_plans()
   choose_trial(0)
-  save(it => it.visit(chosen))
+  saving.save(@mode, it => it.visit(chosen))
 }
 
 pub fn open_level(level: Level) {
   if level == @id.level { return }
-  open(
-    if @is_own {
-      @own_progress.first_unsolved(level, other: @other_progress)
-    } else {
-      @other_progress.first_unsolved(level)
-    }
-  )
+  open(match @mode {
+    :child => progress_of(:child).first_unsolved(level)
+    :own => progress_of(:own).first_unsolved(level, or_in: progress_of(:child))
+  })
 }
 
 pub fn change_mode(wants_own: Bool) {
-  @is_own = wants_own
+  @mode = if wants_own { :own } else { :child }
   open(@id)
 }
 
@@ -228,9 +201,7 @@ pub fn roll() {
 
 fn keep_marble(marble: Setup) {
   after = clues_from(@marbles + [marble], @track, @puzzle.answer)
-  (puzzle_id, is_right) = (@id, standing_of(@ranges, after) == :solved)
-  save(it => it.keep_marble(puzzle_id, marble, is_right))
-  @rolled_here.push((puzzle_id, marble))
+  saving.save_marble(@id, marble, standing_of(@ranges, after) == :solved)
 }
 
 // Once the track is solved, every marble runs in turn.
@@ -261,7 +232,7 @@ pub fn ask_for_hint() {
 
 // This is about the plan on show. Catching up with other tabs could replace that, and clear Undo.
 pub fn check() {
-  claim save_own never called and save_other never called and catch_up never called
+  claim saving.store never called and catch_up never called
 
   if not @is_solved { @reply = Reply.check(check_plan(@clues, @ranges)) }
 }
@@ -312,93 +283,14 @@ fn change_plan(next: Ranges) {
 fn keep(plan: Ranges) {
   @reply = none
   (puzzle_id, is_right) = (@id, standing_with(plan) == :solved)
-  save(it => it.keep_plan(puzzle_id, plan, is_right))
+  saving.save(@mode, it => it.keep_plan(puzzle_id, plan, is_right))
   @last_seen = plan
 }
 
-// This saves what could be read in place of the damaged text, so the line has no cause to return.
-pub fn dismiss_damage() {
-  catch_up()
-  if @other_progress.has_damage { save_other(it => it.dismiss_damage()) }
-  if @own_progress.has_damage { save_own(it => it.dismiss_damage()) }
-}
-
-fn read_progress(text: Str) -> Progress? { Progress.read(text) }
-
-// Changes the progress of the mode that's being played, and notes which that is.
-fn save(change: pure fn(edit Progress)) {
-  catch_up()
-  if @is_own {
-    save_own(it => {
-      change(edit it)
-      it.set_latest(true)
-    })
-  } else {
-    save_other(change)
-    if @own_progress.is_latest { save_own(it => it.set_latest(false)) }
-  }
-}
-
-fn save_own(change: pure fn(edit Progress)) { saving.save("own-progress", @own_saved, change) }
-
-fn save_other(change: pure fn(edit Progress)) { saving.save("progress", @saved, change) }
-
-// A tab that has been asleep may not have heard of another's save, and there may now be room for
-// work that's unsaved.
-fn catch_up() {
-  @saved.read_again()
-  @own_saved.read_again()
-  take_in_saves()
-  saving.try_again("progress", @saved)
-  saving.try_again("own-progress", @own_saved)
-}
-
-// Shows other tabs' saves in a tab that has work waiting. The browser has no lock on its storage,
-// so a tab that saved on hearing from another could write over what the player is doing there.
-fn take_in_saves() {
+// Another tab has saved, though perhaps not on this track.
+pub fn notice_other_tab() {
   // To the checker, reading a slot may run its handler.
-  claim never uses Storage.set except [save_lost_marbles]
-
-  if saving.take_in("progress", @saved) { notice_other_tab() }
-  if saving.take_in("own-progress", @own_saved) {
-    lost = marbles_written_over()
-    if not lost.is_empty() { saving.amend("own-progress", it => put_back(edit it, lost)) }
-    notice_other_tab()
-  }
-}
-
-fn notice_own_progress() {
-  claim never uses Storage.set except [save_lost_marbles]
-
-  save_lost_marbles()
-  notice_other_tab()
-}
-
-fn save_lost_marbles() {
-  lost = marbles_written_over()
-  if not lost.is_empty() { save_own(it => put_back(edit it, lost)) }
-}
-
-// Another tab that saved at the same moment may have written over a marble. One that went with a
-// text that was cleared or damaged is forgotten instead.
-fn marbles_written_over() -> List<(PuzzleId, Setup)> {
-  lost = @rolled_here.filter(
-    ((puzzle_id, marble)) => not @own_progress.attempt(puzzle_id).rolled().has(marble)
-  )
-  if lost.is_empty() { return [] }
-  if Storage.get(:local, "own-progress") is some(text) and not is_damaged(text) { return lost }
-  @rolled_here.retain(it => not lost.has(it))
-  []
-}
-
-fn put_back(edit progress: Progress, lost: [(PuzzleId, Setup)]) {
-  theirs = copy progress
-  for (puzzle_id, marble) in lost { progress.keep_marble(puzzle_id, marble, false) }
-  progress.mark_finished(theirs)
-}
-
-fn notice_other_tab() {
-  claim never uses Storage.set except [save_lost_marbles]
+  claim never uses Storage.set except [saving.put_back_marbles]
 
   if @ranges != @last_seen { forget_old_plans() }
   if @marbles != @marbles_seen { forget_reply() }

@@ -28,7 +28,8 @@ pub type Progress {
   // A solved track stays solved, no track's plan is dropped, and no marble is lost or changed.
   claim every method { keeps_work(old self, self) }
 
-// So the other mode's text has no field that a tab from before Roll your own would take for damage.
+// So the text for the child's notebook has no field that a tab from before Roll your own would take
+// for damage.
 pub Progress is Json { omits_defaults = true }
 
 spec fn keeps_work(was: Progress, now: Progress) -> Bool {
@@ -185,20 +186,20 @@ fn Attempt.has_finished(self, id: PuzzleId) -> Bool {
   standing_of(plan, clues_from(marbles, puzzle.track, puzzle.answer)) == :solved
 }
 
-// A track that's solved in `other` is passed over too. Returns the level's last track if they've
+// A track that's solved in `or_in` is passed over too. Returns the level's last track if they've
 // all been solved.
-pub fn Progress.first_unsolved(self, level: Level, other: Progress = Progress {}) -> PuzzleId {
+pub fn Progress.first_unsolved(self, level: Level, or_in: Progress = Progress {}) -> PuzzleId {
   claim result.level == level
   claim result.number == last_number
-    or not (@attempt(result).was_solved or other.attempt(result).was_solved)
+    or not (@attempt(result).was_solved or or_in.attempt(result).was_solved)
   claim every number in 1..result.number {
     @attempt(PuzzleId { level, number }).was_solved
-      or other.attempt(PuzzleId { level, number }).was_solved
+      or or_in.attempt(PuzzleId { level, number }).was_solved
   }
 
   for number in 1..last_number {
     id = PuzzleId { level, number }
-    if not @attempt(id).was_solved and not other.attempt(id).was_solved { return id }
+    if not @attempt(id).was_solved and not or_in.attempt(id).was_solved { return id }
   }
 
   PuzzleId { level, number: last_number }

@@ -188,17 +188,17 @@ test "a marble that can't be read, or couldn't have been rolled, leaves its trac
 }
 
 // A tab that was opened before Roll your own would take any other name for damage.
-test "the other mode's text has no new field" {
+test "the text for the child's notebook has no new field" {
   text = json.encode(progress_on(three_tracks))
   expect not text.contains("marbles") and not text.contains("is_latest")
 }
 
 test "a level can open at its first track that's solved in neither mode" {
-  (own, other) = (progress_on([track(:tea, 1), track(:tea, 5)]), progress_on([track(:tea, 3)]))
-  var both = copy other
+  (own, child) = (progress_on([track(:tea, 1), track(:tea, 5)]), progress_on([track(:tea, 3)]))
+  var both = copy child
   both.keep_plan(track(:tea, 2), plan("1"), true)
-  expect own.first_unsolved(:tea, other: other) == track(:tea, 2)
-  expect own.first_unsolved(:tea, other: both) == track(:tea, 4)
+  expect own.first_unsolved(:tea, or_in: child) == track(:tea, 2)
+  expect own.first_unsolved(:tea, or_in: both) == track(:tea, 4)
   expect both.first_unsolved(:tea) == track(:tea, 1)
 }
 
