@@ -172,7 +172,7 @@ It's all in site/src, with each file's tests and styles beside it.
 | Roll your own's rules | setup, clues, ties, orders, search, standing, offer |
 | Words | names, advice, commentary |
 | Geometry | layout, stage, profile, ride |
-| State | game, progress, saving, scraps, commands |
+| State | game, draft, progress, saving, scraps, commands |
 | Views | app, picker, replay, side_view, backdrop, rolling, marble, plan, keypad, launcher, notebook, coach, finish, help, damage |
 
 Saved plans and addresses name a track only by its level and number, so a change to the setter's choices changes what they refer to. test/every_track.stet fails if that happens.

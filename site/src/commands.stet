@@ -1,6 +1,7 @@
 // What the keys do.
 import widgets/shortcuts { Command }
 import ./coach
+import ./draft
 import ./game
 import ./marks { Mark }
 import ./names { switch_name }
@@ -183,8 +184,8 @@ fn perform(chosen: Action, is_held: Bool) {
     :check => coach.show_check()
     :undo => game.step_back()
     :redo => game.step_forward()
-    :choose_start(start) => game.choose_start(start)
-    :throw(switch) => game.throw_switch(switch)
+    :choose_start(start) => draft.choose_start(start)
+    :throw(switch) => draft.throw_switch(switch)
     :roll_new => game.roll()
   }
 }

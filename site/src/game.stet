@@ -1,6 +1,7 @@
 // The game in progress: which puzzle is open, and what the player has written and chosen.
 import router
 import extra/undo
+import ./draft
 import ./hints { next_hint }
 import ./level { Level, PuzzleId }
 import ./marks { Mark, marked }
@@ -11,10 +12,10 @@ import ./ride { Ride }
 import ./run { Verdict, judge }
 import ./saving { Mode, catch_up, progress_of }
 import ./setter { set_puzzle }
-import ./setup { Setup, Start, clues_from, is_offered }
+import ./setup { Setup, clues_from }
 import ./standing { Standing, standing_of }
-import ./track { Post, Switch }
-import ./trial { Launch, Trial }
+import ./track { Post }
+import ./trial { Trial }
 
 const first_post = Post { lane: 0, column: 0 }
 
@@ -93,24 +94,6 @@ pub var rolls = 0
 
 pub live can_roll = @is_own and not @is_solved
 
-// A marble that's being set up at the chosen post. The plan shows it in place of the chosen trial.
-data Draft { start: Start?, crossed: List<Switch> }
-
-var draft: Draft? = none
-pub live is_setting_up = @can_roll and @draft is not none
-pub live start = @draft?.start
-
-// A draft begins with the switches as the plan shows them, so there's no setting that can't be
-// seen.
-pub live crossed: List<Switch> = if @is_setting_up {
-  @draft?.crossed else []
-} else {
-  @trial?.launch.crossed else []
-}
-
-// What Roll would roll.
-pub live launch = drafted_launch()
-
 // What became of the last press of Roll, for as long as its entry is the chosen one.
 pub type Outcome = counted | repeat
 
@@ -162,36 +145,13 @@ pub fn watch_again() { choose_trial(@trial_index) }
 fn show_trial(index: Size) {
   @trial_index = index
   @rolls += 1
-  @draft = none
+  draft.put_away()
   @outcome = none
-}
-
-pub fn can_start(chosen: Start) -> Bool {
-  @can_roll and is_offered(chosen.at(@post), @id.level, @track)
-}
-
-fn drafted_launch() -> Launch? {
-  chosen = try @start
-  if not can_start(chosen) { return none }
-  Setup { release: chosen.at(@post), crossed: @crossed }.launch(@track)
-}
-
-pub fn choose_start(chosen: Start) {
-  if can_start(chosen) { @draft = Draft { start: chosen, crossed: @crossed } }
-}
-
-pub fn throw_switch(switch: Switch) {
-  if not @can_roll { return }
-  others = @crossed.filter(it => it != switch)
-  @draft = Draft {
-    start: @start,
-    crossed: if @crossed.has(switch) { others } else { others + [switch] },
-  }
 }
 
 pub fn roll() {
   catch_up()
-  entry = Setup.of(@launch else return).entry(@track, @puzzle.answer)
+  entry = Setup.of(draft.launch else return).entry(@track, @puzzle.answer)
   earlier = @trials.find(entry)
   if earlier is none { keep_marble(Setup.of(entry.launch)) }
   forget_reply()
@@ -246,7 +206,7 @@ pub fn take_hint() {
     :erase(found) => change_post(found.post, Range { low: 1, high: @track.size })
     :change(step) => change_post(step.post, step.range)
     :limit(place, range) => change_post(place, range)
-    :drop(_, energy) => @draft = Draft { start: Start.drop(energy), crossed: [] }
+    :drop(_, energy) => draft.set_up_drop(energy)
   }
 }
 

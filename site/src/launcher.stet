@@ -1,6 +1,7 @@
 // The card where a marble is set up and rolled, in Roll your own.
 import icons { Icon }
 import ./commands
+import ./draft
 import ./game
 import ./marble { marble_name }
 import ./names { post_name }
@@ -17,7 +18,7 @@ pub view Launcher() {
       <button
         id="roll"
         class="primary small"
-        aria-disabled={game.launch is none}
+        aria-disabled={draft.launch is none}
         on.click={game.roll()}
       >
         <Icon name={icons.play}/>"Roll"
@@ -44,18 +45,18 @@ pub view Launcher() {
 view Choice(start: Start, label: Str, children: view()) {
   <button
     aria-label={label}
-    aria-pressed={game.start == start}
-    disabled={not game.can_start(start)}
-    on.click={game.choose_start(start)}
+    aria-pressed={draft.start == start}
+    disabled={not draft.can_start(start)}
+    on.click={draft.choose_start(start)}
   >
     children()
   </button>
 }
 
 fn report() -> Text {
-  if game.launch is some(launch) { return "Its route is {listed(launch.route)}." }
-  if game.start is not none { return "A marble can't be flicked off a lane's last post." }
-  if game.is_setting_up { return "Choose how it starts, and its route will show." }
+  if draft.launch is some(launch) { return "Its route is {listed(launch.route)}." }
+  if draft.start is not none { return "A marble can't be flicked off a lane's last post." }
+  if draft.is_setting_up { return "Choose how it starts, and its route will show." }
   name = marble_name(game.trial_index)
   match (game.outcome, game.trial) {
     (some(:counted), some(trial)) => "{name} {ending(trial)}."

@@ -1,4 +1,5 @@
 // The track from above, where the player fills in the heights.
+import ./draft
 import ./game
 import ./layout { Layout }
 import ./marble { Glass, Marble, marble_of }
@@ -41,13 +42,13 @@ pub fn focus_post(post: Post) { Window.focus("post-{post.lane}-{post.column}") }
 
 pub view Plan(layout: Layout) {
   // A marble that's being set up is drawn all the way to the mug, in the color that it will have.
-  live shown = if game.is_setting_up {
-    game.launch.map(launch => Trial { launch, cleared: launch.route.size })
+  live shown = if draft.is_setting_up {
+    draft.launch.map(launch => Trial { launch, cleared: launch.route.size })
   } else {
     game.trial
   }
 
-  live marble = marble_of(if game.is_setting_up { game.trials.size } else { game.trial_index })
+  live marble = marble_of(if draft.is_setting_up { game.trials.size } else { game.trial_index })
 
   <svg
     class="plan"
@@ -83,7 +84,7 @@ view Branches(switch: Switch, layout: Layout) {
     from = Post { lane, column: switch.column }
     <path
       class="branch"
-      class.crossed={game.crossed.has(switch)}
+      class.crossed={draft.crossed.has(switch)}
       d={rail(from, from.next([switch]), layout)}
     />
   }
@@ -92,7 +93,7 @@ view Branches(switch: Switch, layout: Layout) {
 view Knob(switch: Switch, layout: Layout) {
   (x, y) = (layout.x(F64(switch.column) + 0.5), lane_y(switch.lane) + lane_pitch / 2.0)
 
-  <g class="switch" class.crossed={game.crossed.has(switch)} aria-hidden={not game.can_roll}>
+  <g class="switch" class.crossed={draft.crossed.has(switch)} aria-hidden={not game.can_roll}>
     <circle cx={x} cy={y} r={if game.can_roll { 12 } else { 9 }}/>
     <text x={x} y={y}>{switch_name(switch, game.track)}</text>
     if game.can_roll { <Handle switch={switch} x={x} y={y}/> }
@@ -109,12 +110,12 @@ view Handle(switch: Switch, x: F64, y: F64) {
     role="button"
     tabindex="0"
     aria-label="Cross switch {switch_name(switch, game.track)}"
-    aria-pressed={game.crossed.has(switch)}
-    on.click={game.throw_switch(switch)}
+    aria-pressed={draft.crossed.has(switch)}
+    on.click={draft.throw_switch(switch)}
     on.keydown={
       if event.key is "Enter" | " " {
         event.prevent_default()
-        if not event.repeat { game.throw_switch(switch) }
+        if not event.repeat { draft.throw_switch(switch) }
       }
     }
   />
@@ -127,7 +128,7 @@ view Trail(trial: Trial, marble: Marble, layout: Layout) {
     :flick(from, _) => (from, layout.x(F64(from.column)))
   }
 
-  <g class="trail" class.draft={game.is_setting_up} style.--glass={marble.glass} aria-hidden="true">
+  <g class="trail" class.draft={draft.is_setting_up} style.--glass={marble.glass} aria-hidden="true">
     <path d="M{x} {lane_y(start.lane)} H{layout.x(F64(start.column))} {trail(start, trial, layout)}"/>
     if trial.launch.release is :drop(_, _) {
       <g transform="translate({x} {lane_y(start.lane)})"><Glass marble={marble} radius={8.0}/></g>
