@@ -203,7 +203,7 @@ pub fn take_hint() {
   some(:hint(given)) = @reply else return
   choose_post(given.post())
   match given {
-    :erase(found) => change_post(found.post, Range { low: 1, high: @track.size })
+    :erase(found) => change_post(found.post, Range.blank(@track.size))
     :change(step) => change_post(step.post, step.range)
     :limit(place, range) => change_post(place, range)
     :drop(_, energy) => draft.set_up_drop(energy)

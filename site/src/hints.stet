@@ -31,7 +31,7 @@ pub fn next_hint(puzzle: Puzzle, plan: Ranges) -> Hint? {
             == Deduction { post: hint.post, range: hint.range }
           and narrows(hint.post, hint.range, plan)
       } else {
-        hint.range.low == 1 and hint.range.high == puzzle.track.size
+        hint.range.is_blank(puzzle.track.size)
       }
   }
 
@@ -46,7 +46,7 @@ pub fn next_hint(puzzle: Puzzle, plan: Ranges) -> Hint? {
   claim allows(plan, puzzle.answer) or (result is some(hint) and hint.reason is none)
 
   if first_mistake(plan, puzzle.answer) is some(post) {
-    return Hint { post, range: Range { low: 1, high: puzzle.track.size }, reason: none }
+    return Hint { post, range: Range.blank(puzzle.track.size), reason: none }
   }
 
   next_step(puzzle.clues(), plan)

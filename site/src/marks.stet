@@ -19,7 +19,7 @@ pub fn marked(range: Range, mark: Mark, size: Int) -> Range {
       and result.high == if range.low == range.high or range.high < low { size } else { range.high }
     :at_most(high) => result.high == high
       and result.low == if range.low == range.high or range.low > high { 1 } else { range.low }
-    :erase => result.low == 1 and result.high == size
+    :erase => result.is_blank(size)
   }
 
   // A true mark never puts a mistake on the plan.
@@ -27,7 +27,7 @@ pub fn marked(range: Range, mark: Mark, size: Int) -> Range {
     if range.has(height) and is_true_of(mark, height) { result.has(height) }
   }
 
-  blank = Range { low: 1, high: size }
+  blank = Range.blank(size)
   limits = if range.is_fixed() { blank } else { range }
   match mark {
     :exactly(height) | :at_least(height) | :at_most(height) if not (1 <= height <= size) => range

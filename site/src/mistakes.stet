@@ -31,7 +31,7 @@ pub fn check_plan(clues: Clues, plan: Ranges) -> Finding {
 
   claim terminates
   claim (result == :blank_plan) == every lane in plan.lanes {
-    every range in lane { range.low == 1 and range.high == clues.track.size }
+    every range in lane { range.is_blank(clues.track.size) }
   }
 
   claim if result is :mistakes(count) {
@@ -74,7 +74,7 @@ pub proof fn finds_every_slip(puzzle: Puzzle, clues: Clues, post: Post, plan: Ra
 
 pub proof fn blank_post_has_no_mistake(clues: Clues, real: Heights, post: Post, plan: Ranges) {
   require clues.admit(real) and clues.track.has(post)
-  require range_of(post, plan).low == 1 and range_of(post, plan).high == clues.track.size
+  require range_of(post, plan).is_blank(clues.track.size)
   claim not has_mistake(post, clues, plan)
 }
 

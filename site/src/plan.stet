@@ -161,7 +161,7 @@ view Pins(trial: Trial, marble: Marble, layout: Layout) {
 // A post is drawn as the lid of its top can.
 view Lid(post: Post, layout: Layout) {
   live range = game.ranges.at(post)
-  live is_blank = @range.low == 1 and @range.high == game.track.size
+  live is_blank = @range.is_blank(game.track.size)
   live is_chosen = post == game.post
   live is_twice = is_repeated(game.ranges, post)
 

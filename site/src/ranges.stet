@@ -7,6 +7,16 @@ pub Range is Json
 
 pub fn Range.exactly(height: Int) -> Range { Range { low: height, high: height } }
 
+// A post with nothing written on it could have any height up to the track's size.
+pub fn Range.blank(size: Int) -> Range {
+  require size > 0
+  claim result.is_blank(size)
+
+  Range { low: 1, high: size }
+}
+
+pub fn Range.is_blank(self, size: Int) -> Bool { @low == 1 and @high == size }
+
 pub fn Range.has(self, height: Int) -> Bool { @low <= height <= @high }
 
 pub spec fn Range.spans(self, inner: Range) -> Bool { @low <= inner.low and inner.high <= @high }
@@ -23,12 +33,10 @@ pub fn Ranges.open(track: Track) -> Ranges {
   require track.size > 0
   claim fits(result, track)
   claim every lane in result.lanes {
-    every range in lane { range.low == 1 and range.high == track.size }
+    every range in lane { range.is_blank(track.size) }
   }
 
-  Ranges {
-    lanes: List.filled(track.lanes, List.filled(track.size, Range { low: 1, high: track.size })),
-  }
+  Ranges { lanes: List.filled(track.lanes, List.filled(track.size, Range.blank(track.size))) }
 }
 
 pub fn Ranges.at(self, post: Post) -> Range { @lanes[post.lane][post.column] }
