@@ -125,8 +125,8 @@ In Roll your own:
 
 - **The drops and flicks on offer are those above, and a marble ends as the real heights decide.** Its entry gives away nothing about them but that ending (setup.stet). It's only tested that the notebook has each marble that you rolled, in order, with just the switches that it reached.
 - **A plan is solved exactly when it's the only fitting track,** so a solved plan has the real heights. It's one of several exactly when it's a fitting track and there's another (standing.stet).
-- **Every unsolved plan gets a hint,** and working one out never hangs (offer.stet). The hint questions a range exactly when one shuts out a fitting track, and names the first such post and its lowest such height. A step or a limit narrows a range, and shuts out no fitting track. A limit or a marble is offered only when there's no step. That a whole run of hints reaches the finish is only tested, and so is which limit or marble is chosen.
-- **A hint never offers a marble whose result at its post is already certain** (offer.stet). It gets over on some fitting track and not on another. It's never a repeat, and either ending lets its post's range be narrowed.
+- **Every unsolved plan gets a hint,** and working one out never hangs (own_hints.stet). The hint questions a range exactly when one shuts out a fitting track, and names the first such post and its lowest such height. A step or a limit narrows a range, and shuts out no fitting track. A limit or a marble is offered only when there's no step. That a whole run of hints reaches the finish is only tested, and so is which limit or marble is chosen.
+- **A hint never offers a marble whose result at its post is already certain** (own_hints.stet). It gets over on some fitting track and not on another. It's never a repeat, and either ending lets its post's range be narrowed.
 - **Check counts exactly the posts whose range is wrong on every fitting track** (mistakes.stet). If there are none, it says that no one post is to blame exactly when no fitting track is within all the ranges.
 - Hint, Check and judging a plan are given only the track and your notebook. That nothing else on the page shows the real heights is only tested.
 
@@ -152,7 +152,7 @@ Nothing is proved about the browser's storage itself. So it's only tested that y
 - **All 49,995 tracks,** by test/every_track.stet. Each passes the setter's check, has no spare trial and no more trials than there are marble names, and has the same heights, switches and trials as when it was published. That's as native code. What the page's JavaScript sets is pinned for the first track of each level.
 - **A hint's sentence.** Over real tracks, proofreading.tests reads each figure back against the notebook and the plan, and checks that the ending follows and is what gets pencilled in.
 - That the hint is the first step of an argument that fixes a post, and that the hint or Check's answer on show is never left over from another plan or notebook.
-- **Roll your own from end to end.** search.tests, standing.tests, mistakes.tests and offer.tests compare it with listing every fitting track. offer.tests also follows the hints to the finish from drawn marbles and plans. saving.tests has tabs that sleep through a roll, or write over one.
+- **Roll your own from end to end.** search.tests, standing.tests, mistakes.tests and own_hints.tests compare it with listing every fitting track. own_hints.tests also follows the hints to the finish from drawn marbles and plans. saving.tests has tabs that sleep through a roll, or write over one.
 - **That damage costs only the part that it's in.** progress.tests puts ten kinds of slip at every place in a save, cuts it short at every place, and replaces drawn stretches with drawn text. damage.tests covers the line and the copies.
 - **The side view's sentence.** It goes with the notebook's tick, and the posts that are picked out are those that it blames. commentary.tests compares a waiting marble's reason with those that trying every height finds.
 - **High contrast,** by test/high_contrast.mjs, in Chromium's light and dark emulations. Words outside the drawings and disabled controls have a contrast of at least 4.5 to 1, with each of the 24 marbles chosen.
@@ -169,7 +169,7 @@ It's all in site/src, with each file's tests and styles beside it.
 |-|-|
 | The rules | track, trial, ranges, deduce, reasons, dead_end, puzzle, marks, run, clash |
 | Setting, hinting and checking | level, setter, hints, mistakes |
-| Roll your own's rules | setup, clues, ties, orders, search, standing, offer |
+| Roll your own's rules | setup, clues, ties, orders, search, standing, own_hints |
 | Words | names, advice, commentary |
 | Geometry | layout, stage, profile, ride |
 | State | game, draft, progress, saving, scraps, commands |

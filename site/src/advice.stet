@@ -1,10 +1,9 @@
 // Puts a hint into words.
 import ./dead_end { took_place }
 import ./deduce { Meeting, energy_left }
-import ./hints { Hint }
+import ./hints { Hint, Step }
 import ./marble { marble_name }
 import ./names { bound, lane_name, post_name, spoken }
-import ./offer { Offer }
 import ./ranges { Range, Ranges }
 import ./track { Heights }
 import ./trial { Trial, can_clear, clears_exactly }
@@ -20,14 +19,19 @@ pub table Topic | title: Str {
 
 pub data Advice { topic: Topic, text: Text }
 
-pub fn advice_on(offer: Offer, trials: [Trial], plan: Ranges) -> Advice {
-  (name, range) = (post_name(offer.post()), spoken(plan.at(offer.post())))
-  match offer {
-    :erase(found) => Advice {
+pub fn advice_for(hint: Hint, trials: [Trial], plan: Ranges) -> Advice {
+  claim (result.topic == :mistake) == (hint is :erase(_, _))
+
+  (name, range) = (post_name(hint.post()), spoken(plan.at(hint.post())))
+  match hint {
+    :erase(_, fault) => Advice {
       topic: :mistake,
-      text: "Your plan has {name} as {range}, but going by your marbles, {name} could still be {found.height}.",
+      text: match fault {
+        :wrong => "Your plan has {name} as {range}, and that isn't right."
+        :shuts_out(height) => "Your plan has {name} as {range}, but going by your marbles, {name} could still be {height}."
+      },
     }
-    :change(hint) => advice_for(hint, trials, plan)
+    :step(step) => explain_step(step, trials, plan)
     :limit(post, narrower) => Advice {
       topic: :limit,
       text: "On every track that fits your marbles, {name} is {limit_text(plan.at(post), narrower)}.",
@@ -39,10 +43,10 @@ pub fn advice_on(offer: Offer, trials: [Trial], plan: Ranges) -> Advice {
   }
 }
 
-pub fn advice_for(hint: Hint, trials: [Trial], plan: Ranges) -> Advice {
+fn explain_step(step: Step, trials: [Trial], plan: Ranges) -> Advice {
   // A hint is labeled Cleared or Stopped by what its marble really did at that post.
   claim every heights: Heights {
-    if hint.reason is some(:met(meeting) | :flicked(meeting)) and took_place(meeting, trials) {
+    if step.reason is :met(meeting) | :flicked(meeting) and took_place(meeting, trials) {
       trial = trials[meeting.trial]
       if clears_exactly(trial.launch, trial.cleared, heights) {
         result.topic
@@ -51,18 +55,13 @@ pub fn advice_for(hint: Hint, trials: [Trial], plan: Ranges) -> Advice {
     }
   }
 
-  claim (result.topic == :lane) == (hint.reason is some(:taken(_, _) | :only_place(_, _)))
-  claim (result.topic == :mistake) == (hint.reason is none)
+  claim (result.topic == :lane) == (step.reason is :taken(_, _) | :only_place(_, _))
+  claim result.topic != :mistake
 
-  (name, before) = (post_name(hint.post), plan.at(hint.post))
-  reason = hint.reason else return Advice {
-    topic: :mistake,
-    text: "Your plan has {name} as {spoken(before)}, and that isn't right.",
-  }
-
-  lane = lane_name(hint.post.lane)
-  ending = "so {name} is {change_text(before, hint.range)}"
-  match reason {
+  (name, before) = (post_name(step.post), plan.at(step.post))
+  lane = lane_name(step.post.lane)
+  ending = "so {name} is {change_text(before, step.range)}"
+  match step.reason {
     :met(meeting) => Advice {
       topic: topic_of(meeting, trials),
       text: "{at_post(meeting, trials, plan)}, {ending}",

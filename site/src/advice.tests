@@ -7,7 +7,7 @@ const second_post = Meeting { trial: 0, step: 1 }
 fn worded(reason: Reason, trial: Trial, lane_a: Str, lane_b: Str = "1-4 1-4 1-4 1-4") -> Text {
   known = plan("{lane_a} / {lane_b}")
   found = deduce(reason, [trial], known) else return "nothing follows"
-  advice = advice_for(Hint { post: found.post, range: found.range, reason }, [trial], known)
+  advice = advice_for(:step(Step { post: found.post, range: found.range, reason }), [trial], known)
   "{advice.topic.title}: {advice.text}"
 }
 

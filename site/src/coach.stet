@@ -1,9 +1,9 @@
 // The card that gives the rule, or what Hint or Check has to say.
 import icons { Icon }
 import page
-import ./advice { advice_on }
+import ./advice { advice_for }
 import ./game
-import ./offer { Offer }
+import ./hints { Hint }
 
 pub fn show_hint() {
   game.ask_for_hint()
@@ -66,8 +66,8 @@ view Rule() {
   </p>
 }
 
-view HintText(hint: Offer) {
-  advice = advice_on(hint, game.trials, game.ranges)
+view HintText(hint: Hint) {
+  advice = advice_for(hint, game.trials, game.ranges)
 
   <div id="reply">
     <p class="advice">
@@ -80,10 +80,10 @@ view HintText(hint: Offer) {
         Window.focus(if hint is :drop(_, _) { "roll" } else { "hint" })
       }
     >
-      match advice.topic {
-        :mistake => "Rub it out"
-        :marble => "Set it up"
-        else => "Pencil it in"
+      match hint {
+        :erase(_, _) => "Rub it out"
+        :drop(_, _) => "Set it up"
+        :step(_) | :limit(_, _) => "Pencil it in"
       }
     </button>
   </div>

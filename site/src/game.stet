@@ -2,11 +2,11 @@
 import router
 import extra/undo
 import ./draft
-import ./hints { next_hint }
+import ./hints { Hint, next_hint }
 import ./level { Level, PuzzleId }
 import ./marks { Mark, marked }
 import ./mistakes { Finding, check_plan }
-import ./offer { Offer, next_offer }
+import ./own_hints { next_own_hint }
 import ./ranges { Range, Ranges }
 import ./ride { Ride }
 import ./run { Verdict, judge }
@@ -25,7 +25,7 @@ pub live can_redo = @history.can_redo()
 
 // What Hint or Check last said. It's about the plan and the notebook as they stood, so any change
 // to either takes it away.
-pub type Reply = hint(Offer) | check(Finding)
+pub type Reply = hint(Hint) | check(Finding)
 
 pub var reply: Reply? = none
 
@@ -76,9 +76,8 @@ fn standing_with(plan: Ranges) -> Standing {
 tested claim if @reply is some(:hint(given)) { fresh_hint() == given }
 tested claim if @reply is some(:check(finding)) { check_plan(@clues, @ranges) == finding }
 
-fn fresh_hint() -> Offer? {
-  if @is_own { return next_offer(@clues, @ranges) }
-  Offer.change(try next_hint(@puzzle, @ranges))
+fn fresh_hint() -> Hint? {
+  if @is_own { next_own_hint(@clues, @ranges) } else { next_hint(@puzzle, @ranges) }
 }
 
 pub var post = first_post
@@ -185,7 +184,7 @@ pub fn ask_for_hint() {
   given = fresh_hint() else return
   @reply = Reply.hint(given)
   choose_post(given.post())
-  if given is :change(step) and step.reason is some(:met(meeting) | :flicked(meeting)) {
+  if given is :step(step) and step.reason is :met(meeting) | :flicked(meeting) {
     choose_trial(meeting.trial)
   }
 }
@@ -203,8 +202,8 @@ pub fn take_hint() {
   some(:hint(given)) = @reply else return
   choose_post(given.post())
   match given {
-    :erase(found) => change_post(found.post, Range.blank(@track.size))
-    :change(step) => change_post(step.post, step.range)
+    :erase(place, _) => change_post(place, Range.blank(@track.size))
+    :step(step) => change_post(step.post, step.range)
     :limit(place, range) => change_post(place, range)
     :drop(_, energy) => draft.set_up_drop(energy)
   }

@@ -99,8 +99,13 @@ fn take_step(step: Step, tab: BrowserTab, who: Size, edit model: Model, edit rng
       advice = advice_for(given, sheet.puzzle.trials, sheet.plan)
       tab.click("Hint")
       expect tab.texts(css(".advice")) == ["{advice.topic.title} {advice.text}"]
-      tab.click(if given.reason is none { "Rub it out" } else { "Pencil it in" })
-      model.put(who, given.post, given.range)
+      if given is :step(next) {
+        tab.click("Pencil it in")
+        model.put(who, next.post, next.range)
+      } else {
+        tab.click("Rub it out")
+        model.put(who, given.post(), Range { low: 1, high: size })
+      }
     }
     :finish => for place in posts {
       height = sheet.puzzle.answer.at(place)

@@ -1,4 +1,5 @@
-// Chooses the next hint: a mistake if the plan has one, and otherwise a step of the reasoning.
+// What a hint can be, and which comes next with the child's notebook: a mistake if the plan has
+// one, and otherwise a step of the reasoning. own_hints.stet chooses for Roll your own.
 import ./clues { Clues }
 import ./dead_end { is_about, is_dead_end, is_used_up }
 import ./deduce { Deduction, Reason, deduce, narrows }
@@ -9,8 +10,27 @@ import ./reasons { all_reasons }
 import ./track { Heights, Post, height_of }
 import ./trial { Trial }
 
-// Taking the hint gives `post` this range. A mistake has no reason, and is just erased.
-pub data Hint { post: Post, range: Range, reason: Reason? }
+// What the Hint button offers to do. Only Roll your own gives a limit, which holds on every fitting
+// track though no step gives it, or a marble to drop.
+pub type Hint =
+  | erase(post: Post, fault: Fault)
+  | step(Step)
+  | limit(post: Post, range: Range)
+  | drop(before: Post, energy: Size)
+
+// Why a range should be rubbed out. With the child's notebook, it leaves out the real height, which
+// the hint doesn't give away. In Roll your own, it shuts out a height that the marbles allow.
+pub type Fault = wrong | shuts_out(height: Int)
+
+// A step of the reasoning, which gives `post` this range.
+pub data Step { post: Post, range: Range, reason: Reason }
+
+pub fn Hint.post(self) -> Post {
+  match self {
+    :step(step) => step.post
+    :erase(post, _) | :limit(post, _) | :drop(post, _) => post
+  }
+}
 
 // Returns none if the plan is finished and right.
 pub fn next_hint(puzzle: Puzzle, plan: Ranges) -> Hint? {
@@ -22,46 +42,45 @@ pub fn next_hint(puzzle: Puzzle, plan: Ranges) -> Hint? {
   // There's a hint for every other plan, so the player never has to guess.
   claim (result is none) == (plan.is_full() and allows(plan, puzzle.answer))
 
-  // A step is what follows from its reason, and always narrows a range. A mistake is erased.
-  claim if result is some(hint) {
-    puzzle.track.has(hint.post)
-      and if hint.reason is some(reason) {
-        is_about(reason, puzzle.track, puzzle.trials)
-          and deduce(reason, puzzle.trials, plan)
-            == Deduction { post: hint.post, range: hint.range }
-          and narrows(hint.post, hint.range, plan)
-      } else {
-        hint.range.is_blank(puzzle.track.size)
-      }
+  // A step is what follows from its reason, and always narrows a range.
+  claim if result is some(:step(step)) {
+    puzzle.track.has(step.post)
+      and is_about(step.reason, puzzle.track, puzzle.trials)
+      and deduce(step.reason, puzzle.trials, plan)
+        == Deduction { post: step.post, range: step.range }
+      and narrows(step.post, step.range, plan)
   }
 
   // Taking a hint never rules out a post's real height.
-  claim if result is some(hint) { hint.range.has(height_of(hint.post, puzzle.answer)) }
+  claim if result is some(hint) {
+    match hint {
+      :step(step) => step.range.has(height_of(step.post, puzzle.answer))
+      :erase(post, :wrong) => Range.blank(puzzle.track.size).has(height_of(post, puzzle.answer))
+      else => false
+    }
+  }
 
   // A hint calls something a mistake only if it is one, and never reasons from a mistake.
-  claim if result is some(hint) and hint.reason is none {
-    not plan.at(hint.post).has(height_of(hint.post, puzzle.answer))
+  claim if result is some(:erase(post, _)) {
+    puzzle.track.has(post) and not plan.at(post).has(height_of(post, puzzle.answer))
   }
 
-  claim allows(plan, puzzle.answer) or (result is some(hint) and hint.reason is none)
+  claim allows(plan, puzzle.answer) or result is some(:erase(_, _))
 
-  if first_mistake(plan, puzzle.answer) is some(post) {
-    return Hint { post, range: Range.blank(puzzle.track.size), reason: none }
-  }
-
-  next_step(puzzle.clues(), plan)
+  if first_mistake(plan, puzzle.answer) is some(post) { return Hint.erase(post, :wrong) }
+  Hint.step(try next_step(puzzle.clues(), plan))
 }
 
 // Returns none if no step of the reasoning follows from the plan.
-pub fn next_step(clues: Clues, plan: Ranges) -> Hint? {
+pub fn next_step(clues: Clues, plan: Ranges) -> Step? {
   require is_plan_of(plan, clues.track)
   claim terminates
   claim never panics
-  claim if result is some(hint) { is_step(hint, clues, plan) }
+  claim if result is some(step) { is_step(step, clues, plan) }
   claim every heights: Heights {
     if clues.admit(heights) and allows(plan, heights) {
       match result {
-        some(hint) => hint.range.has(height_of(hint.post, heights))
+        some(step) => step.range.has(height_of(step.post, heights))
         none => is_dead_end(plan, clues.track, clues.trials)
       }
     }
@@ -79,18 +98,17 @@ pub fn next_step(clues: Clues, plan: Ranges) -> Hint? {
     }
 
     found = step_from(reason, clues, plan) else continue
-    return Hint { post: found.post, range: found.range, reason }
+    return Step { post: found.post, range: found.range, reason }
   }
 
   none
 }
 
-// The hint is what follows from its reason, and narrows a range.
-pub spec fn is_step(hint: Hint, clues: Clues, plan: Ranges) -> Bool {
-  hint.reason is some(reason)
-    and is_about(reason, clues.track, clues.trials)
-    and deduce(reason, clues.trials, plan) == Deduction { post: hint.post, range: hint.range }
-    and narrows(hint.post, hint.range, plan)
+// The step is what follows from its reason, and narrows a range.
+pub spec fn is_step(step: Step, clues: Clues, plan: Ranges) -> Bool {
+  is_about(step.reason, clues.track, clues.trials)
+    and deduce(step.reason, clues.trials, plan) == Deduction { post: step.post, range: step.range }
+    and narrows(step.post, step.range, plan)
 }
 
 fn first_mistake(plan: Ranges, answer: Heights) -> Post? {

@@ -10,13 +10,13 @@ fn small_puzzle() -> Puzzle {
 
 test "a mistake comes before anything else, even if it's only in a limit" {
   hint = next_hint(small_puzzle(), plan("2 1-4 1-4 1-4 / 1-4 2-4 1-4 1-4"))
-  expect hint == Hint { post: post("B2"), range: Range { low: 1, high: 4 }, reason: none }
+  expect hint == Hint.erase(post("B2"), :wrong)
 }
 
 test "a hint goes to a post that one step fixes, and passes over limits that lead nowhere yet" {
   // The first trial would limit A1, but nothing fixes that so soon.
   hint = next_hint(small_puzzle(), plan("1-4 4 1-4 1-4 / 1-4 1-4 1-4 1-4"))
-  expect hint?.post == post("B2") and hint?.range == Range.exactly(1)
+  expect hint is some(:step(step)) and step.post == post("B2") and step.range == Range.exactly(1)
 }
 
 test "hints alone finish any plan, whether it's blank or scribbled on" {
@@ -30,8 +30,11 @@ test "hints alone finish any plan, whether it's blank or scribbled on" {
 
   // Each post can be erased once, and then lose each of its other heights.
   for _ in 0..=size * size * puzzle.track.lanes {
-    hint = next_hint(puzzle, known) else break
-    known.set(hint.post, hint.range)
+    match next_hint(puzzle, known) else break {
+      :erase(place, _) => known.set(place, Range.blank(size))
+      :step(step) => known.set(step.post, step.range)
+      else => panic("only Roll your own has other hints")
+    }
   }
 
   expect puzzle.is_solved_on(known) and next_hint(puzzle, known) is none
@@ -39,9 +42,10 @@ test "hints alone finish any plan, whether it's blank or scribbled on" {
 
 test "a plan that's right and has one post left gets a hint, and a finished one gets none" {
   puzzle = small_puzzle()
-  expect next_hint(puzzle, plan("2 4 1 3 / 3 1 4 1-2"))?.range == Range.exactly(2)
+  expect next_hint(puzzle, plan("2 4 1 3 / 3 1 4 1-2")) is some(:step(step))
+    and step.range == Range.exactly(2)
   expect next_hint(puzzle, plan("2 4 1 3 / 3 1 4 2")) is none
-  expect next_hint(puzzle, plan("2 4 1 3 / 2 1 4 3"))?.post == post("B1")
+  expect next_hint(puzzle, plan("2 4 1 3 / 2 1 4 3")) == Hint.erase(post("B1"), :wrong)
 }
 
 // `next_hint` would still find some step without the search, so nothing else would show its loss.
@@ -49,10 +53,11 @@ test "each hint is the first step of an argument that fixes another post" {
   puzzle = set_puzzle(PuzzleId { level: each(Level.all), number: each(5, 6) })
   var known = Ranges.open(puzzle.track)
   while next_hint(puzzle, known) is some(hint) {
+    :step(step) = hint else panic("the plan has no mistake")
     argument = shortest_argument(puzzle.clues(), known)
-    expect argument.first() == hint.reason
+    expect argument.first() == step.reason
     expect fixed_posts(followed(argument, puzzle.clues(), copy known)) > fixed_posts(known)
-    known.set(hint.post, hint.range)
+    known.set(step.post, step.range)
   }
 }
 

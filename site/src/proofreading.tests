@@ -4,7 +4,7 @@
 import random
 import ./advice { Topic, advice_for }
 import ./deduce { deduce }
-import ./hints { Hint, next_hint }
+import ./hints { Hint, Step, next_hint }
 import ./level { Level, PuzzleId }
 import ./marble { Marble }
 import ./puzzle { Puzzle }
@@ -62,15 +62,15 @@ fn read_premise(text: Str, place: Post, needed: Sense, plan: Ranges) -> Figure {
 }
 
 // Returns the ending's figure, once it's seen to be just what the hint writes.
-fn read_ending(text: Str, hint: Hint, plan: Ranges) -> Figure {
+fn read_ending(text: Str, step: Step, plan: Ranges) -> Figure {
   (name, rest) = around(text, " is ")
   (limit, remark) = around(rest, ".")
-  (figure, before) = (read_figure(limit), plan.at(hint.post))
-  expect post(name) == hint.post
-  expect hint.range.low == if figure.sense == :at_most { before.low } else { figure.number }
-  expect hint.range.high == if figure.sense == :at_least { before.high } else { figure.number }
-  leaves_one = figure.sense != :exactly and hint.range.low == hint.range.high
-  expect remark == if leaves_one { " That leaves only {hint.range.low}." } else { "" }
+  (figure, before) = (read_figure(limit), plan.at(step.post))
+  expect post(name) == step.post
+  expect step.range.low == if figure.sense == :at_most { before.low } else { figure.number }
+  expect step.range.high == if figure.sense == :at_least { before.high } else { figure.number }
+  leaves_one = figure.sense != :exactly and step.range.low == step.range.high
+  expect remark == if leaves_one { " That leaves only {step.range.low}." } else { "" }
   figure
 }
 
@@ -85,16 +85,16 @@ fn limit_from(event: Event, left: Int) -> Figure {
 
 fn proofread(hint: Hint, puzzle: Puzzle, plan: Ranges) -> Sentence {
   advice = advice_for(hint, puzzle.trials, plan)
-  if advice.text.starts_with("Your plan") {
-    expect advice.topic == :mistake
-    return read_mistake(advice.text, hint, puzzle, plan)
+  :step(step) = hint else {
+    expect advice.topic == :mistake and advice.text.starts_with("Your plan has ")
+    return read_mistake(advice.text, hint.post(), puzzle, plan)
   }
 
   (grounds, rest) = around(advice.text, ", so ")
-  ending = read_ending(rest, hint, plan)
+  ending = read_ending(rest, step, plan)
   if grounds.starts_with("Lane ") {
     expect advice.topic == :lane
-    return read_lane(grounds, ending, hint.post, plan)
+    return read_lane(grounds, ending, step.post, plan)
   }
 
   if grounds.cut_text(". After gaining ") is (premise, some(story)) {
@@ -102,7 +102,7 @@ fn proofread(hint: Hint, puzzle: Puzzle, plan: Ranges) -> Sentence {
     (from, after_post) = around(after_push, " and losing ")
     (loss, happening) = around(after_post, ", ")
     event = read_event(happening, advice.topic, puzzle)
-    expect post(from) == hint.post and event.release == :flick(hint.post, number(push))
+    expect post(from) == step.post and event.release == :flick(step.post, number(push))
     expect number(loss) == event.posts_paid_for
     sense: Sense = if event.is_cleared { :at_least } else { :at_most }
     just_enough =
@@ -116,7 +116,7 @@ fn proofread(hint: Hint, puzzle: Puzzle, plan: Ranges) -> Sentence {
   (happening, energy) = around(story else grounds, " with ")
   event = read_event(happening, advice.topic, puzzle)
   left = read_figure(around(energy, " left").0)
-  expect event.post == hint.post and ending == limit_from(event, left.number)
+  expect event.post == step.post and ending == limit_from(event, left.number)
   match event.release {
     :drop(_, start) => {
       expect story is none
@@ -153,21 +153,22 @@ fn read_lane(grounds: Str, ending: Figure, place: Post, plan: Ranges) -> Sentenc
   :only_place
 }
 
-fn read_mistake(text: Str, hint: Hint, puzzle: Puzzle, plan: Ranges) -> Sentence {
+fn read_mistake(text: Str, place: Post, puzzle: Puzzle, plan: Ranges) -> Sentence {
   (name, rest) = around(text["Your plan has ".size..], " as ")
   (low, high) = around(rest, ", and that isn't right.").0.cut_text(" to ")
   quoted = Range { low: number(low), high: number(high else low) }
-  expect post(name) == hint.post and quoted == plan.at(hint.post)
-  expect not quoted.has(puzzle.answer.at(hint.post))
+  expect post(name) == place and quoted == plan.at(place)
+  expect not quoted.has(puzzle.answer.at(place))
   :mistake
 }
 
 // Follows the hints to the end, and returns the kinds of sentence that they used.
 fn follow_hints(puzzle: Puzzle, take plan: Ranges) -> List<Sentence> {
+  blank = Range { low: 1, high: puzzle.track.size }
   var kinds = List<Sentence>()
   while next_hint(puzzle, plan) is some(hint) {
     kinds.push(proofread(hint, puzzle, plan))
-    plan.set(hint.post, hint.range)
+    plan.set(hint.post(), if hint is :step(step) { step.range } else { blank })
   }
 
   expect puzzle.is_solved_on(plan)
@@ -195,6 +196,6 @@ test "so does any step that could be taken from any plan" (id: PuzzleId, seed: u
   plan = scribbled(puzzle, edit rng, mistakes: 0)
   for reason in all_reasons(puzzle.track, puzzle.trials) {
     found = deduce(reason, puzzle.trials, plan) else continue
-    _ = proofread(Hint { post: found.post, range: found.range, reason }, puzzle, plan)
+    _ = proofread(:step(Step { post: found.post, range: found.range, reason }), puzzle, plan)
   }
 }

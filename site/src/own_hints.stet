@@ -9,36 +9,22 @@ import ./search { Search }
 import ./standing { ShutOut, first_shut_out, has_room_for_all, is_first_shut_out }
 import ./track { Heights, Post, height_of }
 
-// What the Hint button offers to do. The other mode only ever offers a change. A limit holds on
-// every fitting track, though no step gives it.
-pub type Offer =
-  | erase(ShutOut)
-  | change(Hint)
-  | limit(post: Post, range: Range)
-  | drop(before: Post, energy: Size)
-
-pub fn Offer.post(self) -> Post {
-  match self {
-    :erase(found) => found.post
-    :change(hint) => hint.post
-    :limit(post, _) | :drop(post, _) => post
-  }
-}
-
 // Returns none if the plan is the only fitting track.
-pub fn next_offer(clues: Clues, plan: Ranges) -> Offer? {
+pub fn next_own_hint(clues: Clues, plan: Ranges) -> Hint? {
   require is_plan_of(plan, clues.track)
 
   claim terminates
 
   // A range that shuts out a fitting track comes before anything else.
-  claim (result is some(:erase(_))) == not has_room_for_all(plan, clues)
-  claim if result is some(:erase(found)) { is_first_shut_out(found, clues, plan) }
+  claim (result is some(:erase(_, _))) == not has_room_for_all(plan, clues)
+  claim if result is some(:erase(post, fault)) {
+    fault is :shuts_out(height) and is_first_shut_out(ShutOut { post, height }, clues, plan)
+  }
 
   // A step narrows a range, and shuts out no fitting track.
-  claim if result is some(:change(hint)) {
-    is_step(hint, clues, plan) and every heights: Heights {
-      if clues.admit(heights) { hint.range.has(height_of(hint.post, heights)) }
+  claim if result is some(:step(step)) {
+    is_step(step, clues, plan) and every heights: Heights {
+      if clues.admit(heights) { step.range.has(height_of(step.post, heights)) }
     }
   }
 
@@ -84,15 +70,18 @@ pub fn next_offer(clues: Clues, plan: Ranges) -> Offer? {
 
   claim (result is none) == (plan.is_full() and has_room_for_all(plan, clues))
 
-  if first_shut_out(clues, plan) is some(found) { return Offer.erase(found) }
-  if next_step(clues, plan) is some(hint) { return Offer.change(hint) }
+  if first_shut_out(clues, plan) is some(found) {
+    return Hint.erase(found.post, :shuts_out(found.height))
+  }
+
+  if next_step(clues, plan) is some(step) { return Hint.step(step) }
   post = try plan.open_posts().first()
   range = plan.at(post)
   energy = (range.low + range.high) / 2 + 1
   (over, stopped) = (Range { ..range, high: energy - 1 }, Range { ..range, low: energy })
   search = Search(clues)
-  if not search.could_be_in(post, over) { return Offer.limit(post, stopped) }
-  if not search.could_be_in(post, stopped) { return Offer.limit(post, over) }
+  if not search.could_be_in(post, over) { return Hint.limit(post, stopped) }
+  if not search.could_be_in(post, stopped) { return Hint.limit(post, over) }
 
   // If it had been rolled, the post that it met first would give a step.
   prove every index, trial in clues.trials {
@@ -102,5 +91,5 @@ pub fn next_offer(clues: Clues, plan: Ranges) -> Offer? {
     }
   }
 
-  Offer.drop(post, energy)
+  Hint.drop(post, energy)
 }

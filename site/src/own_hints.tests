@@ -18,15 +18,15 @@ test "a limit that only the lanes' rule shows isn't questioned, but one beyond i
   clues = clues_from([drop("D3", 4), drop("D5", 4)], puzzle.track, puzzle.answer)
   var plan = Ranges.open(puzzle.track)
   plan.set(post("D1"), Range { low: 4, high: 6 })
-  expect next_offer(clues, plan) is some(:change(_))
+  expect next_own_hint(clues, plan) is some(:step(_))
   plan.set(post("D1"), Range { low: 5, high: 6 })
-  expect next_offer(clues, plan) == Offer.erase(ShutOut { post: post("D1"), height: 4 })
+  expect next_own_hint(clues, plan) == Hint.erase(post("D1"), :shuts_out(4))
 }
 
 data Followed { erased: Size, marbles: Size }
 
 // Takes every hint and rolls every marble that's offered.
-fn follow_offers(
+fn follow_hints(
   puzzle: Puzzle,
   level: Level,
   take trials: List<Trial>,
@@ -35,15 +35,15 @@ fn follow_offers(
   var erased = Set<Post>()
   loop {
     clues = Clues(puzzle.track, trials)
-    offer = next_offer(clues, plan)
-    expect (offer is none) == (standing_of(plan, clues) == :solved)
-    match offer else break {
-      :erase(found) => {
-        expect not erased.has(found.post)
-        erased.add(found.post)
-        plan.set(found.post, Range { low: 1, high: level.size })
+    hint = next_own_hint(clues, plan)
+    expect (hint is none) == (standing_of(plan, clues) == :solved)
+    match hint else break {
+      :erase(place, _) => {
+        expect not erased.has(place)
+        erased.add(place)
+        plan.set(place, Range { low: 1, high: level.size })
       }
-      :change(hint) => plan.set(hint.post, hint.range)
+      :step(step) => plan.set(step.post, step.range)
       :limit(place, range) => {
         expect range.has(puzzle.answer.at(place))
         plan.set(place, range)
@@ -72,12 +72,12 @@ test "hints alone finish a track from nothing, and erase no range on the way" {
   set_time_limit(120s)
   level = each(Level.all)
   puzzle = set_puzzle(PuzzleId { level, number: each(1, 2, 9999) })
-  expect follow_offers(puzzle, level, [], Ranges.open(puzzle.track)).erased == 0
+  expect follow_hints(puzzle, level, [], Ranges.open(puzzle.track)).erased == 0
 }
 
 test "hints alone finish Feast 1 four under par" {
   puzzle = set_puzzle(PuzzleId { level: :feast, number: 1 })
-  expect follow_offers(puzzle, :feast, [], Ranges.open(puzzle.track)).marbles
+  expect follow_hints(puzzle, :feast, [], Ranges.open(puzzle.track)).marbles
     == Level.feast.par() - 4
 }
 
@@ -91,7 +91,7 @@ test "hints finish a track from any marbles and any plan, and erase no range twi
   var rng = random.new(seed)
   trials = any_trials(puzzle, Int(marbles) % 30, edit rng)
   plan = if rng.chance(0.3) { plan_of(puzzle.answer) } else { guessed(puzzle.track, edit rng) }
-  _ = follow_offers(puzzle, id.level, trials, plan)
+  _ = follow_hints(puzzle, id.level, trials, plan)
 }
 
 test "once the steps run out, a marble is offered unless every fitting track agrees about it" (
@@ -105,9 +105,9 @@ test "once the steps run out, a marble is offered unless every fitting track agr
   clues = Clues(puzzle.track, any_trials(puzzle, Int(marbles) % 16, edit rng))
   tracks = fitting_tracks(clues)
   var plan = Ranges.open(puzzle.track)
-  while next_offer(clues, plan) is some(offer) {
-    if offer is :change(hint) {
-      plan.set(hint.post, hint.range)
+  while next_own_hint(clues, plan) is some(hint) {
+    if hint is :step(step) {
+      plan.set(step.post, step.range)
       continue
     }
 
@@ -117,7 +117,7 @@ test "once the steps run out, a marble is offered unless every fitting track agr
     left = (range.low + range.high) / 2
     cleared = tracks.count(it => it.at(place) <= left)
     if 0 < cleared < tracks.size {
-      expect offer == :drop(place, left + 1)
+      expect hint == :drop(place, left + 1)
       return
     }
 
@@ -127,7 +127,7 @@ test "once the steps run out, a marble is offered unless every fitting track agr
       Range { ..range, high: left }
     }
 
-    expect offer == :limit(place, limit)
+    expect hint == :limit(place, limit)
     plan.set(place, limit)
   }
 }
