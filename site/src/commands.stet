@@ -10,12 +10,30 @@ import ./setter { headroom }
 import ./setup { Start }
 import ./track { Post, Switch, Track }
 
-// The groups of buttons whose keys are a letter and then a number.
-pub table Group | letter: Str {
-  at_least      | "l"
-  at_most       | "m"
-  drop          | "d"
-  flick         | "f"
+// The groups of numbered buttons. A button's keys are its group's letter, if it has one, and then
+// its number.
+pub table Group | letter: Str? | title: Str {
+  exactly       | none         | "Exactly"
+  at_least      | "l"          | "At least"
+  at_most       | "m"          | "At most"
+  drop          | "d"          | "Drop with"
+  flick         | "f"          | "Flick with"
+}
+
+const height_groups: List<Group> = [:exactly, :at_least, :at_most]
+
+fn groups_in(is_own: Bool) -> List<Group> {
+  if is_own { Group.all } else { height_groups }
+}
+
+pub fn Group.action(self, number: Size) -> Action {
+  match self {
+    :exactly => :write(:exactly(number))
+    :at_least => :write(:at_least(number))
+    :at_most => :write(:at_most(number))
+    :drop => :choose_start(:drop(number))
+    :flick => :choose_start(:flick(number))
+  }
 }
 
 // The group whose letter has been pressed, until its number, another key or a click.
@@ -23,11 +41,7 @@ pub var waiting: Group? = none
 
 var listener = shortcuts.Listener()
 
-live playable = if game.is_own {
-  own_commands(game.track) + all_commands(game.track.size)
-} else {
-  all_commands(game.track.size)
-}
+live playable = next_keys(game.track, game.is_own, @waiting)
 
 // A disabled button has no click, and a screen reader's click has no pointer.
 task end_wait_at_click {
@@ -57,118 +71,102 @@ pub type Action =
 // hint, and the 3 of "at least 3" would go on to write exactly 3.
 fn Action.repeats(self) -> Bool { self is :move(_, _) | :change_marble(_) | :undo | :redo }
 
-// These are the ones that the help lists. The keys for a 3 stand for those of every height.
-pub fn listed_commands() -> List<Command<Action>> {
-  height_commands(3) + [
-    Command<Action> { id: :write(:erase), label: "Erase", keys: "backspace" },
-    Command<Action> { id: :move(0, 1), label: "Choose a post, with any arrow", keys: "right" },
-    Command<Action> { id: :change_marble(1), label: "Next marble", keys: "n" },
-    Command<Action> { id: :change_marble(-1), label: "Previous marble", keys: "p" },
-    Command<Action> { id: :watch_again, label: "Watch again", keys: "r" },
-    Command<Action> { id: :hint, label: "Get a hint, and then take it", keys: "h" },
-    Command<Action> { id: :check, label: "Check my plan", keys: "c" },
-    Command<Action> { id: :undo, label: "Undo", keys: "mod+z" },
-    Command<Action> { id: :redo, label: "Redo", keys: "mod+shift+z" },
-  ]
+fn command(id: Action, label: Str, keys: Str) -> Command<Action> {
+  Command<Action> { id, label, keys }
 }
 
-fn all_commands(size: Int) -> List<Command<Action>> {
-  var commands = listed_commands() + [
-    Command<Action> { id: :write(:erase), label: "Erase", keys: "delete" },
-    Command<Action> { id: :move(0, -1), label: "Left", keys: "left" },
-    Command<Action> { id: :move(-1, 0), label: "Up", keys: "up" },
-    Command<Action> { id: :move(1, 0), label: "Down", keys: "down" },
-  ]
-
-  for height in 1..=size { commands.append(height_commands(height)) }
-  commands
-}
-
-// The help lists these too, where one drop, one flick and one switch stand for them all.
-pub fn listed_own_commands() -> List<Command<Action>> {
+fn main_keys() -> List<Command<Action>> {
   [
-    drop_command(3),
-    flick_command(1),
-    switch_command(Switch { lane: 0, column: 0 }, "P"),
-    roll_command(),
+    command(:write(:erase), "Erase", "backspace"),
+    command(:move(0, 1), "Choose a post, with any arrow", "right"),
+    command(:change_marble(1), "Next marble", "n"),
+    command(:change_marble(-1), "Previous marble", "p"),
+    command(:watch_again, "Watch again", "r"),
+    command(:hint, "Get a hint, and then take it", "h"),
+    command(:check, "Check my plan", "c"),
+    command(:undo, "Undo", "mod+z"),
+    command(:redo, "Redo", "mod+shift+z"),
   ]
 }
 
-// Drops and flicks that aren't on offer are here too, or their numbers would be written on the
+// The help lets Backspace and the right arrow stand for these.
+fn unlisted_keys() -> List<Command<Action>> {
+  [
+    command(:write(:erase), "Erase", "delete"),
+    command(:move(0, -1), "Left", "left"),
+    command(:move(-1, 0), "Up", "up"),
+    command(:move(1, 0), "Down", "down"),
+  ]
+}
+
+fn switch_key(switch: Switch, name: Str) -> Command<Action> {
+  command(:throw(switch), "Cross or straighten switch {name}", "shift+{name.lower_ascii()}")
+}
+
+fn roll_key() -> Command<Action> { command(:roll_new, "Roll the marble that's set up", "g") }
+
+// Every key that works by itself, apart from the groups' letters and numbers.
+fn single_keys(track: Track, is_own: Bool) -> List<Command<Action>> {
+  shared = main_keys() + unlisted_keys()
+  if not is_own { return shared }
+  track.switches.map(switch => switch_key(switch, switch_name(switch, track)))
+    + [roll_key()]
+    + shared
+}
+
+// Drops and flicks that aren't on offer have keys too, or their numbers would be written on the
 // plan.
-fn own_commands(track: Track) -> List<Command<Action>> {
-  var commands = track.switches.map(switch => switch_command(switch, switch_name(switch, track)))
-  for amount in 1..=track.size + headroom {
-    commands.append([drop_command(amount), flick_command(amount)])
-  }
-
-  commands + [roll_command()]
+fn Group.highest_number(self, track: Track) -> Size {
+  if height_groups.has(self) { track.size } else { track.size + headroom }
 }
 
-fn drop_command(energy: Size) -> Command<Action> {
-  Command<Action> {
-    id: :choose_start(:drop(energy)),
-    label: "Drop with {energy}",
-    keys: "d {energy}",
-  }
-}
-
-fn flick_command(push: Size) -> Command<Action> {
-  Command<Action> { id: :choose_start(:flick(push)), label: "Flick with +{push}", keys: "f {push}" }
-}
-
-fn switch_command(switch: Switch, name: Str) -> Command<Action> {
-  Command<Action> {
-    id: :throw(switch),
-    label: "Cross or straighten switch {name}",
-    keys: "shift+{name.lower_ascii()}",
-  }
-}
-
-fn roll_command() -> Command<Action> {
-  Command<Action> { id: :roll_new, label: "Roll the marble that's set up", keys: "g" }
-}
-
-fn height_commands(height: Int) -> List<Command<Action>> {
-  [
-    Command<Action> { id: :write(:exactly(height)), label: "Exactly {height}", keys: "{height}" },
-    Command<Action> {
-      id: :write(:at_least(height)),
-      label: "At least {height}",
-      keys: "l {height}",
-    },
-    Command<Action> { id: :write(:at_most(height)), label: "At most {height}", keys: "m {height}" },
-  ]
-}
-
-pub fn press(event: KeyEvent) {
-  chosen = @listener.press(event, next_keys(@playable, @waiting))
-
-  // Some keyboards need Shift for a number.
-  if not event.repeat and event.key != "Shift" { end_wait() }
-  perform(chosen else return, event.repeat)
+fn Group.number_key(self, number: Size) -> Command<Action> {
+  label = if self == :flick { "{@title} +{number}" } else { "{@title} {number}" }
+  command(@action(number), label, "{number}")
 }
 
 // What each key would do if it came next. The listener soon gives up on the second key of two, so
-// it's only given single ones. Of two that are alike, it takes the earlier.
-fn next_keys(commands: [Command<Action>], begun: Group?) -> List<Command<Action>> {
-  var numbers = List<Command<Action>>(), others = List<Command<Action>>()
-  for command in commands {
-    (letter, some(number)) = command.keys.cut(' ') else {
-      others.push(command)
-      continue
-    }
-
-    group = Group.all.first_where(it => it.letter == letter) else panic("{letter} has no group")
-    others.push(Command<Action> { ..command, id: :wait_for(group), keys: letter })
-    if group == begun { numbers.push(Command<Action> { ..command, keys: number }) }
+// it's only given single ones.
+fn next_keys(track: Track, is_own: Bool, begun: Group?) -> List<Command<Action>> {
+  var keys = single_keys(track, is_own)
+  for group in groups_in(is_own) {
+    if group.letter is some(letter) { keys.push(command(:wait_for(group), group.title, letter)) }
   }
 
-  numbers + others
+  numbered = begun else Group.exactly
+  for number in 1..=numbered.highest_number(track) { keys.push(numbered.number_key(number)) }
+  keys
 }
 
-fn perform(chosen: Action, is_held: Bool) {
-  if is_held and not chosen.repeats() { return }
+// In the help, one number stands for all of a group's, and one switch for them all.
+pub fn listed_commands() -> List<Command<Action>> {
+  height_groups.map(group => group.example(3)) + main_keys()
+}
+
+pub fn listed_own_commands() -> List<Command<Action>> {
+  [
+    Group.drop.example(3),
+    Group.flick.example(1),
+    switch_key(Switch { lane: 0, column: 0 }, "P"),
+    roll_key(),
+  ]
+}
+
+fn Group.example(self, number: Size) -> Command<Action> {
+  key = @number_key(number)
+  letter = @letter else return key
+  Command<Action> { ..key, keys: "{letter} {number}" }
+}
+
+pub fn press(event: KeyEvent) {
+  chosen = @listener.press(event, @playable)
+
+  // Some keyboards need Shift for a number.
+  if not event.repeat and event.key != "Shift" { end_wait() }
+  if chosen is some(action) and (action.repeats() or not event.repeat) { perform(action) }
+}
+
+pub fn perform(chosen: Action) {
   match chosen {
     :wait_for(group) => @waiting = group
     :write(mark) => game.write(mark)

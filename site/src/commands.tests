@@ -1,7 +1,7 @@
 import random
 import test_tabs { BrowserTab, css, open_tab, wait }
 import ./playing { choose, entries, open_own, plan_text }
-import ./level { PuzzleId }
+import ./level { Level, PuzzleId }
 import ./setter { track_of }
 
 with test_tabs
@@ -171,37 +171,49 @@ fn hold_chord(tab: BrowserTab, chord: Str, repeats: Int) {
 
 fn all_that_shows(tab: BrowserTab) -> Text { "{plan_text(tab)}\n{tab.screen()}" }
 
+// The keys to press for each command, such as ["l", "3"]. The numbers come first, so that there's
+// something to undo.
+fn key_sequences(level: Level, is_own: Bool) -> List<List<Text>> {
+  track = track_of(PuzzleId { level, number: 1 })
+  var commands = List<Command<Action>>()
+  for group in groups_in(is_own) {
+    for number in 1..=group.highest_number(track) { commands.push(group.example(number)) }
+  }
+
+  commands.append(single_keys(track, is_own))
+  commands.map(it => it.keys.split(' ').list().map(chord => "{chord}"))
+}
+
 test "every key counts once however long it's held, but for those that step along" {
   set_time_limit(120s)
   (held, tapped) =
     (open_tab("/?level=lunch&track=1"), open_tab("/?level=lunch&track=1", browser: "other"))
   stepping: List<Text> = ["left", "right", "up", "down", "n", "p", "mod+z", "mod+shift+z"]
-  for index, command in all_commands(2) {
+  for index, chords in key_sequences(:lunch, is_own: false) {
     repeats = 1 + index % 2
-    for chord in command.keys.split(' ') {
+    for chord in chords {
       hold_chord(held, chord, repeats)
       taps = if stepping.has(chord) { 1 + repeats } else { 1 }
       for _ in 0..taps { hold_chord(tapped, chord, 0) }
     }
 
-    expect (command.keys, all_that_shows(held)) == (command.keys, all_that_shows(tapped))
+    expect (chords, all_that_shows(held)) == (chords, all_that_shows(tapped))
   }
 }
 
 test "no pause changes what any key does" {
   set_time_limit(120s)
   (slow, quick) = (open_own(level: "tea"), open_own(level: "tea", browser: "other"))
-  track = track_of(PuzzleId { level: :tea, number: 1 })
-  var commands = own_commands(track) + all_commands(track.size), rng = random.new(1)
-  rng.shuffle(edit commands)
-  for command in commands {
-    for chord in command.keys.split(' ') { hold_chord(quick, chord, 0) }
-    for chord in command.keys.split(' ') {
+  var sequences = key_sequences(:tea, is_own: true), rng = random.new(1)
+  rng.shuffle(edit sequences)
+  for chords in sequences {
+    for chord in chords { hold_chord(quick, chord, 0) }
+    for chord in chords {
       hold_chord(slow, chord, 0)
       wait(10m)
     }
 
-    expect (command.keys, all_that_shows(slow)) == (command.keys, all_that_shows(quick))
+    expect (chords, all_that_shows(slow)) == (chords, all_that_shows(quick))
   }
 }
 

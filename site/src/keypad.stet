@@ -1,31 +1,18 @@
 // The buttons that write on the chosen post.
 import icons { Icon }
-import ./commands
+import ./commands { Group }
 import ./game
-import ./marks { Mark }
 import ./names { post_name }
 
-table Row  | label: Str {
-  at_least | "at least"
-  exactly  | "exactly"
-  at_most  | "at most"
-}
-
-fn Row.mark(self, height: Int) -> Mark {
-  match self {
-    :at_least => :at_least(height)
-    :exactly => :exactly(height)
-    :at_most => :at_most(height)
-  }
-}
+const rows: List<Group> = [:at_least, :exactly, :at_most]
 
 pub view Keypad() {
   <div class="keypad lane-{game.post.lane}">
-    for row in Row.all { <Keys row={row}/> }
+    for row in rows { <Keys row={row}/> }
   </div>
 }
 
-view Keys(row: Row) {
+view Keys(row: Group) {
   live range = game.ranges.at(game.post)
   live written: Int? = match row {
     :at_least if @range.low > 1 and not @range.is_fixed() => @range.low
@@ -34,17 +21,16 @@ view Keys(row: Row) {
     else => none
   }
 
-  live is_waiting =
-    (row, commands.waiting) is (:at_least, some(:at_least)) | (:at_most, some(:at_most))
+  label = row.title.lower_ascii()
 
-  <div class="keys {row.name}" class.waiting={@is_waiting}>
-    <span><b>{post_name(game.post)}</b>" is {row.label}"</span>
+  <div class="keys {row.name}" class.waiting={commands.waiting == row}>
+    <span><b>{post_name(game.post)}</b>" is {label}"</span>
     <div>
       for height in 1..=game.track.size {
         <button
-          aria-label="{row.label} {height}"
+          aria-label="{label} {height}"
           aria-pressed={@written == height}
-          on.click={game.write(row.mark(height))}
+          on.click={commands.perform(row.action(height))}
         >
           "{height}"
         </button>
