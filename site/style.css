@@ -40,6 +40,13 @@ html, body { background: light-dark(#f7efdf, #1a1715) }
     linear-gradient(90deg, var(--line) 1px, transparent 0) 0 0 / 16px 16px;
 }
 
+/* The key that's pressed, on the keypad or the launcher. */
+:is(.keys, .starts) button[aria-pressed="true"] { background: var(--lane); border-color: var(--lane); color: white }
+
+@media (forced-colors: active) {
+  :is(.keys, .starts) button[aria-pressed="true"] { background: Highlight; border-color: Highlight; color: HighlightText }
+}
+
 /* The group of buttons whose letter has been pressed. An outline shows in high contrast too. */
 .waiting { border-radius: var(--radius); outline: 2px solid var(--lane-ink); outline-offset: 2px }
 

@@ -6,9 +6,9 @@ import ./game
 import ./marks { Mark }
 import ./names { switch_name }
 import ./plan { focus_post }
-import ./setter { headroom }
 import ./setup { Start }
 import ./track { Post, Switch, Track }
+import ./trial { headroom }
 
 // The groups of numbered buttons. A button's keys are its group's letter, if it has one, and then
 // its number.

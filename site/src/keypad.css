@@ -17,12 +17,7 @@
 .keys div { display: flex; gap: 4px }
 .keys button { width: var(--key); min-width: 0; min-height: 34px; padding: 0; font-weight: 600 }
 .keys.exactly button { width: calc(var(--key) * 1.24); min-height: 42px; border-radius: 21px; font-size: 1.15rem; font-weight: 800 }
-.keys button[aria-pressed="true"] { background: var(--lane); border-color: var(--lane); color: white }
 .tools { display: flex }
-
-@media (forced-colors: active) {
-  .keys button[aria-pressed="true"] { background: Highlight; border-color: Highlight; color: HighlightText }
-}
 
 @media (max-width: 640px) {
   .keypad { display: grid; justify-content: stretch; padding: 10px }

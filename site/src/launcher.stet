@@ -5,10 +5,9 @@ import ./draft
 import ./game
 import ./marble { marble_name }
 import ./names { post_name }
-import ./setter { headroom }
 import ./setup { Start }
 import ./track { Post }
-import ./trial { Trial }
+import ./trial { Trial, headroom }
 
 pub view Launcher() {
   <section class="panel launcher lane-{game.post.lane}" aria-label="Roll a marble">

@@ -6,10 +6,7 @@ import ./level { Level, PuzzleId }
 import ./puzzle { Puzzle }
 import ./ranges { Ranges }
 import ./track { Heights, Post, Switch, Track }
-import ./trial { Launch, Release, Trial }
-
-// A marble is dropped from at most this far above the highest post, and no push is harder.
-pub const headroom = 2
+import ./trial { Launch, Release, Trial, headroom }
 
 // The setter rolls this many marbles for each one that it keeps.
 const marbles_tried = 40

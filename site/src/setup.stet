@@ -2,9 +2,8 @@
 import json { Json }
 import ./clues { Clues }
 import ./level { Level }
-import ./setter { headroom }
 import ./track { Heights, Post, Switch, Track, is_stacked }
-import ./trial { Launch, Release, Trial, clears_exactly }
+import ./trial { Launch, Release, Trial, clears_exactly, headroom }
 
 // This is all that's saved of a marble. How it ends is left to the real heights, so no saved text
 // can make the notebook lie.

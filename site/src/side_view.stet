@@ -9,10 +9,9 @@ import ./profile { Profile, blend }
 import ./ranges { Range, Ranges }
 import ./rolling { RollingMarble }
 import ./run { run_on }
-import ./setter { headroom }
 import ./stage { Stage, book_height, counter_y }
 import ./track { Post }
-import ./trial { Release, Trial }
+import ./trial { Release, Trial, headroom }
 
 const tube_samples = 240
 

@@ -7,6 +7,9 @@ import ./track { Heights, Post, Switch, Track, height_of, is_stacked, other_swit
 pub type Release = drop(before: Post, energy: Size) | flick(from: Post, push: Size)
 pub Release is Json
 
+// A marble is dropped from at most this far above the highest post, and no push is harder.
+pub const headroom = 2
+
 // The post that the marble is dropped before, or flicked off.
 pub fn Release.post(self) -> Post {
   match self {
