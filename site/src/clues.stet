@@ -16,4 +16,6 @@ pub fn Clues.new(track: Track, trials: List<Trial>) -> Clues {
 
 // Whether these heights are a fitting track: one that keeps the lanes' rule, and makes every marble
 // end as it did.
-pub spec fn Clues.admit(self, heights: Heights) -> Bool { explains(heights, @track, @trials) }
+pub spec fn is_fitting_track(heights: Heights, clues: Clues) -> Bool {
+  explains(heights, clues.track, clues.trials)
+}

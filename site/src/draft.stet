@@ -1,5 +1,5 @@
-// The marble that's being set up at the chosen post, in Roll your own. The plan shows it in place of
-// the chosen trial.
+// The marble that's being set up at the chosen post, in Roll your own. The plan shows it in place
+// of the chosen trial.
 import ./game
 import ./setup { Setup, Start, is_offered }
 import ./track { Switch }

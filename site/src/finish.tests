@@ -16,7 +16,7 @@ test "the right heights finish the track, and lead on to the next" {
   expect not tab.is_visible("That's the track!")
 }
 
-test "a full plan that suits every marble but repeats a height isn't finished" {
+test "a full plan that gets a tick for every marble but repeats a height isn't finished" {
   tab = open_tab("/")
   solve_first_track(tab)
   expect tab.is_visible("That's the track!")

@@ -1,11 +1,11 @@
 // What a hint can be, and which comes next with the child's notebook: a mistake if the plan has
 // one, and otherwise a step of the reasoning. own_hints.stet chooses for Roll your own.
-import ./clues { Clues }
+import ./clues { Clues, is_fitting_track }
 import ./dead_end { is_about, is_dead_end, is_used_up }
 import ./deduce { Deduction, Reason, deduce, narrows }
 import ./marks { is_plan_of }
 import ./puzzle { Puzzle }
-import ./ranges { Range, Ranges, allows, doubt, fits }
+import ./ranges { Range, Ranges, allows, doubt, is_valid_plan }
 import ./reasons { all_reasons }
 import ./track { Heights, Post, height_of }
 import ./trial { Trial }
@@ -78,7 +78,7 @@ pub fn next_step(clues: Clues, plan: Ranges) -> Step? {
   claim never panics
   claim if result is some(step) { is_step(step, clues, plan) }
   claim every heights: Heights {
-    if clues.admit(heights) and allows(plan, heights) {
+    if is_fitting_track(heights, clues) and allows(plan, heights) {
       match result {
         some(step) => step.range.has(height_of(step.post, heights))
         none => is_dead_end(plan, clues.track, clues.trials)
@@ -90,7 +90,7 @@ pub fn next_step(clues: Clues, plan: Ranges) -> Step? {
   reasons = shortest_argument(clues, plan) + all_reasons(clues.track, clues.trials)
   for index, reason in reasons {
     invariant every heights: Heights {
-      if clues.admit(heights) and allows(plan, heights) {
+      if is_fitting_track(heights, clues) and allows(plan, heights) {
         every tried in reasons[..index] {
           if is_about(tried, clues.track, clues.trials) { is_used_up(tried, clues.trials, plan) }
         }
@@ -133,7 +133,7 @@ fn first_mistake(plan: Ranges, answer: Heights) -> Post? {
 // The fewest steps that were found to fix one more post. Following these keeps the hints from
 // wandering through limits that don't lead anywhere yet.
 fn shortest_argument(clues: Clues, plan: Ranges) -> List<Reason> {
-  proved require fits(plan, clues.track)
+  proved require is_valid_plan(plan, clues.track)
   claim never panics
   claim are_about(result, clues)
 
@@ -142,7 +142,7 @@ fn shortest_argument(clues: Clues, plan: Ranges) -> List<Reason> {
   var steps = List<Reason>(), arguments = List<List<Reason>>()
   loop {
     decreases doubt(known)
-    invariant fits(known, clues.track) and are_about(steps, clues)
+    invariant is_valid_plan(known, clues.track) and are_about(steps, clues)
     invariant every argument in arguments { are_about(argument, clues) }
 
     spec doubt_before = doubt(known)
@@ -150,7 +150,7 @@ fn shortest_argument(clues: Clues, plan: Ranges) -> List<Reason> {
     for reason in reasons {
       invariant steps.size >= steps_before
         and doubt(known) <= doubt_before - (steps.size - steps_before)
-      invariant fits(known, clues.track) and are_about(steps, clues)
+      invariant is_valid_plan(known, clues.track) and are_about(steps, clues)
 
       found = step_from(reason, clues, known) else continue
       known.set(found.post, found.range)
@@ -164,7 +164,9 @@ fn shortest_argument(clues: Clues, plan: Ranges) -> List<Reason> {
 
 // Leaves out each step that isn't needed to fix the goal.
 fn pared_down(take steps: List<Reason>, goal: Post, clues: Clues, plan: Ranges) -> List<Reason> {
-  proved require fits(plan, clues.track) and clues.track.has(goal) and are_about(steps, clues)
+  proved require is_valid_plan(plan, clues.track)
+    and clues.track.has(goal)
+    and are_about(steps, clues)
   claim never panics
   claim are_about(result, clues)
 
@@ -180,9 +182,9 @@ fn pared_down(take steps: List<Reason>, goal: Post, clues: Clues, plan: Ranges) 
 }
 
 fn followed(steps: [Reason], clues: Clues, take plan: Ranges) -> Ranges {
-  proved require fits(plan, clues.track) and are_about(steps, clues)
+  proved require is_valid_plan(plan, clues.track) and are_about(steps, clues)
   claim never panics
-  claim fits(result, clues.track)
+  claim is_valid_plan(result, clues.track)
 
   for reason in steps {
     if step_from(reason, clues, plan) is some(found) { plan.set(found.post, found.range) }
@@ -192,7 +194,7 @@ fn followed(steps: [Reason], clues: Clues, take plan: Ranges) -> Ranges {
 }
 
 fn step_from(reason: Reason, clues: Clues, plan: Ranges) -> Deduction? {
-  proved require fits(plan, clues.track) and is_about(reason, clues.track, clues.trials)
+  proved require is_valid_plan(plan, clues.track) and is_about(reason, clues.track, clues.trials)
   claim never panics
 
   deduce(reason, clues.trials, plan)

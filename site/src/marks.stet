@@ -1,5 +1,5 @@
 // What the player can write on the plan. A height is just a range with both ends the same.
-import ./ranges { Range, Ranges, fits }
+import ./ranges { Range, Ranges, is_valid_plan }
 import ./track { Post, Track }
 
 pub type Mark = exactly(Int) | at_least(Int) | at_most(Int) | erase
@@ -51,7 +51,7 @@ fn is_within(range: Range, size: Int) -> Bool { 1 <= range.low and range.high <=
 
 // A plan that comes from the browser's storage could be any shape.
 pub fn is_plan_of(ranges: Ranges, track: Track) -> Bool {
-  claim result == fits(ranges, track)
+  claim result == is_valid_plan(ranges, track)
 
   ranges.lanes.size == track.lanes
     and ranges.lanes.all(

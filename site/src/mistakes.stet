@@ -1,6 +1,6 @@
 // Finds a plan's mistakes, for Check. It's given only the clues, so in Roll your own it can't give
 // the real heights away. With the child's notebook, those are the only fitting track.
-import ./clues { Clues }
+import ./clues { Clues, is_fitting_track }
 import ./marks { is_plan_of }
 import ./puzzle { Puzzle }
 import ./ranges { Ranges, allows, range_of }
@@ -18,12 +18,12 @@ spec fn is_wrong_on(heights: Heights, post: Post, plan: Ranges) -> Bool {
 // The post's range can't be right, whichever fitting track is the real one.
 spec fn has_mistake(post: Post, clues: Clues, plan: Ranges) -> Bool {
   every heights: Heights {
-    if clues.admit(heights) { is_wrong_on(heights, post, plan) }
+    if is_fitting_track(heights, clues) { is_wrong_on(heights, post, plan) }
   }
 }
 
 spec fn could_all_be_right(plan: Ranges, clues: Clues) -> Bool {
-  any heights: Heights { clues.admit(heights) and allows(plan, heights) }
+  any heights: Heights { is_fitting_track(heights, clues) and allows(plan, heights) }
 }
 
 pub fn check_plan(clues: Clues, plan: Ranges) -> Finding {
@@ -40,7 +40,7 @@ pub fn check_plan(clues: Clues, plan: Ranges) -> Finding {
 
   // The player is never sent looking for more mistakes than the plan really has.
   claim every real: Heights {
-    if result is :mistakes(count) and clues.admit(real) {
+    if result is :mistakes(count) and is_fitting_track(real, clues) {
       count <= clues.track.posts().count(post => is_wrong_on(real, post, plan))
     }
   }
@@ -73,7 +73,7 @@ pub proof fn finds_every_slip(puzzle: Puzzle, clues: Clues, post: Post, plan: Ra
 }
 
 pub proof fn blank_post_has_no_mistake(clues: Clues, real: Heights, post: Post, plan: Ranges) {
-  require clues.admit(real) and clues.track.has(post)
+  require is_fitting_track(real, clues) and clues.track.has(post)
   require range_of(post, plan).is_blank(clues.track.size)
   claim not has_mistake(post, clues, plan)
 }

@@ -226,7 +226,7 @@ test "work that there's room for isn't held up by earlier work that there's none
   tab.press("3")
   expect lids_of(saved_at(place_of(tab), tab)) == "3 . . . . . . ."
 
-  // The earlier work is still in the tab, and is saved once it fits.
+  // The earlier work is still in the tab, and is saved once there's room for it.
   tab.store(:local, "filler", none)
   tab.press("4")
   tab.reload()

@@ -1,5 +1,5 @@
 // Chooses the next hint in Roll your own, from the player's marbles alone.
-import ./clues { Clues }
+import ./clues { Clues, is_fitting_track }
 import ./dead_end { is_about, is_dead_end, is_used_up }
 import ./deduce { Meeting, Reason, narrows }
 import ./hints { Hint, is_step, next_step }
@@ -24,7 +24,7 @@ pub fn next_own_hint(clues: Clues, plan: Ranges) -> Hint? {
   // A step narrows a range, and shuts out no fitting track.
   claim if result is some(:step(step)) {
     is_step(step, clues, plan) and every heights: Heights {
-      if clues.admit(heights) { step.range.has(height_of(step.post, heights)) }
+      if is_fitting_track(heights, clues) { step.range.has(height_of(step.post, heights)) }
     }
   }
 
@@ -34,7 +34,7 @@ pub fn next_own_hint(clues: Clues, plan: Ranges) -> Hint? {
       and narrows(post, range, plan)
       and (range.low == plan.at(post).low or range.high == plan.at(post).high)
       and every heights: Heights {
-        if clues.admit(heights) {
+        if is_fitting_track(heights, clues) {
           range.has(height_of(post, heights)) and is_dead_end(plan, clues.track, clues.trials)
         }
       }
@@ -47,13 +47,13 @@ pub fn next_own_hint(clues: Clues, plan: Ranges) -> Hint? {
       and 2 <= energy <= clues.track.size
       and plan.at(post).low <= energy - 1 < plan.at(post).high
       and every heights: Heights {
-        if clues.admit(heights) { is_dead_end(plan, clues.track, clues.trials) }
+        if is_fitting_track(heights, clues) { is_dead_end(plan, clues.track, clues.trials) }
       }
   }
 
   // So it's never wasted on a repeat.
   claim every heights: Heights {
-    if result is some(:drop(post, energy)) and clues.admit(heights) {
+    if result is some(:drop(post, energy)) and is_fitting_track(heights, clues) {
       every trial in clues.trials { trial.launch.release != :drop(post, energy) }
     }
   }
@@ -61,10 +61,10 @@ pub fn next_own_hint(clues: Clues, plan: Ranges) -> Hint? {
   // Nor on a result that's certain: it gets over on some fitting track, and not on some other.
   claim if result is some(:drop(post, energy)) {
     (any heights: Heights {
-      clues.admit(heights) and height_of(post, heights) <= energy - 1
+      is_fitting_track(heights, clues) and height_of(post, heights) <= energy - 1
     })
       and any heights: Heights {
-        clues.admit(heights) and height_of(post, heights) > energy - 1
+        is_fitting_track(heights, clues) and height_of(post, heights) > energy - 1
       }
   }
 

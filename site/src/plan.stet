@@ -128,7 +128,12 @@ view Trail(trial: Trial, marble: Marble, layout: Layout) {
     :flick(from, _) => (from, layout.x(F64(from.column)))
   }
 
-  <g class="trail" class.draft={draft.is_setting_up} style.--glass={marble.glass} aria-hidden="true">
+  <g
+    class="trail"
+    class.draft={draft.is_setting_up}
+    style.--glass={marble.glass}
+    aria-hidden="true"
+  >
     <path d="M{x} {lane_y(start.lane)} H{layout.x(F64(start.column))} {trail(start, trial, layout)}"/>
     if trial.launch.release is :drop(_, _) {
       <g transform="translate({x} {lane_y(start.lane)})"><Glass marble={marble} radius={8.0}/></g>

@@ -2,7 +2,7 @@
 import json { Json }
 import ./level { Level, PuzzleId, TrackNumber, last_number }
 import ./marks { is_plan_of }
-import ./ranges { Ranges, fits }
+import ./ranges { Ranges, is_valid_plan }
 import ./scraps { Scrap, says, scraps_of }
 import ./setter { set_puzzle, track_of }
 import ./setup { Setup, clues_from }
@@ -207,10 +207,10 @@ pub fn Progress.first_unsolved(self, level: Level, or_in: Progress = Progress {}
 
 // Reads what the browser has kept, or as much of it as can be read.
 pub fn Progress.read(text: Str) -> Progress {
-  // Whatever the text says, no track gets a plan that doesn't fit it.
+  // Whatever the text says, no track gets a plan with posts or heights that it doesn't have.
   claim every id: PuzzleId {
     if result.attempt(id).plan is some(plan) {
-      fits(plan, Track { lanes: id.level.lanes, size: id.level.size })
+      is_valid_plan(plan, Track { lanes: id.level.lanes, size: id.level.size })
     }
   }
 
@@ -226,7 +226,7 @@ pub fn is_damaged(text: Str) -> Bool { read_whole(text) is none }
 fn read_whole(text: Str) -> Progress? {
   progress = json.decode_strict<Progress>(text) catch _ { return none }
   for key, attempt in progress.attempts {
-    if not attempt.suits(try id_of(key)) { return none }
+    if not attempt.is_valid_save(try id_of(key)) { return none }
   }
 
   progress
@@ -238,7 +238,7 @@ fn Attempt.has_allowed_marbles(self, id: PuzzleId) -> Bool {
   marbles.all(marble => marble.is_allowed(id.level, track))
 }
 
-fn Attempt.suits(self, id: PuzzleId) -> Bool {
+fn Attempt.is_valid_save(self, id: PuzzleId) -> Bool {
   if not @has_allowed_marbles(id) { return false }
   plan = @plan else return true
   is_plan_of(plan, Track { lanes: id.level.lanes, size: id.level.size })
@@ -266,5 +266,5 @@ fn salvage(text: Str) -> Progress {
 
 fn attempt_in(scrap: Scrap, id: PuzzleId) -> Attempt? {
   attempt = try json.try_decode<Attempt>(scrap.object())
-  if attempt.suits(id) { attempt } else { none }
+  if attempt.is_valid_save(id) { attempt } else { none }
 }

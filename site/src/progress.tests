@@ -30,7 +30,7 @@ test "a level opens at its first gap, or at its last track once all are solved" 
   expect progress.first_unsolved(:tea) == track(:tea, last_number)
 }
 
-// A plan that fits the level, and that differs with the number.
+// A plan that has the level's shape, and that differs with the number.
 fn plan_for(id: PuzzleId) -> Ranges {
   size = id.level.size
   Ranges {
@@ -115,7 +115,7 @@ test "a save that's cut short keeps what came before the cut" {
   }
 }
 
-test "a plan that can't be read, or doesn't fit, leaves its track blank but still solved" {
+test "a plan that can't be read, or has the wrong shape, leaves its track blank but still solved" {
   text = json.encode(progress_on([track(:breakfast, 1)]))
   (right, wrong) = each(
     (`"low":2`, `"low":"x"`),

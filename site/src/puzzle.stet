@@ -2,7 +2,7 @@
 import ./clues { Clues }
 import ./dead_end { is_dead_end }
 import ./deduce { settle }
-import ./ranges { Ranges, allows, fits }
+import ./ranges { Ranges, allows, is_valid_plan }
 import ./track { Heights, Track, height_of }
 import ./trial { Trial, explains, stays_on }
 
@@ -25,7 +25,7 @@ pub type Puzzle {
   }
   // Nobody has to guess, since the reasoning doesn't run out until the plan is full.
   claim every plan: Ranges {
-    if fits(plan, @track) and is_dead_end(plan, @track, @trials) { plan.is_full() }
+    if is_valid_plan(plan, @track) and is_dead_end(plan, @track, @trials) { plan.is_full() }
   }
 
 // Solves the trials from nothing. Returns none if that doesn't fix every height, or if one of them
@@ -60,5 +60,5 @@ pub fn Puzzle.is_solved_on(self, plan: Ranges) -> Bool {
 pub fn is_explanation(heights: Heights, track: Track, trials: [Trial]) -> Bool {
   claim result == explains(heights, track, trials)
 
-  heights.suit(track) and trials.all(trial => trial.launch.roll(heights) == trial.cleared)
+  heights.keep_lane_rule(track) and trials.all(trial => trial.launch.roll(heights) == trial.cleared)
 }

@@ -31,7 +31,7 @@ pub Ranges is Json
 // Nothing is known yet, so any post could have any height.
 pub fn Ranges.open(track: Track) -> Ranges {
   require track.size > 0
-  claim fits(result, track)
+  claim is_valid_plan(result, track)
   claim every lane in result.lanes {
     every range in lane { range.is_blank(track.size) }
   }
@@ -100,7 +100,8 @@ pub spec fn allows(ranges: Ranges, heights: Heights) -> Bool {
 }
 
 // Whether there's a range for each of the track's posts, with no height that the track lacks.
-pub spec fn fits(ranges: Ranges, track: Track) -> Bool {
+// Code asks `is_plan_of` in marks.stet, which is proved against this.
+pub spec fn is_valid_plan(ranges: Ranges, track: Track) -> Bool {
   ranges.lanes.size == track.lanes and every lane in ranges.lanes {
     lane.size == track.size and every range in lane { 1 <= range.low and range.high <= track.size }
   }

@@ -1,11 +1,13 @@
 // Finds which heights a post has on some fitting track. Unlike the steps of the reasoning, this
 // misses nothing that the marbles show.
-import ./clues { Clues }
+import ./clues { Clues, is_fitting_track }
 import ./deduce { settle }
 import ./marks { is_plan_of }
 import ./orders { all_orders, drawn_in, has_room, lies_in }
 import ./puzzle { is_explanation }
-import ./ranges { Range, Ranges, allows, doubt, fits, is_inside, narrower_has_less_doubt, range_of }
+import ./ranges {
+  Range, Ranges, allows, doubt, is_inside, is_valid_plan, narrower_has_less_doubt, range_of,
+}
 import ./ties { Tie, are_kept, are_on, tied, ties_of }
 import ./track { Heights, Post, height_of }
 
@@ -17,13 +19,13 @@ pub type Search {
   known: Ranges,
   orders: List<List<List<Int>>>,
 }
-  claim fits(@known, @clues.track) and are_on(@ties, @clues.track)
+  claim is_valid_plan(@known, @clues.track) and are_on(@ties, @clues.track)
   claim @orders.size == @clues.track.lanes
   claim every lane in @orders {
     every order in lane { order.size == @clues.track.size }
   }
   claim every heights: Heights {
-    if @clues.admit(heights) {
+    if is_fitting_track(heights, @clues) {
       allows(@known, heights)
         and are_kept(@ties, heights)
         and every lane in 0..@orders.size { @orders[lane].has(heights.lanes[lane]) }
@@ -51,8 +53,9 @@ fn keeps(order: [Int], ties: [Tie]) -> Bool {
 
 pub fn Search.could_be(self, post: Post, height: Int) -> Bool {
   require @clues.track.has(post)
-  claim result
-    == any heights: Heights { @clues.admit(heights) and height_of(post, heights) == height }
+  claim result == any heights: Heights {
+    is_fitting_track(heights, @clues) and height_of(post, heights) == height
+  }
 
   var dead_ends = Map<Post, Int>()
   @known.at(post).has(height) and @suppose(post, height, @known, edit dead_ends) is not none
@@ -61,7 +64,7 @@ pub fn Search.could_be(self, post: Post, height: Int) -> Bool {
 pub fn Search.could_be_in(self, post: Post, range: Range) -> Bool {
   require @clues.track.has(post)
   claim result == any heights: Heights {
-    @clues.admit(heights) and range.has(height_of(post, heights))
+    is_fitting_track(heights, @clues) and range.has(height_of(post, heights))
   }
 
   for height in range.low..=range.high {
@@ -74,7 +77,9 @@ pub fn Search.could_be_in(self, post: Post, range: Range) -> Bool {
 // Whether some fitting track is within all of these ranges at once.
 pub fn Search.has_track_within(self, ranges: Ranges) -> Bool {
   require is_plan_of(ranges, @clues.track)
-  claim result == any heights: Heights { @clues.admit(heights) and allows(ranges, heights) }
+  claim result == any heights: Heights {
+    is_fitting_track(heights, @clues) and allows(ranges, heights)
+  }
 
   var dead_ends = Map<Post, Int>()
   @track_within(ranges, @known, edit dead_ends) is not none
@@ -88,15 +93,17 @@ fn Search.suppose(
   ranges: Ranges,
   edit dead_ends: Map<Post, Int>,
 ) -> Heights? {
-  proved require fits(ranges, @clues.track) and @clues.track.has(post)
+  proved require is_valid_plan(ranges, @clues.track) and @clues.track.has(post)
   proved require range_of(post, ranges).has(height)
   decreases (doubt(ranges) - (range_of(post, ranges).high - range_of(post, ranges).low), 1)
   claim if result is some(found) {
-    @clues.admit(found) and allows(ranges, found) and height_of(post, found) == height
+    is_fitting_track(found, @clues) and allows(ranges, found) and height_of(post, found) == height
   }
 
   claim every heights: Heights {
-    if @clues.admit(heights) and allows(ranges, heights) and height_of(post, heights) == height {
+    if is_fitting_track(heights, @clues)
+        and allows(ranges, heights)
+        and height_of(post, heights) == height {
       result is not none
     }
   }
@@ -113,11 +120,11 @@ fn Search.track_within(
   checked: Ranges,
   edit dead_ends: Map<Post, Int>,
 ) -> Heights? {
-  proved require fits(ranges, @clues.track)
+  proved require is_valid_plan(ranges, @clues.track)
   decreases (doubt(ranges), 0)
-  claim if result is some(found) { @clues.admit(found) and allows(ranges, found) }
+  claim if result is some(found) { is_fitting_track(found, @clues) and allows(ranges, found) }
   claim every heights: Heights {
-    if @clues.admit(heights) and allows(ranges, heights) { result is not none }
+    if is_fitting_track(heights, @clues) and allows(ranges, heights) { result is not none }
   }
 
   narrower = try @tightened(ranges, checked)
@@ -130,7 +137,9 @@ fn Search.track_within(
   range = narrower.at(next)
   for guess in range.low..range.high + 1 {
     invariant every heights: Heights {
-      if @clues.admit(heights) and allows(narrower, heights) { height_of(next, heights) >= guess }
+      if is_fitting_track(heights, @clues) and allows(narrower, heights) {
+        height_of(next, heights) >= guess
+      }
     }
 
     if @suppose(next, guess, narrower, edit dead_ends) is some(heights) { return heights }
@@ -144,7 +153,7 @@ fn Search.track_within(
 // for every way of filling in the others. So this takes one that's still tied to another lane, and
 // of those, the one that has been a dead end most often.
 fn Search.post_to_guess(self, ranges: Ranges, dead_ends: Map<Post, Int>) -> Post? {
-  proved require fits(ranges, @clues.track)
+  proved require is_valid_plan(ranges, @clues.track)
   claim if result is some(post) {
     @clues.track.has(post) and not range_of(post, ranges).is_fixed()
   } else {
@@ -161,19 +170,21 @@ fn Search.post_to_guess(self, ranges: Ranges, dead_ends: Map<Post, Int>) -> Post
 // Narrows the ranges by the ties and the lanes' orders until nothing changes. Returns none if that
 // leaves no room. A lane that's still as it was in `checked` isn't looked at again.
 fn Search.tightened(self, take ranges: Ranges, take checked: Ranges) -> Ranges? {
-  proved require fits(ranges, @clues.track)
+  proved require is_valid_plan(ranges, @clues.track)
   claim if result is some(narrower) { is_inside(narrower, old ranges) }
   claim every heights: Heights {
-    if @clues.admit(heights) and allows(old ranges, heights) {
+    if is_fitting_track(heights, @clues) and allows(old ranges, heights) {
       result is some(narrower) and allows(narrower, heights)
     }
   }
 
   loop {
     decreases (doubt(ranges), if ranges == checked { 0 } else { 1 })
-    invariant is_inside(ranges, old ranges) and fits(ranges, @clues.track)
+    invariant is_inside(ranges, old ranges) and is_valid_plan(ranges, @clues.track)
     invariant every heights: Heights {
-      if @clues.admit(heights) and allows(old ranges, heights) { allows(ranges, heights) }
+      if is_fitting_track(heights, @clues) and allows(old ranges, heights) {
+        allows(ranges, heights)
+      }
     }
 
     spec before = ranges
@@ -181,13 +192,15 @@ fn Search.tightened(self, take ranges: Ranges, take checked: Ranges) -> Ranges? 
     if ranges == checked { return ranges }
     spec after_ties = ranges
     for lane, orders in @orders {
-      invariant is_inside(ranges, after_ties) and fits(ranges, @clues.track)
+      invariant is_inside(ranges, after_ties) and is_valid_plan(ranges, @clues.track)
       invariant every heights: Heights {
-        if @clues.admit(heights) and allows(old ranges, heights) { allows(ranges, heights) }
+        if is_fitting_track(heights, @clues) and allows(old ranges, heights) {
+          allows(ranges, heights)
+        }
       }
 
       prove every heights: Heights {
-        if @clues.admit(heights) and allows(ranges, heights) {
+        if is_fitting_track(heights, @clues) and allows(ranges, heights) {
           orders.has(heights.lanes[lane]) and lies_in(heights.lanes[lane], ranges.lanes[lane])
         }
       }

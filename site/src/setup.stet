@@ -1,6 +1,6 @@
 // A marble that the player sets up in Roll your own, and the entry that it makes.
 import json { Json }
-import ./clues { Clues }
+import ./clues { Clues, is_fitting_track }
 import ./level { Level }
 import ./track { Heights, Post, Switch, Track, is_stacked }
 import ./trial { Launch, Release, Trial, clears_exactly, headroom }
@@ -64,7 +64,7 @@ pub fn Setup.entry(self, track: Track, heights: Heights) -> Trial {
 // This is all that the rest of Roll your own gets to know about the real heights.
 pub fn clues_from(marbles: [Setup], track: Track, heights: Heights) -> Clues {
   claim result.track == track and result.trials.size == marbles.size
-  claim if is_stacked(heights, track) { result.admit(heights) }
+  claim if is_stacked(heights, track) { is_fitting_track(heights, result) }
 
   Clues(track, marbles.map(marble => marble.entry(track, heights)))
 }

@@ -1,5 +1,5 @@
 // Judges a plan in Roll your own, by the marbles alone. A lucky guess counts for nothing.
-import ./clues { Clues }
+import ./clues { Clues, is_fitting_track }
 import ./marks { is_plan_of }
 import ./puzzle { is_explanation }
 import ./ranges { Ranges, allows, range_of }
@@ -10,14 +10,14 @@ import ./track { Heights, Post, height_of }
 pub data ShutOut { post: Post, height: Int }
 
 pub spec fn is_shut_out(post: Post, height: Int, clues: Clues, plan: Ranges) -> Bool {
-  clues.track.has(post)
-    and not range_of(post, plan).has(height)
-    and any heights: Heights { clues.admit(heights) and height_of(post, heights) == height }
+  clues.track.has(post) and not range_of(post, plan).has(height) and any heights: Heights {
+    is_fitting_track(heights, clues) and height_of(post, heights) == height
+  }
 }
 
 pub spec fn has_room_for_all(plan: Ranges, clues: Clues) -> Bool {
   every heights: Heights {
-    if clues.admit(heights) { allows(plan, heights) }
+    if is_fitting_track(heights, clues) { allows(plan, heights) }
   }
 }
 
@@ -62,7 +62,7 @@ pub fn first_shut_out(clues: Clues, plan: Ranges) -> ShutOut? {
   }
 
   prove every heights: Heights {
-    if clues.admit(heights) {
+    if is_fitting_track(heights, clues) {
       every lane in 0..clues.track.lanes {
         every column in 0..clues.track.size {
           not is_shut_out(Post { lane, column }, heights.lanes[lane][column], clues, plan)
@@ -82,13 +82,13 @@ pub fn standing_of(plan: Ranges, clues: Clues) -> Standing {
 
   // Only a full plan that's a fitting track gets anywhere, and it's solved if there's no other.
   spec is_fitting = plan.is_full()
-    and any heights: Heights { allows(plan, heights) and clues.admit(heights) }
+    and any heights: Heights { allows(plan, heights) and is_fitting_track(heights, clues) }
   claim (result == :unfinished) == not is_fitting
   claim (result == :solved) == (is_fitting and has_room_for_all(plan, clues))
 
   // So whatever the real heights are, a solved plan has them.
   claim every real: Heights {
-    if result == :solved and clues.admit(real) { plan.heights() == real }
+    if result == :solved and is_fitting_track(real, clues) { plan.heights() == real }
   }
 
   heights = plan.heights() else return :unfinished

@@ -1,6 +1,6 @@
 // What flicked marbles say about pairs of posts.
-import ./clues { Clues }
-import ./ranges { Range, Ranges, allows, fits, is_inside }
+import ./clues { Clues, is_fitting_track }
+import ./ranges { Range, Ranges, allows, is_inside, is_valid_plan }
 import ./track { Heights, Post, Track, height_of }
 
 // `post` is at most `gap` higher than `other`. The gap may be negative.
@@ -23,7 +23,7 @@ pub spec fn are_on(ties: [Tie], track: Track) -> Bool {
 pub fn ties_of(clues: Clues) -> List<Tie> {
   claim are_on(result, clues.track)
   claim every heights: Heights {
-    if clues.admit(heights) { are_kept(result, heights) }
+    if is_fitting_track(heights, clues) { are_kept(result, heights) }
   }
 
   var ties = List<Tie>()

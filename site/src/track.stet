@@ -116,7 +116,7 @@ pub spec fn height_of(post: Post, heights: Heights) -> Int {
 }
 
 // Whether every lane of the track uses each height once.
-pub fn Heights.suit(self, track: Track) -> Bool {
+pub fn Heights.keep_lane_rule(self, track: Track) -> Bool {
   claim result == is_stacked(self, track)
 
   @lanes.size == track.lanes and @lanes.all(lane => uses_each_once(lane, track.size))
