@@ -1,5 +1,6 @@
 import test_tabs { css, open_tab, wait }
-import ./playing { choose, plan_text, solve_first_track, write }
+import ./playing { choose, plan_text, write, write_all }
+import ./samples { breakfast_1 }
 
 with test_tabs
 
@@ -96,7 +97,7 @@ test "no panel cuts anything off, at either end of each layout's widths" {
   set_time_limit(120s)
   tab = open_tab(each("/?level=feast&track=9999", "/"))
   tab.set_frame_rate(4)
-  if tab.is_visible("Track 1") { solve_first_track(tab) } else { tab.click("Hint") }
+  if tab.is_visible("Track 1") { write_all(tab, breakfast_1) } else { tab.click("Hint") }
   for width in [320, 344, 360, 640, 641, 1000, 1001, 1280] {
     tab.resize(width, 800)
     wait(500ms)

@@ -1,9 +1,10 @@
 // Breakfast 1 is 4123 2413, and Tea 1 is 21453 42153.
 import test_tabs { BrowserTab, css, open_tab, wait }
 import ./playing {
-  change_mode, choose, choose_marble, chosen_marble, open_own, plan_text, roll, set_up, write,
-  write_all,
+  change_mode, choose, choose_marble, chosen_marble, count_of, open_own, plan_text, roll, set_up,
+  write, write_all,
 }
+import ./samples { tea_marbles }
 
 with test_tabs
 
@@ -73,14 +74,11 @@ test "the post and the marble stay chosen, and the answer and a hint take each o
 test "in Roll your own, it finds a mistake that the marbles show but no step does" {
   set_time_limit(120s)
   tab = open_own(level: "tea")
-  for marble in ["B1 flick +2 P Q", "A1 flick +1 P Q", "A1 drop 3", "A2 drop 5", "A4 flick +1"] {
-    roll(tab, marble)
-  }
-
+  for marble in tea_marbles { roll(tab, marble) }
   write(tab, "A1", "exactly 2")
   write(tab, "B1", "exactly 5")
   expect checked(tab) == "1 post has a mistake."
-  expect tab.texts(css(".count")) == ["5 marbles, par 9"]
+  expect count_of(tab) == "5 marbles, par 9"
   write(tab, "B1", "exactly 4")
   expect checked(tab) == "No mistakes so far."
 }

@@ -1,5 +1,5 @@
 import test_tabs { BrowserTab, css, open_tab, wait }
-import ./playing { choose, entries, open_own, plan_text, roll, write }
+import ./playing { choose, chosen_marble, count_of, entries, open_own, plan_text, roll, write }
 
 with test_tabs
 
@@ -8,7 +8,7 @@ test "a hint shows its marble and its post, and writes nothing until it's taken"
   tab.click("Hint")
   expect tab.texts(css(".advice"))
     == ["Cleared Lemon cleared B3 with 1 left, so B3 is at most 1. That leaves only 1."]
-  expect tab.texts(css(".entry[aria-pressed=true] .release b")) == ["Lemon"]
+  expect chosen_marble(tab) == "Lemon"
   expect tab.attribute("Post B3: 1 to 4", "aria-pressed") == "true"
   expect plan_text(tab) == ". . . . . . . ."
 
@@ -178,7 +178,7 @@ test "a hint gives the limit in place of a marble whose result is certain" {
     == ["No need to roll On every track that fits your marbles, A1 is at least 3."]
   tab.click("Pencil it in")
   expect plan_text(tab).starts_with("3–4 1–2 1–2 ")
-  expect tab.texts(css(".count")) == ["2 marbles, par 6"]
+  expect count_of(tab) == "2 marbles, par 6"
   expect take_hint(tab).starts_with("Roll one Drop a marble before A1 with 4.")
   tab.click("Undo")
   expect plan_text(tab).starts_with(". 1–2 1–2 ")

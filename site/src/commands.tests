@@ -1,6 +1,6 @@
 import random
 import test_tabs { BrowserTab, css, open_tab, wait }
-import ./playing { choose, entries, open_own, plan_text }
+import ./playing { choose, chosen_marble, entries, open_own, plan_text }
 import ./level { Level, PuzzleId }
 import ./setter { track_of }
 
@@ -22,9 +22,9 @@ test "the plan can be filled in from the keyboard" {
 test "the keys go round the marbles, and get a hint and take it" {
   tab = open_tab("/")
   tab.press("p")
-  expect tab.texts(css(".entry[aria-pressed=true] .release b")) == ["Damson"]
+  expect chosen_marble(tab) == "Damson"
   tab.press("n")
-  expect tab.texts(css(".entry[aria-pressed=true] .release b")) == ["Cherry"]
+  expect chosen_marble(tab) == "Cherry"
   tab.press("h")
   expect plan_text(tab) == ". . . . . . . ."
   tab.press("h")
@@ -64,20 +64,20 @@ test "a limit stays a limit if its number is held" {
   expect plan_text(tab) == "3–4 . . . . . . ."
 }
 
-// The heading of each group of buttons that's picked out.
-fn picked_out(tab: BrowserTab) -> Text { tab.texts(css(".waiting > span")).join(", ") }
+// The heading of each group of buttons that's outlined.
+fn outlined_group(tab: BrowserTab) -> Text { tab.texts(css(".waiting > span")).join(", ") }
 
 test "a letter waits for its number however long that takes, until a click or another key" {
   tab = open_own()
   tab.press("l")
   wait(1m)
-  before = picked_out(tab)
+  before = outlined_group(tab)
   tab.press("3")
   expect plan_text(tab) == "3–4 . . . . . . ."
-  expect before == "A1 is at least" and picked_out(tab) == ""
+  expect before == "A1 is at least" and outlined_group(tab) == ""
   tab.press("d")
   wait(5s)
-  expect picked_out(tab) == "Drop with"
+  expect outlined_group(tab) == "Drop with"
   tab.press("3")
   expect tab.attribute("drop with 3", "aria-pressed") == "true"
   tab.press("l")
@@ -100,10 +100,10 @@ test "each letter picks out its own group, and holding it neither ends the wait 
   tab = open_own(level: "tea")
   tab.key_down(letter)
   tab.key_repeat(letter)
-  expect picked_out(tab) == group
+  expect outlined_group(tab) == group
   tab.press("2")
   tab.key_repeat(letter)
-  expect picked_out(tab) == "" and not plan_text(tab).starts_with("2 ")
+  expect outlined_group(tab) == "" and not plan_text(tab).starts_with("2 ")
 }
 
 test "any click or other key ends the wait, even one that does nothing else" {
@@ -135,7 +135,7 @@ test "any click or other key ends the wait, even one that does nothing else" {
     key => hold(tab, key, 0)
   }
 
-  expect picked_out(tab) == ""
+  expect outlined_group(tab) == ""
   tab.press("3")
   expect plan_text(tab).split(' ').list().has("3")
 }
@@ -147,7 +147,7 @@ test "Delete erases a post, and a number that's too high ends the wait and write
   tab.click("Undo")
   expect plan_text(tab) == "4 1 . . . . . ."
   for key in ["l", "5"] { tab.press(key) }
-  expect plan_text(tab) == "4 1 . . . . . ." and picked_out(tab) == ""
+  expect plan_text(tab) == "4 1 . . . . . ." and outlined_group(tab) == ""
   tab.press("3")
   expect plan_text(tab) == "4 3 . . . . . ."
 }

@@ -1,5 +1,6 @@
 import test_tabs { BrowserTab, css, open_tab }
-import ./playing { change_mode, entries, open_own, plan_text, roll, solve_first_track, write }
+import ./playing { change_mode, entries, open_own, plan_text, roll, track_label, write, write_all }
+import ./samples { breakfast_1 }
 
 with test_tabs
 
@@ -21,14 +22,14 @@ fn damage(
 }
 
 fn is_first_track_solved(tab: BrowserTab) -> Bool {
-  plan_text(tab) == "4 1 2 3 2 4 1 3" and tab.texts(css(".track-number")) == ["Track 1 (solved)"]
+  plan_text(tab) == "4 1 2 3 2 4 1 3" and track_label(tab) == "Track 1 (solved)"
 }
 
 test "a damaged plan costs only its own track, through later saves too" {
   tab = open_tab("/?level=tea&track=1")
   write(tab, "A1", "exactly 2")
   tab.click("Breakfast")
-  solve_first_track(tab)
+  write_all(tab, breakfast_1)
   _ = damage(
     tab,
     `"tea-1":{"plan":{"lanes":[[{"low":2`,
@@ -49,7 +50,7 @@ test "a damaged plan costs only its own track, through later saves too" {
 
 test "a damaged note of the last track played costs only that note" {
   tab = open_tab("/")
-  solve_first_track(tab)
+  write_all(tab, breakfast_1)
   _ = damage(tab, `"level":"breakfast"`, `"level":"brunch"`)
   tab.visit("/")
   expect tab.address() == "/?level=breakfast&track=1" and is_first_track_solved(tab)
@@ -133,7 +134,7 @@ test "a damaged marble costs only that track in Roll your own" {
   set_time_limit(120s)
   tab = open_tab("/")
   tab.set_frame_rate(1)
-  solve_first_track(tab)
+  write_all(tab, breakfast_1)
   change_mode(tab)
   roll(tab, "A1 drop 6")
   tab.click("Tea")

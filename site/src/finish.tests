@@ -1,14 +1,15 @@
-import test_tabs { BrowserTab, css, open_tab, wait }
+import test_tabs { css, open_tab, wait }
 import ./playing {
-  change_mode, choose_marble, chosen_marble, entries, open_own, plan_text, roll, set_up,
-  solve_first_track, ticks, write, write_all,
+  change_mode, choose_marble, chosen_marble, count_of, entries, open_own, plan_text, roll, set_up,
+  ticks, track_label, write, write_all,
 }
+import ./samples { breakfast_1, tea_1, tea_marbles }
 
 with test_tabs
 
 test "the right heights finish the track, and lead on to the next" {
   tab = open_tab("/")
-  solve_first_track(tab)
+  write_all(tab, breakfast_1)
   expect tab.is_visible("All 6 marbles run just as the notebook says.")
   expect ticks(tab) == "yyyyyy" and tab.is_disabled("Hint")
   tab.click("Next track")
@@ -18,7 +19,7 @@ test "the right heights finish the track, and lead on to the next" {
 
 test "a full plan that gets a tick for every marble but repeats a height isn't finished" {
   tab = open_tab("/")
-  solve_first_track(tab)
+  write_all(tab, breakfast_1)
   expect tab.is_visible("That's the track!")
   tab.click("Undo")
   write(tab, "B4", "exactly 2")
@@ -39,7 +40,7 @@ test "every marble then runs in turn, unless the player takes over" {
   tab = open_tab("/")
   tab.set_frame_rate(2)
   choose_marble(tab, 3)
-  solve_first_track(tab)
+  write_all(tab, breakfast_1)
   var seen: List<Text> = []
   for _ in 0..40 {
     if seen.last() != chosen_marble(tab) { seen.push(chosen_marble(tab)) }
@@ -55,18 +56,14 @@ test "every marble then runs in turn, unless the player takes over" {
   expect chosen_marble(tab) == "Mint"
 }
 
-const tea_marbles: List<Text> = [
-  "B1 flick +2 P Q", "A1 flick +1 P Q", "A1 drop 3", "A2 drop 5", "A4 flick +1",
-]
-
 test "in Roll your own, the real heights are solved only once the marbles leave no others" {
   set_time_limit(120s)
   tab = open_own(level: "tea")
-  write_all(tab, "21453 42153")
+  write_all(tab, tea_1)
   for marble in tea_marbles {
     expect tab.has_text(css(".several"), "other tracks fit too")
       and not tab.is_visible("That's the track!")
-    expect tab.texts(css(".track-number")) == ["Track 1"]
+    expect track_label(tab) == "Track 1"
     roll(tab, marble)
   }
 
@@ -83,9 +80,9 @@ test "in Roll your own, the real heights are solved only once the marbles leave 
     and tab.count(css(".several, .launcher, .switch [role=button]")) == 0
   tab.click("Start over")
   tab.reload()
-  expect tab.texts(css(".track-number")) == ["Track 1 (solved)"] and tab.is_visible("Roll")
+  expect track_label(tab) == "Track 1 (solved)" and tab.is_visible("Roll")
   change_mode(tab)
-  expect tab.texts(css(".track-number")) == ["Track 1"]
+  expect track_label(tab) == "Track 1"
   tab.click("Lunch")
   tab.click("Tea")
   expect tab.address() == "/?level=tea&track=1"
@@ -96,8 +93,8 @@ test "the last height finishes it too, and a tab that missed that can't roll" {
   tab = open_own(level: "tea")
   for marble in tea_marbles { roll(tab, marble) }
   unsolved = tab.stored(:local, "own-progress")
-  write_all(tab, "21453 42153")
-  expect tab.texts(css(".track-number")) == ["Track 1 (solved)"]
+  write_all(tab, tea_1)
+  expect track_label(tab) == "Track 1 (solved)"
   solved = tab.stored(:local, "own-progress")
   tab.store(:local, "own-progress", unsolved)
   set_up(tab, "B2 drop 4")
@@ -128,7 +125,7 @@ test "after a whole bag of marbles, hints alone finish the largest track" {
     tab.click("Set it up")
     tab.click("Roll")
     count += 1
-    expect tab.texts(css(".count")) == ["{count} marbles, par 25"]
+    expect count_of(tab) == "{count} marbles, par 25"
   }
 
   expect plan_text(tab) == "6 4 2 1 5 3 1 2 5 4 6 3 3 1 5 4 2 6 5 6 2 1 3 4"
@@ -140,6 +137,6 @@ test "a level's last track can be finished, and leads on to no other" {
   expect tab.is_disabled("Following track")
   write_all(tab, "3421 2413")
   expect tab.is_visible("All 6 marbles run just as the notebook says.")
-  expect tab.texts(css(".track-number")) == ["Track 9999 (solved)"]
+  expect track_label(tab) == "Track 9999 (solved)"
   expect tab.count("Next track") == 0
 }

@@ -3,7 +3,7 @@ import random { Rng }
 import test_tabs { BrowserTab, css, open_tab }
 import ./advice { advice_for }
 import ./names { post_name }
-import ./playing { choose, plan_text, ticks }
+import ./playing { choose, plan_text, ticks, track_label }
 import ./puzzle { Puzzle }
 
 type Step = write | ask | hint | check | finish | undo | redo | start_over | other_track | reload
@@ -155,8 +155,8 @@ fn expect_shown(tab: BrowserTab, desk: Desk, sheet: Sheet) {
   expect plan_text(tab) == lids.join(" ")
   expect ticks(tab) == sheet.puzzle.trials.map(it => tick_of(judge(it, sheet.plan))).join("")
   expect tab.is_visible("That's the track!") == sheet.is_right()
-  expect tab.texts(css(".track-number"))
-    == ["Track {desk.sheet + 1}{if sheet.was_solved { " (solved)" } else { "" }}"]
+  expect track_label(tab)
+    == "Track {desk.sheet + 1}{if sheet.was_solved { " (solved)" } else { "" }}"
   expect tab.is_disabled("Undo") == desk.undos.is_empty()
   expect tab.is_disabled("Redo") == desk.redos.is_empty()
   expect tab.is_visible("A hint") == (desk.card == :hint)

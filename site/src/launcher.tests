@@ -1,14 +1,12 @@
 import test_tabs { BrowserTab, css, wait }
 import ./playing {
-  change_mode, choose, choose_marble, chosen_marble, entries, open_own, plan_text, roll, set_up,
-  ticks, write,
+  change_mode, choose, choose_marble, chosen_marble, count_of, entries, open_own, plan_text, roll,
+  set_up, ticks, write,
 }
 
 with test_tabs
 
 fn report_of(tab: BrowserTab) -> Text { tab.texts(css(".launcher p")).join("") }
-
-fn count_of(tab: BrowserTab) -> Text { tab.texts(css(".count")).join("") }
 
 test "a marble is set up, rolled and kept, whatever then happens to the plan" {
   tab = open_own()

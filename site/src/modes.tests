@@ -1,5 +1,6 @@
 import test_tabs { css, open_tab }
-import ./playing { change_mode, open_own, plan_text, solve_first_track, write, write_all }
+import ./playing { change_mode, count_of, open_own, plan_text, track_label, write, write_all }
+import ./samples { breakfast_1 }
 
 with test_tabs
 
@@ -9,7 +10,7 @@ test "Roll your own starts with an empty notebook, and gives the level's par" {
   for key in ["n", "p", "r"] { tab.press(key) }
   expect tab.is_checked("Roll your own") and tab.is_disabled("Watch again")
   expect tab.count(css(".entry, .trail, .stack-of-cans, .switch.crossed")) == 0
-  expect tab.texts(css(".count")) == ["0 marbles, par {par}"]
+  expect count_of(tab) == "0 marbles, par {par}"
 }
 
 test "changing mode keeps the track and clears Undo, and each mode has its own plan" {
@@ -42,19 +43,19 @@ test "the last track played includes the mode, but an address with no mode means
 
 test "a track that's solved in the other mode is passed over, but isn't marked" {
   tab = open_tab("/")
-  solve_first_track(tab)
+  write_all(tab, breakfast_1)
   change_mode(tab)
-  expect tab.texts(css(".track-number")) == ["Track 1"] and not tab.is_visible("That's the track!")
+  expect track_label(tab) == "Track 1" and not tab.is_visible("That's the track!")
   tab.click("Tea")
   tab.click("Breakfast")
   expect tab.address() == "/?level=breakfast&track=2&mode=own"
 }
 
 test "a guess that fits gets the same page whether or not it's right" {
-  // Breakfast 1 is 4123 2413, and Breakfast 3 isn't.
+  // Breakfast 3 has other heights.
   (lucky, unlucky) = (open_own(), open_own(number: 3))
   expect lucky.count(css(".several")) == 0
-  for tab in [lucky, unlucky] { write_all(tab, "4123 2413") }
+  for tab in [lucky, unlucky] { write_all(tab, breakfast_1) }
   expect lucky.has_text(css(".several"), "other tracks fit too")
   expect lucky.texts(css("main")) == unlucky.texts(css("main"))
   lucky.press("4")

@@ -4,9 +4,11 @@ import test_tabs { BrowserTab, css, open_tab }
 import ./level { PuzzleId }
 import ./names { figures }
 import ./playing {
-  change_mode, choose, choose_marble, entries, open_own, plan_text, roll, write, write_all,
+  change_mode, choose, choose_marble, entries, open_own, plan_text, roll, track_label, write,
+  write_all,
 }
 import ./progress { Attempt, Progress }
+import ./samples { breakfast_1 }
 import ./setup { Setup }
 import ./track { Post }
 
@@ -282,11 +284,11 @@ test "a track is marked when an unsaved marble and another tab's plan finish it 
   roll(one, "A3 drop 2")
   one.set_storage_full(false)
   write(other, "B4", "exactly 3")
-  expect one.texts(css(".track-number")) == ["Track 1 (solved)"]
+  expect track_label(one) == "Track 1 (solved)"
   one.click("Next track")
   other.reload()
   expect other.is_visible("That's the track!")
-  expect other.texts(css(".track-number")) == ["Track 1 (solved)"]
+  expect track_label(other) == "Track 1 (solved)"
 }
 
 test "marbles that were written over can finish a track, and wait with any other unsaved work" {
@@ -297,11 +299,11 @@ test "marbles that were written over can finish a track, and wait with any other
   tab.set_storage_full(is_waiting)
   tab.click("Following track")
   tab.set_storage_full(false)
-  write_all(elsewhere, "4123 2413")
+  write_all(elsewhere, breakfast_1)
   theirs = elsewhere.stored(:local, "own-progress")
   tab.store(:local, "own-progress", theirs)
   expect (tab.stored(:local, "own-progress") == theirs) == is_waiting
   if is_waiting { tab.press("1") }
   tab.visit("/?level=breakfast&track=1&mode=own")
-  expect entries(tab).size == 6 and tab.texts(css(".track-number")) == ["Track 1 (solved)"]
+  expect entries(tab).size == 6 and track_label(tab) == "Track 1 (solved)"
 }

@@ -1,12 +1,12 @@
 // These use the first Breakfast track, whose heights are 4 1 2 3 in lane A and 2 4 1 3 in lane B.
 import test_tabs { BrowserTab, css, open_tab, wait }
-import ./playing { choose, choose_marble, open_own, roll, ticks, write }
+import ./playing { choose, choose_marble, count_of, entries, open_own, roll, ticks, write }
 
 with test_tabs
 
 test "each trial gives its release, its switches and its turning place" {
   tab = open_tab("/")
-  expect tab.texts(css(".entry")) == [
+  expect entries(tab) == [
     "Cherry dropped before B1 with 6, P crossed cleared B1 B2 A3 turned back at A4",
     "Lemon dropped before A2 with 3, P crossed cleared A2 B3 turned back at B4",
     "Mint dropped before A3 with 5 cleared A3 A4 into the mug",
@@ -144,7 +144,7 @@ test "over a long list, the heading has as much room as the others, and is clear
     roll(tab, "{["A", "B", "C", "D"][index / 6]}{index % 6 + 1} drop 2")
   }
 
-  expect tab.texts(css(".count")) == ["21 marbles, par 25"]
+  expect count_of(tab) == "21 marbles, par 25"
   for width in [1280, 1020, 390] {
     tab.resize(width, 800)
     for card in [".drawing-board", ".launcher", ".coach"] {

@@ -31,12 +31,6 @@ pub fn ticks(tab: BrowserTab) -> Text {
   marks
 }
 
-// Fills in the first Breakfast track, ending with B4.
-pub fn solve_first_track(tab: BrowserTab) {
-  names = ["A1", "A2", "A3", "A4", "B1", "B2", "B3", "B4"]
-  for index, height in [4, 1, 2, 3, 2, 4, 1, 3] { write(tab, names[index], "exactly {height}") }
-}
-
 pub fn open_own(level: Str = "breakfast", number: Int = 1, browser: Str = "tab") -> BrowserTab {
   tab = open_tab("/?level={level}&track={number}&mode=own", browser: browser)
   tab.set_frame_rate(1)
@@ -76,3 +70,9 @@ pub fn entries(tab: BrowserTab) -> List<Text> { tab.texts(css(".entry")) }
 pub fn chosen_marble(tab: BrowserTab) -> Text {
   tab.texts(css(".entry[aria-pressed=true] .release b")).join("")
 }
+
+// As in "2 marbles, par 6". This is empty with the child's notebook.
+pub fn count_of(tab: BrowserTab) -> Text { tab.texts(css(".count")).join("") }
+
+// As in "Track 2", or "Track 1 (solved)" if it has the solved mark.
+pub fn track_label(tab: BrowserTab) -> Text { tab.texts(css(".track-number")).join("") }

@@ -1,5 +1,5 @@
 import ./ranges { Range }
-import ./samples { plan, post }
+import ./samples { plan, post, read_marble, tea_marbles }
 
 fn track(level: Level, number: TrackNumber) -> PuzzleId { PuzzleId { level, number } }
 
@@ -204,15 +204,7 @@ test "a level can open at its first track that's solved in neither mode" {
 
 test "work that's added to another tab's marks a track only if it leaves one fitting track" {
   id = track(:tea, 1)
-  p_and_q = track_of(id).switches
-  marbles = [
-    Setup { release: :flick(post("B1"), 2), crossed: p_and_q },
-    Setup { release: :flick(post("A1"), 1), crossed: p_and_q },
-    Setup { release: :drop(post("A1"), 3), crossed: [] },
-    Setup { release: :drop(post("A2"), 5), crossed: [] },
-    Setup { release: :flick(post("A4"), 1), crossed: [] },
-  ]
-
+  marbles = tea_marbles.map(marble => read_marble(marble, track_of(id)))
   (count, lane_b, is_finished) = each(
     (5, "4 2 1 5 3", true),
     (4, "4 2 1 5 3", false),

@@ -10,7 +10,9 @@ fn stacks_passed(tab: BrowserTab) -> Int {
   names.count(name => tab.bounding_box(css(".stack-of-cans .name", text: name)).x < marble.x)
 }
 
-fn picked_out(tab: BrowserTab) -> List<Text> { tab.texts(css(".stack-of-cans:has(.blame) .name")) }
+fn blamed_stacks(tab: BrowserTab) -> List<Text> {
+  tab.texts(css(".stack-of-cans:has(.blame) .name"))
+}
 
 test "the marble runs as far as the plan can take it, and again when that changes" {
   tab = open_tab("/")
@@ -55,9 +57,9 @@ test "a marble with a cross still waits where the plan stops deciding, and is gi
   wait(8s)
   expect stacks_passed(tab) == 0 and tab.count(css(".puzzled")) == 1
   expect tab.is_visible("B2 really stopped Plum with 1 left, but your plan has B2 as 1.")
-  expect picked_out(tab) == ["B2"]
+  expect blamed_stacks(tab) == ["B2"]
   tab.click("Undo")
-  expect ticks(tab) == "......" and picked_out(tab).is_empty()
+  expect ticks(tab) == "......" and blamed_stacks(tab).is_empty()
 }
 
 test "a flick gets a cross for two posts that can't go together" {
@@ -70,14 +72,14 @@ test "a flick gets a cross for two posts that can't go together" {
   expect tab.is_visible(
     "On your plan, clearing A3 needs B1 to be at least 4, but stopping at B4 needs it to be at most 2. Mango really did both."
   )
-  expect picked_out(tab) == ["A3", "B4"]
+  expect blamed_stacks(tab) == ["A3", "B4"]
   tab.click("exactly 4")
-  expect ticks(tab) == "n....." and picked_out(tab).is_empty()
+  expect ticks(tab) == "n....." and blamed_stacks(tab).is_empty()
 
   // Cherry's run is settled, and the post that its sentence blames is picked out too.
   choose_marble(tab, 0)
   expect tab.is_visible("On your plan Cherry clears B4, but it really turned back there.")
-  expect picked_out(tab) == ["B4"]
+  expect blamed_stacks(tab) == ["B4"]
 }
 
 test "the longest sentence doesn't move the plan, at either end of each layout's widths" {

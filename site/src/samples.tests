@@ -1,11 +1,13 @@
-// A small track that the tests work out by hand.
+// The tracks, marbles and plans that the tests share. The small track is worked out by hand.
 //
 //   A  2   4   1   3
 //        X       X        Switches after columns 1 and 3.
 //   B  3   1   4   2
 import random { Rng }
+import ./names { switch_name }
 import ./puzzle { Puzzle }
 import ./ranges { Range, Ranges }
+import ./setup { Setup }
 import ./track { Heights, Post, Switch, Track }
 import ./trial { Launch, Trial }
 
@@ -13,6 +15,27 @@ pub const first_switch = Switch { lane: 0, column: 0 }
 pub const last_switch = Switch { lane: 0, column: 2 }
 pub const small_track = Track { lanes: 2, size: 4, switches: [first_switch, last_switch] }
 pub const small_heights = Heights { lanes: [[2, 4, 1, 3], [3, 1, 4, 2]] }
+
+// The real heights of two tracks, a lane at a time.
+pub const breakfast_1 = "4123 2413"
+pub const tea_1 = "21453 42153"
+
+// These five fix every height of Tea 1.
+pub const tea_marbles: List<Text> = [
+  "B1 flick +2 P Q", "A1 flick +1 P Q", "A1 drop 3", "A2 drop 5", "A4 flick +1",
+]
+
+// Reads a marble from words such as "B1 flick +2 P Q", which end with its crossed switches.
+pub fn read_marble(marble: Str, track: Track) -> Setup {
+  words = marble.words().list()
+  (place, amount) = (post(words[0]), words[2].to_int() else panic("the third word is a number"))
+  Setup {
+    release: if words[1] == "flick" { :flick(place, amount) } else { :drop(place, amount) },
+    crossed: track.switches.filter(
+      switch => words[3..].any(it => it == switch_name(switch, track))
+    ),
+  }
+}
 
 // Reads a post's name, such as "B3".
 pub fn post(name: Str) -> Post { Post { lane: Int(name[0]) - 65, column: Int(name[1]) - 49 } }

@@ -1,11 +1,11 @@
 import json
 import test_tabs { BrowserTab, css, open_tab }
 import ./playing {
-  choose_marble, chosen_marble, entries, open_own, plan_text, roll, set_up, solve_first_track,
-  write,
+  choose_marble, chosen_marble, entries, open_own, plan_text, roll, set_up, track_label, write,
+  write_all,
 }
 import ./progress { Progress }
-import ./samples { plan }
+import ./samples { breakfast_1, plan }
 
 with test_tabs
 
@@ -51,20 +51,20 @@ test "an address that names no track opens the first one" {
 
 test "a level opens at its first unsolved track" {
   tab = open_tab("/")
-  solve_first_track(tab)
-  expect tab.texts(css(".track-number")) == ["Track 1 (solved)"]
+  write_all(tab, breakfast_1)
+  expect track_label(tab) == "Track 1 (solved)"
   tab.click("Lunch")
   tab.click("Breakfast")
-  expect tab.texts(css(".track-number")) == ["Track 2"]
+  expect track_label(tab) == "Track 2"
 }
 
 test "a solved track stays solved when it's started over, even after a reload" {
   tab = open_tab("/")
-  solve_first_track(tab)
+  write_all(tab, breakfast_1)
   tab.click("Start over")
   tab.reload()
   expect plan_text(tab) == ". . . . . . . ."
-  expect tab.texts(css(".track-number")) == ["Track 1 (solved)"]
+  expect track_label(tab) == "Track 1 (solved)"
 }
 
 test "two tabs share a plan, and neither can undo the other's work" {
@@ -161,14 +161,14 @@ test "once there's room again, work is saved, even if another tab has saved mean
   other = open_tab("/?level=tea&track=1")
   write(other, "A1", "exactly 2")
   other.close()
-  solve_first_track(tab)
+  write_all(tab, breakfast_1)
   tab.click("Next track")
   write(tab, "A1", "exactly 3")
   tab.reload()
   expect tab.is_visible("Track 2") and plan_text(tab) == "3 . . . . . . ."
   tab.click("Previous track")
   expect plan_text(tab) == "4 1 2 3 2 4 1 3"
-  expect tab.texts(css(".track-number")) == ["Track 1 (solved)"]
+  expect track_label(tab) == "Track 1 (solved)"
   tab.click("Tea")
   expect plan_text(tab) == "2 . . . . . . . . ."
 }

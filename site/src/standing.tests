@@ -2,21 +2,13 @@ import random
 import ./deduce { settle }
 import ./fitting { any_trials, fitting_tracks, plan_of }
 import ./level { Level, PuzzleId }
-import ./samples { guessed, plan, post, scribbled }
+import ./samples { guessed, plan, read_marble, scribbled, tea_marbles }
 import ./setter { set_puzzle }
-import ./setup { Setup, clues_from }
+import ./setup { clues_from }
 
 test "five marbles fix Tea 1, though the steps leave five posts open" {
   puzzle = set_puzzle(PuzzleId { level: :tea, number: 1 })
-  p_and_q = puzzle.track.switches
-  marbles = [
-    Setup { release: :flick(post("B1"), 2), crossed: p_and_q },
-    Setup { release: :flick(post("A1"), 1), crossed: p_and_q },
-    Setup { release: :drop(post("A1"), 3), crossed: [] },
-    Setup { release: :drop(post("A2"), 5), crossed: [] },
-    Setup { release: :flick(post("A4"), 1), crossed: [] },
-  ]
-
+  marbles = tea_marbles.map(marble => read_marble(marble, puzzle.track))
   real = plan("2 1 4 5 3 / 4 2 1 5 3")
   for count in 0..5 {
     expect standing_of(real, clues_from(marbles[..count], puzzle.track, puzzle.answer))
