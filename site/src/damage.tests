@@ -48,6 +48,18 @@ test "a damaged plan costs only its own track, through later saves too" {
   expect is_first_track_solved(tab)
 }
 
+test "a saved plan of the wrong shape is set aside" {
+  tab = open_tab("/")
+  tab.store(
+    :local,
+    "progress",
+    `{"attempts":{"breakfast-1":{"plan":{"lanes":[[{"low":9,"high":9}]]}}}}`,
+  )
+  tab.reload()
+  write(tab, "B4", "exactly 3")
+  expect plan_text(tab) == ". . . . . . . 3"
+}
+
 test "a damaged note of the last track played costs only that note" {
   tab = open_tab("/")
   write_all(tab, breakfast_1)

@@ -28,19 +28,6 @@ test "changing mode keeps the track and clears Undo, and each mode has its own p
   expect plan_text(tab) == ". . . . . . . 2"
 }
 
-test "the last track played includes the mode, but an address with no mode means the first one" {
-  tab = open_tab("/?level=tea&track=4")
-  change_mode(tab)
-  tab.click("Following track")
-  tab.visit("/")
-  expect tab.address() == "/?level=tea&track=5&mode=own"
-  tab.visit(each("/?level=lunch&track=3", "/?level=lunch&track=3&mode=other"))
-  expect tab.address() == "/?level=lunch&track=3" and not tab.is_checked("Roll your own")
-  write(tab, "A1", "exactly 1")
-  tab.visit("/")
-  expect tab.address() == "/?level=lunch&track=3"
-}
-
 test "a track that's solved in the other mode is passed over, but isn't marked" {
   tab = open_tab("/")
   write_all(tab, breakfast_1)

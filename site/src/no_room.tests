@@ -8,11 +8,70 @@ import ./playing {
   write_all,
 }
 import ./progress { Attempt, Progress }
-import ./samples { breakfast_1 }
+import ./samples { breakfast_1, cherry_and_lemon }
 import ./setup { Setup }
 import ./track { Post }
 
 with test_tabs
+
+fn shows_warning(tab: BrowserTab) -> Bool {
+  tab.texts(css("[role=alert]")).any(it => it.contains("couldn't be saved"))
+}
+
+test "the game can be played when nothing can be saved" {
+  tab = open_tab("/")
+  tab.set_storage_full(true)
+  write(tab, "A1", "exactly 4")
+  write(tab, "B4", "exactly 3")
+  expect plan_text(tab) == "4 . . . . . . 3"
+}
+
+test "a plan that couldn't be saved isn't replaced by what another tab saves" {
+  (one, other) = (open_tab("/"), open_tab("/?level=tea&track=1"))
+  one.set_storage_full(true)
+  write(one, "A1", "exactly 4")
+  one.set_storage_full(false)
+  write(other, "A1", "exactly 2")
+  write(one, "B4", "exactly 3")
+  expect plan_text(one) == "4 . . . . . . 3" and plan_text(other) == "2 . . . . . . . . ."
+}
+
+test "once there's room again, work is saved, even if another tab has saved meanwhile" {
+  tab = open_tab("/")
+  tab.set_frame_rate(1)
+  tab.set_storage_full(true)
+  write(tab, "A1", "exactly 4")
+  tab.click("Dismiss")
+  tab.set_storage_full(false)
+  other = open_tab("/?level=tea&track=1")
+  write(other, "A1", "exactly 2")
+  other.close()
+  write_all(tab, breakfast_1)
+  tab.click("Next track")
+  write(tab, "A1", "exactly 3")
+  tab.reload()
+  expect tab.is_visible("Track 2") and plan_text(tab) == "3 . . . . . . ."
+  tab.click("Previous track")
+  expect plan_text(tab) == "4 1 2 3 2 4 1 3"
+  expect track_label(tab) == "Track 1 (solved)"
+  tab.click("Tea")
+  expect plan_text(tab) == "2 . . . . . . . . ."
+}
+
+test "a marble that couldn't be saved stays in its tab, and never replaces another tab's" {
+  (one, other) = (open_own(), open_own())
+  one.set_storage_full(true)
+  roll(one, "B1 drop 3")
+  expect entries(one).size == 1 and shows_warning(one)
+  one.set_storage_full(false)
+  roll(other, "A3 drop 5")
+  roll(one, "B2 drop 3")
+  expect one.count(css("[role=alert]")) == 0
+  for tab in [one, other] {
+    tab.reload()
+    expect entries(tab) == cherry_and_lemon + ["Mint dropped before B2 with 3 turned back at B2"]
+  }
+}
 
 type Step = write | write_again | undo | roll | other_track | other_mode | dismiss | reload
 
@@ -148,10 +207,6 @@ test "waiting work is saved by its tab's next write, roll or change of track, an
 
   take_step(next, tab, true, edit owed, edit rng)
   expect_saved(owed, tab)
-}
-
-fn shows_warning(tab: BrowserTab) -> Bool {
-  tab.texts(css("[role=alert]")).any(it => it.contains("couldn't be saved"))
 }
 
 test "Undo saves the waiting work, and the warning stays until then, in its own tab alone" {

@@ -25,6 +25,12 @@ pub const tea_marbles: List<Text> = [
   "B1 flick +2 P Q", "A1 flick +1 P Q", "A1 drop 3", "A2 drop 5", "A4 flick +1",
 ]
 
+// The notebook of Breakfast 1, after "A3 drop 5" and "B1 drop 3".
+pub const cherry_and_lemon: List<Text> = [
+  "Cherry dropped before A3 with 5 cleared A3 A4 into the mug",
+  "Lemon dropped before B1 with 3 cleared B1 turned back at B2",
+]
+
 // Reads a marble from words such as "B1 flick +2 P Q", which end with its crossed switches.
 pub fn read_marble(marble: Str, track: Track) -> Setup {
   words = marble.words().list()

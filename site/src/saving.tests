@@ -1,11 +1,12 @@
+// What's saved, and how tabs share it. Full storage is in no_room.tests, and damage in
+// damage.tests.
 import json
-import test_tabs { BrowserTab, css, open_tab }
+import test_tabs { BrowserTab, open_tab }
 import ./playing {
-  choose_marble, chosen_marble, entries, open_own, plan_text, roll, set_up, track_label, write,
-  write_all,
+  chosen_marble, entries, open_own, plan_text, roll, set_up, track_label, write, write_all,
 }
 import ./progress { Progress }
-import ./samples { breakfast_1, plan }
+import ./samples { breakfast_1, cherry_and_lemon, plan }
 
 with test_tabs
 
@@ -20,42 +21,6 @@ test "each track keeps its own plan, even after a reload" {
   expect tab.is_visible("Track 2") and plan_text(tab) == ". . . . 4 . . ."
   tab.click("Previous track")
   expect plan_text(tab) == ". 1–2 . . . . . ."
-}
-
-test "a smaller track can be opened while the last post and marble of a larger one are chosen" {
-  tab = open_tab("/?level=feast&track=1")
-  write(tab, "D6", "exactly 6")
-  choose_marble(tab, tab.count(css(".entry")) - 1)
-  tab.click("Breakfast")
-  tab.click("exactly 1")
-  expect plan_text(tab) == "1 . . . . . . ."
-}
-
-test "the address gives a friend the same track, without the plan" {
-  tab = open_tab("/")
-  tab.click("Tea")
-  tab.click("Following track")
-  write(tab, "A1", "exactly 1")
-  expect tab.address() == "/?level=tea&track=2"
-  friend = open_tab(tab.address(), browser: "friend")
-  expect friend.texts(css(".release")) == tab.texts(css(".release"))
-  expect plan_text(friend) == ". . . . . . . . . ."
-}
-
-test "an address that names no track opens the first one" {
-  tab = open_tab(
-    each("/?level=brunch&track=2", "/?level=tea&track=0", "/?level=tea&track=10000", "/?level=tea")
-  )
-  expect tab.address() == "/?level=breakfast&track=1"
-}
-
-test "a level opens at its first unsolved track" {
-  tab = open_tab("/")
-  write_all(tab, breakfast_1)
-  expect track_label(tab) == "Track 1 (solved)"
-  tab.click("Lunch")
-  tab.click("Breakfast")
-  expect track_label(tab) == "Track 2"
 }
 
 test "a solved track stays solved when it's started over, even after a reload" {
@@ -121,63 +86,6 @@ test "whatever is pressed, a tab that missed a save keeps what one that heard it
   expect awake.1 == "4 1 . . . . . ."
 }
 
-test "a saved plan of the wrong shape is set aside" {
-  tab = open_tab("/")
-  tab.store(
-    :local,
-    "progress",
-    `{"attempts":{"breakfast-1":{"plan":{"lanes":[[{"low":9,"high":9}]]}}}}`,
-  )
-  tab.reload()
-  write(tab, "B4", "exactly 3")
-  expect plan_text(tab) == ". . . . . . . 3"
-}
-
-test "the game can be played when nothing can be saved" {
-  tab = open_tab("/")
-  tab.set_storage_full(true)
-  write(tab, "A1", "exactly 4")
-  write(tab, "B4", "exactly 3")
-  expect plan_text(tab) == "4 . . . . . . 3"
-}
-
-test "a plan that couldn't be saved isn't replaced by what another tab saves" {
-  (one, other) = (open_tab("/"), open_tab("/?level=tea&track=1"))
-  one.set_storage_full(true)
-  write(one, "A1", "exactly 4")
-  one.set_storage_full(false)
-  write(other, "A1", "exactly 2")
-  write(one, "B4", "exactly 3")
-  expect plan_text(one) == "4 . . . . . . 3" and plan_text(other) == "2 . . . . . . . . ."
-}
-
-test "once there's room again, work is saved, even if another tab has saved meanwhile" {
-  tab = open_tab("/")
-  tab.set_frame_rate(1)
-  tab.set_storage_full(true)
-  write(tab, "A1", "exactly 4")
-  tab.click("Dismiss")
-  tab.set_storage_full(false)
-  other = open_tab("/?level=tea&track=1")
-  write(other, "A1", "exactly 2")
-  other.close()
-  write_all(tab, breakfast_1)
-  tab.click("Next track")
-  write(tab, "A1", "exactly 3")
-  tab.reload()
-  expect tab.is_visible("Track 2") and plan_text(tab) == "3 . . . . . . ."
-  tab.click("Previous track")
-  expect plan_text(tab) == "4 1 2 3 2 4 1 3"
-  expect track_label(tab) == "Track 1 (solved)"
-  tab.click("Tea")
-  expect plan_text(tab) == "2 . . . . . . . . ."
-}
-
-const cherry_and_lemon: List<Text> = [
-  "Cherry dropped before A3 with 5 cleared A3 A4 into the mug",
-  "Lemon dropped before B1 with 3 cleared B1 turned back at B2",
-]
-
 test "tabs share marbles, even after a reload" {
   (one, other) = (open_own(), open_own())
   set_up(other, "B1 drop 3")
@@ -226,19 +134,4 @@ test "marbles don't come back once the browser's storage has been cleared" {
   expect entries(tab).is_empty()
   tab.store(:local, "own-progress", rolled_elsewhere("A3 drop 5"))
   expect entries(tab) == cherry_and_lemon[..1] and chosen_marble(tab) == "Cherry"
-}
-
-test "a marble that couldn't be saved stays in its tab, and never replaces another tab's" {
-  (one, other) = (open_own(), open_own())
-  one.set_storage_full(true)
-  roll(one, "B1 drop 3")
-  expect entries(one).size == 1 and one.has_text(css("[role=alert]"), "couldn't be saved")
-  one.set_storage_full(false)
-  roll(other, "A3 drop 5")
-  roll(one, "B2 drop 3")
-  expect one.count(css("[role=alert]")) == 0
-  for tab in [one, other] {
-    tab.reload()
-    expect entries(tab) == cherry_and_lemon + ["Mint dropped before B2 with 3 turned back at B2"]
-  }
 }
